@@ -1,0 +1,36 @@
+# Notes
+
+## Open questions
+1. **How much of a timetable may clashes give away?** The brief keeps a full timetable private, and also has partners see when they clash. Each clash is one of the inner car's times, so if they all clash, the partner sees them all, and a partner can bring that about by saying that their own car stays at home. We show the times anyway, but only once both have agreed and the secretary has given them a bay, and we say so before anyone agrees.
+2. **How much may counts give away?** A neighbor who keeps changing their own timetable and watching the counts could work out someone's times. We only slow that down: the secretary approves each car before its owner sees any count, and a timetable can be changed 6 times in 24 hours.
+3. **Is it a clash if both cars move in the same minute?** We say no, since both drivers are there and can go in the right order. So there's no safety margin: someone who is often ten minutes late should enter that.
+
+## Rules that must always hold
+
+### Who may see and do what
+- **A visitor** can join and sign in, and sees nothing else.
+- **A resident** registers one car and keeps its timetable. Until the secretary approves the car, they see no neighbor, and no neighbor sees them.
+- **A resident whose car is approved** sees the name, flat and model of each neighbor who is looking for a partner, and how many moves a week they'd have together. They can invite, accept, decline and withdraw.
+- **Partners** also see each other's number plate and phone number, and, once they have a bay, the times when they clash. Either can end the partnership.
+- **The secretary** sees every car's details, approves and removes cars, keeps the list of bays and gives them out. The office shows no timetable, count or clash. A secretary can have a car too, like any resident.
+- **An admin** can do all that the secretary can, and appoints secretaries.
+
+### Timetables and clashes
+- My full timetable is shown only to me, and only I can change it.
+- A clash is counted whenever the inner car leaves or returns while the outer one is parked, and at no other time.
+- Both positions are tried, and the calmest partners are suggested first.
+- Both partners see the same clashes.
+
+### Partners and bays
+- Each car has one partner at most, even when two invitations are accepted together.
+- Nobody becomes my partner unless one of us invited the other, and the other accepted.
+- Nobody sends an invitation in my name.
+- We change places only if we both agree.
+- Only the secretary approves a car, and only approved cars have partners.
+- No two approved cars have the same number plate.
+- Only the secretary gives out bays, and no bay is given to two pairs.
+
+## Other rules
+- Times are Delhi's, to the minute, and the week repeats. A day with no trip means that the car stays parked.
+- A return that's earlier on the clock than its departure is on the next day, and Sunday night runs into Monday. So a trip is shorter than 24 hours.
+- A timetable has up to 21 trips, which can't overlap or touch.
