@@ -1,0 +1,49 @@
+// What a resident says about their car. A form shows the message that follows each `where`.
+
+pub type Flat = Text
+  where not it.is_blank() and it.char_count() <= 20, "Enter your flat's number, such as B-204."
+
+pub type Model = Text
+  where not it.is_blank() and it.char_count() <= 40, "Enter the model, such as Maruti Swift."
+
+pub type Plate = Text where is_plate(it), "Enter the number plate, such as DL 3C AB 1234."
+pub type Phone = Text where is_phone(it), "Enter a phone number, such as 98100 12345."
+
+pub table Color | label: Str | paint: Literal {
+  white         | "White"    | "#f4f2ec"
+  silver        | "Silver"   | "#c3c7cc"
+  gray          | "Gray"     | "#7d848c"
+  black         | "Black"    | "#26282c"
+  red           | "Red"      | "#c4372f"
+  blue          | "Blue"     | "#2f66b3"
+  green         | "Green"    | "#3c8560"
+  brown         | "Brown"    | "#8a6244"
+  orange        | "Orange"   | "#e58a2b"
+}
+
+pub data CarDetails { flat: Flat, phone: Phone, model: Model, color: Color = :white, plate: Plate }
+
+const letters_and_digits = ascii_set_where(c => c is 'a'..='z' | 'A'..='Z' | '0'..='9')
+
+// Two ways of writing one plate, such as "dl3c-ab-1234" and "DL 3C AB 1234", have the same key.
+pub fn plate_key(plate: Str) -> Text { plate.upper_ascii().replace(" ", "").replace("-", "") }
+
+pub fn is_plate(text: Str) -> Bool {
+  key = plate_key(text)
+  text.size <= 20
+    and 6 <= key.size <= 11
+    and key.bytes.all(byte => letters_and_digits.has(byte))
+    and key.bytes.any(byte => byte.is_digit())
+}
+
+pub fn is_phone(text: Str) -> Bool {
+  text.size <= 20
+    and text.bytes.all(byte => byte is '0'..='9' | ' ' | '+' | '-')
+    and 10 <= text.bytes.count(byte => byte.is_digit()) <= 15
+}
+
+expect plate_key("dl3c-ab-1234") == plate_key("DL 3C AB 1234")
+expect is_plate(each("DL 3C AB 1234", "22 BH 1234 AA", "hr26dk8337"))
+expect not is_plate(each("", "DL 1", "MY NEW CAR", "DL 3C AB 1234!", "DL 3C AB 1234 5678"))
+expect is_phone(each("98100 12345", "+91-98100-12345", "011 2345 6789"))
+expect not is_phone(each("", "98100", "call 9810012345"))
