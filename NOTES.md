@@ -34,3 +34,8 @@
 - Times are Delhi's, to the minute, and the week repeats. A day with no trip means that the car stays parked.
 - A return that's earlier on the clock than its departure is on the next day, and Sunday night runs into Monday. So a trip is shorter than 24 hours.
 - A timetable has up to 21 trips, which can't overlap or touch.
+- A resident has one car. A second car in the household needs its driver's own account.
+- Editing an approved car keeps its approval. Saving a removed car's details applies again.
+- Plates are compared without their spaces, hyphens and case.
+- Disabling an account takes its car off the register, and enabling it doesn't put the car back.
+- A secretary may approve their own car and give their own pair a bay, since there may be only one secretary.

@@ -10,6 +10,9 @@
 }
 
 .account-link { display: flex; align-items: center; gap: .5rem; color: inherit; text-decoration: none }
+.desk > h2:not(:first-child) { margin-block-start: 1.5rem }
+.row.buttons { --gap: .35rem; flex: none }
+.list:empty { display: none }
 .short-form { max-width: 38rem }
 .field-pairs { display: grid; gap: 1rem; align-items: start; grid-template-columns: repeat(auto-fill, minmax(13rem, 1fr)) }
 

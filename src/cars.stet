@@ -3,9 +3,14 @@ import calls { Edit }
 import server/backend { User }
 import ../share/car { CarDetails }
 import ./access
-import ./state { Car, State }
+import ./state { Car, Standing, State }
 
-export query mine(user: User, db: State) -> CarDetails? { access.own_car(db, user)?.details }
+pub data MyCar { details: CarDetails, standing: Standing }
+
+export query mine(user: User, db: State) -> MyCar? {
+  car = try access.own_car(db, user)
+  MyCar { details: car.details, standing: car.standing }
+}
 
 export mutation register(user: User, edit db: State, details: CarDetails) {
   if access.own_car(db, user) is not none { fail calls.invalid("You've already registered a car.") }
@@ -13,9 +18,12 @@ export mutation register(user: User, edit db: State, details: CarDetails) {
   db.cars.insert(user.id, Car { details })
 }
 
+// For a car that the secretary has removed, this is also a new application.
 export mutation update(user: User, edit db: State, change: Edit<CarDetails>) -> CarDetails {
   var car = access.own_car(db, user) else fail calls.not_found("You haven't registered a car.")
   car.details = change.over(car.details)
+  if car.standing is :removed { car.standing = :waiting }
+  if car.standing is :approved { db.check_plate_is_free(user.id, car.details.plate) }
   db.cars.put(user.id, car)
   car.details
 }

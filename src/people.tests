@@ -21,7 +21,7 @@ fn id_of(staff: TestClient, name: Str) -> Text {
 
 test "an admin invites a secretary, demotes them, and disables them" with scenarios, test_tabs {
   play(() => {
-    (office, since) = (signed_in("admin").open_tab("/people"), checkpoint())
+    (office, since) = (signed_in("admin").open_tab("/office/people"), checkpoint())
     office.type("Their name", "ann")
     office.type("Their email", "ann@example.com")
     office.type("Their role", "secretary")
@@ -33,6 +33,7 @@ test "an admin invites a secretary, demotes them, and disables them" with scenar
     office.click("Make ann@example.com resident")
     expect ann.send(Server.people.list()) fails e and e.kind is :forbidden
     office.click("Disable ann@example.com")
+    office.click("Disable the account")
     expect ann.send(Server.people.list()) fails e and e.kind is :signed_out
   })
 }

@@ -1,23 +1,42 @@
 // What the server saves, and the rules that every change has to follow. Rows are held in memory,
 // and each change is synced to a log on disk before the reply is sent.
+import calls
 import server/members
 import server/saved_state
 import server/store
-import ../share/car { CarDetails }
+import ../share/car { CarDetails, plate_key }
 import ./roles { Role }
 
 pub type UserName = Text
   where not it.is_blank() and it.char_count() <= 100, "Enter a name of up to 100 characters."
 
-pub data Car { details: CarDetails }
+// Where a car stands with the secretary.
+pub type Standing = waiting | approved | removed
+
+pub data Car { details: CarDetails, standing: Standing = :waiting }
+
+pub data CarIndexes { plate: store.Index<Text> }
+
+// Only an approved car holds its plate, so a stranger can't reserve a resident's.
+pub CarIndexes is store.Indexes<Text, Car> {
+  fn add_keys(edit self, _id: Text, car: Car) {
+    if car.standing is :approved { @plate.add_unique(plate_key(car.details.plate)) }
+  }
+}
 
 // A resident has one car, so a car goes by its owner's account id.
 pub type State {
   pub names: store.Table<Text, UserName> = store.Table(),
-  pub cars: store.Table<Text, Car> = store.Table(),
+  pub cars: store.Table<Text, Car, store.InMemory, CarIndexes> = store.Table(),
 }
 
 pub State is store.Tables
+
+pub fn State.check_plate_is_free(self, car_id: Str, plate: Str) {
+  if @cars.find(it => it.plate, plate_key(plate)) is some((holder, _)) and holder != car_id {
+    fail calls.invalid("Another approved car has that number plate.")
+  }
+}
 
 pub const database = saved_state.Database<State>.new()
 
@@ -49,5 +68,11 @@ pub State is saved_state.Stored {
     })
 
     tx.guard_rule("only its owner can describe a car", only_own_details)
+
+    approves_none = cars.all_changes(before.cars, (_, old_car, new_car) => {
+      new_car?.standing != :approved or old_car?.standing == :approved
+    })
+
+    tx.guard_rule("only the secretary approves a car", approves_none or is_secretary)
   }
 }

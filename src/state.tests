@@ -34,3 +34,10 @@ test "only its owner can describe a car" {
   expect broken_rule(intruder, db => db.cars.put("asha", car)) == rule
   expect broken_rule(intruder, db => db.cars.remove("asha")) == rule
 }
+
+test "only the secretary approves a car" {
+  approved = Car { details: car_of("asha"), standing: :approved }
+  expect broken_rule("secretary", db => db.cars.put("asha", approved)) is none
+  expect broken_rule(each("asha", "bina"), db => db.cars.put("asha", approved))
+    == "only the secretary approves a car"
+}

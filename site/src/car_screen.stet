@@ -4,6 +4,7 @@ import router
 import widgets/toasts
 import ../../share/car { CarDetails, Color }
 import ../../src/cars
+import ./car_parts { StandingBadge }
 import ./layout { Field, Shell }
 
 view CarScreen() at "/car" in Shell {
@@ -17,8 +18,9 @@ view CarScreen() at "/car" in Shell {
         "Neighbors see your flat and your car's model and color. Only your partner and the secretary see its plate and your phone number."
       </p>
     </hgroup>
+    if @mine is some(car) { <StandingBadge standing={car.standing}/> }
   </header>
-  if @mine is some(details) { <CarEditor details={details}/> } else { <NewCarForm/> }
+  if @mine is some(car) { <CarEditor car={car}/> } else { <NewCarForm/> }
 }
 
 view NewCarForm() {
@@ -38,9 +40,14 @@ view NewCarForm() {
   </form>
 }
 
-view CarEditor(details: CarDetails) {
-  var draft = Draft.of(details)
+view CarEditor(car: cars.MyCar) {
+  var draft = Draft.of(car.details)
 
+  if car.standing is :removed {
+    <p class="alert warning short-form">
+      "The secretary has taken this car off the register. If that's a mistake, check the details and apply again."
+    </p>
+  }
   <form
     class="card short-form"
     edits={edit @draft}
@@ -51,7 +58,11 @@ view CarEditor(details: CarDetails) {
     }
   >
     <CarFields car={edit @draft}/>
-    <footer><button class="primary">"Save"</button></footer>
+    <footer>
+      <button class="primary">
+        if car.standing is :removed { "Apply again" } else { "Save" }
+      </button>
+    </footer>
   </form>
 }
 

@@ -39,7 +39,7 @@ pub view Shell(children: view()) in Layout {
         <a href="/" aria-current={current_if("")}><Icon name={icons.house}/>"My bay"</a>
         <a href="/car" aria-current={current_if("car")}><Icon name={icons.car_front}/>"My car"</a>
         if @is_secretary {
-          <a href="/people" aria-current={current_if("people")}>
+          <a href="/office/cars" aria-current={current_if("office")}>
             <Icon name={icons.clipboard_list}/>
             "Office"
           </a>

@@ -1,0 +1,89 @@
+import calls { Edit }
+import test_tabs { css }
+import server/scenarios { TestClient, becomes_true }
+import ./account { joined, signed_in }
+import ./cars { add_car, car_of }
+import ./main { play }
+import ./people { invited }
+
+pub fn entry_of(office: TestClient, name: Str) -> Entry {
+  entries = office.send(Server.register.list())
+  copy (entries.first_where(entry => entry.name == name) else panic("not in the register"))
+}
+
+pub fn approve_car(office: TestClient, name: Str) {
+  office.send(Server.register.approve(Seen.of(entry_of(office, name))))
+}
+
+test "the secretary approves one car, and turns down another, whose owner applies again"
+    with scenarios, test_tabs {
+  play(() => {
+    (asha, bina) = (joined("asha"), joined("bina"))
+    add_car(asha, "asha")
+    add_car(bina, "bina")
+    (office, binas) = (invited("sec", :secretary).0.open_tab("/office/cars"), bina.open_tab("/car"))
+    expect office.count(css(".applications li")) == 2
+
+    office.click("Approve asha's car")
+    office.click("Turn down bina's car")
+    office.click("Take it off")
+    expect office.count(css(".applications li")) == 0
+    expect office.texts(css("td .badge")) == ["Approved", "Removed"]
+    expect becomes_true(15s, () => binas.is_visible("Apply again"))
+
+    binas.click("Apply again")
+    expect becomes_true(15s, () => office.is_visible("Approve bina's car"))
+  })
+}
+
+test "a resident can't read the register or approve their own car" with scenarios {
+  play(() => {
+    asha = joined("asha")
+    add_car(asha, "asha")
+    seen = Seen.of(entry_of(signed_in("admin"), "asha"))
+    expect asha.send(Server.register.list()) fails e and e.kind is :forbidden
+    expect asha.send(Server.register.approve(seen)) fails e and e.kind is :forbidden
+    expect asha.send(Server.register.remove(seen)) fails e and e.kind is :forbidden
+  })
+}
+
+test "a car isn't approved if its details have changed since the secretary saw them"
+    with scenarios {
+  play(() => {
+    (office, asha) = (signed_in("admin"), joined("asha"))
+    add_car(asha, "asha")
+    seen = Seen.of(entry_of(office, "asha"))
+    _ = asha.send(Server.cars.update(Edit.of(car_of("asha"), car_of("other"))))
+    expect office.send(Server.register.approve(seen)) fails e and e.code == "changed_elsewhere"
+  })
+}
+
+test "a plate is approved once however it's written, and a stranger can't reserve it"
+    with scenarios {
+  play(() => {
+    (office, asha, mallory, bina) =
+      (signed_in("admin"), joined("asha"), joined("mallory"), joined("bina"))
+    stolen = CarDetails { ..car_of("bina"), plate: car_of("asha").plate.lower_ascii() }
+    mallory.send(Server.cars.register(stolen))
+    add_car(asha, "asha")
+    approve_car(office, "asha")
+
+    refusal = "Another approved car has that number plate."
+    expect approve_car(office, "mallory") fails e and e.message == refusal
+    add_car(bina, "bina")
+    approve_car(office, "bina")
+    expect bina.send(Server.cars.update(Edit.of(car_of("bina"), stolen))) fails e
+      and e.message == refusal
+  })
+}
+
+test "disabling an account takes its car off the register" with scenarios {
+  play(() => {
+    (office, (asha, id)) = (signed_in("admin"), invited("asha"))
+    add_car(asha, "asha")
+    approve_car(office, "asha")
+    office.send(Server.people.set_disabled(id, true))
+    expect entry_of(office, "asha").standing is :removed
+    expect approve_car(office, "asha") fails e and e.message.contains("account is disabled")
+  })
+}
