@@ -1,0 +1,71 @@
+// When a car is away in a usual week. At all other times it's parked.
+import time
+import ./week { Day, WeekMinute, minutes_a_day, minutes_a_week, minutes_until }
+
+pub type ClockTime = time.TimeOfDay
+  where it.second == 0 and it.ms == 0, "Enter a time in hours and minutes."
+
+// If `returns` is earlier than `leaves`, the car comes back on the next day.
+pub data Trip { day: Day, leaves: ClockTime, returns: ClockTime }
+
+pub const max_trips = 21
+
+pub data Timetable { trips: List<Trip> = [] }
+
+fn minute_of_day(clock: ClockTime) -> Int { clock.hour * 60 + clock.minute }
+
+pub fn Trip.is_overnight(self) -> Bool { minute_of_day(@returns) < minute_of_day(@leaves) }
+
+pub fn Trip.start(self) -> WeekMinute {
+  claim result / minutes_a_day == Int(@day)
+  claim result % minutes_a_day == @leaves.hour * 60 + @leaves.minute
+
+  Int(@day) * minutes_a_day + minute_of_day(@leaves)
+}
+
+pub fn Trip.end(self) -> WeekMinute {
+  // It's the first time, from the start on, that the clock shows `returns`.
+  claim result % minutes_a_day == @returns.hour * 60 + @returns.minute
+  claim minutes_until(@start(), result) < minutes_a_day
+
+  day = if @is_overnight() { (Int(@day) + 1) % 7 } else { Int(@day) }
+  day * minutes_a_day + minute_of_day(@returns)
+}
+
+pub fn Trip.length(self) -> WeekMinute { minutes_until(@start(), @end()) }
+
+// A trip includes its first and last minutes, since the driver is at the wheel then.
+pub fn Trip.covers(self, minute: WeekMinute) -> Bool {
+  claim result
+    == if @start() <= @end() {
+      @start() <= minute <= @end()
+    } else {
+      minute >= @start() or minute <= @end()
+    }
+
+  minutes_until(@start(), minute) <= @length()
+}
+
+pub fn Timetable.is_parked_at(self, minute: WeekMinute) -> Bool {
+  claim result == every trip in @trips { not trip.covers(minute) }
+
+  not @trips.any(trip => trip.covers(minute))
+}
+
+// Says why one car couldn't make these trips, or gives none if it could.
+pub fn Timetable.problem(self) -> Text? {
+  if @trips.size > max_trips { return "A week can have up to {max_trips} trips." }
+  for i, trip in @trips {
+    if trip.length() == 0 {
+      return "On {trip.day.label} you leave and return at the same time."
+    }
+
+    for j, other in @trips {
+      if i != j and other.covers(trip.start()) {
+        return "On {trip.day.label} you leave before you're back from another trip."
+      }
+    }
+  }
+
+  none
+}
