@@ -2,9 +2,20 @@
 // test the user themselves.
 import calls
 import server/backend { Staff, User }
-import ./state { Car, State }
+import server/private_rows
+import ./state { Car, SavedTimetable, State }
 
 pub fn own_car(db: State, user: User) -> Car? { db.cars.get(user.id) }
+
+// ## Timetables
+// The claim in main.stet keeps all other code from looking inside one.
+
+pub fn own_timetable(db: State, user: User) -> SavedTimetable? {
+  claim if result is not none { db.timetables.row(user.id)?.owner == user.id }
+
+  stored = try db.timetables.get(user.id)
+  copy try stored.read(private_rows.read_as(user.id))
+}
 
 // ## The office
 

@@ -1,11 +1,13 @@
 import server/access_test { Customer }
 import server/scenarios { anonymous }
 import server/two_worlds
+import ../share/timetable { weekdays }
 import ./account { joined, signed_in }
 import ./cars { add_car }
 import ./main { play }
 import ./people { invited }
 import ./register { approve_car }
+import ./timetables { set_timetable }
 
 // This fails if a user can see or change what's another's, or use what's only for staff. It finds
 // each export by itself. What the app is meant to share is listed here.
@@ -47,6 +49,7 @@ fn set_up_users(name: Str) -> Customer {
     (invited("clerk-{name}", :secretary), invited("left-{name}", :secretary))
   add_car(user, name)
   approve_car(admin, name)
+  set_timetable(user, weekdays("09:00", "17:00"))
   Customer {
     people: [user],
     staff: [copy admin, copy clerk],  // They may see every user's data.

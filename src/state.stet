@@ -2,9 +2,11 @@
 // and each change is synced to a log on disk before the reply is sent.
 import calls
 import server/members
+import server/private_rows { Private }
 import server/saved_state
 import server/store
 import ../share/car { CarDetails, plate_key }
+import ../share/timetable { Timetable }
 import ./roles { Role }
 
 pub type UserName = Text
@@ -24,10 +26,15 @@ pub CarIndexes is store.Indexes<Text, Car> {
   }
 }
 
+// `changes` has the times of the latest changes, since there's a limit on how often they're made.
+pub data SavedTimetable { timetable: Timetable, changes: List<Moment> = [] }
+  where timetable.problem() is none
+
 // A resident has one car, so a car goes by its owner's account id.
 pub type State {
   pub names: store.Table<Text, UserName> = store.Table(),
   pub cars: store.Table<Text, Car, store.InMemory, CarIndexes> = store.Table(),
+  pub timetables: store.Table<Text, Private<SavedTimetable>> = store.Table(),
 }
 
 pub State is store.Tables
@@ -57,7 +64,7 @@ pub State is saved_state.Stored {
   // These say who may change what. They run after every change, whichever mutation or job made it,
   // and if one is broken, nothing is saved.
   fn rules(before: State, after: State, edit tx: saved_state.Tx) {
-    State { names, cars } = after
+    State { names, cars, timetables } = after
     is_secretary = tx.role >= Role.secretary.rank()
 
     only_own_name = names.all_changes(before.names, (id, _, _) => id == tx.user_id)
@@ -74,5 +81,11 @@ pub State is saved_state.Stored {
     })
 
     tx.guard_rule("only the secretary approves a car", approves_none or is_secretary)
+
+    only_own_timetable = timetables.all_changes(before.timetables, (id, _, row) => {
+      id == tx.user_id and (row?.owner else id) == id
+    })
+
+    tx.guard_rule("only I can change my timetable", only_own_timetable)
   }
 }

@@ -41,3 +41,12 @@ test "only the secretary approves a car" {
   expect broken_rule(each("asha", "bina"), db => db.cars.put("asha", approved))
     == "only the secretary approves a car"
 }
+
+test "only I can change my timetable" {
+  saved = SavedTimetable { timetable: Timetable {} }
+  (ashas, binas) = (Private("asha", saved), Private("bina", saved))
+  rule = "only I can change my timetable"
+  expect broken_rule("asha", db => db.timetables.put("asha", ashas)) is none
+  expect broken_rule(each("bina", "secretary"), db => db.timetables.put("asha", ashas)) == rule
+  expect broken_rule("asha", db => db.timetables.put("asha", binas)) == rule
+}

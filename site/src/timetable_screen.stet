@@ -1,0 +1,132 @@
+// Where a resident says when they usually leave and return.
+import editing { Draft }
+import icons { Icon }
+import router
+import time
+import widgets/toasts
+import ../../share/timetable { ClockTime, Timetable, Trip, max_trips }
+import ../../share/week { Day }
+import ../../src/timetables
+import ./layout { Shell }
+import ./week_chart { DayBar, HourScale, Legend }
+
+view TimetableScreen() at "/timetable" in Shell {
+  live mine = await Server.timetables.mine()
+  var draft = Draft.of(@mine.timetable)
+
+  <title>"My timetable"</title>
+  <header>
+    <hgroup>
+      <h1>"My usual week"</h1>
+      <p>"Say when your car usually leaves and returns. A day with no trip is a day at home."</p>
+    </hgroup>
+  </header>
+  <p class="alert">
+    <Icon name={icons.lock}/>
+    "Only you can open this timetable. Neighbors see how often you'd clash, and the partner in your bay sees when."
+  </p>
+  <form
+    class="card"
+    edits={edit @draft}
+    key="mine"
+    data-never-store=""
+    on.submit={
+      is_first = not @mine.is_entered
+      await Server.timetables.save(form)
+      toasts.show("Your timetable is saved.", kind: :success)
+      if is_first { router.push("/") }
+    }
+  >
+    <div class="days">
+      <div class="day heading"><Legend/><div class="bar"><HourScale/></div></div>
+      for day in Day.all { <DayEditor day={day} week={edit @draft}/> }
+    </div>
+    <footer>
+      <button class="primary">"Save my timetable"</button>
+      <button type="button" on.click={@draft.set(with_monday_copied(typed(@draft)))}>
+        <Icon name={icons.copy_plus}/>
+        "Copy Monday to Tue–Fri"
+      </button>
+    </footer>
+  </form>
+}
+
+view DayEditor(day: Day, edit week: Draft<Timetable>) {
+  live rows = rows_on(@week, day)
+
+  <div class="day">
+    <strong>{day.label}</strong>
+    <div class="trips">
+      if @rows.is_empty() { <span class="muted">"At home"</span> }
+      for nth, row in @rows key row {
+        <TripFields
+          day={day}
+          nth={nth}
+          trip={edit @week.trips[row]}
+          on.remove={_ = @week.trips.remove(row)}
+        />
+      }
+    </div>
+    <button
+      type="button"
+      class="ghost small"
+      aria-label="Add a trip on {day.label}"
+      disabled={@week.trips.size >= max_trips}
+      on.click={
+        suggestion = suggested_trip(day, is_first: @rows.is_empty())
+        @week.trips.add().set(suggestion)
+      }
+    >
+      <Icon name={icons.plus}/>
+      "Trip"
+    </button>
+    <div class="bar"><DayBar timetable={typed(@week)} day={day}/></div>
+  </div>
+}
+
+view TripFields(day: Day, nth: Int, edit trip: Draft<Trip>, on.remove) {
+  live name = if nth == 0 { Text(day.label) } else { "{day.label}, trip {nth + 1}" }
+  live number = if nth == 0 { Text("") } else { " {nth + 1}" }
+
+  <div class="trip">
+    <div><input type="time" aria-label="{@name}: leave" value={edit @trip.leaves} required/></div>
+    <span class="muted">"to"</span>
+    <div><input type="time" aria-label="{@name}: return" value={edit @trip.returns} required/></div>
+    <button
+      type="button"
+      class="ghost icon small"
+      aria-label="Remove {day.label}'s trip{@number}"
+      on.click={on.remove()}
+    >
+      <Icon name={icons.x}/>
+    </button>
+    if @trip.value()?.is_overnight() == true { <span class="badge">"next day"</span> }
+  </div>
+}
+
+// The positions of one day's trips in the draft.
+fn rows_on(week: Draft<Timetable>, day: Day) -> List<Int> {
+  List.filled_by(week.trips.size, row => row).filter(row => week.trips[row].day.value() == day)
+}
+
+// The trips that have been filled in so far.
+fn typed(week: Draft<Timetable>) -> Timetable {
+  Timetable { trips: week.trips.filter_map(trip => trip.value()) }
+}
+
+fn with_monday_copied(timetable: Timetable) -> Timetable {
+  var trips = timetable.trips.filter(trip => trip.day is :saturday | :sunday)
+  for trip in timetable.trips.filter(trip => trip.day is :monday) {
+    for day in Day.all[..5] { trips.push(Trip { ..trip, day }) }
+  }
+
+  Timetable { trips }
+}
+
+// A day's first trip is most often to work, and a later one is an evening out.
+fn suggested_trip(day: Day, is_first: Bool) -> Trip {
+  (leaves, returns) = if is_first { (9, 18) } else { (20, 22) }
+  Trip { day, leaves: o_clock(leaves), returns: o_clock(returns) }
+}
+
+fn o_clock(hour: time.Hour) -> ClockTime { time.TimeOfDay { hour, minute: 0, second: 0, ms: 0 } }

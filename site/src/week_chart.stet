@@ -1,0 +1,57 @@
+// Draws a resident's own days as bars, from midnight to midnight.
+import ../../share/timetable { Timetable }
+import ../../share/week { Day, clock_text, minutes_a_day, minutes_a_week }
+
+// A part of one day for which the car is out, in minutes from that day's midnight.
+data Span { from: Int, to: Int }
+
+fn spans_on(timetable: Timetable, day: Day) -> List<Span> {
+  var spans = List<Span>()
+  for trip in timetable.trips {
+    // Last Sunday's trip may run into this Monday.
+    for start in [trip.start() - minutes_a_week, trip.start()] {
+      from = start - Int(day) * minutes_a_day
+      span = Span { from: max(from, 0), to: min(from + trip.length(), minutes_a_day) }
+      if span.from < span.to { spans.push(span) }
+    }
+  }
+
+  spans.sorted_by(span => span.from)
+}
+
+fn describe(spans: [Span]) -> Text {
+  if spans.is_empty() { return "parked all day" }
+  "out " + spans.map(span => "{clock_text(span.from)} to {clock_text(span.to)}").join(", and ")
+}
+
+fn percent_of_day(minutes: Int) -> F64 { F64(minutes) * 100.0 / F64(minutes_a_day) }
+
+pub view DayBar(timetable: Timetable, day: Day) {
+  live spans = spans_on(timetable, day)
+
+  <div class="day-bar" data-day={day.name} role="img" aria-label="{day.label}: {describe(@spans)}">
+    for i, span in @spans key i {
+      <span
+        class="away"
+        style.left="{percent_of_day(span.from)}%"
+        style.width="{percent_of_day(span.to - span.from)}%"
+      ></span>
+    }
+  </div>
+}
+
+pub view HourScale() {
+  <div class="hour-scale" aria-hidden="true">
+    <span>"12 am"</span>
+    <span>"6 am"</span>
+    <span>"noon"</span>
+    <span>"6 pm"</span>
+  </div>
+}
+
+pub view Legend() {
+  <p class="legend">
+    <span class="key parked">"Parked"</span>
+    <span class="key out">"Out"</span>
+  </p>
+}

@@ -1,0 +1,79 @@
+import test_tabs { css }
+import server/scenarios { TestClient, kill, start, wait }
+import ../share/timetable { trip, weekdays }
+import ./account { joined }
+import ./main { play }
+
+pub fn set_timetable(resident: TestClient, timetable: Timetable) {
+  saved = resident.send(Server.timetables.mine()).timetable
+  _ = resident.send(Server.timetables.save(Edit.of(saved, timetable)))
+}
+
+test "a resident enters Monday, copies it, and adds a night out" with scenarios, test_tabs {
+  play(() => {
+    asha = joined("asha")
+    tab = asha.open_tab("/timetable")
+    tab.click("Add a trip on Monday")
+    tab.type("Monday: leave", "06:00")
+    tab.type("Monday: return", "18:00")
+    tab.click("Copy Monday to Tue–Fri")
+    tab.click("Remove Friday's trip")
+    tab.click("Add a trip on Sunday")
+    tab.type("Sunday: leave", "21:00")
+    tab.type("Sunday: return", "03:00")
+    expect tab.texts(css(".trip .badge")) == ["next day"]
+    expect tab.attribute(css(".day-bar[data-day=monday]"), "aria-label")
+      == "Monday: out 12:00 am to 3:00 am, and 6:00 am to 6:00 pm"
+    expect tab.attribute(css(".day-bar[data-day=tuesday] .away"), "style")
+      == "left: 25%; width: 50%;"
+    tab.click("Save my timetable")
+
+    kill()
+    start([])
+    expect asha.send(Server.timetables.mine()).timetable.trips
+      == weekdays("06:00", "18:00").trips[..4] + [trip(:sunday, "21:00", "03:00")]
+  })
+}
+
+test "trips that overlap are explained, and what was typed stays" with scenarios, test_tabs {
+  play(() => {
+    asha = joined("asha")
+    tab = asha.open_tab("/timetable")
+    tab.click("Add a trip on Tuesday")
+    tab.click("Add a trip on Tuesday")
+    tab.type("Tuesday, trip 2: leave", "17:00")
+    tab.click("Save my timetable")
+    expect tab.is_visible("On Tuesday you leave before you're back from another trip.")
+    expect tab.value("Tuesday, trip 2: leave") == "17:00"
+    expect not asha.send(Server.timetables.mine()).is_entered
+  })
+}
+
+test "a car that stays at home all week has a timetable too" with scenarios, test_tabs {
+  play(() => {
+    asha = joined("asha")
+    asha.open_tab("/timetable").click("Save my timetable")
+    expect asha.send(Server.timetables.mine()).is_entered
+  })
+}
+
+test "a form that's out of date doesn't overwrite another device's timetable" with scenarios {
+  play(() => {
+    asha = joined("asha")
+    set_timetable(asha, weekdays("09:00", "17:00"))
+    stale = Edit.of(Timetable {}, weekdays("10:00", "11:00"))
+    expect asha.send(Server.timetables.save(stale)) fails e and e.code == "changed_elsewhere"
+  })
+}
+
+test "a timetable can be changed six times in 24 hours" with scenarios {
+  play(() => {
+    asha = joined("asha")
+    for minute in 1..=6 { set_timetable(asha, weekdays("09:0{minute}", "17:00")) }
+    set_timetable(asha, weekdays("09:06", "17:00"))  // This changes nothing, so it isn't counted.
+    wait(23h)
+    expect set_timetable(asha, Timetable {}) fails e and e.message.contains("6 times in 24 hours")
+    wait(1h)
+    set_timetable(asha, Timetable {})
+  })
+}
