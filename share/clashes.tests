@@ -1,4 +1,3 @@
-import time
 import ./timetable { Trip, trip, weekdays }
 import ./week { Day, clock_text, day_of }
 

@@ -16,6 +16,12 @@
 .short-form { max-width: 38rem }
 .field-pairs { display: grid; gap: 1rem; align-items: start; grid-template-columns: repeat(auto-fill, minmax(13rem, 1fr)) }
 
+.cards { display: grid; gap: 1rem; grid-template-columns: repeat(auto-fill, minmax(min(18rem, 100%), 1fr)); padding: 0; list-style: none }
+.cards > li { display: grid; gap: 1rem; align-content: space-between; margin: 0 }
+.moves { font-size: 1.5rem; font-weight: 650; line-height: 1.25 }
+.moves.calm { color: var(--success) }
+.fewest { font-weight: 700 }
+
 /* Signing in */
 .sign-in { width: 100%; max-width: 24rem; margin-inline: auto }
 .signed-out { visibility: hidden }

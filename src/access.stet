@@ -3,9 +3,19 @@
 import calls
 import server/backend { Staff, User }
 import server/private_rows
+import ../share/clashes { Fit }
 import ./state { Car, SavedTimetable, State }
 
 pub fn own_car(db: State, user: User) -> Car? { db.cars.get(user.id) }
+
+// Only those who are looking for a partner can see each other.
+pub fn neighbors_car(db: State, user: User, neighbor_id: Str) -> Car? {
+  if are_both_looking(db, user.id, neighbor_id) { db.cars.get(neighbor_id) } else { none }
+}
+
+fn are_both_looking(db: State, id: Str, other_id: Str) -> Bool {
+  id != other_id and db.is_looking(id) and db.is_looking(other_id)
+}
 
 // ## Timetables
 // The claim in main.stet keeps all other code from looking inside one.
@@ -15,6 +25,19 @@ pub fn own_timetable(db: State, user: User) -> SavedTimetable? {
 
   stored = try db.timetables.get(user.id)
   copy try stored.read(private_rows.read_as(user.id))
+}
+
+// A neighbor's timetable leaves this function only as two counts.
+pub fn fit_with(db: State, user: User, neighbor_id: Str) -> Fit? {
+  claim if result is not none {
+    db.cars.row(user.id)?.standing == :approved and db.cars.row(neighbor_id)?.standing == :approved
+  }
+
+  if not are_both_looking(db, user.id, neighbor_id) { return none }
+  mine = try own_timetable(db, user)
+  stored = try db.timetables.get(neighbor_id)
+  theirs = try stored.read(private_rows.read_as(neighbor_id))
+  clashes.fit(mine.timetable, theirs.timetable)
 }
 
 // ## The office

@@ -39,6 +39,16 @@ pub type State {
 
 pub State is store.Tables
 
+// Says why this resident can't look for a partner now, or gives none if they can.
+pub fn State.obstacle_for(self, id: Str) -> Text? {
+  car = @cars.get(id) else return "Register your car first."
+  if not @timetables.has(id) { return "Enter your timetable first." }
+  if car.standing is not :approved { return "The secretary has to approve your car first." }
+  none
+}
+
+pub fn State.is_looking(self, id: Str) -> Bool { @obstacle_for(id) is none }
+
 pub fn State.check_plate_is_free(self, car_id: Str, plate: Str) {
   if @cars.find(it => it.plate, plate_key(plate)) is some((holder, _)) and holder != car_id {
     fail calls.invalid("Another approved car has that number plate.")

@@ -6,6 +6,7 @@ import ./layout { Layout }
 import ./account_screen
 import ./car_screen
 import ./home_screen
+import ./partners_screen
 import ./people_screen
 import ./register_screen
 import ./reset_screens

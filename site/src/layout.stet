@@ -37,6 +37,10 @@ pub view Shell(children: view()) in Layout {
       <a class="brand" href="/"><Icon name={icons.square_parking}/>"Nose to Tail"</a>
       <nav>
         <a href="/" aria-current={current_if("")}><Icon name={icons.house}/>"My bay"</a>
+        <a href="/partners" aria-current={current_if("partners")}>
+          <Icon name={icons.users}/>
+          "Partners"
+        </a>
         <a href="/timetable" aria-current={current_if("timetable")}>
           <Icon name={icons.calendar_clock}/>
           "Timetable"

@@ -1,0 +1,90 @@
+// Where a resident looks for a partner.
+import extra/data_table { DataTable }
+import ../../share/clashes { Fit }
+import ../../src/matches { Match }
+import ./car_parts { NeighborHeading }
+import ./layout { Shell }
+import ./wording { moves_a_week, place }
+
+const cards_shown = 3
+
+view PartnersScreen() at "/partners" in Shell {
+  live suggestions = await Server.matches.suggestions()
+  live matches = @suggestions.matches
+
+  <title>"Find a partner"</title>
+  <header>
+    <hgroup>
+      <h1>"Find a partner"</h1>
+      <p>
+        "The outer car has to be moved whenever the inner one leaves or returns while it's parked."
+      </p>
+    </hgroup>
+  </header>
+  if @suggestions.obstacle is some(obstacle) {
+    <div class="empty"><p>{obstacle}</p><a class="button" href="/">"Go to my bay"</a></div>
+  } else if @matches.is_empty() {
+    <p class="empty">"Nobody else is looking for a partner just now. Tell your neighbors!"</p>
+  } else {
+    <section>
+      <h2>"Your calmest partners"</h2>
+      <ul class="cards">
+        for found in @matches[..min(cards_shown, @matches.size)] key found.neighbor.id {
+          <MatchCard found={found}/>
+        }
+      </ul>
+    </section>
+    <section>
+      <h2>"Everyone who is looking"</h2>
+      <MatchTable matches={@matches}/>
+    </section>
+  }
+}
+
+view MatchCard(found: Match) {
+  <li class="card match">
+    <NeighborHeading neighbor={found.neighbor}/>
+    <div>
+      <p class="moves" class.calm={found.fewest_moves == 0}>{moves_a_week(found.fewest_moves)}</p>
+      <p class="arrangement muted">{arrangement(found.fit)}</p>
+    </div>
+  </li>
+}
+
+fn arrangement(fit: Fit) -> Text {
+  if fit.as_inner == fit.as_outer { return "whichever of you is inside." }
+  "with you {place(fit.calmest())}. The other way round: {fit.moves(fit.calmest().opposite())}."
+}
+
+view MatchTable(matches: List<Match>) {
+  live columns = [
+    data_table.column("neighbor.name", "Neighbor"),
+    data_table.column("neighbor.flat", "Flat"),
+    data_table.column("neighbor.model", "Car"),
+    data_table.column("fit.as_inner", "Moves, you inside"),
+    data_table.column("fit.as_outer", "Moves, you outside"),
+  ]
+  live table = data_table.table(matches, found => found.neighbor.id, @columns)
+
+  <DataTable table={@table} label="Everyone who is looking">
+    view cell(found, field) {
+      match field {
+        "fit.as_inner" => <Count
+          class="as-inner"
+          moves={found.fit.as_inner}
+          fewest={found.fewest_moves}
+        />
+        "fit.as_outer" => <Count
+          class="as-outer"
+          moves={found.fit.as_outer}
+          fewest={found.fewest_moves}
+        />
+        else => "{@table.cell_text(found, field)}"
+      }
+    }
+  </DataTable>
+}
+
+view Count(moves: Int, fewest: Int, ...span) {
+  <span class.fewest={moves == fewest} class.muted={moves != fewest} ...>"{moves}"</span>
+}

@@ -1,0 +1,43 @@
+// The neighbors whom a resident could share a bay with, calmest first.
+import fields
+import server/backend { User }
+import ../share/car { Color }
+import ../share/clashes { Fit }
+import ./access
+import ./account
+import ./state { Car, State }
+
+// What any approved resident may know of another.
+pub data Neighbor { id: Text, name: Text, flat: Text, model: Text, color: Color }
+
+pub fn Neighbor.new(db: State, id: Str, car: Car) -> Neighbor {
+  details = car.details
+  name = account.name_of(db, id)
+  Neighbor { id, name, flat: details.flat, model: details.model, color: details.color }
+}
+
+pub data Match { neighbor: Neighbor, fit: Fit, fewest_moves: Int }
+pub Match is fields.Fields
+
+// `obstacle` says why the resident can't look for a partner now.
+pub data Suggestions { matches: List<Match> = [], obstacle: Text? = none }
+
+export query suggestions(user: User, db: State) -> Suggestions {
+  if db.obstacle_for(user.id) is some(obstacle) { return Suggestions { obstacle } }
+  matches = db.cars.all().keys().filter_map(id => match_with(db, user, id))
+  Suggestions { matches: calmest_first(matches) }
+}
+
+// Gives none unless both of them are looking for a partner.
+pub fn match_with(db: State, user: User, neighbor_id: Str) -> Match? {
+  car = try access.neighbors_car(db, user, neighbor_id)
+  fit = try access.fit_with(db, user, neighbor_id)
+  Match { neighbor: Neighbor(db, neighbor_id, car), fit, fewest_moves: fit.fewest_moves() }
+}
+
+fn calmest_first(matches: [Match]) -> List<Match> {
+  claim is_permutation(result, matches)
+  claim every i in 1..result.size { result[i - 1].fewest_moves <= result[i].fewest_moves }
+
+  matches.sorted_by(found => (found.fewest_moves, found.neighbor.name.lower_ascii()))
+}
