@@ -1,5 +1,7 @@
-// What the server saves, and the rules that every change has to follow. Rows are held in memory,
-// and each change is synced to a log on disk before the reply is sent.
+// What the server saves. Rows are held in memory, and each change is synced to a log on disk before
+// the reply is sent.
+part rules
+
 import calls
 import server/members
 import server/private_rows { Private }
@@ -64,38 +66,4 @@ pub const store_options: saved_state.Options = saved_state.Options {
     names: :confirmed_emails,
     top_role: Role.admin.rank(),  // This lets one admin remove another who has left.
   },
-}
-
-pub State is saved_state.Stored {
-  keeps_members = true
-  keeps_jobs = true
-  staff_role = Role.secretary.rank()  // The lowest rank for an export that takes `Staff`.
-
-  // These say who may change what. They run after every change, whichever mutation or job made it,
-  // and if one is broken, nothing is saved.
-  fn rules(before: State, after: State, edit tx: saved_state.Tx) {
-    State { names, cars, timetables } = after
-    is_secretary = tx.role >= Role.secretary.rank()
-
-    only_own_name = names.all_changes(before.names, (id, _, _) => id == tx.user_id)
-    tx.guard_rule("only the secretary can set someone else's name", only_own_name or is_secretary)
-
-    only_own_details = cars.all_changes(before.cars, (id, old_car, new_car) => {
-      id == tx.user_id or old_car?.details == new_car?.details
-    })
-
-    tx.guard_rule("only its owner can describe a car", only_own_details)
-
-    approves_none = cars.all_changes(before.cars, (_, old_car, new_car) => {
-      new_car?.standing != :approved or old_car?.standing == :approved
-    })
-
-    tx.guard_rule("only the secretary approves a car", approves_none or is_secretary)
-
-    only_own_timetable = timetables.all_changes(before.timetables, (id, _, row) => {
-      id == tx.user_id and (row?.owner else id) == id
-    })
-
-    tx.guard_rule("only I can change my timetable", only_own_timetable)
-  }
 }
