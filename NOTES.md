@@ -39,3 +39,7 @@
 - Plates are compared without their spaces, hyphens and case.
 - Disabling an account takes its car off the register, and enabling it doesn't put the car back.
 - A secretary may approve their own car and give their own pair a bay, since there may be only one secretary.
+- Neighbors with equally few moves are listed by name. A resident who has a partner sees no suggestions.
+- The sender of an invitation chooses who parks inside, and may choose the less calm way.
+- Two neighbors have one invitation between them at most, and a new one from either replaces it. Finding a partner ends all of a resident's other invitations.
+- An invitation can't be accepted while a changed timetable makes its count higher than the sender saw.

@@ -4,7 +4,7 @@ import calls
 import server/backend { Staff, User }
 import server/private_rows
 import ../share/clashes { Fit }
-import ./state { Car, SavedTimetable, State }
+import ./state { Car, Invitation, SavedTimetable, State }
 
 pub fn own_car(db: State, user: User) -> Car? { db.cars.get(user.id) }
 
@@ -38,6 +38,25 @@ pub fn fit_with(db: State, user: User, neighbor_id: Str) -> Fit? {
   stored = try db.timetables.get(neighbor_id)
   theirs = try stored.read(private_rows.read_as(neighbor_id))
   clashes.fit(mine.timetable, theirs.timetable)
+}
+
+// ## Invitations
+// Only the two at its ends know of one.
+
+pub fn inviters(db: State, user: User) -> List<Text> {
+  db.invitations.all_with_key(it => it.invitee, user.id).keys().map(key => key.0)
+}
+
+pub fn invitees(db: State, user: User) -> List<Text> {
+  db.invitations.all().under(user.id).keys().map(key => key.1)
+}
+
+pub fn invitation_from(db: State, user: User, sender_id: Str) -> Invitation? {
+  db.invitations.get((sender_id, user.id))
+}
+
+pub fn invitation_to(db: State, user: User, invitee_id: Str) -> Invitation? {
+  db.invitations.get((user.id, invitee_id))
 }
 
 // ## The office

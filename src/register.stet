@@ -40,6 +40,8 @@ pub fn take_off(edit db: State, id: Str) {
   var car = db.cars.get(id) else return
   car.standing = :removed
   db.cars.put(id, car)
+  db.drop_invitations(id)
+  if db.pair_of(id) is some((pair_id, _)) { db.pairs.remove(pair_id) }
 }
 
 fn unchanged_car(db: State, secretary: Staff, seen: Seen<Entry>) -> Car {

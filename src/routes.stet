@@ -4,6 +4,7 @@ import server/http
 import ./account
 import ./account_mail
 import ./cars
+import ./invitations
 import ./matches
 import ./people
 import ./register
@@ -22,6 +23,7 @@ pub fn config() -> http.Config {
 pub fn add(edit router: backend.Router) {
   account.add_routes(edit router)
   cars.add_routes(edit router)
+  invitations.add_routes(edit router)
   matches.add_routes(edit router)
   people.add_routes(edit router)
   register.add_routes(edit router)

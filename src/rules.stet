@@ -9,7 +9,7 @@ pub State is saved_state.Stored {
 
   // These say who may change what.
   fn rules(before: State, after: State, edit tx: saved_state.Tx) {
-    State { names, cars, timetables } = after
+    State { names, cars, timetables, invitations, pairs } = after
     is_secretary = tx.role >= Role.secretary.rank()
 
     only_own_name = names.all_changes(before.names, (id, _, _) => id == tx.user_id)
@@ -32,5 +32,51 @@ pub State is saved_state.Stored {
     })
 
     tx.guard_rule("only I can change my timetable", only_own_timetable)
+
+    only_own_invitations = invitations.all_changes(before.invitations, (key, _, invitation) => {
+      invitation is none or key.0 == tx.user_id
+    })
+
+    tx.guard_rule("nobody sends an invitation in my name", only_own_invitations)
+
+    both_agreed = pairs.all_changes(before.pairs, (_, old_pair, new_pair) => {
+      pair = new_pair else return true
+      old_pair == pair or before.is_offered_to(tx.user_id, pair)
+    })
+
+    tx.guard_rule("partners have both agreed to their places", both_agreed)
+
+    only_own_pair = pairs.all_old_rows(before.pairs, pair => pair.has(tx.user_id))
+    tx.guard_rule("only a partner or the secretary changes a pair", only_own_pair or is_secretary)
   }
+
+  // These say how rows agree with each other. A new release also tests them on all the saved rows.
+  fn invariants(before: State, after: State, edit checks: saved_state.Checks) {
+    State { cars, pairs, .. } = after
+
+    one_partner = pairs.all_new_values(
+      before.pairs,
+      pair => (pair.inner, pair.outer),
+      ((inner, outer)) => after.pair_count(inner) <= 1 and after.pair_count(outer) <= 1,
+    )
+    checks.guard_rule("each car has one partner at most", one_partner)
+
+    // This can be broken by saving a pair, or by changing a car.
+    only_approved = pairs.all_new_values(
+      before.pairs,
+      pair => (pair.inner, pair.outer),
+      ((inner, outer)) => after.is_approved(inner) and after.is_approved(outer),
+    )
+      and cars.all_changes(
+        before.cars,
+        (id, _, _) => after.is_approved(id) or after.pair_count(id) == 0,
+      )
+    checks.guard_rule("only approved cars have partners", only_approved)
+  }
+}
+
+// Whether this resident is in the pair, and the other has invited them to park that way round.
+fn State.is_offered_to(self, id: Str, pair: Pair) -> Bool {
+  (id == pair.outer and @invitations.get((pair.inner, id))?.senders_position == :inner)
+    or (id == pair.inner and @invitations.get((pair.outer, id))?.senders_position == :outer)
 }

@@ -8,6 +8,7 @@ import server/private_rows { Private }
 import server/saved_state
 import server/store
 import ../share/car { CarDetails, plate_key }
+import ../share/clashes { Position }
 import ../share/timetable { Timetable }
 import ./roles { Role }
 
@@ -32,11 +33,38 @@ pub CarIndexes is store.Indexes<Text, Car> {
 pub data SavedTimetable { timetable: Timetable, changes: List<Moment> = [] }
   where timetable.problem() is none
 
+// `moves` is the weekly count that the sender saw, and so agreed to.
+pub data Invitation { senders_position: Position, moves: Int }
+
+pub data InvitationIndexes { invitee: store.Index<Text> }
+
+pub InvitationIndexes is store.Indexes<(Text, Text), Invitation> {
+  fn add_keys(edit self, key: (Text, Text), _invitation: Invitation) { @invitee.add(key.1) }
+}
+
+pub data Pair { inner: Text, outer: Text, agreed_at: Moment } where inner != outer
+
+pub fn Pair.has(self, id: Str) -> Bool { @inner == id or @outer == id }
+
+pub data PairIndexes { car: store.Index<Text> }
+
+pub PairIndexes is store.Indexes<Text, Pair> {
+  fn add_keys(edit self, _id: Text, pair: Pair) {
+    @car.add(pair.inner)
+    @car.add(pair.outer)
+  }
+}
+
 // A resident has one car, so a car goes by its owner's account id.
 pub type State {
   pub names: store.Table<Text, UserName> = store.Table(),
   pub cars: store.Table<Text, Car, store.InMemory, CarIndexes> = store.Table(),
   pub timetables: store.Table<Text, Private<SavedTimetable>> = store.Table(),
+
+  // The key is the sender and then the invitee.
+  pub invitations: store.Table<(Text, Text), Invitation, store.InMemory, InvitationIndexes> =
+    store.Table(),
+  pub pairs: store.Table<Text, Pair, store.InMemory, PairIndexes> = store.Table(),
 }
 
 pub State is store.Tables
@@ -46,10 +74,28 @@ pub fn State.obstacle_for(self, id: Str) -> Text? {
   car = @cars.get(id) else return "Register your car first."
   if not @timetables.has(id) { return "Enter your timetable first." }
   if car.standing is not :approved { return "The secretary has to approve your car first." }
+  if @pair_count(id) > 0 { return "You already have a partner." }
   none
 }
 
 pub fn State.is_looking(self, id: Str) -> Bool { @obstacle_for(id) is none }
+
+fn State.is_approved(self, id: Str) -> Bool { @cars.get(id)?.standing == :approved }
+
+fn State.pair_count(self, id: Str) -> Int { @pairs.count_by(it => it.car, id) }
+
+// Returns the pair that this car is in, with its id.
+pub fn State.pair_of(self, id: Str) -> (Text, Pair)? {
+  pair_id = copy try @pairs.all_with_key(it => it.car, id).keys().first()
+  (pair_id, try @pairs.get(pair_id))
+}
+
+// Removes every invitation that this resident has sent or been sent.
+pub fn State.drop_invitations(edit self, id: Str) {
+  keys =
+    @invitations.all().under(id).keys() + @invitations.all_with_key(it => it.invitee, id).keys()
+  for key in keys { @invitations.remove(key) }
+}
 
 pub fn State.check_plate_is_free(self, car_id: Str, plate: Str) {
   if @cars.find(it => it.plate, plate_key(plate)) is some((holder, _)) and holder != car_id {

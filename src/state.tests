@@ -2,12 +2,24 @@
 // rule were weakened or removed.
 import ./cars { car_of }
 
-// Asha and Bina have cars.
+// Asha's car is waiting for approval. Bina has invited Chetan, and Dev has invited Bina, with the
+// sender inside. Dev is already Esha's partner.
 fn sample_state() -> State {
   var sample = State {}
-  for id in ["asha", "bina"] { sample.cars.insert(id, Car { details: car_of(id) }) }
+  sample.cars.insert("asha", Car { details: car_of("asha") })
+  for id in ["bina", "chetan", "dev", "esha"] {
+    sample.cars.insert(id, Car { details: car_of(id), standing: :approved })
+  }
+
+  sample.invitations.insert(("bina", "chetan"), invitation)
+  sample.invitations.insert(("dev", "bina"), invitation)
+  sample.pairs.insert("dev and esha", pair("dev", "esha"))
   sample
 }
+
+const invitation = Invitation { senders_position: :inner, moves: 0 }
+
+fn pair(inner: Str, outer: Str) -> Pair { Pair { inner, outer, agreed_at: Moment.epoch() } }
 
 // Returns the name of the rule that stops `user_id` from making this edit, or none if they may.
 fn broken_rule(user_id: Str, make_edit: fn(edit State)) -> Text? {
@@ -49,4 +61,42 @@ test "only I can change my timetable" {
   expect broken_rule("asha", db => db.timetables.put("asha", ashas)) is none
   expect broken_rule(each("bina", "secretary"), db => db.timetables.put("asha", ashas)) == rule
   expect broken_rule("asha", db => db.timetables.put("asha", binas)) == rule
+}
+
+test "nobody sends an invitation in my name" {
+  expect broken_rule("chetan", db => db.invitations.put(("chetan", "bina"), invitation)) is none
+  expect broken_rule(
+    each("bina", "secretary"),
+    db => db.invitations.put(("chetan", "bina"), invitation),
+  ) == "nobody sends an invitation in my name"
+}
+
+test "partners have both agreed to their places" {
+  rule = "partners have both agreed to their places"
+  expect broken_rule("chetan", db => db.pairs.put("new", pair("bina", "chetan"))) is none
+  expect broken_rule("chetan", db => db.pairs.put("new", pair("chetan", "bina"))) == rule
+  expect broken_rule(each("bina", "secretary"), db => db.pairs.put("new", pair("bina", "chetan")))
+    == rule
+  expect broken_rule("dev", db => db.pairs.put("dev and esha", pair(each("esha", "bina"), "dev")))
+    == rule
+}
+
+test "only a partner or the secretary changes a pair" {
+  expect broken_rule(each("dev", "esha", "secretary"), db => db.pairs.remove("dev and esha"))
+    is none
+  expect broken_rule("bina", db => db.pairs.remove("dev and esha"))
+    == "only a partner or the secretary changes a pair"
+}
+
+test "each car has one partner at most" {
+  expect broken_rule("bina", db => db.pairs.put("new", pair("dev", "bina")))
+    == "each car has one partner at most"
+}
+
+test "only approved cars have partners" {
+  expect broken_rule("dev", db => db.cars.remove("dev")) == "only approved cars have partners"
+  expect broken_rule("chetan", db => {
+    db.cars.remove("chetan")
+    db.pairs.put("new", pair("bina", "chetan"))
+  }) == "only approved cars have partners"
 }

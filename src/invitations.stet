@@ -1,0 +1,83 @@
+// How two neighbors agree: one invites the other, and the other accepts.
+import calls { Seen }
+import server/backend { Now, Tx, User }
+import ../share/clashes { Position }
+import ./access
+import ./matches { Match, Neighbor, match_with }
+import ./state { Invitation, Pair, State }
+
+// An invitation, as the resident at either end sees it. `moves` is the count by today's timetables,
+// and `has_lapsed` says that it's more than the sender agreed to.
+pub data Offer { neighbor: Neighbor, my_position: Position, moves: Int, has_lapsed: Bool }
+
+pub data Offers { received: List<Offer>, sent: List<Offer> }
+
+export query mine(user: User, db: State) -> Offers {
+  Offers {
+    received: access.inviters(db, user).filter_map(id => received_from(db, user, id)),
+    sent: access.invitees(db, user).filter_map(id => sent_to(db, user, id)),
+  }
+}
+
+fn received_from(db: State, user: User, sender_id: Str) -> Offer? {
+  invitation = try access.invitation_from(db, user, sender_id)
+  offer(try match_with(db, user, sender_id), invitation.senders_position.opposite(), invitation)
+}
+
+fn sent_to(db: State, user: User, invitee_id: Str) -> Offer? {
+  invitation = try access.invitation_to(db, user, invitee_id)
+  offer(try match_with(db, user, invitee_id), invitation.senders_position, invitation)
+}
+
+fn offer(found: Match, my_position: Position, invitation: Invitation) -> Offer {
+  moves = found.fit.moves(my_position)
+  Offer { neighbor: found.neighbor, my_position, moves, has_lapsed: moves > invitation.moves }
+}
+
+// Two neighbors have one invitation between them at most, so this replaces any that either sent.
+export mutation invite(user: User, edit db: State, seen: Seen<Match>, my_position: Position) {
+  check_is_looking(db, user)
+  invitee_id = seen.value.neighbor.id
+  found = match_with(db, user, invitee_id)
+    else fail calls.invalid("They're no longer looking for a partner.")
+  seen.check_unchanged(found)
+
+  invitation = Invitation { senders_position: my_position, moves: found.fit.moves(my_position) }
+  db.invitations.remove((invitee_id, user.id))
+  db.invitations.put((user.id, invitee_id), invitation)
+}
+
+// Changes are made one at a time, so of two acceptances that arrive together, the second finds that
+// its invitation has gone.
+export mutation accept(user: User, now: Now, edit db: State, edit tx: Tx, seen: Seen<Offer>) {
+  check_is_looking(db, user)
+  sender_id = seen.value.neighbor.id
+  current = received_from(db, user, sender_id)
+    else fail calls.invalid("That invitation was withdrawn, or its sender has found a partner.")
+  seen.check_unchanged(current)
+  if current.has_lapsed {
+    fail calls.invalid("That's more moves than they agreed to, so send an invitation of your own.")
+  }
+
+  (inner, outer) = if current.my_position is :inner {
+    (user.id, sender_id)
+  } else {
+    (sender_id, user.id)
+  }
+
+  db.pairs.insert(tx.new_id(), Pair { inner, outer, agreed_at: now })
+  db.drop_invitations(inner)
+  db.drop_invitations(outer)
+}
+
+export mutation decline(user: User, edit db: State, sender_id: Text) {
+  db.invitations.remove((sender_id, user.id))
+}
+
+export mutation withdraw(user: User, edit db: State, invitee_id: Text) {
+  db.invitations.remove((user.id, invitee_id))
+}
+
+fn check_is_looking(db: State, user: User) {
+  if db.obstacle_for(user.id) is some(obstacle) { fail calls.invalid(obstacle) }
+}

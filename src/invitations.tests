@@ -1,0 +1,138 @@
+import calls { ExportCall }
+import tasks
+import server/scenarios { TestClient, stored_rows }
+import ../share/timetable { Timetable, weekdays }
+import ./account { joined, signed_in }
+import ./main { play }
+import ./matches { Suggestions, match_of, resident }
+import ./register { entry_of }
+import ./timetables { set_timetable }
+
+pub fn send_invitation(sender: TestClient, name: Str, position: Position = :inner) {
+  sender.send(Server.invitations.invite(Seen.of(match_of(sender, name)), position))
+}
+
+// The call that accepts this sender's invitation, as it is now.
+pub fn acceptance(invitee: TestClient, sender: Str) -> ExportCall<()> {
+  offers = invitee.send(Server.invitations.mine()).received
+  seen = offers.first_where(it => it.neighbor.name == sender) else panic("not invited")
+  Server.invitations.accept(Seen.of(seen))
+}
+
+fn office_worker(name: Str) -> TestClient { resident(name, weekdays("09:00", "17:00")) }
+
+fn has_partner(person: TestClient) -> Bool {
+  person.send(Server.matches.suggestions()).obstacle == "You already have a partner."
+}
+
+fn has_no_offers(person: TestClient) -> Bool {
+  person.send(Server.invitations.mine()) == Offers { received: [], sent: [] }
+}
+
+test "accepting makes partners, who are no longer suggested or invited" with scenarios {
+  play(() => {
+    (asha, bina, chetan) = (office_worker("asha"), office_worker("bina"), office_worker("chetan"))
+    bina_as_she_was = Seen.of(match_of(chetan, "bina"))
+    send_invitation(asha, "bina")
+    send_invitation(asha, "chetan")
+    send_invitation(chetan, "bina")
+    bina.send(acceptance(bina, "asha"))
+
+    expect has_partner(asha) and has_partner(bina) and has_no_offers(chetan)
+    expect chetan.send(Server.matches.suggestions()) == Suggestions {}
+    expect chetan.send(Server.invitations.invite(bina_as_she_was, :inner)) fails e
+      and e.message == "They're no longer looking for a partner."
+    expect stored_rows().count(row => row.table == "invitations") == 0
+  })
+}
+
+test "three neighbors accept one resident's invitations together, and one succeeds" with scenarios {
+  play(() => {
+    (asha, names) = (office_worker("asha"), ["bina", "chetan", "dev"])
+    invitees = names.map(name => office_worker(name))
+    for name in names { send_invitation(asha, name) }
+    accepts = invitees.map(invitee => acceptance(invitee, "asha"))
+    replies = simulate(only: [], () => tasks.map_index(3, i => invitees[i].post_call(accepts[i])))
+
+    expect replies.count(reply => reply.contains("its sender has found a partner")) == 2
+    expect invitees.count(has_partner) == 1 and has_partner(asha)
+  })
+}
+
+test "a resident accepts two invitations together, and gets one partner" with scenarios {
+  play(() => {
+    (asha, senders) = (office_worker("asha"), [office_worker("bina"), office_worker("chetan")])
+    for sender in senders { send_invitation(sender, "asha") }
+    accepts = [acceptance(asha, "bina"), acceptance(asha, "chetan")]
+    replies = simulate(only: [], () => tasks.map_index(2, i => asha.post_call(accepts[i])))
+
+    expect replies.count(reply => reply.contains("You already have a partner.")) == 1
+    expect senders.count(has_partner) == 1
+  })
+}
+
+test "an acceptance is saved once, even if the server crashes or its disk fails" with scenarios {
+  play(() => {
+    (asha, bina) = (office_worker("asha"), office_worker("bina"))
+    send_invitation(asha, "bina")
+    (same_call, accepting) = (bina.with_header("idempotency-key", "k"), acceptance(bina, "asha"))
+    _ = simulate(() => same_call.post_call(accepting))
+    same_call.send(accepting)
+    expect has_partner(asha) and stored_rows().count(row => row.table == "pairs") == 1
+  })
+}
+
+test "only the invitee can accept, and not after a withdrawal or a refusal" with scenarios {
+  play(() => {
+    (asha, bina, chetan) = (office_worker("asha"), office_worker("bina"), office_worker("chetan"))
+    (asha_id, bina_id) = (match_of(bina, "asha").neighbor.id, match_of(asha, "bina").neighbor.id)
+    send_invitation(asha, "bina")
+    accepting = acceptance(bina, "asha")
+    own_offer = Seen.of(asha.send(Server.invitations.mine()).sent[0])
+    expect asha.send(Server.invitations.accept(own_offer)) fails _
+    expect chetan.send(accepting) fails _
+    expect joined("mallory").send(accepting) fails _
+
+    if each(true, false) {
+      asha.send(Server.invitations.withdraw(bina_id))
+    } else {
+      bina.send(Server.invitations.decline(asha_id))
+    }
+
+    expect bina.send(accepting) fails e and e.message.contains("was withdrawn")
+    expect has_no_offers(asha) and not has_partner(asha)
+  })
+}
+
+test "neither neighbor is held to more moves than they saw" with scenarios {
+  play(() => {
+    (asha, bina) = (office_worker("asha"), office_worker("bina"))
+    send_invitation(asha, "bina")
+    (as_first_seen, match_as_first_seen) = (acceptance(bina, "asha"), match_of(asha, "bina"))
+    set_timetable(bina, Timetable {})
+    expect bina.send(as_first_seen) fails e and e.code == "changed_elsewhere"
+    expect asha.send(Server.invitations.invite(Seen.of(match_as_first_seen), :inner)) fails e
+      and e.code == "changed_elsewhere"
+    expect bina.send(acceptance(bina, "asha")) fails e and e.message.contains("more moves")
+
+    // Bina's own invitation takes the place of Asha's.
+    send_invitation(bina, "asha", :inner)
+    expect asha.send(Server.invitations.mine()).sent.is_empty()
+    asha.send(acceptance(asha, "bina"))
+  })
+}
+
+test "a car that's taken off the register loses its invitations and its partner" with scenarios {
+  play(() => {
+    (asha, bina, chetan) = (office_worker("asha"), office_worker("bina"), office_worker("chetan"))
+    office = signed_in("admin")
+    send_invitation(chetan, "bina")
+    office.send(Server.register.remove(Seen.of(entry_of(office, "chetan"))))
+    expect stored_rows().count(row => row.table == "invitations") == 0
+
+    send_invitation(asha, "bina")
+    bina.send(acceptance(bina, "asha"))
+    office.send(Server.register.remove(Seen.of(entry_of(office, "asha"))))
+    expect bina.send(Server.matches.suggestions()) == Suggestions {}
+  })
+}
