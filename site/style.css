@@ -18,6 +18,7 @@
 
 .cards { display: grid; gap: 1rem; grid-template-columns: repeat(auto-fill, minmax(min(18rem, 100%), 1fr)); padding: 0; list-style: none }
 .cards > li { display: grid; gap: 1rem; align-content: space-between; margin: 0 }
+.cards > .received { border-color: var(--ring); background: var(--selected) }
 .moves { font-size: 1.5rem; font-weight: 650; line-height: 1.25 }
 .moves.calm { color: var(--success) }
 .fewest { font-weight: 700 }

@@ -1,6 +1,7 @@
 import calls { ExportCall }
 import tasks
-import server/scenarios { TestClient, stored_rows }
+import test_tabs { css }
+import server/scenarios { TestClient, becomes_true, stored_rows }
 import ../share/timetable { Timetable, weekdays }
 import ./account { joined, signed_in }
 import ./main { play }
@@ -134,5 +135,71 @@ test "a car that's taken off the register loses its invitations and its partner"
     bina.send(acceptance(bina, "asha"))
     office.send(Server.register.remove(Seen.of(entry_of(office, "asha"))))
     expect bina.send(Server.matches.suggestions()) == Suggestions {}
+  })
+}
+
+// ## Through the page
+
+test "a resident invites a neighbor, who sees it from their own side and accepts"
+    with scenarios, test_tabs {
+  play(() => {
+    (asha, bina) = (resident("asha", weekdays("08:00", "19:00")), office_worker("bina"))
+    (ashas, binas) = (asha.open_tab("/partners"), bina.open_tab("/partners"))
+    ashas.click("Invite bina")
+    expect ashas.texts(css(".choice strong")) == ["10 moves a week", "No moves"]
+    ashas.click("Send the invitation")
+    expect ashas.texts(css(".sent small")) == ["No moves with you outside"]
+    expect not ashas.is_visible("Invite bina")
+
+    expect becomes_true(15s, () => binas.is_visible("Accept asha's invitation"))
+    expect binas.has_text(css(".received"), "with you inside.")
+    binas.click("Accept asha's invitation")
+    binas.set_network(each(:ok, :lost_reply(1)))
+    binas.click("Become partners")
+    expect becomes_true(45s, () => ashas.is_visible("You already have a partner."))
+    expect becomes_true(45s, () => binas.address() == "/")
+  })
+}
+
+test "a resident declines one invitation, and withdraws another" with scenarios, test_tabs {
+  play(() => {
+    (asha, bina, chetan) = (office_worker("asha"), office_worker("bina"), office_worker("chetan"))
+    send_invitation(bina, "asha")
+    tab = asha.open_tab("/partners")
+    tab.click("Invite chetan from the list")
+    tab.click(css("input[value=outer]"))
+    tab.click("Send the invitation")
+    expect chetan.send(Server.invitations.mine()).received[0].my_position is :inner
+
+    tab.click("Decline bina's invitation")
+    tab.click("Withdraw the invitation to chetan")
+    expect has_no_offers(bina) and has_no_offers(chetan)
+  })
+}
+
+test "whoever accepts second is told what happened" with scenarios, test_tabs {
+  play(() => {
+    (asha, bina, chetan) = (office_worker("asha"), office_worker("bina"), office_worker("chetan"))
+    for name in ["bina", "chetan"] { send_invitation(asha, name) }
+    tab = chetan.open_tab("/partners")
+    tab.click("Accept asha's invitation")
+    tab.set_network(:late_request(2s))
+    tab.click("Become partners")
+    bina.send(acceptance(bina, "asha"))
+    expect becomes_true(10s, () => tab.has_text(css("body"), "its sender has found a partner"))
+    expect not has_partner(chetan)
+  })
+}
+
+test "a lapsed invitation can't be accepted, but either neighbor can send a new one"
+    with scenarios, test_tabs {
+  play(() => {
+    (asha, bina) = (office_worker("asha"), office_worker("bina"))
+    send_invitation(asha, "bina")
+    set_timetable(bina, weekdays("10:00", "17:00"))
+    (ashas, binas) = (asha.open_tab("/partners"), bina.open_tab("/partners"))
+    expect binas.texts(css(".received .moves")) == ["5 moves a week"]
+    expect not binas.is_visible("Accept asha's invitation") and binas.is_visible("Invite asha")
+    expect ashas.is_visible("Count went up: invite again") and ashas.is_visible("Invite bina")
   })
 }

@@ -1,15 +1,19 @@
 // Where a resident looks for a partner.
 import extra/data_table { DataTable }
 import ../../share/clashes { Fit }
+import ../../src/invitations { Offers }
 import ../../src/matches { Match }
 import ./car_parts { NeighborHeading }
+import ./invite_dialog { InviteButton }
 import ./layout { Shell }
+import ./offers { OfferLists }
 import ./wording { moves_a_week, place }
 
 const cards_shown = 3
 
 view PartnersScreen() at "/partners" in Shell {
   live suggestions = await Server.matches.suggestions()
+  live offers = await Server.invitations.mine()
   live matches = @suggestions.matches
 
   <title>"Find a partner"</title>
@@ -21,6 +25,7 @@ view PartnersScreen() at "/partners" in Shell {
       </p>
     </hgroup>
   </header>
+  <OfferLists offers={@offers}/>
   if @suggestions.obstacle is some(obstacle) {
     <div class="empty"><p>{obstacle}</p><a class="button" href="/">"Go to my bay"</a></div>
   } else if @matches.is_empty() {
@@ -30,25 +35,34 @@ view PartnersScreen() at "/partners" in Shell {
       <h2>"Your calmest partners"</h2>
       <ul class="cards">
         for found in @matches[..min(cards_shown, @matches.size)] key found.neighbor.id {
-          <MatchCard found={found}/>
+          <MatchCard found={found} offers={@offers}/>
         }
       </ul>
     </section>
     <section>
       <h2>"Everyone who is looking"</h2>
-      <MatchTable matches={@matches}/>
+      <MatchTable matches={@matches} offers={@offers}/>
     </section>
   }
 }
 
-view MatchCard(found: Match) {
+view MatchCard(found: Match, offers: Offers) {
   <li class="card match">
     <NeighborHeading neighbor={found.neighbor}/>
     <div>
       <p class="moves" class.calm={found.fewest_moves == 0}>{moves_a_week(found.fewest_moves)}</p>
       <p class="arrangement muted">{arrangement(found.fit)}</p>
     </div>
+    if is_invited(offers, found) {
+      <p class="status success">"Invited"</p>
+    } else {
+      <InviteButton found={found} aria-label="Invite {found.neighbor.name}"/>
+    }
   </li>
+}
+
+fn is_invited(offers: Offers, found: Match) -> Bool {
+  offers.sent.any(offer => offer.neighbor.id == found.neighbor.id and not offer.has_lapsed)
 }
 
 fn arrangement(fit: Fit) -> Text {
@@ -56,13 +70,14 @@ fn arrangement(fit: Fit) -> Text {
   "with you {place(fit.calmest())}. The other way round: {fit.moves(fit.calmest().opposite())}."
 }
 
-view MatchTable(matches: List<Match>) {
+view MatchTable(matches: List<Match>, offers: Offers) {
   live columns = [
     data_table.column("neighbor.name", "Neighbor"),
     data_table.column("neighbor.flat", "Flat"),
     data_table.column("neighbor.model", "Car"),
     data_table.column("fit.as_inner", "Moves, you inside"),
     data_table.column("fit.as_outer", "Moves, you outside"),
+    data_table.actions_column("Invitation", width: 100),
   ]
   live table = data_table.table(matches, found => found.neighbor.id, @columns)
 
@@ -79,6 +94,15 @@ view MatchTable(matches: List<Match>) {
           moves={found.fit.as_outer}
           fewest={found.fewest_moves}
         />
+        "actions" => if is_invited(offers, found) {
+          <span class="status success">"Invited"</span>
+        } else {
+          <InviteButton
+            found={found}
+            class="small"
+            aria-label="Invite {found.neighbor.name} from the list"
+          />
+        }
         else => "{@table.cell_text(found, field)}"
       }
     }

@@ -9,3 +9,5 @@ pub table place(position: Position) -> Str {
   :inner => "inside"
   :outer => "outside"
 }
+
+pub const what_partners_see = "Partners see each other's phone number and plate. Once you have a bay, you'll both see the time of each clash, which is when the inner car leaves or returns."
