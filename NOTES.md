@@ -43,3 +43,5 @@
 - The sender of an invitation chooses who parks inside, and may choose the less calm way.
 - Two neighbors have one invitation between them at most, and a new one from either replaces it. Finding a partner ends all of a resident's other invitations.
 - An invitation can't be accepted while a changed timetable makes its count higher than the sender saw.
+- Pairs queue for a bay in the order that they agreed, but the secretary may give one to any of them. A pair whose bay is taken back has its old place in the queue.
+- Each bay has its own number, and can be deleted only while it's free.

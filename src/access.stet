@@ -4,7 +4,7 @@ import calls
 import server/backend { Staff, User }
 import server/private_rows
 import ../share/clashes { Fit }
-import ./state { Car, Invitation, SavedTimetable, State }
+import ./state { Bay, Car, Invitation, Pair, SavedTimetable, State }
 
 pub fn own_car(db: State, user: User) -> Car? { db.cars.get(user.id) }
 
@@ -65,4 +65,14 @@ pub fn all_cars(db: State, _secretary: Staff) -> List<(Text, Car)> { db.cars.all
 
 pub fn any_car(db: State, _secretary: Staff, id: Str) -> Car {
   db.cars.get(id) else fail calls.not_found("That car has been withdrawn by its owner.")
+}
+
+pub fn all_bays(db: State, _secretary: Staff) -> List<(Text, Bay)> { db.bays.all().to_list() }
+
+pub fn any_bay(db: State, _secretary: Staff, id: Str) -> Bay {
+  db.bays.get(id) else fail calls.not_found("That bay has been deleted.")
+}
+
+pub fn any_pair(db: State, _secretary: Staff, id: Str) -> Pair {
+  db.pairs.get(id) else fail calls.not_found("Those two are no longer partners.")
 }

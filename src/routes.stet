@@ -3,6 +3,7 @@ import server/backend
 import server/http
 import ./account
 import ./account_mail
+import ./bays
 import ./cars
 import ./invitations
 import ./matches
@@ -22,6 +23,7 @@ pub fn config() -> http.Config {
 // A file's add_routes serves its queries and mutations.
 pub fn add(edit router: backend.Router) {
   account.add_routes(edit router)
+  bays.add_routes(edit router)
   cars.add_routes(edit router)
   invitations.add_routes(edit router)
   matches.add_routes(edit router)

@@ -9,7 +9,7 @@ pub State is saved_state.Stored {
 
   // These say who may change what.
   fn rules(before: State, after: State, edit tx: saved_state.Tx) {
-    State { names, cars, timetables, invitations, pairs } = after
+    State { names, cars, timetables, invitations, pairs, bays } = after
     is_secretary = tx.role >= Role.secretary.rank()
 
     only_own_name = names.all_changes(before.names, (id, _, _) => id == tx.user_id)
@@ -41,18 +41,26 @@ pub State is saved_state.Stored {
 
     both_agreed = pairs.all_changes(before.pairs, (_, old_pair, new_pair) => {
       pair = new_pair else return true
-      old_pair == pair or before.is_offered_to(tx.user_id, pair)
+      (old_pair?.inner == pair.inner and old_pair?.outer == pair.outer)
+        or before.is_offered_to(tx.user_id, pair)
     })
 
     tx.guard_rule("partners have both agreed to their places", both_agreed)
 
     only_own_pair = pairs.all_old_rows(before.pairs, pair => pair.has(tx.user_id))
     tx.guard_rule("only a partner or the secretary changes a pair", only_own_pair or is_secretary)
+
+    bays_are_untouched = bays.all_changes(before.bays, (_, _, _) => false)
+      and pairs.all_changes(before.pairs, (_, old_pair, new_pair) => {
+        new_pair is none or new_pair?.bay_id == old_pair?.bay_id
+      })
+
+    tx.guard_rule("only the secretary gives out bays", bays_are_untouched or is_secretary)
   }
 
   // These say how rows agree with each other. A new release also tests them on all the saved rows.
   fn invariants(before: State, after: State, edit checks: saved_state.Checks) {
-    State { cars, pairs, .. } = after
+    State { cars, pairs, bays, .. } = after
 
     one_partner = pairs.all_new_values(
       before.pairs,
@@ -72,6 +80,26 @@ pub State is saved_state.Stored {
         (id, _, _) => after.is_approved(id) or after.pair_count(id) == 0,
       )
     checks.guard_rule("only approved cars have partners", only_approved)
+
+    one_pair = pairs.all_new_values(
+      before.pairs,
+      pair => pair.bay_id,
+      given => {
+        bay_id = given else return true
+        after.tenant_count(bay_id) <= 1
+      },
+    )
+    checks.guard_rule("no bay is given to two pairs", one_pair)
+
+    bay_exists = pairs.all_new_values(
+      before.pairs,
+      pair => pair.bay_id,
+      given => {
+        bay_id = given else return true
+        bays.has(bay_id)
+      },
+    ) and bays.all_changes(before.bays, (id, _, _) => bays.has(id) or after.tenant_count(id) == 0)
+    checks.guard_rule("a pair's bay exists", bay_exists)
   }
 }
 

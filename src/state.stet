@@ -3,6 +3,7 @@
 part rules
 
 import calls
+import unicode
 import server/members
 import server/private_rows { Private }
 import server/saved_state
@@ -42,17 +43,34 @@ pub InvitationIndexes is store.Indexes<(Text, Text), Invitation> {
   fn add_keys(edit self, key: (Text, Text), _invitation: Invitation) { @invitee.add(key.1) }
 }
 
-pub data Pair { inner: Text, outer: Text, agreed_at: Moment } where inner != outer
+pub data Pair { inner: Text, outer: Text, agreed_at: Moment, bay_id: Text? = none }
+  where inner != outer
 
 pub fn Pair.has(self, id: Str) -> Bool { @inner == id or @outer == id }
 
-pub data PairIndexes { car: store.Index<Text> }
+pub data PairIndexes { car: store.Index<Text>, bay: store.Index<Text> }
 
 pub PairIndexes is store.Indexes<Text, Pair> {
   fn add_keys(edit self, _id: Text, pair: Pair) {
     @car.add(pair.inner)
     @car.add(pair.outer)
+    if pair.bay_id is some(bay_id) { @bay.add(bay_id) }
   }
+}
+
+pub type BayName = Text
+  where not it.is_blank() and it.char_count() <= 12, "Enter a number of up to 12 characters."
+
+pub type Location = Text where it.char_count() <= 60, "Keep this to 60 characters."
+
+pub data Bay { name: BayName, location: Location }
+
+pub fn bay_key(name: Str) -> Text { unicode.name_key(name) }
+
+pub data BayIndexes { name: store.Index<Text> }
+
+pub BayIndexes is store.Indexes<Text, Bay> {
+  fn add_keys(edit self, _id: Text, bay: Bay) { @name.add_unique(bay_key(bay.name)) }
 }
 
 // A resident has one car, so a car goes by its owner's account id.
@@ -65,6 +83,7 @@ pub type State {
   pub invitations: store.Table<(Text, Text), Invitation, store.InMemory, InvitationIndexes> =
     store.Table(),
   pub pairs: store.Table<Text, Pair, store.InMemory, PairIndexes> = store.Table(),
+  pub bays: store.Table<Text, Bay, store.InMemory, BayIndexes> = store.Table(),
 }
 
 pub State is store.Tables
@@ -88,6 +107,23 @@ fn State.pair_count(self, id: Str) -> Int { @pairs.count_by(it => it.car, id) }
 pub fn State.pair_of(self, id: Str) -> (Text, Pair)? {
   pair_id = copy try @pairs.all_with_key(it => it.car, id).keys().first()
   (pair_id, try @pairs.get(pair_id))
+}
+
+pub fn State.partners_car(self, id: Str) -> Car {
+  @cars.get(id) else panic("only approved cars have partners")
+}
+
+pub fn State.tenant_count(self, bay_id: Str) -> Int { @pairs.count_by(it => it.bay, bay_id) }
+
+// Returns the pair that has this bay, with its id.
+pub fn State.pair_in(self, bay_id: Str) -> (Text, Pair)? {
+  pair_id = copy try @pairs.all_with_key(it => it.bay, bay_id).keys().first()
+  (pair_id, try @pairs.get(pair_id))
+}
+
+// The pairs that have no bay, in the order that they agreed, which is that of their ids.
+pub fn State.queue(self) -> List<(Text, Pair)> {
+  @pairs.all().to_list().filter(((_, pair)) => pair.bay_id is none)
 }
 
 // Removes every invitation that this resident has sent or been sent.

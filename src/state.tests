@@ -3,23 +3,28 @@
 import ./cars { car_of }
 
 // Asha's car is waiting for approval. Bina has invited Chetan, and Dev has invited Bina, with the
-// sender inside. Dev is already Esha's partner.
+// sender inside. Dev is already Esha's partner, in bay 1. Farah and Gita are waiting, and bay 2 is
+// free.
 fn sample_state() -> State {
   var sample = State {}
   sample.cars.insert("asha", Car { details: car_of("asha") })
-  for id in ["bina", "chetan", "dev", "esha"] {
+  for id in ["bina", "chetan", "dev", "esha", "farah", "gita"] {
     sample.cars.insert(id, Car { details: car_of(id), standing: :approved })
   }
 
   sample.invitations.insert(("bina", "chetan"), invitation)
   sample.invitations.insert(("dev", "bina"), invitation)
-  sample.pairs.insert("dev and esha", pair("dev", "esha"))
+  sample.pairs.insert("dev and esha", pair("dev", "esha", bay_id: "1"))
+  sample.pairs.insert("farah and gita", pair("farah", "gita"))
+  for name in ["1", "2"] { sample.bays.insert(name, Bay { name, location: "" }) }
   sample
 }
 
 const invitation = Invitation { senders_position: :inner, moves: 0 }
 
-fn pair(inner: Str, outer: Str) -> Pair { Pair { inner, outer, agreed_at: Moment.epoch() } }
+fn pair(inner: Str, outer: Str, bay_id: Text? = none) -> Pair {
+  Pair { inner, outer, agreed_at: Moment.epoch(), bay_id }
+}
 
 // Returns the name of the rule that stops `user_id` from making this edit, or none if they may.
 fn broken_rule(user_id: Str, make_edit: fn(edit State)) -> Text? {
@@ -99,4 +104,27 @@ test "only approved cars have partners" {
     db.cars.remove("chetan")
     db.pairs.put("new", pair("bina", "chetan"))
   }) == "only approved cars have partners"
+}
+
+fn move_farah_and_gita(edit db: State, bay_id: Text) {
+  db.pairs.put("farah and gita", pair("farah", "gita", bay_id: bay_id))
+}
+
+test "only the secretary gives out bays" {
+  rule = "only the secretary gives out bays"
+  expect broken_rule("secretary", db => move_farah_and_gita(edit db, "2")) is none
+  expect broken_rule("farah", db => move_farah_and_gita(edit db, "2")) == rule
+  expect broken_rule("chetan", db => db.pairs.put("new", pair("bina", "chetan", bay_id: "2")))
+    == rule
+  expect broken_rule("farah", db => db.bays.remove("2")) == rule
+}
+
+test "no bay is given to two pairs" {
+  expect broken_rule("secretary", db => move_farah_and_gita(edit db, "1"))
+    == "no bay is given to two pairs"
+}
+
+test "a pair's bay exists" {
+  expect broken_rule("secretary", db => move_farah_and_gita(edit db, "3")) == "a pair's bay exists"
+  expect broken_rule("secretary", db => db.bays.remove("1")) == "a pair's bay exists"
 }

@@ -4,6 +4,7 @@ import calls { CallError }
 import site
 import ./layout { Layout }
 import ./account_screen
+import ./bays_screen
 import ./car_screen
 import ./home_screen
 import ./partners_screen

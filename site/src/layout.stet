@@ -47,7 +47,7 @@ pub view Shell(children: view()) in Layout {
         </a>
         <a href="/car" aria-current={current_if("car")}><Icon name={icons.car_front}/>"My car"</a>
         if @is_secretary {
-          <a href="/office/cars" aria-current={current_if("office")}>
+          <a href="/office" aria-current={current_if("office")}>
             <Icon name={icons.clipboard_list}/>
             "Office"
           </a>

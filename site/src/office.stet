@@ -4,12 +4,13 @@ import widgets/tabs
 import ./layout { Shell }
 
 table Desk | label: Str | address: Href {
+  bays     | "Bays"     | "/office"
   cars     | "Cars"     | "/office/cars"
   people   | "Accounts" | "/office/people"
 }
 
 pub view Office(children: view()) in Shell {
-  live desk = Desk.from_name(router.segments().get(1) else "") else :cars
+  live desk = Desk.from_name(router.segments().get(1) else "") else :bays
 
   <h1>"Secretary's office"</h1>
   <tabs.Tabs
