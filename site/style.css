@@ -16,6 +16,7 @@
 .short-form { max-width: 38rem }
 .field-pairs { display: grid; gap: 1rem; align-items: start; grid-template-columns: repeat(auto-fill, minmax(13rem, 1fr)) }
 
+.halves { display: grid; gap: 1rem; align-items: start; grid-template-columns: repeat(auto-fit, minmax(min(22rem, 100%), 1fr)) }
 .cards { display: grid; gap: 1rem; grid-template-columns: repeat(auto-fill, minmax(min(18rem, 100%), 1fr)); padding: 0; list-style: none }
 .cards > li { display: grid; gap: 1rem; align-content: space-between; margin: 0 }
 .cards > .received { border-color: var(--ring); background: var(--selected) }

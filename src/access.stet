@@ -3,7 +3,7 @@
 import calls
 import server/backend { Staff, User }
 import server/private_rows
-import ../share/clashes { Fit }
+import ../share/clashes { Fit, Movement }
 import ./state { Bay, Car, Invitation, Pair, SavedTimetable, State }
 
 pub fn own_car(db: State, user: User) -> Car? { db.cars.get(user.id) }
@@ -16,6 +16,8 @@ pub fn neighbors_car(db: State, user: User, neighbor_id: Str) -> Car? {
 fn are_both_looking(db: State, id: Str, other_id: Str) -> Bool {
   id != other_id and db.is_looking(id) and db.is_looking(other_id)
 }
+
+pub fn own_pair(db: State, user: User) -> (Text, Pair)? { db.pair_of(user.id) }
 
 // ## Timetables
 // The claim in main.stet keeps all other code from looking inside one.
@@ -38,6 +40,27 @@ pub fn fit_with(db: State, user: User, neighbor_id: Str) -> Fit? {
   stored = try db.timetables.get(neighbor_id)
   theirs = try stored.read(private_rows.read_as(neighbor_id))
   clashes.fit(mine.timetable, theirs.timetable)
+}
+
+pub data SharedWeek { fit: Fit, clashes: List<Movement> }
+
+// Partners see their two counts, and once they have a bay, the times when they clash.
+pub fn shared_week(db: State, user: User, pair_id: Str) -> SharedWeek? {
+  claim if result is some(shared) {
+    db.pairs.row(pair_id) is some(ours)
+      and (ours.inner == user.id or ours.outer == user.id)
+      and (ours.bay_id is not none or shared.clashes.is_empty())
+  }
+
+  pair = try db.pairs.get(pair_id)
+  if not pair.has(user.id) { return none }
+  (inner_row, outer_row) = (try db.timetables.get(pair.inner), try db.timetables.get(pair.outer))
+  inner = (try inner_row.read(private_rows.read_as(pair.inner))).timetable
+  outer = (try outer_row.read(private_rows.read_as(pair.outer))).timetable
+  SharedWeek {
+    fit: if user.id == pair.inner { clashes.fit(inner, outer) } else { clashes.fit(outer, inner) },
+    clashes: if pair.bay_id is none { [] } else { clashes.between(inner, outer) },
+  }
 }
 
 // ## Invitations

@@ -18,7 +18,11 @@ import ./routes
 import ./state { database }
 
 // Only these functions can look inside a saved timetable.
-claim never uses private_rows.read_as except [access.own_timetable, access.fit_with]
+claim never uses private_rows.read_as except [
+  access.own_timetable,
+  access.fit_with,
+  access.shared_week,
+]
 
 fn main() {
   system.private_file_modes()  // so that this machine's other users can't read what it saves

@@ -7,6 +7,7 @@ import ./bays
 import ./cars
 import ./invitations
 import ./matches
+import ./partnership
 import ./people
 import ./register
 import ./reset
@@ -27,6 +28,7 @@ pub fn add(edit router: backend.Router) {
   cars.add_routes(edit router)
   invitations.add_routes(edit router)
   matches.add_routes(edit router)
+  partnership.add_routes(edit router)
   people.add_routes(edit router)
   register.add_routes(edit router)
   reset.add_routes(edit router)

@@ -48,6 +48,14 @@ pub data Pair { inner: Text, outer: Text, agreed_at: Moment, bay_id: Text? = non
 
 pub fn Pair.has(self, id: Str) -> Bool { @inner == id or @outer == id }
 
+pub fn Pair.partner_of(self, id: Str) -> Str {
+  if id == @inner { @outer } else { @inner }
+}
+
+pub fn Pair.position_of(self, id: Str) -> Position {
+  if id == @inner { :inner } else { :outer }
+}
+
 pub data PairIndexes { car: store.Index<Text>, bay: store.Index<Text> }
 
 pub PairIndexes is store.Indexes<Text, Pair> {

@@ -3,6 +3,10 @@
   background: linear-gradient(to right, var(--background) 1px, transparent 1px) 0 0 / 25% 100%, var(--accent);
 }
 .away { position: absolute; inset-block: 0; min-width: 2px; border-radius: 5px; background: var(--chart-1) }
+.mark {
+  position: absolute; inset-block: -.2rem; width: .35rem; translate: -50%;
+  border-radius: 1rem; background: var(--destructive); outline: 2px solid var(--card);
+}
 
 .hour-scale { display: grid; grid-template-columns: repeat(4, 1fr); font-size: .75rem; color: var(--muted-foreground) }
 
@@ -10,3 +14,4 @@
 .key { display: flex; align-items: center; gap: .4rem }
 .key::before { content: ""; width: .8rem; height: .8rem; border-radius: 3px; background: var(--accent) }
 .key.out::before { background: var(--chart-1) }
+.key.clashing::before { width: .35rem; height: 1rem; background: var(--destructive) }

@@ -26,7 +26,8 @@ fn describe(spans: [Span]) -> Text {
 
 fn percent_of_day(minutes: Int) -> F64 { F64(minutes) * 100.0 / F64(minutes_a_day) }
 
-pub view DayBar(timetable: Timetable, day: Day) {
+// `marks` has the times of the day's clashes, in minutes from its midnight.
+pub view DayBar(timetable: Timetable, day: Day, marks: List<Int> = []) {
   live spans = spans_on(timetable, day)
 
   <div class="day-bar" data-day={day.name} role="img" aria-label="{day.label}: {describe(@spans)}">
@@ -36,6 +37,9 @@ pub view DayBar(timetable: Timetable, day: Day) {
         style.left="{percent_of_day(span.from)}%"
         style.width="{percent_of_day(span.to - span.from)}%"
       ></span>
+    }
+    for mark in marks {
+      <span class="mark" style.left="{percent_of_day(mark)}%"></span>
     }
   </div>
 }
@@ -49,9 +53,10 @@ pub view HourScale() {
   </div>
 }
 
-pub view Legend() {
+pub view Legend(has_clashes: Bool = false) {
   <p class="legend">
-    <span class="key parked">"Parked"</span>
-    <span class="key out">"Out"</span>
+    <span class="key parked">"You're parked"</span>
+    <span class="key out">"You're out"</span>
+    if has_clashes { <span class="key clashing">"Clash"</span> }
   </p>
 }

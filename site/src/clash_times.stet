@@ -1,0 +1,86 @@
+// The times when a clash remains: the next one, and the whole week's.
+import icons { Icon }
+import ../../share/clashes { Movement, Position }
+import ../../share/timetable { Timetable }
+import ../../share/week {
+  Day, WeekMinute, clock_text, day_of, in_delhi, minutes_a_day, minutes_until,
+}
+import ./week_chart { DayBar, HourScale, Legend }
+
+pub view NextClash(clashes: List<Movement>, my_position: Position, partner: Str) {
+  var now = in_delhi(Clock.now())
+  live next = clashes.min_by(clash => minutes_until(@now, clash.at))
+
+  task keep_time {
+    loop {
+      await sleep(20s)
+      @now = in_delhi(Clock.now())
+    }
+  }
+
+  if @next is some(clash) {
+    <div class="next-clash">
+      <Icon name={icons.alarm_clock}/>
+      <div>
+        <small>"Next clash"</small>
+        <strong>"{day_from(@now, clash.at)} at {clock_text(clash.at)}"</strong>
+        <p>"{what_happens(clash, my_position, partner)}, so {who_moves(my_position, partner)}."</p>
+      </div>
+    </div>
+  } else {
+    <div class="next-clash none">
+      <Icon name={icons.circle_check}/>
+      <div>
+        <strong>"Nose to tail, all week"</strong>
+        <p>"In a usual week, neither of you has to move a car for the other."</p>
+      </div>
+    </div>
+  }
+}
+
+fn day_from(now: WeekMinute, at: WeekMinute) -> Text {
+  match (now % minutes_a_day + minutes_until(now, at)) / minutes_a_day {
+    0 => "Today"
+    1 => "Tomorrow"
+    7 => "Next {day_of(at).label}"
+    else => day_of(at).label
+  }
+}
+
+fn what_happens(clash: Movement, my_position: Position, partner: Str) -> Text {
+  match (my_position, clash.direction) {
+    (:inner, :leaving) => "You leave"
+    (:inner, :returning) => "You return"
+    (:outer, :leaving) => "{partner} leaves"
+    (:outer, :returning) => "{partner} returns"
+  }
+}
+
+fn who_moves(my_position: Position, partner: Str) -> Text {
+  if my_position is :inner { "{partner}'s car has to be moved" } else { "your car has to be moved" }
+}
+
+// Marks the clashes on the resident's own timetable.
+pub view ClashWeek(clashes: List<Movement>, mine: Timetable, my_position: Position, partner: Str) {
+  <div class="clash-week">
+    <div class="day heading"><div class="bar"><HourScale/></div></div>
+    for day in Day.all {
+      todays = clashes.filter(clash => day_of(clash.at) == day)
+      <div class="day">
+        <strong>{day.short}</strong>
+        <div class="bar">
+          <DayBar timetable={mine} day={day} marks={todays.map(clash => clash.at % minutes_a_day)}/>
+        </div>
+        <ul aria-label="Clashes on {day.label}">
+          for clash in todays key clash.at {
+            <li class="clash">
+              <b>{clock_text(clash.at)}</b>
+              " {what_happens(clash, my_position, partner)}"
+            </li>
+          }
+        </ul>
+      </div>
+    }
+  </div>
+  <Legend has_clashes={not clashes.is_empty()}/>
+}

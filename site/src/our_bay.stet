@@ -1,0 +1,73 @@
+// The first screen, for a resident who has a partner.
+import icons { Icon }
+import ../../share/clashes { Position }
+import ../../share/timetable { Timetable }
+import ../../src/partnership { Partnership }
+import ./bay_drawing { BayDrawing, Occupant }
+import ./car_parts { NumberPlate }
+import ./clash_times { ClashWeek, NextClash }
+import ./wording { moves_a_week, place }
+
+pub view OurBay(ours: Partnership, timetable: Timetable) {
+  live partner = ours.partner.name
+  live moves = ours.fit.moves(ours.my_position)
+
+  <header><hgroup><Heading ours={ours}/></hgroup></header>
+  if ours.parking is :given(bay) {
+    <NextClash clashes={bay.clashes} my_position={ours.my_position} partner={@partner}/>
+  }
+  <div class="halves">
+    <div class="card stack">
+      <h2>"You park {place(ours.my_position)}"</h2>
+      <BayDrawing inner={occupant(ours, :inner)} outer={occupant(ours, :outer)}/>
+      <Contact ours={ours}/>
+    </div>
+    <div class="card stack">
+      <h2 class="moves" class.calm={@moves == 0}>{moves_a_week(@moves)}</h2>
+      if ours.parking is :given(bay) {
+        <ClashWeek
+          clashes={bay.clashes}
+          mine={timetable}
+          my_position={ours.my_position}
+          partner={@partner}
+        />
+      } else {
+        <p class="muted">"You'll both see the time of any clash here, once you have a bay."</p>
+      }
+    </div>
+  </div>
+}
+
+view Heading(ours: Partnership) {
+  match ours.parking {
+    :given(bay) => {
+      <h1>"Bay {bay.name}"</h1>
+      if not bay.location.is_blank() { <p>{bay.location}</p> }
+    }
+    :queued(number) => {
+      <h1>"You and {ours.partner.name} are waiting for a bay"</h1>
+      <p>"You're number {number} in the secretary's queue."</p>
+    }
+  }
+}
+
+fn occupant(ours: Partnership, position: Position) -> Occupant {
+  if position == ours.my_position {
+    Occupant { name: "You", detail: ours.me.model, color: ours.me.color }
+  } else {
+    Occupant { name: ours.partner.name, detail: ours.partner.model, color: ours.partner.color }
+  }
+}
+
+view Contact(ours: Partnership) {
+  <div class="contact">
+    <div>
+      <p>"{ours.partner.name}, {ours.partner.flat}"</p>
+      <NumberPlate plate={ours.partners_plate}/>
+    </div>
+    <a class="button" href="tel:{ours.partners_phone.replace(" ", "")}">
+      <Icon name={icons.phone}/>
+      {ours.partners_phone}
+    </a>
+  </div>
+}
