@@ -1,7 +1,8 @@
-import test_tabs { BrowserTab, css }
-import server/scenarios { TestClient, anonymous }
-import ./account { joined }
+import test_tabs { BrowserTab, css, open_tab }
+import server/scenarios { TestClient, anonymous, becomes_true }
+import ./account { join_by_form, joined, signed_in }
 import ./main { play }
+import ./register { approve_car }
 
 // Every detail depends on the name, so that a test notices if it's shown the wrong person's.
 pub fn car_of(name: Str) -> CarDetails {
@@ -50,5 +51,25 @@ test "a resident has one car, and a visitor has none" with scenarios {
     add_car(asha, "asha")
     expect add_car(asha, "other") fails e and e.message == "You've already registered a car."
     expect add_car(anonymous(), "other") fails e and e.kind is :signed_out
+  })
+}
+
+test "a newcomer is led through the steps to finding a partner" with scenarios, test_tabs {
+  play(() => {
+    (tab, done) = (open_tab("/"), css(".step.done h3"))
+    join_by_form(tab, "asha")
+    expect tab.texts(done).is_empty()
+    tab.click("Register my car")
+    fill_in_car(tab, "DL 3C AB 1234")
+    tab.click("Register my car")
+    expect tab.texts(done) == ["Register your car"]
+
+    tab.click("Enter my week")
+    tab.click("Save my timetable")
+    expect tab.texts(done) == ["Register your car", "Enter your usual week"]
+    expect not tab.is_visible("See my calmest partners")
+    approve_car(signed_in("admin"), "asha")
+    expect becomes_true(15s, () => tab.is_visible("See my calmest partners"))
+    expect tab.count(done) == 3
   })
 }

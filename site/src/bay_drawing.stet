@@ -28,3 +28,10 @@ view Place(label: Str, occupant: Occupant?) {
     </p>
   </div>
 }
+
+pub view ExampleBay() {
+  <BayDrawing
+    inner={Occupant { name: "Out 9:30 to 5", detail: "Leaves last, returns first", color: :white }}
+    outer={Occupant { name: "Out 8 to 7", detail: "Leaves first, returns last", color: :red }}
+  />
+}
