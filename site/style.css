@@ -4,12 +4,14 @@
 @palette { color: #17694a; gray: warm }
 
 :root {
+  --font-size: 15px;
   --radius: 10px;
   --curb-yellow: #f2c230;
   --asphalt: #3b3f44;
 }
 
 .account-link { display: flex; align-items: center; gap: .5rem; color: inherit; text-decoration: none }
+main.flow > section { border-block-start: 0; padding-block-start: 0 }
 .desk > h2:not(:first-child) { margin-block-start: 1.5rem }
 .row.buttons { --gap: .35rem; flex: none }
 .list:empty { display: none }
@@ -20,6 +22,7 @@
 .cards { display: grid; gap: 1rem; grid-template-columns: repeat(auto-fill, minmax(min(18rem, 100%), 1fr)); padding: 0; list-style: none }
 .cards > li { display: grid; gap: 1rem; align-content: space-between; margin: 0 }
 .cards > .received { border-color: var(--ring); background: var(--selected) }
+.cards :is(h3, p), .cards :is(h3, p) + p { margin: 0 }
 .moves { font-size: 1.5rem; font-weight: 650; line-height: 1.25 }
 .moves.calm { color: var(--success) }
 .fewest { font-weight: 700 }

@@ -153,6 +153,7 @@ test "a resident invites a neighbor, who sees it from their own side and accepts
 
     expect becomes_true(15s, () => binas.is_visible("Accept asha's invitation"))
     expect binas.has_text(css(".received"), "with you inside.")
+    expect binas.texts(css(".match .status")) == ["Invited you"]
     binas.click("Accept asha's invitation")
     binas.set_network(each(:ok, :lost_reply(1)))
     binas.click("Become partners")

@@ -1,7 +1,7 @@
 .bay { display: grid; grid-template: auto auto / 1fr 1fr 10%; row-gap: .6rem }
 .place { display: grid; grid-row: 1 / 3; grid-template-rows: subgrid; min-width: 0 }
 .ground {
-  display: grid; place-items: center; aspect-ratio: 5 / 3; padding-inline: 7%;
+  display: grid; place-items: center; aspect-ratio: 5 / 3; padding-inline: 9%;
   background: var(--asphalt); border-block: 3px solid var(--curb-yellow);
 }
 

@@ -9,7 +9,7 @@
 .car { display: block; width: 100% }
 .body { stroke: #8888; stroke-width: 1.2 }
 .trim { fill: #70757b }
-.glass { fill: #1c2b36; stroke: #fff3; stroke-width: .6 }
+.glass { fill: #23384a; stroke: #fff6; stroke-width: .8 }
 .headlights, .taillights { fill: none; stroke-width: 3; stroke-linecap: round }
 .headlights { stroke: #ffe9a3 }
 .taillights { stroke: #a81f1f }

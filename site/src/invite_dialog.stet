@@ -29,8 +29,8 @@ pub view InviteButton(found: Match, ...button) {
         </fieldset>
         <p class="muted">{what_partners_see}</p>
         <footer>
-          <button class="primary">"Send the invitation"</button>
           <button type="button" on.click={@is_open = false}>"Cancel"</button>
+          <button class="primary">"Send the invitation"</button>
         </footer>
       </form>
     </dialog.Dialog>

@@ -1,7 +1,7 @@
 // Where a resident looks for a partner.
 import extra/data_table { DataTable }
 import ../../share/clashes { Fit }
-import ../../src/invitations { Offers }
+import ../../src/invitations { Offer, Offers }
 import ../../src/matches { Match }
 import ./car_parts { NeighborHeading }
 import ./invite_dialog { InviteButton }
@@ -53,16 +53,22 @@ view MatchCard(found: Match, offers: Offers) {
       <p class="moves" class.calm={found.fewest_moves == 0}>{moves_a_week(found.fewest_moves)}</p>
       <p class="arrangement muted">{arrangement(found.fit)}</p>
     </div>
-    if is_invited(offers, found) {
-      <p class="status success">"Invited"</p>
-    } else {
-      <InviteButton found={found} aria-label="Invite {found.neighbor.name}"/>
-    }
+    <NextStep found={found} offers={offers} aria-label="Invite {found.neighbor.name}"/>
   </li>
 }
 
-fn is_invited(offers: Offers, found: Match) -> Bool {
-  offers.sent.any(offer => offer.neighbor.id == found.neighbor.id and not offer.has_lapsed)
+view NextStep(found: Match, offers: Offers, ...button) {
+  if has_open_offer(offers.sent, found) {
+    <span class="status success">"Invited"</span>
+  } else if has_open_offer(offers.received, found) {
+    <span class="status success">"Invited you"</span>
+  } else {
+    <InviteButton found={found} .../>
+  }
+}
+
+fn has_open_offer(offers: [Offer], found: Match) -> Bool {
+  offers.any(offer => offer.neighbor.id == found.neighbor.id and not offer.has_lapsed)
 }
 
 fn arrangement(fit: Fit) -> Text {
@@ -77,7 +83,7 @@ view MatchTable(matches: List<Match>, offers: Offers) {
     data_table.column("neighbor.model", "Car"),
     data_table.column("fit.as_inner", "Moves, you inside"),
     data_table.column("fit.as_outer", "Moves, you outside"),
-    data_table.actions_column("Invitation", width: 100),
+    data_table.actions_column("Invitation", width: 130),
   ]
   live table = data_table.table(matches, found => found.neighbor.id, @columns)
 
@@ -94,15 +100,12 @@ view MatchTable(matches: List<Match>, offers: Offers) {
           moves={found.fit.as_outer}
           fewest={found.fewest_moves}
         />
-        "actions" => if is_invited(offers, found) {
-          <span class="status success">"Invited"</span>
-        } else {
-          <InviteButton
-            found={found}
-            class="small"
-            aria-label="Invite {found.neighbor.name} from the list"
-          />
-        }
+        "actions" => <NextStep
+          found={found}
+          offers={offers}
+          class="small"
+          aria-label="Invite {found.neighbor.name} from the list"
+        />
         else => "{@table.cell_text(found, field)}"
       }
     }

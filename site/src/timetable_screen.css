@@ -1,5 +1,6 @@
+form, .alert { max-width: none }
 .day {
-  display: grid; grid-template-columns: 6.5rem 21rem auto 1fr; align-items: center; gap: .5rem 1rem;
+  display: grid; grid-template-columns: 6.5rem 25rem 5rem 1fr; align-items: center; gap: .5rem 1rem;
   min-height: 3.4rem; padding-block: .5rem; border-block-start: 1px solid var(--border);
 }
 .day.heading { min-height: 0; padding-block-start: 0; border: 0 }
@@ -8,7 +9,7 @@
 .trips { display: grid; gap: .4rem }
 .trip { display: flex; flex-wrap: wrap; align-items: center; gap: .25rem .5rem }
 
-@media (max-width: 52rem) {
+@media (max-width: 62rem) {
   .day { grid-template-columns: 1fr auto }
   .day > button { grid-area: 1 / 2 }
   .trips, .bar, .day.heading > :global(.legend) { grid-column: 1 / -1 }

@@ -42,11 +42,11 @@ view TimetableScreen() at "/timetable" in Shell {
       for day in Day.all { <DayEditor day={day} week={edit @draft}/> }
     </div>
     <footer>
-      <button class="primary">"Save my timetable"</button>
       <button type="button" on.click={@draft.set(with_monday_copied(typed(@draft)))}>
         <Icon name={icons.copy_plus}/>
         "Copy Monday to Tue–Fri"
       </button>
+      <button class="primary">"Save my timetable"</button>
     </footer>
   </form>
 }

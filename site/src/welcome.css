@@ -5,5 +5,5 @@
 }
 .pitch { display: grid; gap: 1.25rem }
 .name { display: flex; align-items: center; gap: .5rem; font-weight: 650; color: var(--primary-text) }
-h1 { font-size: clamp(1.75rem, 4vw, 2.6rem); line-height: 1.15 }
-.muted { font-size: 1.05rem }
+h1 { margin: 0; font-size: clamp(1.75rem, 4vw, 2.6rem); line-height: 1.15 }
+.muted { margin: 0; font-size: 1.05rem }
