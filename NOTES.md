@@ -45,3 +45,5 @@
 - An invitation can't be accepted while a changed timetable makes its count higher than the sender saw.
 - Pairs queue for a bay in the order that they agreed, but the secretary may give one to any of them. A pair whose bay is taken back has its old place in the queue.
 - Each bay has its own number, and can be deleted only while it's free.
+- A request to change places ends when either partner changes their timetable. Changing places keeps the bay.
+- Ending a partnership frees its bay. If the same two agree again, they join the back of the queue.

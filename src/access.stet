@@ -19,6 +19,11 @@ fn are_both_looking(db: State, id: Str, other_id: Str) -> Bool {
 
 pub fn own_pair(db: State, user: User) -> (Text, Pair)? { db.pair_of(user.id) }
 
+pub fn own_pair_by_id(db: State, user: User, id: Str) -> Pair {
+  if db.pairs.get(id) is some(pair) and pair.has(user.id) { return pair }
+  fail calls.not_found("That partnership has ended.")
+}
+
 // ## Timetables
 // The claim in main.stet keeps all other code from looking inside one.
 

@@ -1,4 +1,5 @@
 // What two partners share: their places, their bay, and the clashes that remain.
+import calls { Seen }
 import server/backend { User }
 import ../share/clashes { Fit, Movement, Position }
 import ./access
@@ -10,14 +11,18 @@ pub data OurBay { name: Text, location: Text, clashes: List<Movement> }
 // A place in the queue is counted from 1.
 pub type Parking = queued(place: Int) | given(bay: OurBay)
 
+pub type Swap = unasked | i_asked | partner_asked
+
+// All that a decision to change places depends on.
+pub data Arrangement { pair_id: Text, my_position: Position, fit: Fit }
+
 pub data Partnership {
-  id: Text,
+  arrangement: Arrangement,
+  swap: Swap,
   me: Neighbor,
-  my_position: Position,
   partner: Neighbor,
   partners_plate: Text,
   partners_phone: Text,
-  fit: Fit,
   parking: Parking,
 }
 
@@ -25,21 +30,73 @@ export query mine(user: User, db: State) -> Partnership? {
   (id, pair) = try access.own_pair(db, user)
   partner_id = pair.partner_of(user.id)
   partners_car = db.partners_car(partner_id)
-  shared = access.shared_week(db, user, id) else panic("partners have timetables")
+  shared = shared_week(db, user, id)
   Partnership {
-    id,
+    arrangement: arrangement(user, id, pair, shared.fit),
+    swap: swap(user, pair),
     me: Neighbor(db, user.id, db.partners_car(user.id)),
-    my_position: pair.position_of(user.id),
     partner: Neighbor(db, partner_id, partners_car),
     partners_plate: partners_car.details.plate,
     partners_phone: partners_car.details.phone,
-    fit: shared.fit,
     parking: parking(db, id, pair, shared.clashes),
   }
+}
+
+fn shared_week(db: State, user: User, pair_id: Str) -> access.SharedWeek {
+  access.shared_week(db, user, pair_id) else panic("partners have timetables")
+}
+
+fn arrangement(user: User, pair_id: Str, pair: Pair, fit: Fit) -> Arrangement {
+  Arrangement { pair_id, my_position: pair.position_of(user.id), fit }
+}
+
+fn swap(user: User, pair: Pair) -> Swap {
+  asker = pair.swap_asked_by else return :unasked
+  if asker == user.id { :i_asked } else { :partner_asked }
 }
 
 fn parking(db: State, pair_id: Str, pair: Pair, clashes: [Movement]) -> Parking {
   bay_id = pair.bay_id else return :queued(db.queue().count(((id, _)) => id <= pair_id))
   bay = db.bays.get(bay_id) else panic("a pair's bay exists")
   :given(OurBay { name: bay.name, location: bay.location, clashes })
+}
+
+// ## Changing places
+// This changes who has to move, and whose times are shown, so it takes both partners.
+
+export mutation ask_to_swap(user: User, edit db: State, seen: Seen<Arrangement>) {
+  var pair = unchanged_pair(db, user, seen)
+  pair.swap_asked_by = user.id
+  db.pairs.put(seen.value.pair_id, pair)
+}
+
+export mutation agree_to_swap(user: User, edit db: State, seen: Seen<Arrangement>) {
+  pair = unchanged_pair(db, user, seen)
+  if pair.swap_asked_by != pair.partner_of(user.id) {
+    fail calls.invalid("Your partner hasn't asked to change places.")
+  }
+
+  swapped = Pair { ..pair, inner: pair.outer, outer: pair.inner, swap_asked_by: none }
+  db.pairs.put(seen.value.pair_id, swapped)
+}
+
+// Whoever asked can take it back, and the other can say no.
+export mutation drop_swap(user: User, edit db: State, pair_id: Text) {
+  pair = access.own_pair_by_id(db, user, pair_id)
+  db.pairs.put(pair_id, Pair { ..pair, swap_asked_by: none })
+}
+
+fn unchanged_pair(db: State, user: User, seen: Seen<Arrangement>) -> Pair {
+  id = seen.value.pair_id
+  pair = access.own_pair_by_id(db, user, id)
+  seen.check_unchanged(arrangement(user, id, pair, shared_week(db, user, id).fit))
+  pair
+}
+
+// ## Parting
+
+// Their bay becomes free, and both can look for another partner.
+export mutation end(user: User, edit db: State, pair_id: Text) {
+  _ = access.own_pair_by_id(db, user, pair_id)
+  db.pairs.remove(pair_id)
 }

@@ -4,6 +4,7 @@ import ../share/timetable { Timetable, trip }
 import ./account { sign_in_by_form, signed_in }
 import ./bays { give_new_bay, partners }
 import ./cars { car_of }
+import ./invitations { acceptance, send_invitation }
 import ./main { play }
 import ./timetables { set_timetable }
 
@@ -83,5 +84,78 @@ test "the next clash follows Delhi's clock and the partner's timetable" with sce
     expect becomes_true(15s, () => tab.texts(next) == ["Next Monday at 7:00 am"])
     set_timetable(asha, Timetable {})
     expect becomes_true(15s, () => tab.texts(next) == ["Nose to tail, all week"])
+  })
+}
+
+fn arrangement_of(person: TestClient) -> Arrangement {
+  copy (person.send(Server.partnership.mine()) else panic("no partner")).arrangement
+}
+
+test "partners change places once both agree, and keep their bay" with scenarios, test_tabs {
+  play(() => {
+    (asha, bina) = asha_and_bina()
+    give_new_bay(signed_in("admin"), "A7")
+    (ashas, binas) = (asha.open_tab("/"), bina.open_tab("/"))
+    expect ashas.texts(css(".swap p"))
+      == ["It would be calmer the other way round. With you outside, there would be 1 move a week."]
+    ashas.click("Ask to change places")
+    expect becomes_true(15s, () => binas.is_visible("Stay as we are"))
+    binas.click("Stay as we are")
+    expect becomes_true(15s, () => ashas.is_visible("Ask to change places"))
+    expect ashas.is_visible("You park inside")
+
+    binas.click("Ask to change places")
+    expect becomes_true(15s, () => ashas.is_visible("Change places"))
+    ashas.click("Change places")
+    expect ashas.is_visible("You park outside") and ashas.is_visible("Bay A7")
+    expect ashas.texts(css(".clash")) == ["8:00 am bina leaves"]
+  })
+}
+
+test "nobody changes places alone, or on numbers that have changed" with scenarios {
+  play(() => {
+    (asha, bina) = asha_and_bina()
+    asha.send(Server.partnership.ask_to_swap(Seen.of(arrangement_of(asha))))
+    expect asha.send(Server.partnership.agree_to_swap(Seen.of(arrangement_of(asha)))) fails e
+      and e.message == "Your partner hasn't asked to change places."
+
+    // The request was made for the old timetables, so a new one ends it.
+    agreeing = Server.partnership.agree_to_swap(Seen.of(arrangement_of(bina)))
+    set_timetable(if each(true, false) { asha } else { bina }, Timetable {})
+    expect bina.send(agreeing) fails e and e.code == "changed_elsewhere"
+    expect bina.send(Server.partnership.agree_to_swap(Seen.of(arrangement_of(bina)))) fails e
+      and e.message == "Your partner hasn't asked to change places."
+  })
+}
+
+test "either partner can end it, which frees the bay and both cars" with scenarios, test_tabs {
+  play(() => {
+    ((asha, bina), office) = (asha_and_bina(), signed_in("admin"))
+    give_new_bay(office, "A7")
+    old_id = arrangement_of(asha).pair_id
+    tab = (if each(true, false) { asha } else { bina }).open_tab("/")
+    tab.click("End the partnership")
+    tab.click("Stop sharing")
+    expect tab.is_visible("See my calmest partners")
+    expect office.send(Server.bays.overview()).bays[0].pair is none
+
+    // A screen that still shows the old partnership can't end a new one.
+    send_invitation(asha, "bina")
+    bina.send(acceptance(bina, "asha"))
+    expect asha.send(Server.partnership.end(old_id)) fails e and e.message.contains("has ended")
+  })
+}
+
+test "nobody else can end a partnership or change its places" with scenarios {
+  play(() => {
+    (ours, (chetan, _)) = (arrangement_of(asha_and_bina().0), partners("chetan", "dev"))
+    for call in [
+      Server.partnership.end(ours.pair_id),
+      Server.partnership.drop_swap(ours.pair_id),
+      Server.partnership.ask_to_swap(Seen.of(ours)),
+      Server.partnership.agree_to_swap(Seen.of(ours)),
+    ] {
+      expect chetan.send(call) fails e and e.kind is :not_found
+    }
   })
 }

@@ -41,11 +41,20 @@ pub State is saved_state.Stored {
 
     both_agreed = pairs.all_changes(before.pairs, (_, old_pair, new_pair) => {
       pair = new_pair else return true
-      (old_pair?.inner == pair.inner and old_pair?.outer == pair.outer)
-        or before.is_offered_to(tx.user_id, pair)
+      match old_pair {
+        some(earlier) => has_same_places(earlier, pair) or is_agreed_swap(tx.user_id, earlier, pair)
+        none => before.is_offered_to(tx.user_id, pair)
+      }
     })
 
     tx.guard_rule("partners have both agreed to their places", both_agreed)
+
+    only_own_requests = pairs.all_new_values(
+      before.pairs,
+      pair => pair.swap_asked_by,
+      asker => asker is none or asker == tx.user_id,
+    )
+    tx.guard_rule("nobody asks to change places in my name", only_own_requests)
 
     only_own_pair = pairs.all_old_rows(before.pairs, pair => pair.has(tx.user_id))
     tx.guard_rule("only a partner or the secretary changes a pair", only_own_pair or is_secretary)
@@ -107,4 +116,16 @@ pub State is saved_state.Stored {
 fn State.is_offered_to(self, id: Str, pair: Pair) -> Bool {
   (id == pair.outer and @invitations.get((pair.inner, id))?.senders_position == :inner)
     or (id == pair.inner and @invitations.get((pair.outer, id))?.senders_position == :outer)
+}
+
+fn has_same_places(earlier: Pair, later: Pair) -> Bool {
+  later.inner == earlier.inner and later.outer == earlier.outer
+}
+
+// Whether the two have changed places, this resident is one of them, and the other asked for it.
+fn is_agreed_swap(id: Str, earlier: Pair, later: Pair) -> Bool {
+  later.inner == earlier.outer
+    and later.outer == earlier.inner
+    and ((id == earlier.inner and earlier.swap_asked_by == earlier.outer)
+      or (id == earlier.outer and earlier.swap_asked_by == earlier.inner))
 }

@@ -43,8 +43,13 @@ pub InvitationIndexes is store.Indexes<(Text, Text), Invitation> {
   fn add_keys(edit self, key: (Text, Text), _invitation: Invitation) { @invitee.add(key.1) }
 }
 
-pub data Pair { inner: Text, outer: Text, agreed_at: Moment, bay_id: Text? = none }
-  where inner != outer
+pub data Pair {
+  inner: Text,
+  outer: Text,
+  agreed_at: Moment,
+  bay_id: Text? = none,
+  swap_asked_by: Text? = none,
+} where inner != outer
 
 pub fn Pair.has(self, id: Str) -> Bool { @inner == id or @outer == id }
 

@@ -3,8 +3,8 @@
 import ./cars { car_of }
 
 // Asha's car is waiting for approval. Bina has invited Chetan, and Dev has invited Bina, with the
-// sender inside. Dev is already Esha's partner, in bay 1. Farah and Gita are waiting, and bay 2 is
-// free.
+// sender inside. Dev is already Esha's partner, in bay 1. Farah and Gita are waiting, and Farah
+// has asked to change places. Bay 2 is free.
 fn sample_state() -> State {
   var sample = State {}
   sample.cars.insert("asha", Car { details: car_of("asha") })
@@ -15,7 +15,7 @@ fn sample_state() -> State {
   sample.invitations.insert(("bina", "chetan"), invitation)
   sample.invitations.insert(("dev", "bina"), invitation)
   sample.pairs.insert("dev and esha", pair("dev", "esha", bay_id: "1"))
-  sample.pairs.insert("farah and gita", pair("farah", "gita"))
+  sample.pairs.insert("farah and gita", Pair { ..pair("farah", "gita"), swap_asked_by: "farah" })
   for name in ["1", "2"] { sample.bays.insert(name, Bay { name, location: "" }) }
   sample
 }
@@ -84,6 +84,17 @@ test "partners have both agreed to their places" {
     == rule
   expect broken_rule("dev", db => db.pairs.put("dev and esha", pair(each("esha", "bina"), "dev")))
     == rule
+}
+
+test "we change places only if we both agree" {
+  swapped = pair("gita", "farah")
+  expect broken_rule("gita", db => db.pairs.put("farah and gita", swapped)) is none
+  expect broken_rule(each("farah", "secretary"), db => db.pairs.put("farah and gita", swapped))
+    == "partners have both agreed to their places"
+
+  forged = Pair { ..pair("farah", "gita"), swap_asked_by: "gita" }
+  expect broken_rule("farah", db => db.pairs.put("farah and gita", forged))
+    == "nobody asks to change places in my name"
 }
 
 test "only a partner or the secretary changes a pair" {

@@ -4,7 +4,7 @@ import server/backend { Now, User }
 import server/private_rows { Private }
 import ../share/timetable { Timetable }
 import ./access
-import ./state { SavedTimetable, State }
+import ./state { Pair, SavedTimetable, State }
 
 // Someone who kept changing their timetable could work out their neighbors' from the counts. This
 // makes that slow.
@@ -27,6 +27,12 @@ export mutation save(user: User, now: Now, edit db: State, change: Edit<Timetabl
 
   changes = one_more_change(saved?.changes else [], now)
   db.timetables.put(user.id, Private(user.id, SavedTimetable { timetable, changes }))
+
+  // A request to change places was made for the old timetable.
+  if access.own_pair(db, user) is some((pair_id, pair)) {
+    db.pairs.put(pair_id, Pair { ..pair, swap_asked_by: none })
+  }
+
   timetable
 }
 

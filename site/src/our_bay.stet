@@ -6,21 +6,27 @@ import ../../src/partnership { Partnership }
 import ./bay_drawing { BayDrawing, Occupant }
 import ./car_parts { NumberPlate }
 import ./clash_times { ClashWeek, NextClash }
+import ./pair_actions { EndButton, SwapPanel }
 import ./wording { moves_a_week, place }
 
 pub view OurBay(ours: Partnership, timetable: Timetable) {
   live partner = ours.partner.name
-  live moves = ours.fit.moves(ours.my_position)
+  live my_position = ours.arrangement.my_position
+  live moves = ours.arrangement.fit.moves(@my_position)
 
-  <header><hgroup><Heading ours={ours}/></hgroup></header>
+  <header>
+    <hgroup><Heading ours={ours}/></hgroup>
+    <EndButton pair_id={ours.arrangement.pair_id} partner={@partner}/>
+  </header>
   if ours.parking is :given(bay) {
-    <NextClash clashes={bay.clashes} my_position={ours.my_position} partner={@partner}/>
+    <NextClash clashes={bay.clashes} my_position={@my_position} partner={@partner}/>
   }
   <div class="halves">
     <div class="card stack">
-      <h2>"You park {place(ours.my_position)}"</h2>
+      <h2>"You park {place(@my_position)}"</h2>
       <BayDrawing inner={occupant(ours, :inner)} outer={occupant(ours, :outer)}/>
       <Contact ours={ours}/>
+      <SwapPanel ours={ours.arrangement} swap={ours.swap} partner={@partner}/>
     </div>
     <div class="card stack">
       <h2 class="moves" class.calm={@moves == 0}>{moves_a_week(@moves)}</h2>
@@ -28,7 +34,7 @@ pub view OurBay(ours: Partnership, timetable: Timetable) {
         <ClashWeek
           clashes={bay.clashes}
           mine={timetable}
-          my_position={ours.my_position}
+          my_position={@my_position}
           partner={@partner}
         />
       } else {
@@ -52,7 +58,7 @@ view Heading(ours: Partnership) {
 }
 
 fn occupant(ours: Partnership, position: Position) -> Occupant {
-  if position == ours.my_position {
+  if position == ours.arrangement.my_position {
     Occupant { name: "You", detail: ours.me.model, color: ours.me.color }
   } else {
     Occupant { name: ours.partner.name, detail: ours.partner.model, color: ours.partner.color }

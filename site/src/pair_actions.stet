@@ -1,0 +1,64 @@
+// What partners can do about their arrangement: change places, or part.
+import calls
+import icons { Icon }
+import widgets/dialog
+import ../../src/partnership { Arrangement, Swap }
+import ./wording { moves_a_week, place }
+
+pub view SwapPanel(ours: Arrangement, swap: Swap, partner: Str) {
+  live decision = calls.deciding_on(ours)
+  live other_position = ours.my_position.opposite()
+  live is_calmer = ours.fit.moves(@other_position) < ours.fit.moves(ours.my_position)
+  live outcome = moves_a_week(ours.fit.moves(@other_position)).lower_ascii()
+
+  <div class="swap" class.notable={@is_calmer or swap is :partner_asked}>
+    <p>
+      match swap {
+        :unasked => if @is_calmer { <b>"It would be calmer the other way round. "</b> }
+        :i_asked => <b>"You've asked {partner} to change places. "</b>
+        :partner_asked => <b>"{partner} asks to change places. "</b>
+      }
+      "With you {place(@other_position)}, there would be {@outcome}."
+    </p>
+    <div class="row">
+      match swap {
+        :unasked => <button on.click={await Server.partnership.ask_to_swap(@decision.seen)}>
+          <Icon name={icons.arrow_left_right}/>
+          "Ask to change places"
+        </button>
+        :i_asked => <DropSwap pair_id={ours.pair_id} label="Take that back"/>
+        :partner_asked => {
+          <button class="primary" on.click={await Server.partnership.agree_to_swap(@decision.seen)}>
+            "Change places"
+          </button>
+          <DropSwap pair_id={ours.pair_id} label="Stay as we are"/>
+        }
+      }
+    </div>
+  </div>
+}
+
+view DropSwap(pair_id: Text, label: Str) {
+  <button on.click={await Server.partnership.drop_swap(pair_id)}>{label}</button>
+}
+
+pub view EndButton(pair_id: Text, partner: Str) {
+  <button
+    class="ghost"
+    on.click={
+      ending = copy pair_id
+      if await confirm_ending(partner) { await Server.partnership.end(ending) }
+    }
+  >
+    "End the partnership"
+  </button>
+}
+
+fn confirm_ending(partner: Str) -> Bool {
+  await dialog.confirm(
+    "Stop sharing with {partner}?",
+    detail: "You both lose your bay, or your place in the queue, and can look for other partners.",
+    accept: "Stop sharing",
+    is_destructive: true,
+  )
+}
