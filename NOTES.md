@@ -47,3 +47,6 @@
 - Each bay has its own number, and can be deleted only while it's free.
 - A request to change places ends when either partner changes their timetable. Changing places keeps the bay.
 - Ending a partnership frees its bay. If the same two agree again, they join the back of the queue.
+- A resident is told, on their first screen and by mail, when someone else changes their car's approval, an invitation to or from them, their partnership, their bay or their clashes. An invitation that ends because one of the two has found another partner or left just disappears.
+- Secretaries and admins are told when a car or a pair starts waiting.
+- The latest 8 notices are kept. A repeat replaces the earlier one, and isn't mailed if it comes within an hour of it.

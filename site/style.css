@@ -15,6 +15,10 @@ main.flow > section { border-block-start: 0; padding-block-start: 0 }
 .desk > h2:not(:first-child) { margin-block-start: 1.5rem }
 .row.buttons { --gap: .35rem; flex: none }
 .list:empty { display: none }
+.shell nav a { position: relative }
+.count { min-width: 1.2rem; border-radius: 1rem; background: var(--curb-yellow); color: #111; font: 700 .75rem/1.2rem var(--font-sans); text-align: center }
+@media (max-width: 40rem) { .count { position: absolute; inset: .15rem auto auto 58% } }
+
 .short-form { max-width: 38rem }
 .field-pairs { display: grid; gap: 1rem; align-items: start; grid-template-columns: repeat(auto-fill, minmax(13rem, 1fr)) }
 

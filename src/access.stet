@@ -4,9 +4,11 @@ import calls
 import server/backend { Staff, User }
 import server/private_rows
 import ../share/clashes { Fit, Movement }
-import ./state { Bay, Car, Invitation, Pair, SavedTimetable, State }
+import ./state { Bay, Car, Invitation, Notice, Pair, SavedTimetable, State }
 
 pub fn own_car(db: State, user: User) -> Car? { db.cars.get(user.id) }
+
+pub fn own_news(db: State, user: User) -> List<Notice> { db.news.get(user.id) else [] }
 
 // Only those who are looking for a partner can see each other.
 pub fn neighbors_car(db: State, user: User, neighbor_id: Str) -> Car? {

@@ -17,6 +17,7 @@ test "each route keeps users apart" with scenarios {
     :shared("/_calls/account/join"),
     :shared("/_calls/reset/*"),
     :shared_reply("/_calls/matches/suggestions"),
+    :shared("/_calls/invitations/invite"),  // Anyone who is looking may be invited, and is told.
   ])
 }
 

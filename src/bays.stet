@@ -3,6 +3,7 @@ import calls { Seen }
 import server/backend { Staff, Tx }
 import ./access
 import ./matches { Neighbor }
+import ./news
 import ./state { Bay, BayName, Location, Pair, State, bay_key }
 
 pub data ListedPair { key id: Text, inner: Neighbor, outer: Neighbor, agreed_at: Moment }
@@ -41,29 +42,43 @@ export mutation add(_: Staff, edit db: State, edit tx: Tx, name: BayName, locati
 }
 
 export mutation delete(secretary: Staff, edit db: State, id: Text) {
-  check_is_free(db, secretary, id)
+  _ = free_bay(db, secretary, id)
   db.bays.remove(id)
 }
 
-export mutation give(secretary: Staff, edit db: State, pair_id: Text, bay_id: Text) {
+export mutation give(secretary: Staff, edit db: State, edit tx: Tx, pair_id: Text, bay_id: Text) {
   var pair = access.any_pair(db, secretary, pair_id)
   if pair.bay_id is not none { fail calls.invalid("That pair has just been given a bay.") }
-  check_is_free(db, secretary, bay_id)
+  bay = free_bay(db, secretary, bay_id)
   pair.bay_id = bay_id
   db.pairs.put(pair_id, pair)
+  tell_both(edit db, edit tx, pair, "The secretary has given you bay {bay.name}.")
 }
 
 // The pair goes back to its old place in the queue.
-export mutation take_back(secretary: Staff, edit db: State, seen: Seen<ListedBay>) {
+export mutation take_back(secretary: Staff, edit db: State, edit tx: Tx, seen: Seen<ListedBay>) {
   id = seen.value.id
   seen.check_unchanged(listed_bay(db, id, access.any_bay(db, secretary, id)))
   (pair_id, pair) = db.pair_in(id) else return
   db.pairs.put(pair_id, Pair { ..pair, bay_id: none })
+  tell_both(
+    edit db,
+    edit tx,
+    pair,
+    "The secretary has taken back your bay, and you're in the queue again.",
+  )
 }
 
-fn check_is_free(db: State, secretary: Staff, id: Str) {
+fn free_bay(db: State, secretary: Staff, id: Str) -> Bay {
   bay = access.any_bay(db, secretary, id)
   if db.tenant_count(id) > 0 {
     fail calls.invalid("Bay {bay.name} has been given to a pair.")
   }
+
+  bay
+}
+
+fn tell_both(edit db: State, edit tx: Tx, pair: Pair, text: Str) {
+  news.tell(edit db, edit tx, pair.inner, text)
+  news.tell(edit db, edit tx, pair.outer, text)
 }

@@ -1,8 +1,9 @@
 // A resident's own car.
 import calls { Edit }
-import server/backend { User }
+import server/backend { Tx, User }
 import ../share/car { CarDetails }
 import ./access
+import ./news
 import ./state { Car, Standing, State }
 
 pub data MyCar { details: CarDetails, standing: Standing }
@@ -12,18 +13,32 @@ export query mine(user: User, db: State) -> MyCar? {
   MyCar { details: car.details, standing: car.standing }
 }
 
-export mutation register(user: User, edit db: State, details: CarDetails) {
+export mutation register(user: User, edit db: State, edit tx: Tx, details: CarDetails) {
   if access.own_car(db, user) is not none { fail calls.invalid("You've already registered a car.") }
 
   db.cars.insert(user.id, Car { details })
+  announce_application(edit db, edit tx)
 }
 
 // For a car that the secretary has removed, this is also a new application.
-export mutation update(user: User, edit db: State, change: Edit<CarDetails>) -> CarDetails {
+export mutation update(
+  user: User,
+  edit db: State,
+  edit tx: Tx,
+  change: Edit<CarDetails>,
+) -> CarDetails {
   var car = access.own_car(db, user) else fail calls.not_found("You haven't registered a car.")
   car.details = change.over(car.details)
-  if car.standing is :removed { car.standing = :waiting }
+  if car.standing is :removed {
+    car.standing = :waiting
+    announce_application(edit db, edit tx)
+  }
+
   if car.standing is :approved { db.check_plate_is_free(user.id, car.details.plate) }
   db.cars.put(user.id, car)
   car.details
+}
+
+fn announce_application(edit db: State, edit tx: Tx) {
+  news.tell_the_office(edit db, edit tx, "A car is waiting for approval.")
 }

@@ -4,6 +4,7 @@ import server/backend { Now, Tx, User }
 import ../share/clashes { Position }
 import ./access
 import ./matches { Match, Neighbor, match_with }
+import ./news
 import ./state { Invitation, Pair, State }
 
 // An invitation, as the resident at either end sees it. `moves` is the count by today's timetables,
@@ -35,7 +36,13 @@ fn offer(found: Match, my_position: Position, invitation: Invitation) -> Offer {
 }
 
 // Two neighbors have one invitation between them at most, so this replaces any that either sent.
-export mutation invite(user: User, edit db: State, seen: Seen<Match>, my_position: Position) {
+export mutation invite(
+  user: User,
+  edit db: State,
+  edit tx: Tx,
+  seen: Seen<Match>,
+  my_position: Position,
+) {
   check_is_looking(db, user)
   invitee_id = seen.value.neighbor.id
   found = match_with(db, user, invitee_id)
@@ -45,6 +52,7 @@ export mutation invite(user: User, edit db: State, seen: Seen<Match>, my_positio
   invitation = Invitation { senders_position: my_position, moves: found.fit.moves(my_position) }
   db.invitations.remove((invitee_id, user.id))
   db.invitations.put((user.id, invitee_id), invitation)
+  news.report(edit db, edit tx, invitee_id, "has invited you to share a bay")
 }
 
 // Changes are made one at a time, so of two acceptances that arrive together, the second finds that
@@ -68,14 +76,20 @@ export mutation accept(user: User, now: Now, edit db: State, edit tx: Tx, seen: 
   db.pairs.insert(tx.new_id(), Pair { inner, outer, agreed_at: now })
   db.drop_invitations(inner)
   db.drop_invitations(outer)
+  news.report(edit db, edit tx, sender_id, "has accepted your invitation")
+  news.tell_the_office(edit db, edit tx, "A pair is waiting for a bay.")
 }
 
-export mutation decline(user: User, edit db: State, sender_id: Text) {
+export mutation decline(user: User, edit db: State, edit tx: Tx, sender_id: Text) {
+  if access.invitation_from(db, user, sender_id) is none { return }
   db.invitations.remove((sender_id, user.id))
+  news.report(edit db, edit tx, sender_id, "has declined your invitation")
 }
 
-export mutation withdraw(user: User, edit db: State, invitee_id: Text) {
+export mutation withdraw(user: User, edit db: State, edit tx: Tx, invitee_id: Text) {
+  if access.invitation_to(db, user, invitee_id) is none { return }
   db.invitations.remove((user.id, invitee_id))
+  news.report(edit db, edit tx, invitee_id, "has withdrawn their invitation")
 }
 
 fn check_is_looking(db: State, user: User) {

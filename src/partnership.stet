@@ -1,9 +1,10 @@
 // What two partners share: their places, their bay, and the clashes that remain.
 import calls { Seen }
-import server/backend { User }
+import server/backend { Tx, User }
 import ../share/clashes { Fit, Movement, Position }
 import ./access
 import ./matches { Neighbor }
+import ./news
 import ./state { Pair, State }
 
 pub data OurBay { name: Text, location: Text, clashes: List<Movement> }
@@ -64,13 +65,14 @@ fn parking(db: State, pair_id: Str, pair: Pair, clashes: [Movement]) -> Parking 
 // ## Changing places
 // This changes who has to move, and whose times are shown, so it takes both partners.
 
-export mutation ask_to_swap(user: User, edit db: State, seen: Seen<Arrangement>) {
+export mutation ask_to_swap(user: User, edit db: State, edit tx: Tx, seen: Seen<Arrangement>) {
   var pair = unchanged_pair(db, user, seen)
   pair.swap_asked_by = user.id
   db.pairs.put(seen.value.pair_id, pair)
+  news.report(edit db, edit tx, pair.partner_of(user.id), "asks to change places with you")
 }
 
-export mutation agree_to_swap(user: User, edit db: State, seen: Seen<Arrangement>) {
+export mutation agree_to_swap(user: User, edit db: State, edit tx: Tx, seen: Seen<Arrangement>) {
   pair = unchanged_pair(db, user, seen)
   if pair.swap_asked_by != pair.partner_of(user.id) {
     fail calls.invalid("Your partner hasn't asked to change places.")
@@ -78,12 +80,15 @@ export mutation agree_to_swap(user: User, edit db: State, seen: Seen<Arrangement
 
   swapped = Pair { ..pair, inner: pair.outer, outer: pair.inner, swap_asked_by: none }
   db.pairs.put(seen.value.pair_id, swapped)
+  news.report(edit db, edit tx, pair.partner_of(user.id), "has agreed to change places")
 }
 
 // Whoever asked can take it back, and the other can say no.
-export mutation drop_swap(user: User, edit db: State, pair_id: Text) {
+export mutation drop_swap(user: User, edit db: State, edit tx: Tx, pair_id: Text) {
   pair = access.own_pair_by_id(db, user, pair_id)
+  if pair.swap_asked_by is none { return }
   db.pairs.put(pair_id, Pair { ..pair, swap_asked_by: none })
+  news.report(edit db, edit tx, pair.partner_of(user.id), "would rather not change places")
 }
 
 fn unchanged_pair(db: State, user: User, seen: Seen<Arrangement>) -> Pair {
@@ -96,7 +101,8 @@ fn unchanged_pair(db: State, user: User, seen: Seen<Arrangement>) -> Pair {
 // ## Parting
 
 // Their bay becomes free, and both can look for another partner.
-export mutation end(user: User, edit db: State, pair_id: Text) {
-  _ = access.own_pair_by_id(db, user, pair_id)
+export mutation end(user: User, edit db: State, edit tx: Tx, pair_id: Text) {
+  pair = access.own_pair_by_id(db, user, pair_id)
   db.pairs.remove(pair_id)
+  news.report(edit db, edit tx, pair.partner_of(user.id), "has ended your partnership")
 }

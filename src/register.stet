@@ -6,6 +6,7 @@ import server/backend { Staff, Tx }
 import ../share/car { CarDetails }
 import ./access
 import ./account
+import ./news
 import ./state { Car, Standing, State }
 
 pub data Entry { key id: Text, name: Text, car: CarDetails, standing: Standing }
@@ -28,20 +29,26 @@ export mutation approve(secretary: Staff, edit db: State, edit tx: Tx, seen: See
   db.check_plate_is_free(seen.value.id, car.details.plate)
   car.standing = :approved
   db.cars.put(seen.value.id, car)
+  news.tell(edit db, edit tx, seen.value.id, "The secretary has approved your car.")
 }
 
 // This is for an application that's turned down, and for a resident who has moved out.
-export mutation remove(secretary: Staff, edit db: State, seen: Seen<Entry>) {
+export mutation remove(secretary: Staff, edit db: State, edit tx: Tx, seen: Seen<Entry>) {
   _ = unchanged_car(db, secretary, seen)
-  take_off(edit db, seen.value.id)
+  take_off(edit db, edit tx, seen.value.id)
+  news.tell(edit db, edit tx, seen.value.id, "The secretary has taken your car off the register.")
 }
 
-pub fn take_off(edit db: State, id: Str) {
+pub fn take_off(edit db: State, edit tx: Tx, id: Str) {
   var car = db.cars.get(id) else return
   car.standing = :removed
   db.cars.put(id, car)
   db.drop_invitations(id)
-  if db.pair_of(id) is some((pair_id, _)) { db.pairs.remove(pair_id) }
+
+  (pair_id, pair) = db.pair_of(id) else return
+  db.pairs.remove(pair_id)
+  reason = "{account.name_of(db, id)}'s car is no longer on the register"
+  news.tell(edit db, edit tx, pair.partner_of(id), "Your partnership has ended, since {reason}.")
 }
 
 fn unchanged_car(db: State, secretary: Staff, seen: Seen<Entry>) -> Car {

@@ -7,6 +7,7 @@ import ./bays
 import ./cars
 import ./invitations
 import ./matches
+import ./news
 import ./partnership
 import ./people
 import ./register
@@ -28,6 +29,7 @@ pub fn add(edit router: backend.Router) {
   cars.add_routes(edit router)
   invitations.add_routes(edit router)
   matches.add_routes(edit router)
+  news.add_routes(edit router)
   partnership.add_routes(edit router)
   people.add_routes(edit router)
   register.add_routes(edit router)
@@ -36,6 +38,7 @@ pub fn add(edit router: backend.Router) {
   backend.add_sign_out(edit router, database)
   router.background(() => account_mail.send_codes(database))
   router.background(() => account_mail.send_links(database))
+  router.background(() => news.send_letters())
 }
 
 // Says who sent each request.

@@ -9,7 +9,7 @@ pub State is saved_state.Stored {
 
   // These say who may change what.
   fn rules(before: State, after: State, edit tx: saved_state.Tx) {
-    State { names, cars, timetables, invitations, pairs, bays } = after
+    State { names, cars, timetables, invitations, pairs, bays, news: _ } = after
     is_secretary = tx.role >= Role.secretary.rank()
 
     only_own_name = names.all_changes(before.names, (id, _, _) => id == tx.user_id)

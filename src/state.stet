@@ -86,6 +86,8 @@ pub BayIndexes is store.Indexes<Text, Bay> {
   fn add_keys(edit self, _id: Text, bay: Bay) { @name.add_unique(bay_key(bay.name)) }
 }
 
+pub data Notice { text: Text, at: Moment }
+
 // A resident has one car, so a car goes by its owner's account id.
 pub type State {
   pub names: store.Table<Text, UserName> = store.Table(),
@@ -97,6 +99,7 @@ pub type State {
     store.Table(),
   pub pairs: store.Table<Text, Pair, store.InMemory, PairIndexes> = store.Table(),
   pub bays: store.Table<Text, Bay, store.InMemory, BayIndexes> = store.Table(),
+  pub news: store.Table<Text, List<Notice>> = store.Table(),  // by the resident that it's for
 }
 
 pub State is store.Tables

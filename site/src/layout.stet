@@ -5,6 +5,7 @@ import router
 import widgets/dialog
 import widgets/toasts
 import ../../src/account
+import ../../src/invitations
 import ./sign_in { SignInAgain }
 
 // Goes around every screen.
@@ -28,6 +29,7 @@ pub view Plain(children: view()) in Layout { <main class="flow narrow">children(
 pub view Shell(children: view()) in Layout {
   live name = await Server.account.my_name()
   live is_secretary = await Server.account.is_staff()
+  live offers = await Server.invitations.mine()
 
   // This keeps the screen up to date with what the neighbors do.
   task live { await Server.follow_changes() }
@@ -40,6 +42,9 @@ pub view Shell(children: view()) in Layout {
         <a href="/partners" aria-current={current_if("partners")}>
           <Icon name={icons.users}/>
           "Partners"
+          if not @offers.received.is_empty() {
+            <span class="count" title="Invitations for you">"{@offers.received.size}"</span>
+          }
         </a>
         <a href="/timetable" aria-current={current_if("timetable")}>
           <Icon name={icons.calendar_clock}/>

@@ -1,0 +1,81 @@
+// Tells a resident what others have done that affects them, on their first screen and by mail.
+import error
+import json { Json }
+import smtp
+import server/backend { Tx, User }
+import server/jobs
+import server/mail
+import ./access
+import ./account
+import ./mail_settings { Mailer }
+import ./roles { Role }
+import ./state { Notice, State, database }
+
+const notices_kept = 8
+
+pub data Headline { key text: Text, at: Moment }
+
+// The newest comes first.
+export query mine(user: User, db: State) -> List<Headline> {
+  access.own_news(db, user).map(notice => Headline { text: notice.text, at: notice.at })
+}
+
+// A repeat takes the earlier notice's place, and isn't mailed within an hour of it. So a neighbor
+// who keeps inviting someone can't fill their screen or their inbox.
+pub fn tell(edit db: State, edit tx: Tx, resident_id: Str, text: Str) {
+  var notices = db.news.get(resident_id) else []
+  if not notices.any(notice => notice.text == text and tx.now - notice.at < 1h) {
+    Letters {}.add(edit tx, resident_id, Letter { resident_id, text })
+  }
+
+  notices.retain(notice => notice.text != text)
+  notices.insert(0, Notice { text, at: tx.now })
+  notices.truncate(notices_kept)
+  db.news.put(resident_id, notices)
+}
+
+// Tells a resident what the caller did. `deed` follows the caller's name, as in "has invited you".
+pub fn report(edit db: State, edit tx: Tx, resident_id: Str, deed: Str) {
+  text = "{account.name_of(db, tx.user_id)} {deed}."
+  tell(edit db, edit tx, resident_id, text)
+}
+
+pub fn tell_the_office(edit db: State, edit tx: Tx, text: Str) {
+  everyone = tx.members.list().items
+  for member in everyone.filter(member => member.role >= Role.secretary.rank()) {
+    tell(edit db, edit tx, member.id, text)
+  }
+}
+
+// ## Mail
+
+data Letter { resident_id: Text, text: Text }
+Letter is Json { is_saved = true }
+
+data Letters {}
+
+Letters is jobs.Queue {
+  name = "news"
+  Value = Letter
+}
+
+// Runs until the server stops. `account_mail.send_links` logs what's wrong with the settings.
+pub fn send_letters() {
+  (mailer, site_url) = (mail_settings.mailer(), mail_settings.site_url()) catch _ { return }
+  Letters {}.run_calls(database, :one_peer, job => send_letter(mailer, site_url, job))
+}
+
+fn send_letter(mailer: Mailer, site_url: Href, job: jobs.Job<Letter>) {
+  member = database.members().get(job.value.resident_id) else return
+  if member.disabled or member.invited { return }
+  address = smtp.Address.parse_international(member.name)
+    else fail jobs.give_up(error.other("the address isn't valid"))
+  message = smtp.Mail {
+    sender: smtp.Mailbox { name: "Nose to Tail Parking", address: mailer.sender },
+    to: [smtp.Mailbox { name: "", address }],
+    subject: "News about your parking",
+    text: "{job.value.text}\n\n{site_url}\n",
+  }
+
+  jobs.require_sent(mail.try_send_smtp(mailer.relay, job.idempotency_key, message))
+}

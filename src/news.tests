@@ -1,0 +1,62 @@
+import calls { Seen }
+import test_tabs { css }
+import server/scenarios { TestClient, becomes_true, checkpoint, last_as_reply, wait }
+import ../share/timetable { Timetable, trip }
+import ./account { signed_in }
+import ./bays { give_new_bay }
+import ./invitations { send_invitation }
+import ./main { play }
+import ./matches { resident }
+import ./partnership { asha_and_bina }
+import ./register { entry_of }
+import ./timetables { set_timetable }
+
+fn headlines(person: TestClient) -> List<Text> {
+  person.send(Server.news.mine()).map(headline => headline.text)
+}
+
+test "each person hears what the others did, newest first" with scenarios, test_tabs {
+  play(() => {
+    ((asha, bina), office) = (asha_and_bina(), signed_in("admin"))
+    give_new_bay(office, "A7")
+    office.send(Server.bays.take_back(Seen.of(office.send(Server.bays.overview()).bays[0])))
+    office.send(Server.register.remove(Seen.of(entry_of(office, "bina"))))
+    expect asha.open_tab("/").texts(css(".news li span")) == [
+      "Your partnership has ended, since bina's car is no longer on the register.",
+      "The secretary has taken back your bay, and you're in the queue again.",
+      "The secretary has given you bay A7.",
+      "bina has accepted your invitation.",
+      "The secretary has approved your car.",
+    ]
+    expect headlines(bina)[0] == "The secretary has taken your car off the register."
+    expect headlines(bina).has("asha has invited you to share a bay.")
+    expect headlines(office) == ["A pair is waiting for a bay.", "A car is waiting for approval."]
+  })
+}
+
+test "a partner hears of a new timetable only if it changes the clashes" with scenarios {
+  play(() => {
+    (asha, bina) = asha_and_bina()
+    give_new_bay(signed_in("admin"), "A7")
+    set_timetable(bina, Timetable { trips: [trip(:monday, "07:00", "17:30")] })
+    expect headlines(asha)[0] == "The secretary has given you bay A7."
+    set_timetable(bina, Timetable { trips: [trip(:monday, "07:00", "19:00")] })
+    expect headlines(asha)[0] == "bina has changed their timetable, which changes your clashes."
+  })
+}
+
+test "an invitation is mailed once, however often it's sent" with scenarios, test_tabs {
+  play(() => {
+    (asha, bina) = (resident("asha", Timetable {}), resident("bina", Timetable {}))
+    tab = bina.open_tab("/timetable")
+    wait(1m)
+    since = checkpoint()
+    for _ in 0..3 { send_invitation(asha, "bina") }
+    wait(1m)
+    letters = since.outgoing_calls("MAIL bina@example.com")
+    expect letters.size == 1
+    expect last_as_reply(letters).body.starts_with("asha has invited you to share a bay.")
+    expect headlines(bina).size == 2
+    expect tab.texts(css("nav .count")) == ["1"]
+  })
+}
