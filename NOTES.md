@@ -35,6 +35,7 @@
 - A return that's earlier on the clock than its departure is on the next day, and Sunday night runs into Monday. So a trip is shorter than 24 hours.
 - A timetable has up to 21 trips, which can't overlap or touch.
 - A resident has one car. A second car in the household needs its driver's own account.
+- A resident can withdraw their car, which deletes its details and their timetable, and ends any partnership.
 - Editing an approved car keeps its approval. Saving a removed car's details applies again.
 - Plates are compared without their spaces, hyphens and case.
 - Disabling an account takes its car off the register, and enabling it doesn't put the car back.

@@ -4,6 +4,7 @@ import server/backend { Tx, User }
 import ../share/car { CarDetails }
 import ./access
 import ./news
+import ./register { take_off }
 import ./state { Car, Standing, State }
 
 pub data MyCar { details: CarDetails, standing: Standing }
@@ -37,6 +38,13 @@ export mutation update(
   if car.standing is :approved { db.check_plate_is_free(user.id, car.details.plate) }
   db.cars.put(user.id, car)
   car.details
+}
+
+// This is for someone who has sold their car or is moving out. Their timetable is deleted too.
+export mutation withdraw(user: User, edit db: State, edit tx: Tx) {
+  take_off(edit db, edit tx, user.id)
+  db.cars.remove(user.id)
+  db.timetables.remove(user.id)
 }
 
 fn announce_application(edit db: State, edit tx: Tx) {

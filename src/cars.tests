@@ -1,8 +1,11 @@
 import test_tabs { BrowserTab, css, open_tab }
 import server/scenarios { TestClient, anonymous, becomes_true }
 import ./account { join_by_form, joined, signed_in }
+import ./bays { give_new_bay, partners }
 import ./main { play }
+import ./partnership
 import ./register { approve_car }
+import ./timetables
 
 // Every detail depends on the name, so that a test notices if it's shown the wrong person's.
 pub fn car_of(name: Str) -> CarDetails {
@@ -71,5 +74,20 @@ test "a newcomer is led through the steps to finding a partner" with scenarios, 
     approve_car(signed_in("admin"), "asha")
     expect becomes_true(15s, () => tab.is_visible("See my calmest partners"))
     expect tab.count(done) == 3
+  })
+}
+
+test "withdrawing a car deletes it and its timetable, and frees its partner and bay"
+    with scenarios, test_tabs {
+  play(() => {
+    ((asha, bina), office) = (partners("asha", "bina"), signed_in("admin"))
+    give_new_bay(office, "A7")
+    tab = asha.open_tab("/car")
+    tab.click("Withdraw my car")
+    tab.click("Withdraw it")
+    expect tab.is_visible("Register my car") and not asha.send(Server.timetables.mine()).is_entered
+    expect bina.send(Server.partnership.mine()) is none
+    expect office.send(Server.bays.overview()).bays[0].pair is none
+    expect office.send(Server.register.list()).map(entry => entry.name) == ["bina"]
   })
 }

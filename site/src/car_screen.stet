@@ -1,6 +1,7 @@
 // Where a resident registers their car, and keeps its details up to date.
 import editing { Draft }
 import router
+import widgets/dialog
 import widgets/toasts
 import ../../share/car { CarDetails, Color }
 import ../../src/cars
@@ -20,7 +21,12 @@ view CarScreen() at "/car" in Shell {
     </hgroup>
     if @mine is some(car) { <StandingBadge standing={car.standing}/> }
   </header>
-  if @mine is some(car) { <CarEditor car={car}/> } else { <NewCarForm/> }
+  if @mine is some(car) {
+    <CarEditor car={car}/>
+    <Withdrawal/>
+  } else {
+    <NewCarForm/>
+  }
 }
 
 view NewCarForm() {
@@ -64,6 +70,26 @@ view CarEditor(car: cars.MyCar) {
       </button>
     </footer>
   </form>
+}
+
+view Withdrawal() {
+  <section>
+    <h2>"Sold your car, or moving out?"</h2>
+    <div>
+      <button on.click={if await confirm_withdrawal() { await Server.cars.withdraw() }}>
+        "Withdraw my car"
+      </button>
+    </div>
+  </section>
+}
+
+fn confirm_withdrawal() -> Bool {
+  await dialog.confirm(
+    "Withdraw your car?",
+    detail: "Its details and your timetable will be deleted, and you'll lose any partner and bay.",
+    accept: "Withdraw it",
+    is_destructive: true,
+  )
 }
 
 view CarFields(edit car: Draft<CarDetails>) {
