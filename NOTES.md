@@ -1,7 +1,7 @@
 # Notes
 
 ## Open questions
-1. **How much of a timetable may clashes give away?** The brief keeps a full timetable private, and also has partners see when they clash. Each clash is one of the inner car's times, so if they all clash, the partner sees them all, and a partner can bring that about by saying that their own car stays at home. We show the times anyway, but only once both have agreed and the secretary has given them a bay, and we say so before anyone agrees.
+1. **Which wins, a private timetable or seeing every clash?** Each clash is one of the inner car's times, so the outer partner could see them all by saying that their own car stays at home. We let privacy win: when the outer partner's change brings new clashes, both see how many at once, but the outer partner sees when only after the inner one agrees. If all of someone's times clash and they agree anyway, their partner does see them all.
 2. **How much may counts give away?** A neighbor who keeps changing their own timetable and watching the counts could work out someone's times. We only slow that down: the secretary approves each car before its owner sees any count, and a timetable can be changed 6 times in 24 hours.
 3. **Is it a clash if both cars move in the same minute?** We say no, since both drivers are there and can go in the right order. So there's no safety margin: someone who is often ten minutes late should enter that.
 
@@ -19,7 +19,8 @@
 - My full timetable is shown only to me, and only I can change it.
 - A clash is counted whenever the inner car leaves or returns while the outer one is parked, and at no other time.
 - Both positions are tried, and the calmest partners are suggested first.
-- Both partners see the same clashes.
+- Both partners see the same count, and the same times, apart from any that the inner partner hasn't yet agreed to show.
+- Only I can show my partner more of my times.
 
 ### Partners and bays
 - Each car has one partner at most, even when two invitations are accepted together.
@@ -37,7 +38,7 @@
 - A resident has one car. A second car in the household needs its driver's own account.
 - A resident can withdraw their car, which deletes its details and their timetable, and ends any partnership.
 - Editing an approved car keeps its approval. Saving a removed car's details applies again.
-- Plates are compared without their spaces, hyphens and case.
+- Plates are compared without their spaces, hyphens and case. An approved resident who enters another approved car's plate is refused, and so learns that it's registered, though not whose it is.
 - Disabling an account takes its car off the register, and enabling it doesn't put the car back.
 - A secretary may approve their own car and give their own pair a bay, since there may be only one secretary.
 - Neighbors with equally few moves are listed by name. A resident who has a partner sees no suggestions.
@@ -46,6 +47,7 @@
 - An invitation can't be accepted while a changed timetable makes its count higher than the sender saw.
 - Pairs queue for a bay in the order that they agreed, but the secretary may give one to any of them. A pair whose bay is taken back has its old place in the queue.
 - Each bay has its own number, and can be deleted only while it's free.
+- Agreeing to a partnership or to changing places is agreeing to show the clashes that there are then. The inner partner's own timetable changes are shown at once, unless some times are already waiting for their agreement.
 - A request to change places ends when either partner changes their timetable. Changing places keeps the bay.
 - Ending a partnership frees its bay. If the same two agree again, they join the back of the queue.
 - A resident is told, on their first screen and by mail, when someone else changes their car's approval, an invitation to or from them, their partnership, their bay or their clashes. An invitation that ends because one of the two has found another partner or left just disappears.

@@ -2,9 +2,9 @@
 // test the user themselves.
 import calls
 import server/backend { Staff, User }
-import server/private_rows
-import ../share/clashes { Fit, Movement }
-import ./state { Bay, Car, Invitation, Notice, Pair, SavedTimetable, State }
+import server/private_rows { Private }
+import ../share/clashes { Fit, Movement, Position }
+import ./state { Bay, Car, Invitation, Notice, Pair, SavedTimetable, ShownTimes, State }
 
 pub fn own_car(db: State, user: User) -> Car? { db.cars.get(user.id) }
 
@@ -49,7 +49,8 @@ pub fn fit_with(db: State, user: User, neighbor_id: Str) -> Fit? {
   clashes.fit(mine.timetable, theirs.timetable)
 }
 
-pub data SharedWeek { fit: Fit, clashes: List<Movement> }
+// `withheld` counts the clashes whose times the inner partner hasn't yet agreed to show.
+pub data SharedWeek { fit: Fit, clashes: List<Movement>, withheld: Int }
 
 // Partners see their two counts, and once they have a bay, the times when they clash.
 pub fn shared_week(db: State, user: User, pair_id: Str) -> SharedWeek? {
@@ -64,10 +65,39 @@ pub fn shared_week(db: State, user: User, pair_id: Str) -> SharedWeek? {
   (inner_row, outer_row) = (try db.timetables.get(pair.inner), try db.timetables.get(pair.outer))
   inner = (try inner_row.read(private_rows.read_as(pair.inner))).timetable
   outer = (try outer_row.read(private_rows.read_as(pair.outer))).timetable
+  shown = (try pair.shown.read(private_rows.read_as(pair.inner))).times
+
+  position = pair.position_of(user.id)
+  all = clashes.between(inner, outer)
   SharedWeek {
-    fit: if user.id == pair.inner { clashes.fit(inner, outer) } else { clashes.fit(outer, inner) },
-    clashes: if pair.bay_id is none { [] } else { clashes.between(inner, outer) },
+    fit: if position is :inner { clashes.fit(inner, outer) } else { clashes.fit(outer, inner) },
+    clashes: if pair.bay_id is none { [] } else { visible_from(position, all, shown) },
+    withheld: all.count(clash => not shown.has(clash)),
   }
+}
+
+fn visible_from(position: Position, all: [Movement], shown: [Movement]) -> List<Movement> {
+  claim if position is :outer {
+    every clash in result { shown.has(clash) }
+  }
+
+  claim every clash in all {
+    if shown.has(clash) { result.has(clash) }
+  }
+
+  if position is :inner { all } else { all.filter(clash => shown.has(clash)) }
+}
+
+// Returns the times when two cars clash now, to save in their Pair. The caller can't look inside.
+pub fn sealed_clashes(db: State, inner_id: Str, outer_id: Str) -> Private<ShownTimes> {
+  claim result.owner == inner_id
+
+  timetables = [inner_id, outer_id].map(id => {
+    stored = db.timetables.get(id) else panic("partners have timetables")
+    copy (stored.read(private_rows.read_as(id)) else panic("a timetable is its owner's")).timetable
+  })
+
+  Private(inner_id, ShownTimes { times: clashes.between(timetables[0], timetables[1]) })
 }
 
 // ## Invitations

@@ -73,7 +73,8 @@ export mutation accept(user: User, now: Now, edit db: State, edit tx: Tx, seen: 
     (sender_id, user.id)
   }
 
-  db.pairs.insert(tx.new_id(), Pair { inner, outer, agreed_at: now })
+  shown = access.sealed_clashes(db, inner, outer)
+  db.pairs.insert(tx.new_id(), Pair { inner, outer, agreed_at: now, shown })
   db.drop_invitations(inner)
   db.drop_invitations(outer)
   news.report(edit db, edit tx, sender_id, "has accepted your invitation")

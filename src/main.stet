@@ -22,6 +22,7 @@ claim never uses private_rows.read_as except [
   access.own_timetable,
   access.fit_with,
   access.shared_week,
+  access.sealed_clashes,
 ]
 
 fn main() {

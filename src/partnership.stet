@@ -7,7 +7,8 @@ import ./matches { Neighbor }
 import ./news
 import ./state { Pair, State }
 
-pub data OurBay { name: Text, location: Text, clashes: List<Movement> }
+// `withheld` counts the clashes whose times only the inner partner can see so far.
+pub data OurBay { name: Text, location: Text, clashes: List<Movement>, withheld: Int }
 
 // A place in the queue is counted from 1.
 pub type Parking = queued(place: Int) | given(bay: OurBay)
@@ -39,7 +40,7 @@ export query mine(user: User, db: State) -> Partnership? {
     partner: Neighbor(db, partner_id, partners_car),
     partners_plate: partners_car.details.plate,
     partners_phone: partners_car.details.phone,
-    parking: parking(db, id, pair, shared.clashes),
+    parking: parking(db, id, pair, shared),
   }
 }
 
@@ -56,10 +57,34 @@ fn swap(user: User, pair: Pair) -> Swap {
   if asker == user.id { :i_asked } else { :partner_asked }
 }
 
-fn parking(db: State, pair_id: Str, pair: Pair, clashes: [Movement]) -> Parking {
+fn parking(db: State, pair_id: Str, pair: Pair, shared: access.SharedWeek) -> Parking {
   bay_id = pair.bay_id else return :queued(db.queue().count(((id, _)) => id <= pair_id))
   bay = db.bays.get(bay_id) else panic("a pair's bay exists")
-  :given(OurBay { name: bay.name, location: bay.location, clashes })
+  :given(OurBay {
+    name: bay.name,
+    location: bay.location,
+    clashes: shared.clashes,
+    withheld: shared.withheld,
+  })
+}
+
+// The inner partner agrees to show the clashes that the other's new timetable has brought.
+export mutation show_times(
+  user: User,
+  edit db: State,
+  edit tx: Tx,
+  pair_id: Text,
+  seen: Seen<List<Movement>>,
+) {
+  var pair = access.own_pair_by_id(db, user, pair_id)
+  if pair.position_of(user.id) is :outer or pair.bay_id is none {
+    fail calls.forbidden("Only the partner who parks inside a bay can show its times.")
+  }
+
+  seen.check_unchanged(shared_week(db, user, pair_id).clashes)
+  pair.shown = access.sealed_clashes(db, pair.inner, pair.outer)
+  db.pairs.put(pair_id, pair)
+  news.report(edit db, edit tx, pair.outer, "has shown you the times of your new clashes")
 }
 
 // ## Changing places
@@ -78,7 +103,8 @@ export mutation agree_to_swap(user: User, edit db: State, edit tx: Tx, seen: See
     fail calls.invalid("Your partner hasn't asked to change places.")
   }
 
-  swapped = Pair { ..pair, inner: pair.outer, outer: pair.inner, swap_asked_by: none }
+  shown = access.sealed_clashes(db, pair.outer, pair.inner)
+  swapped = Pair { ..pair, inner: pair.outer, outer: pair.inner, shown, swap_asked_by: none }
   db.pairs.put(seen.value.pair_id, swapped)
   news.report(edit db, edit tx, pair.partner_of(user.id), "has agreed to change places")
 }

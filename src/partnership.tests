@@ -87,7 +87,48 @@ test "the next clash follows Delhi's clock and the partner's timetable" with sce
   })
 }
 
-fn arrangement_of(person: TestClient) -> Arrangement {
+test "saying that your car stays at home doesn't show you your partner's timetable"
+    with scenarios, test_tabs {
+  play(() => {
+    ((asha, bina), has_bay) = (asha_and_bina(), each(true, false))
+    if has_bay { give_new_bay(signed_in("admin"), "A7") }
+    set_timetable(bina, Timetable {})
+    if not has_bay { give_new_bay(signed_in("admin"), "A7") }
+
+    (ashas, binas) = (asha.open_tab("/"), bina.open_tab("/"))
+    expect binas.is_visible("4 moves a week") and binas.has_text(css(".withheld"), "1 new clash.")
+    expect clashes_on(binas, "Monday") == ["6:00 pm asha returns"]
+    expect clashes_on(ashas, "Monday") == ["9:00 am You leave", "6:00 pm You return"]
+    expect not binas.is_visible("Show bina the times")
+
+    ashas.click("Show bina the times")
+    expect becomes_true(15s, () => binas.count(css(".withheld")) == 0)
+    expect clashes_on(binas, "Monday") == ["9:00 am asha leaves", "6:00 pm asha returns"]
+  })
+}
+
+test "only the inner partner shows withheld times, and only those that they saw" with scenarios {
+  play(() => {
+    (asha, bina) = asha_and_bina()
+    give_new_bay(signed_in("admin"), "A7")
+    (id, seen) = (arrangement_of(asha).pair_id, Seen.of(bay_of(asha).clashes))
+    set_timetable(bina, Timetable {})
+    expect bina.send(Server.partnership.show_times(id, seen)) fails e and e.kind is :forbidden
+    expect asha.send(Server.partnership.show_times(id, seen)) fails e
+      and e.code == "changed_elsewhere"
+
+    // Saving a timetable isn't agreeing to show what's been held back.
+    set_timetable(asha, Timetable { trips: [trip(:monday, "09:00", "18:00")] })
+    expect bay_of(bina).withheld == 1 and bay_of(bina).clashes.size == 1
+  })
+}
+
+fn bay_of(person: TestClient) -> OurBay {
+  some(:given(bay)) = person.send(Server.partnership.mine())?.parking else panic("no bay")
+  copy bay
+}
+
+pub fn arrangement_of(person: TestClient) -> Arrangement {
   copy (person.send(Server.partnership.mine()) else panic("no partner")).arrangement
 }
 

@@ -56,6 +56,13 @@ pub State is saved_state.Stored {
     )
     tx.guard_rule("nobody asks to change places in my name", only_own_requests)
 
+    only_inner_shows = pairs.all_changes(before.pairs, (_, old_pair, new_pair) => {
+      (some(earlier), some(later)) = (old_pair, new_pair) else return true
+      later.shown == earlier.shown or earlier.inner == tx.user_id or later.inner != earlier.inner
+    })
+
+    tx.guard_rule("only I can show my partner more of my times", only_inner_shows)
+
     only_own_pair = pairs.all_old_rows(before.pairs, pair => pair.has(tx.user_id))
     tx.guard_rule("only a partner or the secretary changes a pair", only_own_pair or is_secretary)
 

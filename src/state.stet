@@ -9,7 +9,7 @@ import server/private_rows { Private }
 import server/saved_state
 import server/store
 import ../share/car { CarDetails, plate_key }
-import ../share/clashes { Position }
+import ../share/clashes { Movement, Position }
 import ../share/timetable { Timetable }
 import ./roles { Role }
 
@@ -43,10 +43,15 @@ pub InvitationIndexes is store.Indexes<(Text, Text), Invitation> {
   fn add_keys(edit self, key: (Text, Text), _invitation: Invitation) { @invitee.add(key.1) }
 }
 
+// The inner car's times that its owner has agreed to show. Without this, the outer partner could
+// see them all, by saying that their own car stays at home.
+pub data ShownTimes { times: List<Movement> = [] }
+
 pub data Pair {
   inner: Text,
   outer: Text,
   agreed_at: Moment,
+  shown: Private<ShownTimes>,
   bay_id: Text? = none,
   swap_asked_by: Text? = none,
 } where inner != outer

@@ -23,7 +23,7 @@ fn sample_state() -> State {
 const invitation = Invitation { senders_position: :inner, moves: 0 }
 
 fn pair(inner: Str, outer: Str, bay_id: Text? = none) -> Pair {
-  Pair { inner, outer, agreed_at: Moment.epoch(), bay_id }
+  Pair { inner, outer, agreed_at: Moment.epoch(), shown: Private(inner, ShownTimes {}), bay_id }
 }
 
 // Returns the name of the rule that stops `user_id` from making this edit, or none if they may.
@@ -95,6 +95,14 @@ test "we change places only if we both agree" {
   forged = Pair { ..pair("farah", "gita"), swap_asked_by: "gita" }
   expect broken_rule("farah", db => db.pairs.put("farah and gita", forged))
     == "nobody asks to change places in my name"
+}
+
+test "only I can show my partner more of my times" {
+  shown = Private("dev", ShownTimes { times: [Movement { at: 0, direction: :leaving }] })
+  more = Pair { ..pair("dev", "esha", bay_id: "1"), shown }
+  expect broken_rule("dev", db => db.pairs.put("dev and esha", more)) is none
+  expect broken_rule(each("esha", "secretary"), db => db.pairs.put("dev and esha", more))
+    == "only I can show my partner more of my times"
 }
 
 test "only a partner or the secretary changes a pair" {

@@ -2,7 +2,6 @@
 import calls { Edit }
 import server/backend { Now, Tx, User }
 import server/private_rows { Private }
-import ../share/clashes { Movement }
 import ../share/timetable { Timetable }
 import ./access
 import ./news
@@ -34,23 +33,31 @@ export mutation save(
   if saved?.timetable == timetable { return timetable }
 
   changes = one_more_change(saved?.changes else [], now)
-  clashes_before = my_clashes(db, user)
+  shared = week_with_partner(db, user)
   db.timetables.put(user.id, Private(user.id, SavedTimetable { timetable, changes }))
-  update_partner(edit db, edit tx, user, clashes_before)
+  if shared is some(earlier) { update_pair(edit db, edit tx, user, earlier) }
   timetable
 }
 
-fn my_clashes(db: State, user: User) -> List<Movement> {
-  (pair_id, _) = access.own_pair(db, user) else return []
-  access.shared_week(db, user, pair_id)?.clashes else []
+fn week_with_partner(db: State, user: User) -> access.SharedWeek? {
+  (pair_id, _) = try access.own_pair(db, user)
+  access.shared_week(db, user, pair_id)
 }
 
-fn update_partner(edit db: State, edit tx: Tx, user: User, clashes_before: [Movement]) {
-  (pair_id, pair) = access.own_pair(db, user) else return
+fn update_pair(edit db: State, edit tx: Tx, user: User, earlier: access.SharedWeek) {
+  (pair_id, saved) = access.own_pair(db, user) else return
 
   // Any request to change places was made for the old timetable.
-  db.pairs.put(pair_id, Pair { ..pair, swap_asked_by: none })
-  if my_clashes(db, user) != clashes_before {
+  var pair = Pair { ..saved, swap_asked_by: none }
+
+  // The inner partner's own change is shown at once, unless they're already holding times back.
+  if user.id == pair.inner and earlier.withheld == 0 {
+    pair.shown = access.sealed_clashes(db, pair.inner, pair.outer)
+  }
+
+  db.pairs.put(pair_id, pair)
+  later = week_with_partner(db, user) else return
+  if later.clashes != earlier.clashes or later.withheld != earlier.withheld {
     deed = "has changed their timetable, which changes your clashes"
     news.report(edit db, edit tx, pair.partner_of(user.id), deed)
   }

@@ -6,7 +6,7 @@ import ../../src/partnership { Partnership }
 import ./bay_drawing { BayDrawing, Occupant }
 import ./car_parts { NumberPlate }
 import ./clash_times { ClashWeek, NextClash }
-import ./pair_actions { EndButton, SwapPanel }
+import ./pair_actions { EndButton, SwapPanel, WithheldTimes }
 import ./wording { moves_a_week, place }
 
 pub view OurBay(ours: Partnership, timetable: Timetable) {
@@ -19,7 +19,14 @@ pub view OurBay(ours: Partnership, timetable: Timetable) {
     <EndButton pair_id={ours.arrangement.pair_id} partner={@partner}/>
   </header>
   if ours.parking is :given(bay) {
-    <NextClash clashes={bay.clashes} my_position={@my_position} partner={@partner}/>
+    if bay.withheld > 0 {
+      <WithheldTimes ours={ours.arrangement} bay={bay} partner={@partner}/>
+    }
+
+    // With some times withheld, the outer partner can't be told which clash is next.
+    if bay.withheld == 0 or @my_position is :inner {
+      <NextClash clashes={bay.clashes} my_position={@my_position} partner={@partner}/>
+    }
   }
   <div class="halves">
     <div class="card stack">

@@ -1,9 +1,34 @@
-// What partners can do about their arrangement: change places, or part.
+// What partners can do about their arrangement: show new times, change places, or part.
 import calls
 import icons { Icon }
 import widgets/dialog
-import ../../src/partnership { Arrangement, Swap }
+import ../../src/partnership { Arrangement, OurBay, Swap }
 import ./wording { moves_a_week, place }
+
+pub view WithheldTimes(ours: Arrangement, bay: OurBay, partner: Str) {
+  live decision = calls.deciding_on(bay.clashes)
+  live added = bay.withheld.with_noun("new clash", "new clashes")
+
+  <div class="withheld">
+    if ours.my_position is :inner {
+      <p>
+        <b>"{partner}'s changed timetable brings {@added}. "</b>
+        "The times are yours, so {partner} sees all of those below only once you agree."
+      </p>
+      <button
+        class="primary"
+        on.click={await Server.partnership.show_times(ours.pair_id, @decision.seen)}
+      >
+        "Show {partner} the times"
+      </button>
+    } else {
+      <p>
+        <b>"Your changed timetable brings {@added}. "</b>
+        "The times are part of {partner}'s timetable, so you'll see them once {partner} agrees."
+      </p>
+    }
+  </div>
+}
 
 pub view SwapPanel(ours: Arrangement, swap: Swap, partner: Str) {
   live decision = calls.deciding_on(ours)
