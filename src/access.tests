@@ -1,13 +1,15 @@
+import calls { Seen }
 import server/access_test { Customer }
-import server/scenarios { anonymous }
+import server/scenarios { TestClient, anonymous }
 import server/two_worlds
 import ../share/timetable { weekdays }
 import ./account { joined, signed_in }
-import ./cars { add_car }
+import ./bays { give_new_bay, partners }
+import ./invitations { acceptance, send_invitation }
 import ./main { play }
+import ./matches { resident }
+import ./partnership { arrangement_of }
 import ./people { invited }
-import ./register { approve_car }
-import ./timetables { set_timetable }
 
 // This fails if a user can see or change what's another's, or use what's only for staff. It finds
 // each export by itself. What the app is meant to share is listed here.
@@ -45,18 +47,36 @@ const only_for_admins = """
 // This is called for each of two users, on one server. If the test can't make an export work, it
 // prints a line to add here, and a release waits for that.
 fn set_up_users(name: Str) -> Customer {
-  (user, signed_out, admin) = (joined(name), joined("old-{name}"), signed_in("admin"))
+  (signed_out, admin) = (joined("old-{name}"), signed_in("admin"))
   expect signed_out.post("/_calls/sign_out", "").status() == 204
   ((clerk, _), (leaver, leaver_id)) =
     (invited("clerk-{name}", :secretary), invited("left-{name}", :secretary))
-  add_car(user, name)
-  approve_car(admin, name)
-  set_timetable(user, weekdays("09:00", "17:00"))
   Customer {
-    people: [user],
+    people: sharing_a_bay(name, admin) + looking_for_one(name),
     staff: [copy admin, copy clerk],  // They may see every user's data.
     staff_only: ["/_calls/bays/*", "/_calls/people/*", "/_calls/register/*"],
     refused: [(signed_out, "/_calls/account/my_name"), (clerk, only_for_admins)],
     leavers: [(leaver, admin.new_call(Server.people.set_disabled(leaver_id, true)))],
   }
+}
+
+// Returns two partners who have changed places once, and one of whom asks to change back.
+fn sharing_a_bay(name: Str, admin: TestClient) -> List<TestClient> {
+  week = weekdays("09:00", "17:00")
+  (first, second) = partners(name, "mate-{name}", week, week)
+  give_new_bay(admin, name)
+  first.send(Server.partnership.ask_to_swap(Seen.of(arrangement_of(first))))
+  second.send(Server.partnership.agree_to_swap(Seen.of(arrangement_of(second))))
+  second.send(Server.partnership.ask_to_swap(Seen.of(arrangement_of(second))))
+  second.send(Server.partnership.show_times(arrangement_of(second).pair_id, Seen.of([])))
+  [first, second]
+}
+
+// Returns two neighbors, one of whom has invited the other.
+fn looking_for_one(name: Str) -> List<TestClient> {
+  week = weekdays("08:00", "19:00")
+  (host, guest) = (resident("host-{name}", week), resident("guest-{name}", week))
+  send_invitation(host, "guest-{name}")
+  changing = Server.account.change_password("a-password", "another-password")
+  [guest, host.with_login(host.post_call(changing))]
 }
