@@ -8,11 +8,6 @@ pub type Direction = leaving | returning
 // A time when a car leaves or returns.
 pub data Movement { at: WeekMinute, direction: Direction }
 
-fn movements(timetable: Timetable) -> List<Movement> {
-  timetable.trips.map(trip => Movement { at: trip.start(), direction: :leaving })
-    + timetable.trips.map(trip => Movement { at: trip.end(), direction: :returning })
-}
-
 // Returns the inner car's movements that the outer one is in the way of, from Monday on.
 pub fn between(inner: Timetable, outer: Timetable) -> List<Movement> {
   // Nobody finds their way blocked at a time that they weren't told of.
@@ -28,11 +23,24 @@ pub fn between(inner: Timetable, outer: Timetable) -> List<Movement> {
     }
   }
 
-  // Nobody is asked to move a car that isn't there, and nothing is counted twice.
+  // Nobody is asked to move a car that isn't there, or for a trip that isn't made.
   claim every clash in result { outer.is_parked_at(clash.at) }
+  claim every clash in result {
+    any trip in inner.trips {
+      clash.at == if clash.direction is :leaving { trip.start() } else { trip.end() }
+    }
+  }
+
+  // The number that's shown beforehand is the number of times that are listed afterward.
   claim result.size == count(inner, outer)
 
-  movements(inner).filter(movement => outer.is_parked_at(movement.at)).sorted_by(clash => clash.at)
+  departures = inner.trips
+    .filter(trip => outer.is_parked_at(trip.start()))
+    .map(trip => Movement { at: trip.start(), direction: :leaving })
+  returns = inner.trips
+    .filter(trip => outer.is_parked_at(trip.end()))
+    .map(trip => Movement { at: trip.end(), direction: :returning })
+  (departures + returns).sorted_by(clash => clash.at)
 }
 
 pub fn count(inner: Timetable, outer: Timetable) -> Int {

@@ -52,20 +52,25 @@ pub fn Timetable.is_parked_at(self, minute: WeekMinute) -> Bool {
   not @trips.any(trip => trip.covers(minute))
 }
 
-// Says why one car couldn't make these trips, or gives none if it could.
-pub fn Timetable.problem(self) -> Text? {
-  if @trips.size > max_trips { return "A week can have up to {max_trips} trips." }
-  for i, trip in @trips {
-    if trip.length() == 0 {
-      return "On {trip.day.label} you leave and return at the same time."
-    }
+// Whether one car could make all of these trips.
+pub fn Timetable.is_possible(self) -> Bool {
+  @trips.size <= max_trips and @trips.all(trip => trip.length() > 0 and not @is_out_before(trip))
+}
 
-    for j, other in @trips {
-      if i != j and other.covers(trip.start()) {
-        return "On {trip.day.label} you leave before you're back from another trip."
-      }
-    }
+// Whether the car would still be out when this trip starts. Every trip covers its own start.
+fn Timetable.is_out_before(self, trip: Trip) -> Bool {
+  @trips.count(other => other.covers(trip.start())) > 1
+}
+
+// Says why the timetable isn't possible, or gives none if it is.
+pub fn Timetable.problem(self) -> Text? {
+  claim (result is none) == @is_possible()
+
+  if @trips.size > max_trips { return "A week can have up to {max_trips} trips." }
+  if @trips.first_where(trip => trip.length() == 0) is some(trip) {
+    return "On {trip.day.label} you leave and return at the same time."
   }
 
-  none
+  early = try @trips.first_where(trip => @is_out_before(trip))
+  "On {early.day.label} you leave before you're back from another trip."
 }

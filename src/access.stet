@@ -30,7 +30,9 @@ pub fn own_pair_by_id(db: State, user: User, id: Str) -> Pair {
 // The claim in main.stet keeps all other code from looking inside one.
 
 pub fn own_timetable(db: State, user: User) -> SavedTimetable? {
-  claim if result is not none { db.timetables.row(user.id)?.owner == user.id }
+  claim if result is not none {
+    db.timetables.row(user.id) is some(row) and row.owner == user.id
+  }
 
   stored = try db.timetables.get(user.id)
   copy try stored.read(private_rows.read_as(user.id))

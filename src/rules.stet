@@ -1,5 +1,5 @@
 // The rules about saved data. They run after every change, whichever mutation or job made it, and
-// if one is broken, nothing is saved.
+// if one is broken, nothing is saved. A `proved require` also shows that no change breaks its rule.
 part of state
 
 pub State is saved_state.Stored {
@@ -9,130 +9,204 @@ pub State is saved_state.Stored {
 
   // These say who may change what.
   fn rules(before: State, after: State, edit tx: saved_state.Tx) {
-    State { names, cars, timetables, invitations, pairs, bays, news: _ } = after
-    is_secretary = tx.role >= Role.secretary.rank()
+    // A new table won't compile until it's listed here, so that it isn't left without a rule.
+    State { names: _, cars: _, timetables: _, invitations: _, pairs: _, bays: _, news: _ } = after
+    (me, is_secretary) = (copy tx.user_id, tx.role >= Role.secretary.rank())
 
-    only_own_name = names.all_changes(before.names, (id, _, _) => id == tx.user_id)
-    tx.guard_rule("only the secretary can set someone else's name", only_own_name or is_secretary)
-
-    only_own_details = cars.all_changes(before.cars, (id, old_car, new_car) => {
-      id == tx.user_id or old_car?.details == new_car?.details
-    })
-
-    tx.guard_rule("only its owner can describe a car", only_own_details)
-
-    approves_none = cars.all_changes(before.cars, (_, old_car, new_car) => {
-      new_car?.standing != :approved or old_car?.standing == :approved
-    })
-
-    tx.guard_rule("only the secretary approves a car", approves_none or is_secretary)
-
-    only_own_timetable = timetables.all_changes(before.timetables, (id, _, row) => {
-      id == tx.user_id and (row?.owner else id) == id
-    })
-
-    tx.guard_rule("only I can change my timetable", only_own_timetable)
-
-    only_own_invitations = invitations.all_changes(before.invitations, (key, _, invitation) => {
-      invitation is none or key.0 == tx.user_id
-    })
-
-    tx.guard_rule("nobody sends an invitation in my name", only_own_invitations)
-
-    both_agreed = pairs.all_changes(before.pairs, (_, old_pair, new_pair) => {
-      pair = new_pair else return true
-      match old_pair {
-        some(earlier) => has_same_places(earlier, pair) or is_agreed_swap(tx.user_id, earlier, pair)
-        none => before.is_offered_to(tx.user_id, pair)
-      }
-    })
-
-    tx.guard_rule("partners have both agreed to their places", both_agreed)
-
-    only_own_requests = pairs.all_new_values(
-      before.pairs,
-      pair => pair.swap_asked_by,
-      asker => asker is none or asker == tx.user_id,
+    kept_names = tx.keeps_rule(
+      "only the secretary can set someone else's name",
+      is_secretary or sets_only_own_name(before, after, me),
     )
-    tx.guard_rule("nobody asks to change places in my name", only_own_requests)
+    proved require kept_names
 
-    only_inner_shows = pairs.all_changes(before.pairs, (_, old_pair, new_pair) => {
-      (some(earlier), some(later)) = (old_pair, new_pair) else return true
-      later.shown == earlier.shown or earlier.inner == tx.user_id or later.inner != earlier.inner
-    })
+    kept_details =
+      tx.keeps_rule("only its owner can describe a car", describes_only_own_car(before, after, me))
+    proved require kept_details
 
-    tx.guard_rule("only I can show my partner more of my times", only_inner_shows)
+    kept_approvals = tx.keeps_rule(
+      "only the secretary approves a car",
+      is_secretary or approves_no_car(before, after),
+    )
+    proved require kept_approvals
 
-    only_own_pair = pairs.all_old_rows(before.pairs, pair => pair.has(tx.user_id))
-    tx.guard_rule("only a partner or the secretary changes a pair", only_own_pair or is_secretary)
+    kept_timetables =
+      tx.keeps_rule("only I can change my timetable", changes_only_own_timetable(before, after, me))
+    proved require kept_timetables
 
-    bays_are_untouched = bays.all_changes(before.bays, (_, _, _) => false)
-      and pairs.all_changes(before.pairs, (_, old_pair, new_pair) => {
-        new_pair is none or new_pair?.bay_id == old_pair?.bay_id
-      })
+    kept_invitations = tx.keeps_rule(
+      "nobody sends an invitation in my name",
+      sends_only_own_invitations(before, after, me),
+    )
+    proved require kept_invitations
 
-    tx.guard_rule("only the secretary gives out bays", bays_are_untouched or is_secretary)
+    kept_places = tx.keeps_rule(
+      "partners have both agreed to their places",
+      places_are_agreed(before, after, me),
+    )
+    proved require kept_places
+
+    kept_swaps = tx.keeps_rule(
+      "nobody asks to change places in my name",
+      asks_only_in_own_name(before, after, me),
+    )
+    proved require kept_swaps
+
+    kept_times = tx.keeps_rule(
+      "only I can show my partner more of my times",
+      shows_only_own_times(before, after, me),
+    )
+    proved require kept_times
+
+    kept_pairs = tx.keeps_rule(
+      "only a partner or the secretary changes a pair",
+      is_secretary or after.pairs.all_old_rows(before.pairs, pair => pair.has(me)),
+    )
+    proved require kept_pairs
+
+    kept_bays = tx.keeps_rule(
+      "only the secretary gives out bays",
+      is_secretary or leaves_bays_alone(before, after),
+    )
+    proved require kept_bays
   }
 
   // These say how rows agree with each other. A new release also tests them on all the saved rows.
   fn invariants(before: State, after: State, edit checks: saved_state.Checks) {
-    State { cars, pairs, bays, .. } = after
+    kept_one_partner =
+      checks.keeps_rule("each car has one partner at most", no_second_partner(before, after))
+    proved require kept_one_partner
 
-    one_partner = pairs.all_new_values(
-      before.pairs,
-      pair => (pair.inner, pair.outer),
-      ((inner, outer)) => after.pair_count(inner) <= 1 and after.pair_count(outer) <= 1,
-    )
-    checks.guard_rule("each car has one partner at most", one_partner)
+    kept_one_pair = checks.keeps_rule("no bay is given to two pairs", no_second_pair(before, after))
+    proved require kept_one_pair
 
-    // This can be broken by saving a pair, or by changing a car.
-    only_approved = pairs.all_new_values(
-      before.pairs,
-      pair => (pair.inner, pair.outer),
-      ((inner, outer)) => after.is_approved(inner) and after.is_approved(outer),
-    )
-      and cars.all_changes(
-        before.cars,
-        (id, _, _) => after.is_approved(id) or after.pair_count(id) == 0,
-      )
-    checks.guard_rule("only approved cars have partners", only_approved)
-
-    one_pair = pairs.all_new_values(
-      before.pairs,
-      pair => pair.bay_id,
-      given => {
-        bay_id = given else return true
-        after.tenant_count(bay_id) <= 1
-      },
-    )
-    checks.guard_rule("no bay is given to two pairs", one_pair)
-
-    bay_exists = pairs.all_new_values(
-      before.pairs,
-      pair => pair.bay_id,
-      given => {
-        bay_id = given else return true
-        bays.has(bay_id)
-      },
-    ) and bays.all_changes(before.bays, (id, _, _) => bays.has(id) or after.tenant_count(id) == 0)
-    checks.guard_rule("a pair's bay exists", bay_exists)
+    checks.guard_rule("only approved cars have partners", partners_are_approved(before, after))
+    checks.guard_rule("a pair's bay exists", given_bays_exist(before, after))
   }
 }
 
-// Whether this resident is in the pair, and the other has invited them to park that way round.
-fn State.is_offered_to(self, id: Str, pair: Pair) -> Bool {
-  (id == pair.outer and @invitations.get((pair.inner, id))?.senders_position == :inner)
-    or (id == pair.inner and @invitations.get((pair.outer, id))?.senders_position == :outer)
+// ## Cars and timetables
+
+fn sets_only_own_name(before: State, after: State, me: Str) -> Bool {
+  after.names.all_changes(before.names, (id, _, _) => id == me)
+}
+
+fn describes_only_own_car(before: State, after: State, me: Str) -> Bool {
+  after.cars.all_changes(before.cars, (id, old_car, new_car) => {
+    id == me or old_car?.details == new_car?.details
+  })
+}
+
+fn approves_no_car(before: State, after: State) -> Bool {
+  after.cars.all_changes(before.cars, (_, old_car, new_car) => {
+    new_car?.standing != :approved or old_car?.standing == :approved
+  })
+}
+
+fn changes_only_own_timetable(before: State, after: State, me: Str) -> Bool {
+  after.timetables.all_changes(before.timetables, (id, _, row) => {
+    id == me and (row is none or row?.owner == me)
+  })
+}
+
+// ## Partners
+
+fn sends_only_own_invitations(before: State, after: State, me: Str) -> Bool {
+  after.invitations.all_changes(before.invitations, (key, _, invitation) => {
+    invitation is none or key.0 == me
+  })
+}
+
+fn places_are_agreed(before: State, after: State, me: Str) -> Bool {
+  after.pairs.all_changes(before.pairs, (_, old_pair, new_pair) => match (old_pair, new_pair) {
+    (_, none) => true
+    (none, some(pair)) => was_offered(before, me, pair)
+    (some(earlier), some(later)) =>
+      has_same_places(earlier, later) or is_agreed_swap(me, earlier, later)
+  })
+}
+
+// Whether I'm in the pair, and the other had invited me to park that way round.
+fn was_offered(before: State, me: Str, pair: Pair) -> Bool {
+  (me == pair.outer and before.invitations.get((pair.inner, me))?.senders_position == :inner)
+    or (me == pair.inner and before.invitations.get((pair.outer, me))?.senders_position == :outer)
 }
 
 fn has_same_places(earlier: Pair, later: Pair) -> Bool {
   later.inner == earlier.inner and later.outer == earlier.outer
 }
 
-// Whether the two have changed places, this resident is one of them, and the other asked for it.
-fn is_agreed_swap(id: Str, earlier: Pair, later: Pair) -> Bool {
+// Whether the two have changed places, I'm one of them, and the other asked for it.
+fn is_agreed_swap(me: Str, earlier: Pair, later: Pair) -> Bool {
   later.inner == earlier.outer
     and later.outer == earlier.inner
-    and ((id == earlier.inner and earlier.swap_asked_by == earlier.outer)
-      or (id == earlier.outer and earlier.swap_asked_by == earlier.inner))
+    and ((me == earlier.inner and earlier.swap_asked_by == earlier.outer)
+      or (me == earlier.outer and earlier.swap_asked_by == earlier.inner))
+}
+
+fn asks_only_in_own_name(before: State, after: State, me: Str) -> Bool {
+  after.pairs.all_new_values(
+    before.pairs,
+    pair => pair.swap_asked_by,
+    asker => asker is none or asker == me,
+  )
+}
+
+// A new pair and a change of places are left out, since both partners have agreed to those.
+fn shows_only_own_times(before: State, after: State, me: Str) -> Bool {
+  after.pairs.all_changes(before.pairs, (_, old_pair, new_pair) => {
+    (some(earlier), some(later)) = (old_pair, new_pair) else return true
+    later.shown == earlier.shown or earlier.inner == me or later.inner != earlier.inner
+  })
+}
+
+// A car that's put in a pair is in no other.
+fn no_second_partner(before: State, after: State) -> Bool {
+  after.pairs.all_changes(before.pairs, (_, old_pair, new_pair) => {
+    pair = new_pair else return true
+    (old_pair?.has(pair.inner) == true or after.pair_count(pair.inner) <= 1)
+      and (old_pair?.has(pair.outer) == true or after.pair_count(pair.outer) <= 1)
+  })
+}
+
+// This can be broken by saving a pair, or by changing a car.
+fn partners_are_approved(before: State, after: State) -> Bool {
+  after.pairs.all_new_values(
+    before.pairs,
+    pair => (pair.inner, pair.outer),
+    ((inner, outer)) => after.is_approved(inner) and after.is_approved(outer),
+  )
+    and after.cars.all_changes(
+      before.cars,
+      (id, _, _) => after.is_approved(id) or after.pair_count(id) == 0,
+    )
+}
+
+// ## Bays
+
+fn leaves_bays_alone(before: State, after: State) -> Bool {
+  after.bays.all_changes(before.bays, (_, _, _) => false)
+    and after.pairs.all_changes(before.pairs, (_, old_pair, new_pair) => {
+      new_pair is none or new_pair?.bay_id == old_pair?.bay_id
+    })
+}
+
+fn no_second_pair(before: State, after: State) -> Bool {
+  after.pairs.all_new_values(
+    before.pairs,
+    pair => pair.bay_id,
+    given => not (given is some(id) and after.tenant_count(id) > 1),
+  )
+}
+
+// This can be broken by saving a pair, or by deleting a bay.
+fn given_bays_exist(before: State, after: State) -> Bool {
+  after.pairs.all_new_values(
+    before.pairs,
+    pair => pair.bay_id,
+    given => not (given is some(id) and not after.bays.has(id)),
+  )
+    and after.bays.all_changes(
+      before.bays,
+      (id, _, _) => after.bays.has(id) or after.tenant_count(id) == 0,
+    )
 }

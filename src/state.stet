@@ -32,7 +32,7 @@ pub CarIndexes is store.Indexes<Text, Car> {
 
 // `changes` has the times of the latest changes, since there's a limit on how often they're made.
 pub data SavedTimetable { timetable: Timetable, changes: List<Moment> = [] }
-  where timetable.problem() is none
+  where timetable.is_possible()
 
 // `moves` is the weekly count that the sender saw, and so agreed to.
 pub data Invitation { senders_position: Position, moves: Int }
@@ -126,6 +126,10 @@ fn State.pair_count(self, id: Str) -> Int { @pairs.count_by(it => it.car, id) }
 
 // Returns the pair that this car is in, with its id.
 pub fn State.pair_of(self, id: Str) -> (Text, Pair)? {
+  claim if result is some((found_id, found)) {
+    @pairs.row(found_id) is some(saved) and identical(saved, found) and found.has(id)
+  }
+
   pair_id = copy try @pairs.all_with_key(it => it.car, id).keys().first()
   (pair_id, try @pairs.get(pair_id))
 }
