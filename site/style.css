@@ -14,6 +14,8 @@
 main.flow > section { border-block-start: 0; padding-block-start: 0 }
 .desk > h2:not(:first-child) { margin-block-start: 1.5rem }
 .row.buttons { --gap: .35rem; flex: none }
+.list > li { flex-wrap: wrap }
+.list > li > div:first-child { flex: 1 1 13rem }
 .list:empty { display: none }
 .shell nav a { position: relative }
 .count { min-width: 1.2rem; border-radius: 1rem; background: var(--curb-yellow); color: #111; font: 700 .75rem/1.2rem var(--font-sans); text-align: center }
@@ -27,6 +29,7 @@ main.flow > section { border-block-start: 0; padding-block-start: 0 }
 .cards > li { display: grid; gap: 1rem; align-content: space-between; margin: 0 }
 .cards > .received { border-color: var(--ring); background: var(--selected) }
 .cards :is(h3, p), .cards :is(h3, p) + p { margin: 0 }
+:is(.received, .notable) button:not(.primary) { background: var(--card); box-shadow: 0 0 0 1px var(--border) }
 .moves { font-size: 1.5rem; font-weight: 650; line-height: 1.25 }
 .moves.calm { color: var(--success) }
 .fewest { font-weight: 700 }

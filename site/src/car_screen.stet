@@ -5,7 +5,7 @@ import widgets/dialog
 import widgets/toasts
 import ../../share/car { CarDetails, Color }
 import ../../src/cars
-import ./car_parts { StandingBadge }
+import ./car_parts { CarDrawing, NumberPlate, StandingBadge }
 import ./layout { Field, Shell }
 
 view CarScreen() at "/car" in Shell {
@@ -19,10 +19,14 @@ view CarScreen() at "/car" in Shell {
         "Neighbors see your flat and your car's model and color. Only your partner and the secretary see its plate and your phone number."
       </p>
     </hgroup>
-    if @mine is some(car) { <StandingBadge standing={car.standing}/> }
   </header>
   if @mine is some(car) {
-    <CarEditor car={car}/>
+    if car.standing is :removed {
+      <p class="alert warning">
+        "The secretary has taken this car off the register. If that's a mistake, check the details and apply again."
+      </p>
+    }
+    <div class="halves"><CarEditor car={car}/><Portrait car={car}/></div>
     <Withdrawal/>
   } else {
     <NewCarForm/>
@@ -49,11 +53,6 @@ view NewCarForm() {
 view CarEditor(car: cars.MyCar) {
   var draft = Draft.of(car.details)
 
-  if car.standing is :removed {
-    <p class="alert warning short-form">
-      "The secretary has taken this car off the register. If that's a mistake, check the details and apply again."
-    </p>
-  }
   <form
     class="card short-form"
     edits={edit @draft}
@@ -70,6 +69,14 @@ view CarEditor(car: cars.MyCar) {
       </button>
     </footer>
   </form>
+}
+
+view Portrait(car: cars.MyCar) {
+  <div class="card portrait">
+    <CarDrawing color={car.details.color}/>
+    <NumberPlate plate={car.details.plate}/>
+    <StandingBadge standing={car.standing}/>
+  </div>
 }
 
 view Withdrawal() {

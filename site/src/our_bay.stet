@@ -14,10 +14,7 @@ pub view OurBay(ours: Partnership, timetable: Timetable) {
   live my_position = ours.arrangement.my_position
   live moves = ours.arrangement.fit.moves(@my_position)
 
-  <header>
-    <hgroup><Heading ours={ours}/></hgroup>
-    <EndButton pair_id={ours.arrangement.pair_id} partner={@partner}/>
-  </header>
+  <header><hgroup><Heading ours={ours}/></hgroup></header>
   if ours.parking is :given(bay) {
     if bay.withheld > 0 {
       <WithheldTimes ours={ours.arrangement} bay={bay} partner={@partner}/>
@@ -33,7 +30,7 @@ pub view OurBay(ours: Partnership, timetable: Timetable) {
       <h2>"You park {place(@my_position)}"</h2>
       <BayDrawing inner={occupant(ours, :inner)} outer={occupant(ours, :outer)}/>
       <Contact ours={ours}/>
-      <SwapPanel ours={ours.arrangement} swap={ours.swap} partner={@partner}/>
+      <div><EndButton pair_id={ours.arrangement.pair_id} partner={@partner}/></div>
     </div>
     <div class="card stack">
       <h2 class="moves" class.calm={@moves == 0}>{moves_a_week(@moves)}</h2>
@@ -47,6 +44,7 @@ pub view OurBay(ours: Partnership, timetable: Timetable) {
       } else {
         <p class="muted">"You'll both see the time of any clash here, once you have a bay."</p>
       }
+      <SwapPanel ours={ours.arrangement} swap={ours.swap} partner={@partner}/>
     </div>
   </div>
 }

@@ -13,7 +13,7 @@ pub view WithheldTimes(ours: Arrangement, bay: OurBay, partner: Str) {
     if ours.my_position is :inner {
       <p>
         <b>"{partner}'s changed timetable brings {@added}. "</b>
-        "The times are yours, so {partner} sees all of those below only once you agree."
+        "The new times are part of your timetable, so they stay hidden until you agree to show them."
       </p>
       <button
         class="primary"
@@ -24,7 +24,7 @@ pub view WithheldTimes(ours: Arrangement, bay: OurBay, partner: Str) {
     } else {
       <p>
         <b>"Your changed timetable brings {@added}. "</b>
-        "The times are part of {partner}'s timetable, so you'll see them once {partner} agrees."
+        "The new times are part of {partner}'s timetable, so you'll see them once they agree."
       </p>
     }
   </div>
@@ -69,7 +69,7 @@ view DropSwap(pair_id: Text, label: Str) {
 
 pub view EndButton(pair_id: Text, partner: Str) {
   <button
-    class="ghost"
+    class="link muted"
     on.click={
       ending = copy pair_id
       if await confirm_ending(partner) { await Server.partnership.end(ending) }
