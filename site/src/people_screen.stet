@@ -1,5 +1,8 @@
-// The staff's list of accounts. For anyone else the query is refused, and they get the error page.
+// The office's list of accounts. For anyone else the query is refused, and they get the error page.
+import icons { Icon }
+import extra/data_table { DataTable }
 import widgets/dialog
+import widgets/menus { MenuItem }
 import ../../src/account
 import ../../src/people { Person }
 import ../../src/roles { Role }
@@ -12,9 +15,7 @@ view PeopleScreen() at "/office/people" in Office {
 
   <title>"Accounts"</title>
   <h2>"Everyone with an account"</h2>
-  <ul class="list">
-    for person in @everyone { <PersonRow person={person} is_admin={@is_admin}/> }
-  </ul>
+  <PeopleTable everyone={@everyone} is_admin={@is_admin}/>
   <h2>"Invite someone"</h2>
   <form
     class="card short-form"
@@ -40,48 +41,53 @@ view PeopleScreen() at "/office/people" in Office {
   </form>
 }
 
-view PersonRow(person: Person, is_admin: Bool) {
-  <li tabindex="-1">
-    <div>
-      "{person.name} ({person.email})"
-      <small>
-        {person.role.name}
-        if person.is_invited { ", invited" }
-        if person.is_disabled { ", disabled" }
-      </small>
-    </div>
-    if person.may_change {
-      for role in Role.all.filter(it => is_admin and it != person.role) key role {
-        <button
-          class="ghost small"
-          aria-label="Make {person.email} {role.name}"
-          on.click={await Server.people.set_role(person.id, role)}
-        >
-          "Make {role.name}"
-        </button>
-      }
-      verb = if person.is_disabled { "Enable" } else { "Disable" }
-      <button
-        class="ghost small"
-        aria-label="{verb} {person.email}"
-        on.click={await set_disabled(person, not person.is_disabled)}
-      >
-        {verb}
-      </button>
-      if person.is_invited {
-        <button
-          class="ghost small"
-          aria-label="Delete {person.email}"
-          on.click={await Server.people.withdraw(person.id)}
-        >
-          "Delete"
-        </button>
+view PeopleTable(everyone: List<Person>, is_admin: Bool) {
+  live columns = [
+    data_table.column("name", "Name"),
+    data_table.column("email", "Email"),
+    data_table.column("role", "Role", filter: true),
+    data_table.actions_column("Actions"),
+  ]
+  live table = data_table.table(everyone, person => person.id, @columns, default_sort: "name")
+
+  <DataTable table={@table} label="Accounts">
+    view cell(person, field) {
+      match field {
+        "role" => <RoleCell person={person}/>
+        "actions" => if person.may_change { <PersonMenu person={person} is_admin={is_admin}/> }
+        else => "{@table.cell_text(person, field)}"
       }
     }
-  </li>
+  </DataTable>
 }
 
-fn set_disabled(person: Person, is_disabled: Bool) {
+view RoleCell(person: Person) {
+  <span class="row">
+    {person.role.name}
+    if person.is_invited { <span class="badge">"Invited"</span> }
+    if person.is_disabled { <span class="badge warning">"Disabled"</span> }
+  </span>
+}
+
+view PersonMenu(person: Person, is_admin: Bool) {
+  <menus.Menu class="ghost icon small" aria-label="Change {person.email}">
+    view label() { <Icon name={icons.ellipsis}/> }
+    for role in Role.all.filter(it => is_admin and it != person.role) key role {
+      <MenuItem on.click={Server.people.set_role(person.id, role)}>"Make {role.name}"</MenuItem>
+    }
+    <MenuItem on.click={set_disabled(person, not person.is_disabled)}>
+      if person.is_disabled { "Enable" } else { "Disable" }
+    </MenuItem>
+    if person.is_invited {
+      <MenuItem on.click={Server.people.withdraw(person.id)}>"Withdraw the invitation"</MenuItem>
+    }
+  </menus.Menu>
+}
+
+// This is an action so that it goes on after the menu has closed.
+action set_disabled(person: Person, is_disabled: Bool) {
+  skip if running
+
   is_sure = not is_disabled
     or await dialog.confirm(
       "Disable {person.name}'s account?",
