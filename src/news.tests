@@ -60,3 +60,11 @@ test "an invitation is mailed once, however often it's sent" with scenarios, tes
     expect tab.texts(css("nav .count")) == ["1"]
   })
 }
+
+test "a pair that's still waiting hears of a new count" with scenarios {
+  play(() => {
+    (asha, bina) = asha_and_bina()
+    set_timetable(asha, Timetable {})
+    expect headlines(bina)[0] == "asha has changed their timetable, which changes your clashes."
+  })
+}

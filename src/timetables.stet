@@ -57,7 +57,10 @@ fn update_pair(edit db: State, edit tx: Tx, user: User, earlier: access.SharedWe
 
   db.pairs.put(pair_id, pair)
   later = week_with_partner(db, user) else return
-  if later.clashes != earlier.clashes or later.withheld != earlier.withheld {
+  position = pair.position_of(user.id)
+  if later.clashes != earlier.clashes
+      or later.withheld != earlier.withheld
+      or later.fit.moves(position) != earlier.fit.moves(position) {
     deed = "has changed their timetable, which changes your clashes"
     news.report(edit db, edit tx, pair.partner_of(user.id), deed)
   }
