@@ -2,7 +2,8 @@ import tasks
 import test_tabs { css }
 import server/scenarios { TestClient }
 import ../share/timetable { Timetable }
-import ./account { signed_in }
+import ./account { joined, signed_in }
+import ./cars { add_car }
 import ./invitations { acceptance, send_invitation }
 import ./main { play }
 import ./matches { resident }
@@ -32,6 +33,7 @@ test "the secretary adds bays, gives one out, takes it back and deletes it"
     with scenarios, test_tabs {
   play(() => {
     _ = (partners("asha", "bina"), partners("dev", "chetan"))
+    for name in ["esha", "farah"] { add_car(joined(name), name) }
     tab = invited("sec", :secretary).0.open_tab("/office")
     expect tab.texts(css(".queue .names")) == ["asha and bina", "dev and chetan"]
     for name in ["A1", "A2", "A3", "a1 "] {
@@ -42,7 +44,7 @@ test "the secretary adds bays, gives one out, takes it back and deletes it"
     expect tab.is_visible("There's already a bay with that number.")
     tab.type("Bay for dev and chetan", "A2")
     tab.click("Give it to dev and chetan")
-    expect tab.texts(css(".stats dd")) == ["1 of 3", "1", "0"]
+    expect tab.texts(css(".stats dd")) == ["1 of 3", "1", "2"]
     expect tab.texts(css(".queue .names")) == ["asha and bina"]
     expect tab.texts(css(".queue option")) == ["A1", "A3"]
     expect tab.texts(css(".bay-tile:nth-child(2) .place strong")) == ["dev", "chetan"]

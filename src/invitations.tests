@@ -123,6 +123,16 @@ test "neither neighbor is held to more moves than they saw" with scenarios {
   })
 }
 
+test "an invitation still stands if its count goes down" with scenarios {
+  play(() => {
+    (asha, bina) = (office_worker("asha"), resident("bina", Timetable {}))
+    send_invitation(asha, "bina")
+    set_timetable(bina, weekdays("08:00", "18:00"))
+    bina.send(acceptance(bina, "asha"))
+    expect has_partner(asha)
+  })
+}
+
 test "a car that's taken off the register loses its invitations and its partner" with scenarios {
   play(() => {
     (asha, bina, chetan) = (office_worker("asha"), office_worker("bina"), office_worker("chetan"))

@@ -7,7 +7,7 @@ import ./bays { give_new_bay }
 import ./invitations { send_invitation }
 import ./main { play }
 import ./matches { resident }
-import ./partnership { asha_and_bina }
+import ./partnership { arrangement_of, asha_and_bina }
 import ./register { entry_of }
 import ./timetables { set_timetable }
 
@@ -66,5 +66,23 @@ test "a pair that's still waiting hears of a new count" with scenarios {
     (asha, bina) = asha_and_bina()
     set_timetable(asha, Timetable {})
     expect headlines(bina)[0] == "asha has changed their timetable, which changes your clashes."
+  })
+}
+
+test "a partner hears each step of changing places and parting" with scenarios {
+  play(() => {
+    (asha, bina) = asha_and_bina()
+    ours = arrangement_of(asha)
+    asha.send(Server.partnership.ask_to_swap(Seen.of(ours)))
+    asha.send(Server.partnership.drop_swap(ours.pair_id))
+    bina.send(Server.partnership.ask_to_swap(Seen.of(arrangement_of(bina))))
+    asha.send(Server.partnership.agree_to_swap(Seen.of(ours)))
+    asha.send(Server.partnership.end(ours.pair_id))
+    expect headlines(bina)[..4] == [
+      "asha has ended your partnership.",
+      "asha has agreed to change places.",
+      "asha would rather not change places.",
+      "asha asks to change places with you.",
+    ]
   })
 }

@@ -1,5 +1,7 @@
+import calls { Edit }
 import test_tabs { BrowserTab, css, open_blank_tab }
 import server/scenarios { TestClient, becomes_true, kill, start, wait }
+import ../share/car { CarDetails, Color }
 import ../share/timetable { Timetable, trip }
 import ./account { sign_in_by_form, signed_in }
 import ./bays { give_new_bay, partners }
@@ -27,6 +29,11 @@ test "both partners see the same clashes, each in their own words" with scenario
   play(() => {
     (asha, bina) = asha_and_bina()
     give_new_bay(signed_in("admin"), "A7")
+    _ = bina.send(Server.cars.update(Edit.of(car_of("bina"), CarDetails {
+      ..car_of("bina"),
+      color: :red,
+    })))
+
     kill()
     start([])
 
@@ -35,6 +42,8 @@ test "both partners see the same clashes, each in their own words" with scenario
     expect ashas.is_visible("You park inside") and binas.is_visible("You park outside")
     expect ashas.texts(css(".place strong")) == ["You", "bina"]
     expect binas.texts(css(".place strong")) == ["asha", "You"]
+    expect ashas.attribute(css(".place:nth-child(1) .body"), "fill") == Color.white.paint
+    expect ashas.attribute(css(".place:nth-child(2) .body"), "fill") == Color.red.paint
     expect ashas.is_visible("3 moves a week") and binas.is_visible("3 moves a week")
     expect ashas.texts(css(".clash"))
       == ["6:00 pm You return", "8:15 pm You leave", "12:30 am You return"]
@@ -99,7 +108,7 @@ test "saying that your car stays at home doesn't show you your partner's timetab
     expect binas.is_visible("4 moves a week") and binas.has_text(css(".withheld"), "1 new clash.")
     expect clashes_on(binas, "Monday") == ["6:00 pm asha returns"]
     expect clashes_on(ashas, "Monday") == ["9:00 am You leave", "6:00 pm You return"]
-    expect not binas.is_visible("Show bina the times")
+    expect not binas.is_visible("Show bina the times") and binas.count(css(".next-clash")) == 0
 
     ashas.click("Show bina the times")
     expect becomes_true(15s, () => binas.count(css(".withheld")) == 0)

@@ -16,11 +16,12 @@ test "a resident enters Monday, copies it, and adds a night out" with scenarios,
     tab.click("Add a trip on Monday")
     tab.type("Monday: leave", "06:00")
     tab.type("Monday: return", "18:00")
-    tab.click("Copy Monday to Tue–Fri")
-    tab.click("Remove Friday's trip")
     tab.click("Add a trip on Sunday")
     tab.type("Sunday: leave", "21:00")
     tab.type("Sunday: return", "03:00")
+    tab.click("Add a trip on Wednesday")
+    tab.click("Copy Monday to Tue–Fri")
+    tab.click("Remove Friday's trip")
     expect tab.texts(css(".trip .badge")) == ["next day"]
     expect tab.attribute(css(".day-bar[data-day=monday]"), "aria-label")
       == "Monday: out 12:00 am to 3:00 am, and 6:00 am to 6:00 pm"
