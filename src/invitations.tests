@@ -89,6 +89,7 @@ test "only the invitee can accept, and not after a withdrawal or a refusal" with
     (asha_id, bina_id) = (match_of(bina, "asha").neighbor.id, match_of(asha, "bina").neighbor.id)
     send_invitation(asha, "bina")
     accepting = acceptance(bina, "asha")
+    expect has_no_offers(chetan)
     own_offer = Seen.of(asha.send(Server.invitations.mine()).sent[0])
     expect asha.send(Server.invitations.accept(own_offer)) fails _
     expect chetan.send(accepting) fails _
