@@ -2,7 +2,7 @@
 
 ## Open questions
 1. **Which wins, a private timetable or seeing every clash?** Each clash is one of the inner car's times, so the outer partner could see them all by saying that their own car stays at home. We let privacy win: when the outer partner's change brings new clashes, both see how many at once, but the outer partner sees when only after the inner one agrees. If all of someone's times clash and they agree anyway, their partner does see them all.
-2. **How much may counts give away?** A neighbor who keeps changing their own timetable and watching the counts could work out someone's times. We only slow that down: the secretary approves each car before its owner sees any count, and a timetable can be changed 6 times in 24 hours.
+2. **How much may counts give away?** A neighbor who keeps changing their own timetable and watching the counts could work out someone's times. We only slow that down: the secretary approves each car before its owner sees any count, and a timetable can be changed 6 times in 24 hours. Withdrawing a car starts that count again, but needs a new approval.
 3. **Is it a clash if both cars move in the same minute?** We say no, since both drivers are there and can go in the right order. So there's no safety margin: someone who is often ten minutes late should enter that.
 
 ## Rules that must always hold
@@ -10,7 +10,7 @@
 ### Who may see and do what
 - **A visitor** can join and sign in, and sees nothing else.
 - **A resident** registers one car and keeps its timetable. Until the secretary approves the car, they see no neighbor, and no neighbor sees them.
-- **A resident whose car is approved** sees the name, flat and model of each neighbor who is looking for a partner, and how many moves a week they'd have together. They can invite, accept, decline and withdraw.
+- **A resident whose car is approved** sees the name, the flat, and the car's model and color of each neighbor who is looking for a partner, and how many moves a week they'd have together. They can invite, accept, decline and withdraw.
 - **Partners** also see each other's number plate and phone number, and, once they have a bay, the times when they clash. Either can end the partnership.
 - **The secretary** sees every car's details, approves and removes cars, keeps the list of bays and gives them out. The office shows no timetable, count or clash. A secretary can have a car too, like any resident.
 - **An admin** can do all that the secretary can, and appoints secretaries.
