@@ -34,6 +34,8 @@ pub fn own_timetable(db: State, user: User) -> SavedTimetable? {
     db.timetables.row(user.id) is some(row) and row.owner == user.id
   }
 
+  claim result?.timetable == db.timetable_of(user.id)
+
   stored = try db.timetables.get(user.id)
   copy try stored.read(private_rows.read_as(user.id))
 }
@@ -43,6 +45,9 @@ pub fn fit_with(db: State, user: User, neighbor_id: Str) -> Fit? {
   claim if result is not none {
     db.cars.row(user.id)?.standing == :approved and db.cars.row(neighbor_id)?.standing == :approved
   }
+
+  claim result
+    == if db.may_meet(user.id, neighbor_id) { db.true_fit(user.id, neighbor_id) } else { none }
 
   if not are_both_looking(db, user.id, neighbor_id) { return none }
   mine = try own_timetable(db, user)
@@ -60,6 +65,35 @@ pub fn shared_week(db: State, user: User, pair_id: Str) -> SharedWeek? {
     db.pairs.row(pair_id) is some(ours)
       and (ours.inner == user.id or ours.outer == user.id)
       and (ours.bay_id is not none or shared.clashes.is_empty())
+  }
+
+  // A partner is always answered, with the counts for their own timetable and the other's.
+  claim if db.pairs.row(pair_id) is some(ours) and db.has_times(ours) {
+    (if ours.inner == user.id { result?.fit == db.true_fit(ours.inner, ours.outer) })
+      and (if ours.outer == user.id { result?.fit == db.true_fit(ours.outer, ours.inner) })
+  }
+
+  claim if result is some(shared) {
+    db.pairs.row(pair_id) is some(ours)
+      and db.are_times_for(user.id, ours, shared.clashes, shared.withheld)
+  }
+
+  // The outer partner never sees a time that the inner one hasn't agreed to show.
+  claim if result is some(shared)
+      and db.pairs.row(pair_id) is some(ours)
+      and ours.inner != user.id {
+    ours.agreed_times() is some(agreed) and every clash in shared.clashes { agreed.has(clash) }
+  }
+
+  // No clash goes missing. Once there's a bay, each one is listed, or counted as withheld.
+  claim if result is some(shared)
+      and db.pairs.row(pair_id) is some(ours)
+      and ours.bay_id is not none {
+    if ours.inner == user.id {
+      shared.clashes.size == shared.fit.as_inner
+    } else {
+      shared.clashes.size + shared.withheld == shared.fit.as_outer
+    }
   }
 
   pair = try db.pairs.get(pair_id)

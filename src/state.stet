@@ -1,5 +1,6 @@
 // What the server saves. Rows are held in memory, and each change is synced to a log on disk before
 // the reply is sent.
+part facts
 part rules
 
 import calls
@@ -9,7 +10,7 @@ import server/private_rows { Private }
 import server/saved_state
 import server/store
 import ../share/car { CarDetails, plate_key }
-import ../share/clashes { Movement, Position }
+import ../share/clashes { Fit, Movement, Position }
 import ../share/timetable { Timetable }
 import ./roles { Role }
 

@@ -1,0 +1,61 @@
+// What the saved rows say, in the words that the claims use. None of this is built into the server,
+// and it shares no helper with the routes, so that one slip can't change both.
+part of state
+
+pub spec fn State.timetable_of(self, id: Str) -> Timetable? {
+  (try @timetables.row(id)).read(private_rows.read_as(id))?.timetable
+}
+
+// The times that the inner partner has agreed to show.
+pub spec fn Pair.agreed_times(self) -> List<Movement>? {
+  @shown.read(private_rows.read_as(@inner))?.times
+}
+
+pub spec fn State.has_times(self, pair: Pair) -> Bool {
+  @timetable_of(pair.inner) is not none
+    and @timetable_of(pair.outer) is not none
+    and pair.agreed_times() is not none
+}
+
+// The counts for two residents' saved timetables, from the first one's side.
+pub spec fn State.true_fit(self, id: Str, other_id: Str) -> Fit? {
+  (mine, theirs) = (try @timetable_of(id), try @timetable_of(other_id))
+  Fit { as_inner: clashes.count(mine, theirs), as_outer: clashes.count(theirs, mine) }
+}
+
+// Whether these are the clashes that a partner should be told of, and the number that's withheld.
+pub spec fn State.are_times_for(
+  self,
+  id: Str,
+  pair: Pair,
+  times: [Movement],
+  withheld: Int,
+) -> Bool {
+  inner = @timetable_of(pair.inner) else return false
+  outer = @timetable_of(pair.outer) else return false
+  agreed = pair.agreed_times() else return false
+  all = clashes.between(inner, outer)
+  withheld == all.count(clash => not agreed.has(clash))
+    and if pair.bay_id is none {
+      times.is_empty()
+    } else if id == pair.inner {
+      times == all
+    } else {
+      times == all.filter(clash => agreed.has(clash))
+    }
+}
+
+spec fn State.is_single(self, id: Str) -> Bool {
+  every pair_id: Text {
+    if @pairs.row(pair_id) is some(pair) { pair.inner != id and pair.outer != id }
+  }
+}
+
+// Whether this resident has an approved car and a timetable, and no partner.
+pub spec fn State.is_available(self, id: Str) -> Bool {
+  @cars.row(id)?.standing == :approved and @timetables.row(id) is not none and @is_single(id)
+}
+
+pub spec fn State.may_meet(self, id: Str, other_id: Str) -> Bool {
+  id != other_id and @is_available(id) and @is_available(other_id)
+}
