@@ -51,11 +51,65 @@ spec fn State.is_single(self, id: Str) -> Bool {
   }
 }
 
-// Whether this resident has an approved car and a timetable, and no partner.
-pub spec fn State.is_available(self, id: Str) -> Bool {
-  @cars.row(id)?.standing == :approved and @timetables.row(id) is not none and @is_single(id)
+spec fn State.is_ready(self, id: Str) -> Bool {
+  @cars.row(id)?.standing == :approved and @timetables.row(id) is not none
 }
+
+pub spec fn State.is_available(self, id: Str) -> Bool { @is_ready(id) and @is_single(id) }
 
 pub spec fn State.may_meet(self, id: Str, other_id: Str) -> Bool {
   id != other_id and @is_available(id) and @is_available(other_id)
+}
+
+// ## What's always true of the saved rows
+// rules.stet proves that every change keeps this true, and that no release starts without it.
+
+pub spec fn State.is_valid(self) -> Bool {
+  @timetables_are_owned() and @pairs_are_complete() and @no_car_is_shared() and @no_bay_is_shared()
+}
+
+pub proof fn new_state_is_valid() { claim State {}.is_valid() }
+
+spec fn State.timetables_are_owned(self) -> Bool {
+  every id: Text {
+    if @timetables.row(id) is some(row) { row.owner == id }
+  }
+}
+
+// Partners have approved cars and timetables, and any bay that they've been given exists.
+spec fn State.pairs_are_complete(self) -> Bool {
+  every id: Text {
+    if @pairs.row(id) is some(pair) {
+      @is_ready(pair.inner)
+        and @is_ready(pair.outer)
+        and pair.shown.owner == pair.inner
+        and if pair.bay_id is some(bay_id) { @bays.row(bay_id) is not none }
+    }
+  }
+}
+
+spec fn State.no_car_is_shared(self) -> Bool {
+  every id: Text {
+    if @pairs.row(id) is some(pair) { @is_only_in(id, pair.inner) and @is_only_in(id, pair.outer) }
+  }
+}
+
+spec fn State.no_bay_is_shared(self) -> Bool {
+  every id: Text {
+    if @pairs.row(id)?.bay_id is some(bay_id) { @is_only_given_to(id, bay_id) }
+  }
+}
+
+spec fn State.is_only_in(self, pair_id: Str, car_id: Str) -> Bool {
+  every id: Text {
+    if id != pair_id and @pairs.row(id) is some(other) {
+      other.inner != car_id and other.outer != car_id
+    }
+  }
+}
+
+spec fn State.is_only_given_to(self, pair_id: Str, bay_id: Str) -> Bool {
+  every id: Text {
+    if id != pair_id and @pairs.row(id) is some(other) { other.bay_id != bay_id }
+  }
 }

@@ -68,6 +68,11 @@ pub State is saved_state.Stored {
       is_secretary or leaves_bays_alone(before, after),
     )
     proved require kept_bays
+
+    // No change leaves the rows invalid. The `if` leaves out the tests that break rules on purpose.
+    if not tx.skips_proof {
+      proved require if before.is_valid() { after.is_valid() }
+    }
   }
 
   // These say how rows agree with each other. A new release also tests them on all the saved rows.
@@ -79,8 +84,19 @@ pub State is saved_state.Stored {
     kept_one_pair = checks.keeps_rule("no bay is given to two pairs", no_second_pair(before, after))
     proved require kept_one_pair
 
+    kept_bays = checks.keeps_rule("a pair's bay exists", given_bays_exist(before, after))
+    proved require kept_bays
+
+    // These are part of `is_valid`, so the end of `rules` proves that no change breaks them.
     checks.guard_rule("only approved cars have partners", partners_are_approved(before, after))
-    checks.guard_rule("a pair's bay exists", given_bays_exist(before, after))
+    checks.guard_rule("partners have timetables", partners_have_timetables(before, after))
+    checks.guard_rule("times are sealed for their owner", times_have_right_owners(before, after))
+
+    // Proofs may assume that the rows are valid, since a start reads them all. Its `before` is
+    // empty.
+    is_checked = before.names.size() > 0 or has_valid_rows(after)
+    checks.guard_rule("the saved rows are valid", is_checked)
+    proved require if before.is_valid() and is_checked and checks.have_passed() { after.is_valid() }
   }
 }
 
@@ -106,6 +122,12 @@ fn changes_only_own_timetable(before: State, after: State, me: Str) -> Bool {
   after.timetables.all_changes(before.timetables, (id, _, row) => {
     id == me and (row is none or row?.owner == me)
   })
+}
+
+// A row that's sealed for the wrong resident couldn't be read.
+fn times_have_right_owners(before: State, after: State) -> Bool {
+  after.timetables.all_changes(before.timetables, (id, _, row) => row is none or row?.owner == id)
+    and after.pairs.all_changes(before.pairs, (_, _, pair) => pair?.shown.owner == pair?.inner)
 }
 
 // ## Partners
@@ -181,6 +203,19 @@ fn partners_are_approved(before: State, after: State) -> Bool {
     )
 }
 
+// This can be broken by saving a pair, or by deleting a timetable.
+fn partners_have_timetables(before: State, after: State) -> Bool {
+  after.pairs.all_new_values(
+    before.pairs,
+    pair => (pair.inner, pair.outer),
+    ((inner, outer)) => after.timetables.has(inner) and after.timetables.has(outer),
+  )
+    and after.timetables.all_changes(
+      before.timetables,
+      (id, _, row) => row is not none or after.pair_count(id) == 0,
+    )
+}
+
 // ## Bays
 
 fn leaves_bays_alone(before: State, after: State) -> Bool {
@@ -209,4 +244,24 @@ fn given_bays_exist(before: State, after: State) -> Bool {
       before.bays,
       (id, _, _) => after.bays.has(id) or after.tenant_count(id) == 0,
     )
+}
+
+// ## At a start
+
+fn has_valid_rows(db: State) -> Bool {
+  claim if result { db.is_valid() }
+
+  db.timetables.all().to_list().all(((id, row)) => row.owner == id)
+    and db.pairs.all().values().all(pair => is_valid_pair(db, pair))
+}
+
+fn is_valid_pair(db: State, pair: Pair) -> Bool {
+  if pair.bay_id is some(id) and not (db.bays.has(id) and db.tenant_count(id) <= 1) { return false }
+  is_valid_partner(db, pair.inner)
+    and is_valid_partner(db, pair.outer)
+    and pair.shown.owner == pair.inner
+}
+
+fn is_valid_partner(db: State, id: Str) -> Bool {
+  db.is_approved(id) and db.timetables.has(id) and db.pair_count(id) <= 1
 }

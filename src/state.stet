@@ -123,7 +123,15 @@ pub fn State.is_looking(self, id: Str) -> Bool { @obstacle_for(id) is none }
 
 fn State.is_approved(self, id: Str) -> Bool { @cars.get(id)?.standing == :approved }
 
-fn State.pair_count(self, id: Str) -> Int { @pairs.count_by(it => it.car, id) }
+fn State.pair_count(self, id: Str) -> Int {
+  claim every pair_id: Text {
+    if result <= 1 and @pairs.row(pair_id) is some(pair) and pair.has(id) {
+      @is_only_in(pair_id, id)
+    }
+  }
+
+  @pairs.count_by(it => it.car, id)
+}
 
 // Returns the pair that this car is in, with its id.
 pub fn State.pair_of(self, id: Str) -> (Text, Pair)? {
@@ -139,7 +147,15 @@ pub fn State.partners_car(self, id: Str) -> Car {
   @cars.get(id) else panic("only approved cars have partners")
 }
 
-pub fn State.tenant_count(self, bay_id: Str) -> Int { @pairs.count_by(it => it.bay, bay_id) }
+pub fn State.tenant_count(self, bay_id: Str) -> Int {
+  claim every pair_id: Text {
+    if result <= 1 and @pairs.row(pair_id) is some(pair) and pair.bay_id == bay_id {
+      @is_only_given_to(pair_id, bay_id)
+    }
+  }
+
+  @pairs.count_by(it => it.bay, bay_id)
+}
 
 // Returns the pair that has this bay, with its id.
 pub fn State.pair_in(self, bay_id: Str) -> (Text, Pair)? {

@@ -10,6 +10,8 @@ fn sample_state() -> State {
   sample.cars.insert("asha", Car { details: car_of("asha") })
   for id in ["bina", "chetan", "dev", "esha", "farah", "gita"] {
     sample.cars.insert(id, Car { details: car_of(id), standing: :approved })
+    sample.names.insert(id, id)
+    sample.timetables.insert(id, Private(id, SavedTimetable { timetable: Timetable {} }))
   }
 
   sample.invitations.insert(("bina", "chetan"), invitation)
@@ -124,6 +126,25 @@ test "only approved cars have partners" {
     db.pairs.put("new", pair("bina", "chetan"))
   }) == "only approved cars have partners"
 }
+
+test "partners have timetables" {
+  rule = "partners have timetables"
+  partner = each("dev", "esha")
+  expect broken_rule(partner, db => db.timetables.remove(partner)) == rule
+  expect broken_rule("chetan", db => {
+    db.timetables.remove("chetan")
+    db.pairs.put("new", pair("bina", "chetan"))
+  }) == rule
+}
+
+test "times are sealed for their owner" {
+  misfiled = Pair { ..pair("dev", "esha", bay_id: "1"), shown: Private("esha", ShownTimes {}) }
+  expect broken_rule("dev", db => db.pairs.put("dev and esha", misfiled))
+    == "times are sealed for their owner"
+}
+
+// The proof only shows that a start refuses rows that aren't valid.
+test "a start accepts valid rows" { expect has_valid_rows(sample_state()) }
 
 fn move_farah_and_gita(edit db: State, bay_id: Text) {
   db.pairs.put("farah and gita", pair("farah", "gita", bay_id: bay_id))
