@@ -65,7 +65,11 @@ pub spec fn State.may_meet(self, id: Str, other_id: Str) -> Bool {
 // rules.stet proves that every change keeps this true, and that no release starts without it.
 
 pub spec fn State.is_valid(self) -> Bool {
-  @timetables_are_owned() and @pairs_are_complete() and @no_car_is_shared() and @no_bay_is_shared()
+  @timetables_are_owned()
+    and @pairs_are_complete()
+    and @no_car_is_shared()
+    and @no_bay_is_shared()
+    and @invitations_are_between_singles()
 }
 
 pub proof fn new_state_is_valid() { claim State {}.is_valid() }
@@ -111,5 +115,16 @@ spec fn State.is_only_in(self, pair_id: Str, car_id: Str) -> Bool {
 spec fn State.is_only_given_to(self, pair_id: Str, bay_id: Str) -> Bool {
   every id: Text {
     if id != pair_id and @pairs.row(id) is some(other) { other.bay_id != bay_id }
+  }
+}
+
+// An invitation is between two who are looking for a partner, and there's none the other way.
+spec fn State.invitations_are_between_singles(self) -> Bool {
+  every sender: Text, invitee: Text {
+    if @invitations.row((sender, invitee)) is not none {
+      @is_available(sender)
+        and @is_available(invitee)
+        and @invitations.row((invitee, sender)) is none
+    }
   }
 }

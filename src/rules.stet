@@ -29,6 +29,12 @@ pub State is saved_state.Stored {
     )
     proved require kept_approvals
 
+    kept_standings = tx.keeps_rule(
+      "only its owner or the secretary takes a car off the register",
+      is_secretary or after.cars.all_changes(before.cars, (id, _, _) => id == me),
+    )
+    proved require kept_standings
+
     kept_timetables =
       tx.keeps_rule("only I can change my timetable", changes_only_own_timetable(before, after, me))
     proved require kept_timetables
@@ -38,6 +44,12 @@ pub State is saved_state.Stored {
       sends_only_own_invitations(before, after, me),
     )
     proved require kept_invitations
+
+    kept_others_invitations = tx.keeps_rule(
+      "a stranger can't end an invitation",
+      ends_only_own_invitations(before, after, me),
+    )
+    proved require kept_others_invitations
 
     kept_places = tx.keeps_rule(
       "partners have both agreed to their places",
@@ -91,6 +103,10 @@ pub State is saved_state.Stored {
     checks.guard_rule("only approved cars have partners", partners_are_approved(before, after))
     checks.guard_rule("partners have timetables", partners_have_timetables(before, after))
     checks.guard_rule("times are sealed for their owner", times_have_right_owners(before, after))
+    checks.guard_rule(
+      "only those who are looking have invitations, one between any two",
+      invitations_are_open(before, after),
+    )
 
     // Proofs may assume that the rows are valid, since a start reads them all. Its `before` is
     // empty.
@@ -136,6 +152,42 @@ fn sends_only_own_invitations(before: State, after: State, me: Str) -> Bool {
   after.invitations.all_changes(before.invitations, (key, _, invitation) => {
     invitation is none or key.0 == me
   })
+}
+
+// An invitation also goes when one of the two finds another partner, or is taken off the register.
+fn ends_only_own_invitations(before: State, after: State, me: Str) -> Bool {
+  after.invitations.all_changes(before.invitations, (key, _, invitation) => {
+    invitation is not none
+      or key.0 == me
+      or key.1 == me
+      or not (after.is_looking(key.0) and after.is_looking(key.1))
+  })
+}
+
+// This can be broken by saving an invitation or a pair, or by changing a car or a timetable.
+fn invitations_are_open(before: State, after: State) -> Bool {
+  after.invitations.all_changes(before.invitations, (key, _, invitation) => {
+    invitation is none or is_valid_invitation(after, key)
+  })
+    and after.cars.all_changes(before.cars, (id, _, _) => may_keep_invitations(after, id))
+    and after.timetables.all_changes(
+      before.timetables,
+      (id, _, _) => may_keep_invitations(after, id),
+    )
+    and after.pairs.all_new_values(
+      before.pairs,
+      pair => (pair.inner, pair.outer),
+      ((inner, outer)) => may_keep_invitations(after, inner) and may_keep_invitations(after, outer),
+    )
+}
+
+fn is_valid_invitation(db: State, key: (Text, Text)) -> Bool {
+  db.is_looking(key.0) and db.is_looking(key.1) and not db.invitations.has((key.1, key.0))
+}
+
+fn may_keep_invitations(db: State, id: Str) -> Bool {
+  db.is_looking(id)
+    or (db.invitations.count_under(id) == 0 and db.invitations.count_by(it => it.invitee, id) == 0)
 }
 
 fn places_are_agreed(before: State, after: State, me: Str) -> Bool {
@@ -253,6 +305,7 @@ fn has_valid_rows(db: State) -> Bool {
 
   db.timetables.all().to_list().all(((id, row)) => row.owner == id)
     and db.pairs.all().values().all(pair => is_valid_pair(db, pair))
+    and db.invitations.all().keys().all(key => is_valid_invitation(db, key))
 }
 
 fn is_valid_pair(db: State, pair: Pair) -> Bool {

@@ -119,7 +119,11 @@ pub fn State.obstacle_for(self, id: Str) -> Text? {
   none
 }
 
-pub fn State.is_looking(self, id: Str) -> Bool { @obstacle_for(id) is none }
+pub fn State.is_looking(self, id: Str) -> Bool {
+  claim result == @is_available(id)
+
+  @obstacle_for(id) is none
+}
 
 fn State.is_approved(self, id: Str) -> Bool { @cars.get(id)?.standing == :approved }
 
@@ -170,9 +174,34 @@ pub fn State.queue(self) -> List<(Text, Pair)> {
 
 // Removes every invitation that this resident has sent or been sent.
 pub fn State.drop_invitations(edit self, id: Str) {
+  claim every sender: Text, invitee: Text {
+    if sender == id or invitee == id {
+      @invitations.row((sender, invitee)) is none
+    } else {
+      identical(@invitations.row((sender, invitee)), (old @invitations).row((sender, invitee)))
+    }
+  }
+
   keys =
     @invitations.all().under(id).keys() + @invitations.all_with_key(it => it.invitee, id).keys()
-  for key in keys { @invitations.remove(key) }
+  prove every key in keys { key.0 == id or key.1 == id }
+  prove every sender: Text, invitee: Text {
+    if @invitations.row((sender, invitee)) is not none and (sender == id or invitee == id) {
+      keys.has((sender, invitee))
+    }
+  }
+
+  for done, key in keys {
+    invariant every other: (Text, Text) {
+      if keys[..done].has(other) {
+        @invitations.row(other) is none
+      } else {
+        identical(@invitations.row(other), (old @invitations).row(other))
+      }
+    }
+
+    @invitations.remove(key)
+  }
 }
 
 pub fn State.check_plate_is_free(self, car_id: Str, plate: Str) {

@@ -2,20 +2,20 @@
 // rule were weakened or removed.
 import ./cars { car_of }
 
-// Asha's car is waiting for approval. Bina has invited Chetan, and Dev has invited Bina, with the
-// sender inside. Dev is already Esha's partner, in bay 1. Farah and Gita are waiting, and Farah
-// has asked to change places. Bay 2 is free.
+// Asha's car is waiting for approval. Bina has invited Chetan and Hari, with herself inside. Dev is
+// Esha's partner, in bay 1. Farah and Gita are waiting, and Farah has asked to change places. Bay 2
+// is free.
 fn sample_state() -> State {
   var sample = State {}
   sample.cars.insert("asha", Car { details: car_of("asha") })
-  for id in ["bina", "chetan", "dev", "esha", "farah", "gita"] {
+  for id in ["bina", "chetan", "dev", "esha", "farah", "gita", "hari"] {
     sample.cars.insert(id, Car { details: car_of(id), standing: :approved })
     sample.names.insert(id, id)
     sample.timetables.insert(id, Private(id, SavedTimetable { timetable: Timetable {} }))
   }
 
   sample.invitations.insert(("bina", "chetan"), invitation)
-  sample.invitations.insert(("dev", "bina"), invitation)
+  sample.invitations.insert(("bina", "hari"), invitation)
   sample.pairs.insert("dev and esha", pair("dev", "esha", bay_id: "1"))
   sample.pairs.insert("farah and gita", Pair { ..pair("farah", "gita"), swap_asked_by: "farah" })
   for name in ["1", "2"] { sample.bays.insert(name, Bay { name, location: "" }) }
@@ -28,10 +28,19 @@ fn pair(inner: Str, outer: Str, bay_id: Text? = none) -> Pair {
   Pair { inner, outer, agreed_at: Moment.epoch(), shown: Private(inner, ShownTimes {}), bay_id }
 }
 
+// Saves a new pair, as accepting an invitation does.
+fn add_pair(edit db: State, added: Pair) {
+  db.pairs.put("new", added)
+  for id in [added.inner, added.outer] { db.drop_invitations(id) }
+}
+
 // Returns the name of the rule that stops `user_id` from making this edit, or none if they may.
 fn broken_rule(user_id: Str, make_edit: fn(edit State)) -> Text? {
+  broken_rule_from(sample_state(), user_id, make_edit)
+}
+
+fn broken_rule_from(before: State, user_id: Str, make_edit: fn(edit State)) -> Text? {
   role = if user_id == "secretary" { Role.secretary } else { Role.resident }
-  before = sample_state()
   var after = copy before, tx = saved_state.fake_tx(user_id, Moment.epoch(), role.rank())
   make_edit(edit after)
   saved_state.run_rules(before, after, edit tx)
@@ -71,18 +80,48 @@ test "only I can change my timetable" {
 }
 
 test "nobody sends an invitation in my name" {
-  expect broken_rule("chetan", db => db.invitations.put(("chetan", "bina"), invitation)) is none
+  expect broken_rule("chetan", db => db.invitations.put(("chetan", "hari"), invitation)) is none
   expect broken_rule(
-    each("bina", "secretary"),
-    db => db.invitations.put(("chetan", "bina"), invitation),
+    each("hari", "bina", "secretary"),
+    db => db.invitations.put(("chetan", "hari"), invitation),
   ) == "nobody sends an invitation in my name"
+}
+
+test "a stranger can't end an invitation" {
+  expect broken_rule(each("bina", "hari"), db => db.invitations.remove(("bina", "hari"))) is none
+  expect broken_rule(each("chetan", "secretary"), db => db.invitations.remove(("bina", "hari")))
+    == "a stranger can't end an invitation"
+}
+
+fn take_off_hari(edit db: State) {
+  db.cars.put("hari", Car { details: car_of("hari"), standing: :removed })
+  db.drop_invitations("hari")
+}
+
+test "only its owner or the secretary takes a car off the register" {
+  expect broken_rule(each("hari", "secretary"), db => take_off_hari(edit db)) is none
+  expect broken_rule(each("bina", "chetan"), db => take_off_hari(edit db))
+    == "only its owner or the secretary takes a car off the register"
+}
+
+test "only those who are looking have invitations" {
+  rule = "only those who are looking have invitations, one between any two"
+  for invitee in ["asha", "dev", "chetan", "bina"] {
+    expect broken_rule("chetan", db => db.invitations.put(("chetan", invitee), invitation)) == rule
+  }
+
+  expect broken_rule("dev", db => db.invitations.put(("dev", "hari"), invitation)) == rule
+  expect broken_rule("chetan", db => db.pairs.put("new", pair("bina", "chetan"))) == rule
+  leaver = each("bina", "hari")
+  expect broken_rule(leaver, db => db.cars.remove(leaver)) == rule
+  expect broken_rule(leaver, db => db.timetables.remove(leaver)) == rule
 }
 
 test "partners have both agreed to their places" {
   rule = "partners have both agreed to their places"
-  expect broken_rule("chetan", db => db.pairs.put("new", pair("bina", "chetan"))) is none
-  expect broken_rule("chetan", db => db.pairs.put("new", pair("chetan", "bina"))) == rule
-  expect broken_rule(each("bina", "secretary"), db => db.pairs.put("new", pair("bina", "chetan")))
+  expect broken_rule("chetan", db => add_pair(edit db, pair("bina", "chetan"))) is none
+  expect broken_rule("chetan", db => add_pair(edit db, pair("chetan", "bina"))) == rule
+  expect broken_rule(each("bina", "secretary"), db => add_pair(edit db, pair("bina", "chetan")))
     == rule
   expect broken_rule("dev", db => db.pairs.put("dev and esha", pair(each("esha", "bina"), "dev")))
     == rule
@@ -115,7 +154,9 @@ test "only a partner or the secretary changes a pair" {
 }
 
 test "each car has one partner at most" {
-  expect broken_rule("bina", db => db.pairs.put("new", pair("dev", "bina")))
+  var stale = sample_state()
+  stale.invitations.insert(("dev", "bina"), invitation)
+  expect broken_rule_from(stale, "bina", db => add_pair(edit db, pair("dev", "bina")))
     == "each car has one partner at most"
 }
 
@@ -123,7 +164,7 @@ test "only approved cars have partners" {
   expect broken_rule("dev", db => db.cars.remove("dev")) == "only approved cars have partners"
   expect broken_rule("chetan", db => {
     db.cars.remove("chetan")
-    db.pairs.put("new", pair("bina", "chetan"))
+    add_pair(edit db, pair("bina", "chetan"))
   }) == "only approved cars have partners"
 }
 
@@ -133,7 +174,7 @@ test "partners have timetables" {
   expect broken_rule(partner, db => db.timetables.remove(partner)) == rule
   expect broken_rule("chetan", db => {
     db.timetables.remove("chetan")
-    db.pairs.put("new", pair("bina", "chetan"))
+    add_pair(edit db, pair("bina", "chetan"))
   }) == rule
 }
 
@@ -154,8 +195,7 @@ test "only the secretary gives out bays" {
   rule = "only the secretary gives out bays"
   expect broken_rule("secretary", db => move_farah_and_gita(edit db, "2")) is none
   expect broken_rule("farah", db => move_farah_and_gita(edit db, "2")) == rule
-  expect broken_rule("chetan", db => db.pairs.put("new", pair("bina", "chetan", bay_id: "2")))
-    == rule
+  expect broken_rule("chetan", db => add_pair(edit db, pair("bina", "chetan", bay_id: "2"))) == rule
   expect broken_rule("farah", db => db.bays.remove("2")) == rule
 }
 
