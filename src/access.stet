@@ -27,7 +27,7 @@ pub fn own_pair_by_id(db: State, user: User, id: Str) -> Pair {
 }
 
 // ## Timetables
-// The claim in main.stet keeps all other code from looking inside one.
+// The claim in main.stet keeps all other code from looking inside one, apart from the rules.
 
 pub fn own_timetable(db: State, user: User) -> SavedTimetable? {
   claim if result is not none {
@@ -127,6 +127,9 @@ fn visible_from(position: Position, all: [Movement], shown: [Movement]) -> List<
 // Returns the times when two cars clash now, to save in their Pair. The caller can't look inside.
 pub fn sealed_clashes(db: State, inner_id: Str, outer_id: Str) -> Private<ShownTimes> {
   claim result.owner == inner_id
+  claim db.timetable_of(inner_id) is some(inner)
+    and db.timetable_of(outer_id) is some(outer)
+    and result.read(private_rows.read_as(inner_id))?.times == clashes.between(inner, outer)
 
   timetables = [inner_id, outer_id].map(id => {
     stored = db.timetables.get(id) else panic("partners have timetables")

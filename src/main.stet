@@ -23,6 +23,7 @@ claim never uses private_rows.read_as except [
   access.fit_with,
   access.shared_week,
   access.sealed_clashes,
+  state.State.rules,
 ]
 
 fn main() {

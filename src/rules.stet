@@ -57,6 +57,12 @@ pub State is saved_state.Stored {
     )
     proved require kept_places
 
+    kept_counts = tx.keeps_rule(
+      "nobody gets a partner with more moves than they offered",
+      keeps_to_offered_counts(before, after, me),
+    )
+    proved require kept_counts
+
     kept_swaps = tx.keeps_rule(
       "nobody asks to change places in my name",
       asks_only_in_own_name(before, after, me),
@@ -68,6 +74,10 @@ pub State is saved_state.Stored {
       shows_only_own_times(before, after, me),
     )
     proved require kept_times
+
+    kept_clashes =
+      tx.keeps_rule("only clashes are shown to a partner", shows_only_clashes(before, after))
+    proved require kept_clashes
 
     kept_pairs = tx.keeps_rule(
       "only a partner or the secretary changes a pair",
@@ -81,8 +91,12 @@ pub State is saved_state.Stored {
     )
     proved require kept_bays
 
-    // No change leaves the rows invalid. The `if` leaves out the tests that break rules on purpose.
+    are_swaps_current = swaps_are_for_same_timetables(before, after)
+    tx.guard_rule("a new timetable ends a request to change places", are_swaps_current)
+
+    // These proofs start from valid rows. The `if` leaves out the tests that break a rule.
     if not tx.skips_proof {
+      proved require if before.is_valid() { are_swaps_current }
       proved require if before.is_valid() { after.is_valid() }
     }
   }
@@ -102,14 +116,12 @@ pub State is saved_state.Stored {
     // These are part of `is_valid`, so the end of `rules` proves that no change breaks them.
     checks.guard_rule("only approved cars have partners", partners_are_approved(before, after))
     checks.guard_rule("partners have timetables", partners_have_timetables(before, after))
-    checks.guard_rule("times are sealed for their owner", times_have_right_owners(before, after))
     checks.guard_rule(
       "only those who are looking have invitations, one between any two",
       invitations_are_open(before, after),
     )
 
-    // Proofs may assume that the rows are valid, since a start reads them all. Its `before` is
-    // empty.
+    // A start, whose `before` is empty, reads all the rows. So proofs can rest on `is_valid`.
     is_checked = before.names.size() > 0 or has_valid_rows(after)
     checks.guard_rule("the saved rows are valid", is_checked)
     proved require if before.is_valid() and is_checked and checks.have_passed() { after.is_valid() }
@@ -138,12 +150,6 @@ fn changes_only_own_timetable(before: State, after: State, me: Str) -> Bool {
   after.timetables.all_changes(before.timetables, (id, _, row) => {
     id == me and (row is none or row?.owner == me)
   })
-}
-
-// A row that's sealed for the wrong resident couldn't be read.
-fn times_have_right_owners(before: State, after: State) -> Bool {
-  after.timetables.all_changes(before.timetables, (id, _, row) => row is none or row?.owner == id)
-    and after.pairs.all_changes(before.pairs, (_, _, pair) => pair?.shown.owner == pair?.inner)
 }
 
 // ## Partners
@@ -209,12 +215,43 @@ fn has_same_places(earlier: Pair, later: Pair) -> Bool {
   later.inner == earlier.inner and later.outer == earlier.outer
 }
 
-// Whether the two have changed places, I'm one of them, and the other asked for it.
+// Whether the two have changed places, I'm one of them, and the other asked for it. That uses up
+// the request, or I could change back alone.
 fn is_agreed_swap(me: Str, earlier: Pair, later: Pair) -> Bool {
   later.inner == earlier.outer
     and later.outer == earlier.inner
+    and later.swap_asked_by is none
     and ((me == earlier.inner and earlier.swap_asked_by == earlier.outer)
       or (me == earlier.outer and earlier.swap_asked_by == earlier.inner))
+}
+
+// An invitation has the count from when it's sent, and a new pair's is no higher.
+fn keeps_to_offered_counts(before: State, after: State, me: Str) -> Bool {
+  after.invitations.all_changes(before.invitations, (key, _, sent) => {
+    invitation = sent else return true
+    invitation.moves
+      == if invitation.senders_position is :inner {
+        count_of(after, key.0, key.1)
+      } else {
+        count_of(after, key.1, key.0)
+      }
+  })
+    and after.pairs.all_changes(before.pairs, (_, old_pair, new_pair) => {
+      (none, some(pair)) = (old_pair, new_pair) else return true
+      sender = if me == pair.inner { pair.outer } else { pair.inner }
+      before.invitations.get((sender, me)) is some(invitation)
+        and count_of(after, pair.inner, pair.outer) is some(count)
+        and count <= invitation.moves
+    })
+}
+
+// So partners change places only with the timetables, and the counts, that the asker agreed to.
+fn swaps_are_for_same_timetables(before: State, after: State) -> Bool {
+  after.timetables.all_changes(before.timetables, (id, _, _) => {
+    (pair_id, later) = after.pair_of(id) else return true
+    earlier = before.pairs.get(pair_id) else return later.swap_asked_by is none
+    later.swap_asked_by is none and has_same_places(earlier, later)
+  })
 }
 
 fn asks_only_in_own_name(before: State, after: State, me: Str) -> Bool {
@@ -225,12 +262,38 @@ fn asks_only_in_own_name(before: State, after: State, me: Str) -> Bool {
   )
 }
 
-// A new pair and a change of places are left out, since both partners have agreed to those.
+// Both partners have agreed to a new pair or a change of places, and so to showing its clashes.
 fn shows_only_own_times(before: State, after: State, me: Str) -> Bool {
   after.pairs.all_changes(before.pairs, (_, old_pair, new_pair) => {
     (some(earlier), some(later)) = (old_pair, new_pair) else return true
     later.shown == earlier.shown or earlier.inner == me or later.inner != earlier.inner
   })
+}
+
+// Whenever the times to show are set, they're just the clashes that there are then.
+fn shows_only_clashes(before: State, after: State) -> Bool {
+  after.pairs.all_changes(before.pairs, (_, old_pair, new_pair) => {
+    pair = new_pair else return true
+    if old_pair is some(earlier)
+        and has_same_places(earlier, pair)
+        and earlier.shown == pair.shown {
+      return true
+    }
+
+    read_timetable(after, pair.inner) is some(inner)
+      and read_timetable(after, pair.outer) is some(outer)
+      and pair.shown.read(private_rows.read_as(pair.inner))?.times == clashes.between(inner, outer)
+  })
+}
+
+// The claim in main.stet lets only `State.rules` call this.
+fn read_timetable(db: State, id: Str) -> Timetable? {
+  stored = try db.timetables.get(id)
+  copy (try stored.read(private_rows.read_as(id))).timetable
+}
+
+fn count_of(db: State, inner: Str, outer: Str) -> Int? {
+  clashes.count(try read_timetable(db, inner), try read_timetable(db, outer))
 }
 
 // A car that's put in a pair is in no other.

@@ -1,5 +1,6 @@
 // These tests break each rule on purpose. The mutations never do, so nothing else would notice if a
 // rule were weakened or removed.
+import ../share/timetable { trip }
 import ./cars { car_of }
 
 // Asha's car is waiting for approval. Bina has invited Chetan and Hari, with herself inside. Dev is
@@ -106,8 +107,14 @@ test "only its owner or the secretary takes a car off the register" {
 
 test "only those who are looking have invitations" {
   rule = "only those who are looking have invitations, one between any two"
+  var before = sample_state()
+  before.timetables.put("asha", Private("asha", SavedTimetable { timetable: Timetable {} }))
   for invitee in ["asha", "dev", "chetan", "bina"] {
-    expect broken_rule("chetan", db => db.invitations.put(("chetan", invitee), invitation)) == rule
+    expect broken_rule_from(
+      before,
+      "chetan",
+      db => db.invitations.put(("chetan", invitee), invitation),
+    ) == rule
   }
 
   expect broken_rule("dev", db => db.invitations.put(("dev", "hari"), invitation)) == rule
@@ -133,18 +140,128 @@ test "we change places only if we both agree" {
   expect broken_rule(each("farah", "secretary"), db => db.pairs.put("farah and gita", swapped))
     == "partners have both agreed to their places"
 
+  reusable = Pair { ..swapped, swap_asked_by: "farah" }
+  expect broken_rule("gita", db => db.pairs.put("farah and gita", reusable))
+    == "partners have both agreed to their places"
+
   forged = Pair { ..pair("farah", "gita"), swap_asked_by: "gita" }
   expect broken_rule("farah", db => db.pairs.put("farah and gita", forged))
     == "nobody asks to change places in my name"
 }
 
-test "only I can show my partner more of my times" {
-  shown = Private("dev", ShownTimes { times: [Movement { at: 0, direction: :leaving }] })
-  more = Pair { ..pair("dev", "esha", bay_id: "1"), shown }
-  expect broken_rule("dev", db => db.pairs.put("dev and esha", more)) is none
-  expect broken_rule(each("esha", "secretary"), db => db.pairs.put("dev and esha", more))
-    == "only I can show my partner more of my times"
+// ## Counts and clashes
+
+fn set_trip(edit db: State, id: Str, leaves: Str, returns: Str) {
+  timetable = Timetable { trips: [trip(:monday, leaves, returns)] }
+  db.timetables.put(id, Private(id, SavedTimetable { timetable }))
 }
+
+// Returns the sample, in which the first is now out from 9 to 17, and the second from 8 to 16. So
+// the first is blocked as they return, or if they're outside, the second is blocked as they leave.
+fn with_trips(first: Str, second: Str) -> State {
+  var sample = sample_state()
+  set_trip(edit sample, first, "09:00", "17:00")
+  set_trip(edit sample, second, "08:00", "16:00")
+  sample
+}
+
+const first_leaves = Movement { at: 9 * 60, direction: :leaving }
+const first_returns = Movement { at: 17 * 60, direction: :returning }
+const second_leaves = Movement { at: 8 * 60, direction: :leaving }
+const second_returns = Movement { at: 16 * 60, direction: :returning }
+
+fn showing(plain: Pair, times: [Movement]) -> Pair {
+  Pair { ..plain, shown: Private(plain.inner, ShownTimes { times }) }
+}
+
+test "only I can show my partner more of my times" {
+  before = with_trips("dev", "esha")
+  more = showing(pair("dev", "esha", bay_id: "1"), [first_returns])
+  expect broken_rule_from(before, "dev", db => db.pairs.put("dev and esha", more)) is none
+  expect broken_rule_from(
+    before,
+    each("esha", "secretary"),
+    db => db.pairs.put("dev and esha", more),
+  ) == "only I can show my partner more of my times"
+
+  all = showing(more, [first_leaves, first_returns])
+  expect broken_rule_from(before, "dev", db => db.pairs.put("dev and esha", all))
+    == "only clashes are shown to a partner"
+
+  misfiled = Pair { ..more, shown: Private("esha", ShownTimes { times: [first_returns] }) }
+  expect broken_rule_from(before, "dev", db => db.pairs.put("dev and esha", misfiled))
+    == "only clashes are shown to a partner"
+}
+
+// Bina has offered Chetan this many moves, and he saves their pair with these times.
+fn rule_against_accepting(moves: Int, times: [Movement]) -> Text? {
+  var before = with_trips("bina", "chetan")
+  before.invitations.put(("bina", "chetan"), Invitation { senders_position: :inner, moves })
+  broken_rule_from(
+    before,
+    "chetan",
+    db => add_pair(edit db, showing(pair("bina", "chetan"), times)),
+  )
+}
+
+test rule_against_accepting {
+  1, [first_returns]               => none
+  2, [first_returns]               => none
+  0, [first_returns]               => "nobody gets a partner with more moves than they offered"
+  1, [first_leaves, first_returns] => "only clashes are shown to a partner"
+  1, [second_leaves]               => "only clashes are shown to a partner"
+  1, []                            => "only clashes are shown to a partner"
+}
+
+// Chetan, who goes out once, invites Hari, who stays at home.
+fn rule_against_offering(senders_position: Position, moves: Int) -> Text? {
+  sent = Invitation { senders_position, moves }
+  broken_rule_from(
+    with_trips("bina", "chetan"),
+    "chetan",
+    db => db.invitations.put(("chetan", "hari"), sent),
+  )
+}
+
+test rule_against_offering {
+  :inner, 2 => none
+  :outer, 0 => none
+  :inner, 3 => "nobody gets a partner with more moves than they offered"
+  :outer, 2 => "nobody gets a partner with more moves than they offered"
+}
+
+// Gita agrees to go inside, and saves these times.
+fn rule_against_swapping(times: [Movement]) -> Text? {
+  swapped = showing(pair("gita", "farah"), times)
+  broken_rule_from(
+    with_trips("farah", "gita"),
+    "gita",
+    db => db.pairs.put("farah and gita", swapped),
+  )
+}
+
+test rule_against_swapping {
+  [second_leaves]                 => none
+  [second_leaves, second_returns] => "only clashes are shown to a partner"
+  [first_returns]                 => "only clashes are shown to a partner"
+}
+
+test "a new timetable ends a request to change places" {
+  (rule, partner) = ("a new timetable ends a request to change places", each("farah", "gita"))
+  expect broken_rule(partner, db => set_trip(edit db, partner, "08:00", "16:00")) == rule
+  expect broken_rule(partner, db => {
+    set_trip(edit db, partner, "08:00", "16:00")
+    db.pairs.put("farah and gita", pair("farah", "gita"))
+  }) is none
+
+  // Nor can a timetable be slipped in with the change of places.
+  expect broken_rule("gita", db => {
+    set_trip(edit db, "gita", "08:00", "16:00")
+    db.pairs.put("farah and gita", showing(pair("gita", "farah"), [second_leaves, second_returns]))
+  }) == rule
+}
+
+// ## Pairs and bays
 
 test "only a partner or the secretary changes a pair" {
   expect broken_rule(each("dev", "esha", "secretary"), db => db.pairs.remove("dev and esha"))
@@ -169,19 +286,15 @@ test "only approved cars have partners" {
 }
 
 test "partners have timetables" {
-  rule = "partners have timetables"
   partner = each("dev", "esha")
-  expect broken_rule(partner, db => db.timetables.remove(partner)) == rule
-  expect broken_rule("chetan", db => {
-    db.timetables.remove("chetan")
-    add_pair(edit db, pair("bina", "chetan"))
-  }) == rule
-}
+  expect broken_rule(partner, db => db.timetables.remove(partner)) == "partners have timetables"
 
-test "times are sealed for their owner" {
-  misfiled = Pair { ..pair("dev", "esha", bay_id: "1"), shown: Private("esha", ShownTimes {}) }
-  expect broken_rule("dev", db => db.pairs.put("dev and esha", misfiled))
-    == "times are sealed for their owner"
+  // A new pair without one has no count either, and that rule comes first.
+  var before = sample_state()
+  before.timetables.remove(each("bina", "chetan"))
+  var after = copy before
+  add_pair(edit after, pair("bina", "chetan"))
+  expect not partners_have_timetables(before, after)
 }
 
 // The proof only shows that a start refuses rows that aren't valid.
