@@ -45,7 +45,7 @@ pub spec fn State.are_times_for(
     }
 }
 
-spec fn State.is_single(self, id: Str) -> Bool {
+pub spec fn State.is_single(self, id: Str) -> Bool {
   every pair_id: Text {
     if @pairs.row(pair_id) is some(pair) { pair.inner != id and pair.outer != id }
   }

@@ -14,10 +14,27 @@ pub data Offer { neighbor: Neighbor, my_position: Position, moves: Int, has_laps
 pub data Offers { received: List<Offer>, sent: List<Offer> }
 
 export query mine(user: User, db: State) -> Offers {
+  claim succeeds and every found in result.received {
+    db.invitations.row((found.neighbor.id, user.id)) is some(invitation)
+      and found.my_position != invitation.senders_position
+      and has_true_count(db, user.id, found)
+  }
+
+  claim succeeds and every found in result.sent {
+    db.invitations.row((user.id, found.neighbor.id)) is some(invitation)
+      and found.my_position == invitation.senders_position
+      and has_true_count(db, user.id, found)
+  }
+
   Offers {
     received: access.inviters(db, user).filter_map(id => received_from(db, user, id)),
     sent: access.invitees(db, user).filter_map(id => sent_to(db, user, id)),
   }
+}
+
+spec fn has_true_count(db: State, id: Str, found: Offer) -> Bool {
+  fit = db.true_fit(id, found.neighbor.id) else return false
+  found.moves == if found.my_position is :inner { fit.as_inner } else { fit.as_outer }
 }
 
 fn received_from(db: State, user: User, sender_id: Str) -> Offer? {
@@ -43,6 +60,12 @@ export mutation invite(
   seen: Seen<Match>,
   my_position: Position,
 ) {
+  // The invitation is for the place that the sender chose, and the count that they saw.
+  claim if succeeds {
+    db.invitations.row((user.id, seen.value.neighbor.id))
+      == Invitation { senders_position: my_position, moves: seen.value.fit.moves(my_position) }
+  }
+
   check_is_looking(db, user)
   invitee_id = seen.value.neighbor.id
   found = match_with(db, user, invitee_id)
@@ -58,6 +81,19 @@ export mutation invite(
 // Changes are made one at a time, so of two acceptances that arrive together, the second finds that
 // its invitation has gone.
 export mutation accept(user: User, now: Now, edit db: State, edit tx: Tx, seen: Seen<Offer>) {
+  // The invitee gets the partner, the place and the count that they saw.
+  claim if succeeds {
+    has_true_count(db, user.id, seen.value) and any id: Text {
+      db.pairs.row(id) is some(pair)
+        and (pair.inner, pair.outer)
+          == if seen.value.my_position is :inner {
+            (user.id, seen.value.neighbor.id)
+          } else {
+            (seen.value.neighbor.id, user.id)
+          }
+    }
+  }
+
   check_is_looking(db, user)
   sender_id = seen.value.neighbor.id
   current = received_from(db, user, sender_id)

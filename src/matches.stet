@@ -23,9 +23,29 @@ pub Match is fields.Fields
 pub data Suggestions { matches: List<Match> = [], obstacle: Text? = none }
 
 export query suggestions(user: User, db: State) -> Suggestions {
+  // Only neighbors who are looking are listed, each with the true counts for both positions.
+  claim succeeds and every found in result.matches { is_true_of(db, user.id, found) }
+
+  // Nobody who is looking is left out.
+  claim every id: Text {
+    if succeeds and db.may_meet(user.id, id) and db.true_fit(user.id, id) is not none {
+      any found in result.matches { found.neighbor.id == id }
+    }
+  }
+
+  claim succeeds and every i in 1..result.matches.size {
+    result.matches[i - 1].fewest_moves <= result.matches[i].fewest_moves
+  }
+
   if db.obstacle_for(user.id) is some(obstacle) { return Suggestions { obstacle } }
   matches = db.cars.all().keys().filter_map(id => match_with(db, user, id))
   Suggestions { matches: calmest_first(matches) }
+}
+
+spec fn is_true_of(db: State, id: Str, found: Match) -> Bool {
+  db.may_meet(id, found.neighbor.id)
+    and found.fit == db.true_fit(id, found.neighbor.id)
+    and found.fewest_moves == min(found.fit.as_inner, found.fit.as_outer)
 }
 
 // Gives none unless both of them are looking for a partner.

@@ -29,6 +29,9 @@ pub data Partnership {
 }
 
 export query mine(user: User, db: State) -> Partnership? {
+  claim succeeds and (result is none) == db.is_single(user.id)
+  claim if succeeds and result is some(ours) { is_true_of(db, user.id, ours) }
+
   (id, pair) = try access.own_pair(db, user)
   partner_id = pair.partner_of(user.id)
   partners_car = db.partners_car(partner_id)
@@ -42,6 +45,30 @@ export query mine(user: User, db: State) -> Partnership? {
     partners_phone: partners_car.details.phone,
     parking: parking(db, id, pair, shared),
   }
+}
+
+// Whether this is the resident's own pair, with its real places, counts and clashes, and their own
+// partner's plate and phone number.
+spec fn is_true_of(db: State, id: Str, ours: Partnership) -> Bool {
+  pair = db.pairs.row(ours.arrangement.pair_id) else return false
+  (me, partner) = if ours.arrangement.my_position is :inner {
+    (pair.inner, pair.outer)
+  } else {
+    (pair.outer, pair.inner)
+  }
+
+  details = db.cars.row(partner)?.details else return false
+  me == id
+    and ours.partner.id == partner
+    and ours.partners_plate == details.plate
+    and ours.partners_phone == details.phone
+    and ours.arrangement.fit == db.true_fit(me, partner)
+    and match ours.parking {
+      :queued(_) => pair.bay_id is none
+      :given(bay) => pair.bay_id is some(bay_id)
+        and db.bays.row(bay_id)?.name == bay.name
+        and db.are_times_for(id, pair, bay.clashes, bay.withheld)
+    }
 }
 
 fn shared_week(db: State, user: User, pair_id: Str) -> access.SharedWeek {
@@ -76,6 +103,8 @@ export mutation show_times(
   pair_id: Text,
   seen: Seen<List<Movement>>,
 ) {
+  claim if succeeds { db.pairs.row(pair_id)?.agreed_times() == seen.value }
+
   var pair = access.own_pair_by_id(db, user, pair_id)
   if pair.position_of(user.id) is :outer or pair.bay_id is none {
     fail calls.forbidden("Only the partner who parks inside a bay can show its times.")
@@ -118,6 +147,11 @@ export mutation drop_swap(user: User, edit db: State, edit tx: Tx, pair_id: Text
 }
 
 fn unchanged_pair(db: State, user: User, seen: Seen<Arrangement>) -> Pair {
+  // So nobody asks or agrees to change places on counts that are out of date.
+  claim if succeeds {
+    seen.value.fit == db.true_fit(user.id, result.partner_of(user.id))
+  }
+
   id = seen.value.pair_id
   pair = access.own_pair_by_id(db, user, id)
   seen.check_unchanged(arrangement(user, id, pair, shared_week(db, user, id).fit))
