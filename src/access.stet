@@ -68,7 +68,7 @@ pub fn shared_week(db: State, user: User, pair_id: Str) -> SharedWeek? {
   }
 
   // A partner is always answered, with the counts for their own timetable and the other's.
-  claim if db.pairs.row(pair_id) is some(ours) and db.has_times(ours) {
+  claim if db.is_valid() and db.pairs.row(pair_id) is some(ours) {
     (if ours.inner == user.id { result?.fit == db.true_fit(ours.inner, ours.outer) })
       and (if ours.outer == user.id { result?.fit == db.true_fit(ours.outer, ours.inner) })
   }

@@ -11,12 +11,6 @@ pub spec fn Pair.agreed_times(self) -> List<Movement>? {
   @shown.read(private_rows.read_as(@inner))?.times
 }
 
-pub spec fn State.has_times(self, pair: Pair) -> Bool {
-  @timetable_of(pair.inner) is not none
-    and @timetable_of(pair.outer) is not none
-    and pair.agreed_times() is not none
-}
-
 // The counts for two residents' saved timetables, from the first one's side.
 pub spec fn State.true_fit(self, id: Str, other_id: Str) -> Fit? {
   (mine, theirs) = (try @timetable_of(id), try @timetable_of(other_id))

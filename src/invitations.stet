@@ -26,10 +26,10 @@ export query mine(user: User, db: State) -> Offers {
       and has_true_count(db, user.id, found)
   }
 
-  Offers {
-    received: access.inviters(db, user).filter_map(id => received_from(db, user, id)),
-    sent: access.invitees(db, user).filter_map(id => sent_to(db, user, id)),
-  }
+  // The proof in privacy.stet can follow a timetable through `map`, but not `filter_map`.
+  received = access.inviters(db, user).map(id => received_from(db, user, id))
+  sent = access.invitees(db, user).map(id => sent_to(db, user, id))
+  Offers { received: received.filter_map(found => found), sent: sent.filter_map(found => found) }
 }
 
 spec fn has_true_count(db: State, id: Str, found: Offer) -> Bool {

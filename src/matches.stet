@@ -38,7 +38,9 @@ export query suggestions(user: User, db: State) -> Suggestions {
   }
 
   if db.obstacle_for(user.id) is some(obstacle) { return Suggestions { obstacle } }
-  matches = db.cars.all().keys().filter_map(id => match_with(db, user, id))
+
+  // The proof in privacy.stet can follow a timetable through `map`, but not `filter_map`.
+  matches = db.cars.all().keys().map(id => match_with(db, user, id)).filter_map(found => found)
   Suggestions { matches: calmest_first(matches) }
 }
 
