@@ -3,7 +3,7 @@ import test_tabs { css }
 import server/scenarios { TestClient, becomes_true, checkpoint, last_as_reply, wait }
 import ../share/timetable { Timetable, trip }
 import ./account { signed_in }
-import ./bays { give_new_bay }
+import ./bays { give_new_bay, partners }
 import ./invitations { send_invitation }
 import ./main { play }
 import ./matches { resident }
@@ -43,6 +43,22 @@ test "a partner hears of a new timetable only if it changes the clashes" with sc
     set_timetable(bina, Timetable { trips: [trip(:monday, "07:00", "19:00")] })
     expect headlines(asha)[0] == "bina has changed their timetable, which changes your clashes."
   })
+}
+
+test "the inner partner hears when one withheld clash gives way to another" with scenarios {
+  play(() => {
+    (asha, bina) = partners("asha", "bina", monday("09:00", "17:00"), monday("08:00", "18:00"))
+    set_timetable(bina, monday("10:00", "18:00"))
+    give_new_bay(signed_in("admin"), "A7")
+
+    // Asha is now blocked as she returns, and not as she leaves. Bina sees no difference.
+    set_timetable(bina, monday("08:00", "16:00"))
+    expect headlines(asha)[0] == "bina has changed their timetable, which changes your clashes."
+  })
+}
+
+fn monday(leaves: Str, returns: Str) -> Timetable {
+  Timetable { trips: [trip(:monday, leaves, returns)] }
 }
 
 test "an invitation is mailed once, however often it's sent" with scenarios, test_tabs {

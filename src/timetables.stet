@@ -5,7 +5,7 @@ import server/private_rows { Private }
 import ../share/timetable { Timetable }
 import ./access
 import ./news
-import ./state { Pair, SavedTimetable, State }
+import ./state { Pair, SavedTimetable, ShownTimes, State }
 
 // Someone who kept changing their timetable could work out their neighbors' from the counts. This
 // makes that slow.
@@ -33,34 +33,38 @@ export mutation save(
   if saved?.timetable == timetable { return timetable }
 
   changes = one_more_change(saved?.changes else [], now)
-  shared = week_with_partner(db, user)
+  week = week_with_partner(db, user)
   db.timetables.put(user.id, Private(user.id, SavedTimetable { timetable, changes }))
-  if shared is some(earlier) { update_pair(edit db, edit tx, user, earlier) }
+  if week is some(earlier) { update_pair(edit db, edit tx, user, earlier) }
   timetable
 }
 
-fn week_with_partner(db: State, user: User) -> access.SharedWeek? {
-  (pair_id, _) = try access.own_pair(db, user)
-  access.shared_week(db, user, pair_id)
+// The outer partner's view may leave out some times, so `all_clashes` has them all, sealed.
+data PairsWeek { shared: access.SharedWeek, all_clashes: Private<ShownTimes> }
+
+fn week_with_partner(db: State, user: User) -> PairsWeek? {
+  (pair_id, pair) = try access.own_pair(db, user)
+  shared = try access.shared_week(db, user, pair_id)
+  PairsWeek { shared, all_clashes: access.sealed_clashes(db, pair.inner, pair.outer) }
 }
 
-fn update_pair(edit db: State, edit tx: Tx, user: User, earlier: access.SharedWeek) {
+fn update_pair(edit db: State, edit tx: Tx, user: User, earlier: PairsWeek) {
   (pair_id, saved) = access.own_pair(db, user) else return
 
   // Any request to change places was made for the old timetable.
   var pair = Pair { ..saved, swap_asked_by: none }
 
   // The inner partner's own change is shown at once, unless they're already holding times back.
-  if user.id == pair.inner and earlier.withheld == 0 {
+  if user.id == pair.inner and earlier.shared.withheld == 0 {
     pair.shown = access.sealed_clashes(db, pair.inner, pair.outer)
   }
 
   db.pairs.put(pair_id, pair)
   later = week_with_partner(db, user) else return
   position = pair.position_of(user.id)
-  if later.clashes != earlier.clashes
-      or later.withheld != earlier.withheld
-      or later.fit.moves(position) != earlier.fit.moves(position) {
+  if (pair.bay_id is not none and later.all_clashes != earlier.all_clashes)
+      or later.shared.withheld != earlier.shared.withheld
+      or later.shared.fit.moves(position) != earlier.shared.fit.moves(position) {
     deed = "has changed their timetable, which changes your clashes"
     news.report(edit db, edit tx, pair.partner_of(user.id), deed)
   }
