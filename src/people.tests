@@ -14,7 +14,12 @@ pub fn invited(name: Str, role: Role = :resident) -> (TestClient, Text) {
   (signed_in(name), id_of(admin, name))
 }
 
-fn id_of(staff: TestClient, name: Str) -> Text {
+pub fn make_secretary(name: Str) {
+  admin = signed_in("admin")
+  admin.send(Server.people.set_role(id_of(admin, name), :secretary))
+}
+
+pub fn id_of(staff: TestClient, name: Str) -> Text {
   everyone = staff.send(Server.people.list())
   copy (everyone.first_where(it => it.email == "{name}@example.com") else panic("not listed")).id
 }

@@ -9,14 +9,27 @@ import ../share/timetable { Timetable, trip, weekdays }
 import ./account { joined, signed_in }
 import ./bays { give_new_bay, partners }
 import ./cars { add_car, car_of }
-import ./invitations { Offer }
+import ./invitations { Offer, acceptance, send_invitation }
 import ./main { play }
 import ./matches { Match, match_of, resident }
+import ./partnership { Arrangement, arrangement_of }
+import ./people { id_of, invited, make_secretary }
 import ./timetables { set_timetable }
 
 // Replaces a timetable that has no trips.
 fn enter(person: TestClient, timetable: Timetable) -> Reply {
   person.post_call(Server.timetables.save(Edit.of(Timetable {}, timetable)))
+}
+
+// The test can't make up an invitation or an acceptance, which has to match what its sender was
+// shown. So in a scene that has none, two others send them for it to copy.
+pub fn pair_up_others() { _ = partners("yash", "zoya") }
+
+// The same goes for a mailed link, and for withdrawing the account that it's for.
+fn use_mailed_links() {
+  (_, office) = (invited("xavier"), signed_in("admin"))
+  office.send(Server.people.invite("wasim", "wasim@example.com", :resident))
+  office.send(Server.people.withdraw(id_of(office, "wasim")))
 }
 
 // A caller might try to learn a count by seeing whether a guess at it is accepted.
@@ -29,43 +42,72 @@ fn guess_at(outsiders: [TestClient], found: Match) {
   }
 }
 
+// The outsider invites Asha with the true counts, and is left an invitation of hers to accept.
+fn trade_invitations(asha: TestClient, outsider: TestClient, name: Str) {
+  guess_at([copy outsider], match_of(outsider, "asha"))
+  send_invitation(outsider, "asha")
+  send_invitation(asha, name)
+}
+
+// Asha's two timetables have no time in common, but give the same counts with office hours.
+fn choose_a_shift(edit worlds: two_worlds.Worlds, asha: TestClient, outsiders: [TestClient]) {
+  _ = worlds.secretly_either(
+    owner: asha,
+    outsiders: outsiders,
+    () => enter(asha, weekdays("08:00", "16:00")),
+    () => enter(asha, weekdays("10:30", "21:15")),
+  )
+}
+
+// These two give different counts as well.
+fn choose_any_week(edit worlds: two_worlds.Worlds, asha: TestClient, outsiders: [TestClient]) {
+  _ = worlds.secretly_either(
+    owner: asha,
+    outsiders: outsiders,
+    () => enter(asha, weekdays("08:00", "19:00")),
+    () => enter(asha, Timetable { trips: [trip(:sunday, "22:00", "06:00")] }),
+  )
+}
+
+fn office_hours() -> Timetable { weekdays("09:00", "17:00") }
+
+// ## Timetables
+
 test "the office and an unapproved resident learn nothing of a timetable" with scenarios {
   set_time_limit(5m)
   two_worlds.run(play, worlds => {
+    pair_up_others()
+    use_mailed_links()
     (asha, newcomer) = (resident("asha", Timetable {}), joined("newcomer"))
     found = match_of(resident("bina", Timetable {}), "asha")
     add_car(newcomer, "newcomer")
-    set_timetable(newcomer, weekdays("09:00", "17:00"))
+    set_timetable(newcomer, office_hours())
     outsiders = [signed_in("admin"), newcomer, anonymous()]
-    _ = worlds.secretly_either(
-      owner: asha,
-      outsiders: outsiders,
-      () => enter(asha, weekdays("08:00", "19:00")),
-      () => enter(asha, Timetable { trips: [trip(:sunday, "22:00", "06:00")] }),
-    )
+    choose_any_week(edit worlds, asha, outsiders)
     guess_at(outsiders, found)
   })
 }
 
 test "a neighbor can't tell apart two timetables that give the same counts" with scenarios {
   set_time_limit(5m)
+  is_secretary = each(false, true)
   two_worlds.run(play, worlds => {
-    (asha, bina) = (resident("asha", Timetable {}), resident("bina", weekdays("09:00", "17:00")))
-    _ = worlds.secretly_either(
-      owner: asha,
-      outsiders: [copy bina],
-      () => enter(asha, weekdays("08:00", "16:00")),
-      () => enter(asha, weekdays("10:30", "21:15")),
-    )
-    guess_at([copy bina], match_of(bina, "asha"))
+    use_mailed_links()
+    (asha, bina) = (resident("asha", Timetable {}), resident("bina", office_hours()))
+    if is_secretary { make_secretary("bina") }
+    choose_a_shift(edit worlds, asha, [copy bina])
+    trade_invitations(asha, bina, "bina")
   })
 }
 
 test "a partner can't see the times that don't clash" with scenarios {
   set_time_limit(5m)
+  is_secretary = each(false, true)
   two_worlds.run(play, worlds => {
+    use_mailed_links()
     (asha, bina) = partners("asha", "bina", Timetable {}, weekdays("08:00", "19:00"))
     give_new_bay(signed_in("admin"), "A7")
+    if is_secretary { make_secretary("bina") }
     _ = worlds.secretly_either(
       owner: asha,
       outsiders: [copy bina],
@@ -75,16 +117,83 @@ test "a partner can't see the times that don't clash" with scenarios {
 
     // Bina tries to see the rest, by making every one of them a clash.
     set_timetable(bina, Timetable {})
+    if is_secretary { give_own_bay_again(bina) }
   })
 }
 
+fn give_own_bay_again(secretary: TestClient) {
+  bay = copy secretary.send(Server.bays.overview()).bays[0]
+  secretary.send(Server.bays.take_back(Seen.of(bay)))
+  secretary.send(Server.bays.give(arrangement_of(secretary).pair_id, bay.id))
+}
+
+// ## Ex-partners
+
+// Returns Asha and Bina, who have shared a bay and parted, and what Bina's screen last showed.
+fn ex_partners() -> (TestClient, TestClient, Arrangement) {
+  (asha, bina) = partners("asha", "bina", Timetable {}, office_hours())
+  give_new_bay(signed_in("admin"), "A7")
+  ours = arrangement_of(bina)
+  asha.send(Server.partnership.end(ours.pair_id))
+  (asha, bina, ours)
+}
+
+fn try_as_partner(outsider: TestClient, ours: Arrangement) {
+  _ = outsider.post_call(Server.partnership.show_times(ours.pair_id, Seen.of([])))
+  _ = outsider.post_call(Server.partnership.ask_to_swap(Seen.of(ours)))
+  _ = outsider.post_call(Server.partnership.agree_to_swap(Seen.of(ours)))
+}
+
+test "an ex-partner learns only the counts, as any neighbor does" with scenarios {
+  set_time_limit(5m)
+  two_worlds.run(play, worlds => {
+    (asha, bina, ours) = ex_partners()
+    use_mailed_links()
+    choose_a_shift(edit worlds, asha, [copy bina])
+    try_as_partner(bina, ours)
+    trade_invitations(asha, bina, "bina")
+  })
+}
+
+test "an ex-partner and a secretary with a car learn nothing of another pair" with scenarios {
+  set_time_limit(5m)
+  two_worlds.run(play, worlds => {
+    ((asha, bina, ours), secretary) = (ex_partners(), resident("sec", office_hours()))
+    make_secretary("sec")
+    (found, chetan) = (match_of(bina, "asha"), resident("chetan", office_hours()))
+    send_invitation(asha, "chetan")
+    chetan.send(acceptance(chetan, "asha"))
+    free = secretary.send(Server.bays.overview()).bays[0].id
+    secretary.send(Server.bays.give(arrangement_of(asha).pair_id, free))
+    use_mailed_links()
+
+    (outsiders, theirs) = ([bina, secretary], arrangement_of(chetan))
+    choose_any_week(edit worlds, asha, outsiders)
+    guess_at(outsiders, found)
+    for outsider in outsiders {
+      for guess in [copy ours, copy theirs] { try_as_partner(outsider, guess) }
+    }
+  })
+}
+
+// ## Phone numbers and plates
+
+// Bina has been Asha's partner, and Chetan never has.
 fn change_car(edit worlds: two_worlds.Worlds, changed: CarDetails) {
-  (asha, bina) = (resident("asha", Timetable {}), resident("bina", Timetable {}))
-  _ = worlds.secretly(owner: asha, outsiders: [copy bina], () => {
+  ((asha, bina, ours), chetan) = (ex_partners(), resident("chetan", Timetable {}))
+  use_mailed_links()
+  _ = worlds.secretly(owner: asha, outsiders: [copy bina, copy chetan], () => {
     asha.post_call(Server.cars.update(Edit.of(car_of("asha"), changed)))
   })
 
-  guess_at([copy bina], match_of(bina, "asha"))
+  try_as_partner(bina, ours)
+  for (outsider, name) in [(bina, "bina"), (chetan, "chetan")] {
+    // Accepting would rightly show her details, so Asha withdraws her invitation first.
+    trade_invitations(asha, outsider, name)
+    accepting = acceptance(outsider, "asha")
+    asha.send(Server.invitations.withdraw(match_of(asha, name).neighbor.id))
+    _ = outsider.post_call(accepting)
+  }
 }
 
 test "a neighbor who isn't a partner can't see a phone number" with scenarios {
