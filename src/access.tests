@@ -1,15 +1,18 @@
-import calls { Seen }
+import calls { Edit, Seen }
 import server/access_test { Customer }
 import server/scenarios { TestClient, anonymous }
 import server/two_worlds
 import ../share/timetable { weekdays }
 import ./account { joined, signed_in }
-import ./bays { give_new_bay, partners }
+import ./bays { ListedBay, partners }
+import ./cars { add_car, car_of }
 import ./invitations { acceptance, send_invitation }
 import ./main { play }
 import ./matches { resident }
 import ./partnership { arrangement_of }
 import ./people { invited }
+import ./privacy { pair_up_others }
+import ./register { approve_car, entry_of }
 
 // This fails if a user can see or change what's another's, or use what's only for staff. It finds
 // each export by itself. What the app is meant to share is listed here.
@@ -29,6 +32,7 @@ test "only staff can tell what a member's email address is" with scenarios {
   set_time_limit(5m)
   two_worlds.run(play, worlds => {
     (admin, (bo, _)) = (signed_in("admin"), invited("bo"))
+    pair_up_others()
     _ = worlds.secretly_either(
       owner: admin,
       outsiders: [bo, anonymous()],
@@ -51,8 +55,16 @@ fn set_up_users(name: Str) -> Customer {
   expect signed_out.post("/_calls/sign_out", "").status() == 204
   ((clerk, _), (leaver, leaver_id)) =
     (invited("clerk-{name}", :secretary), invited("left-{name}", :secretary))
+
+  // The test copies the first approval here, the first bay that's given and the first that's taken
+  // back. Each only works once, so each is undone, and then the test can have everyone try it.
+  approve_and_undo("new-{name}", admin)
+  (queued, _) = partners("q-{name}", "r-{name}")
+  first_given = give_own_bay(admin, "q-{name}", queued)
+  people = sharing_a_bay(name, admin) + looking_for_one(name) + [queued]
+  admin.send(Server.bays.take_back(Seen.of(first_given)))
   Customer {
-    people: sharing_a_bay(name, admin) + looking_for_one(name),
+    people,
     staff: [copy admin, copy clerk],  // They may see every user's data.
     staff_only: ["/_calls/bays/*", "/_calls/people/*", "/_calls/register/*"],
     refused: [(signed_out, "/_calls/account/my_name"), (clerk, only_for_admins)],
@@ -60,13 +72,34 @@ fn set_up_users(name: Str) -> Customer {
   }
 }
 
+fn approve_and_undo(name: Str, admin: TestClient) {
+  applicant = joined(name)
+  add_car(applicant, name)
+  approve_car(admin, name)
+  admin.send(Server.register.remove(Seen.of(entry_of(admin, name))))
+  _ = applicant.send(Server.cars.update(Edit.of(car_of(name), car_of(name))))
+}
+
+// Adds a bay, and gives it to this resident's pair, wherever they are in the queue.
+fn give_own_bay(admin: TestClient, name: Str, partner: TestClient) -> ListedBay {
+  admin.send(Server.bays.add(name, "By Gate 2"))
+  admin.send(Server.bays.give(arrangement_of(partner).pair_id, newest_bay(admin).id))
+  newest_bay(admin)
+}
+
+fn newest_bay(admin: TestClient) -> ListedBay {
+  copy (admin.send(Server.bays.overview()).bays.last() else panic("no bays"))
+}
+
 // Returns two partners who have changed places once, and one of whom asks to change back.
 fn sharing_a_bay(name: Str, admin: TestClient) -> List<TestClient> {
   week = weekdays("09:00", "17:00")
   (first, second) = partners(name, "mate-{name}", week, week)
-  give_new_bay(admin, name)
   first.send(Server.partnership.ask_to_swap(Seen.of(arrangement_of(first))))
   second.send(Server.partnership.agree_to_swap(Seen.of(arrangement_of(second))))
+  bay = give_own_bay(admin, name, first)
+  admin.send(Server.bays.take_back(Seen.of(bay)))
+  admin.send(Server.bays.give(arrangement_of(first).pair_id, bay.id))
   second.send(Server.partnership.ask_to_swap(Seen.of(arrangement_of(second))))
   second.send(Server.partnership.show_times(arrangement_of(second).pair_id, Seen.of([])))
   [first, second]
