@@ -1,0 +1,300 @@
+// Plays generated actions on the server and on a plain model of NOTES.md. The rules about saved
+// data would all hold on a server that refused everything, so this also checks what's accepted.
+import calls { Edit, ExportCall, Seen }
+import server/scenarios { TestClient }
+import ../share/clashes { Fit, Movement, Position }
+import ../share/timetable { Timetable, trip }
+import ./account { signed_in }
+import ./invitations { Offer, Offers }
+import ./main { play }
+import ./matches { Match, Neighbor, match_of, resident }
+import ./partnership { Arrangement, Swap }
+import ./register { entry_of }
+
+// With three residents there's one pair at most, and someone who is left out of it.
+type Who = asha | bina | chetan
+
+// Each of these has one trip on Monday, apart from the last.
+table Week | leaves: Int | returns: Int {
+  early    | 8           | 16
+  usual    | 9           | 17
+  late     | 10          | 18
+  long     | 7           | 19
+  home     | 0           | 0
+}
+
+type Action =
+  | set_week(Who, Week)
+  | invite(Who, Who, Position)
+  | accept(Who, Who)
+  | decline(Who, Who)
+  | ask_to_swap(Who)
+  | agree_to_swap(Who)
+  | show_times(Who)
+  | end(Who)
+  | give_bay
+  | take_bay_back
+  | remove(Who)
+  | approve(Who)
+
+// ## The model
+
+data Sent { from: Who, to: Who, position: Position, moves: Int }
+
+data Partners {
+  inner: Who,
+  outer: Who,
+  shown: List<Movement>,
+  has_bay: Bool = false,
+  asker: Who? = none,
+}
+
+type Model {
+  weeks: [Week; 3] = [:early, :usual, :late],
+  saves: [Int; 3] = [1, 1, 1],
+  is_approved: [Bool; 3] = [true, true, true],
+  sent: List<Sent> = [],
+  pair: Partners? = none,
+}
+
+fn Model.clashes(self, inner: Who, outer: Who) -> List<Movement> {
+  (inside, outside) = (@weeks[Int(inner)], @weeks[Int(outer)])
+  if inside is :home { return [] }
+  [
+    Movement { at: inside.leaves * 60, direction: :leaving },
+    Movement { at: inside.returns * 60, direction: :returning },
+  ].filter(move => not (outside.leaves * 60 <= move.at <= outside.returns * 60))
+}
+
+fn Model.fit(self, me: Who, other: Who) -> Fit {
+  Fit { as_inner: @clashes(me, other).size, as_outer: @clashes(other, me).size }
+}
+
+fn Model.moves(self, me: Who, other: Who, position: Position) -> Int {
+  if position is :inner { @clashes(me, other).size } else { @clashes(other, me).size }
+}
+
+fn Model.withheld(self, pair: Partners) -> Int {
+  @clashes(pair.inner, pair.outer).count(clash => not pair.shown.has(clash))
+}
+
+fn Model.pair_of(self, who: Who) -> Partners? {
+  if @pair is some(pair) and (pair.inner == who or pair.outer == who) { copy pair } else { none }
+}
+
+fn Model.can_meet(self, me: Who, other: Who) -> Bool {
+  me != other and [me, other].all(who => @is_approved[Int(who)] and @pair_of(who) is none)
+}
+
+fn Model.invitation(self, from: Who, to: Who) -> Sent? {
+  copy try @sent.first_where(it => it.from == from and it.to == to)
+}
+
+// Returns whether the action is allowed.
+fn Model.apply(edit self, action: Action) -> Bool {
+  match action {
+    :set_week(who, week) => return @set_week(who, week)
+    :invite(from, to, position) => {
+      if not @can_meet(from, to) { return false }
+      @sent.retain(it => (it.from, it.to) != (from, to) and (it.from, it.to) != (to, from))
+      @sent.push(Sent { from, to, position, moves: @moves(from, to, position) })
+    }
+    :accept(to, from) => {
+      sent = @invitation(from, to) else return false
+      if @moves(from, to, sent.position) > sent.moves { return false }
+      (inner, outer) = if sent.position is :inner { (from, to) } else { (to, from) }
+      @pair = Partners { inner, outer, shown: @clashes(inner, outer) }
+      @sent.clear()
+    }
+    :decline(to, from) => @sent.retain(it => (it.from, it.to) != (from, to))
+    :ask_to_swap(who) => @pair = Partners { ..(@pair_of(who) else return false), asker: who }
+    :agree_to_swap(who) => {
+      pair = @pair_of(who) else return false
+      if pair.asker is none or pair.asker == who { return false }
+      shown = @clashes(pair.outer, pair.inner)
+      @pair = Partners { inner: pair.outer, outer: pair.inner, shown, has_bay: pair.has_bay }
+    }
+    :show_times(who) => {
+      pair = @pair_of(who) else return false
+      if pair.inner != who or not pair.has_bay { return false }
+      @pair = Partners { ..pair, shown: @clashes(pair.inner, pair.outer) }
+    }
+    :end(who) => {
+      if @pair_of(who) is none { return false }
+      @pair = none
+    }
+    :give_bay => {
+      if @pair?.has_bay != false { return false }
+      if edit @pair is some(pair) { pair.has_bay = true }
+    }
+    :take_bay_back => if edit @pair is some(pair) { pair.has_bay = false }
+    :remove(who) => {
+      @is_approved[Int(who)] = false
+      @sent.retain(it => it.from != who and it.to != who)
+      if @pair_of(who) is not none { @pair = none }
+    }
+    :approve(who) => @is_approved[Int(who)] = true
+  }
+
+  true
+}
+
+fn Model.set_week(edit self, who: Who, week: Week) -> Bool {
+  if @weeks[Int(who)] == week { return true }
+  if @saves[Int(who)] == 6 { return false }
+  shows_at_once = @pair is some(pair) and pair.inner == who and @withheld(pair) == 0
+  @weeks[Int(who)] = week
+  @saves[Int(who)] += 1
+
+  pair = @pair_of(who) else return true
+  shown = if shows_at_once { @clashes(pair.inner, pair.outer) } else { copy pair.shown }
+  @pair = Partners { ..pair, shown, asker: none }
+  true
+}
+
+// ## The server
+
+// `pair_id` is the latest pair's, even if that has ended.
+type Colony {
+  office: TestClient,
+  residents: List<TestClient>,
+  neighbors: List<Neighbor>,
+  pair_id: Text = "",
+}
+
+fn timetable_for(week: Week) -> Timetable {
+  if week is :home { return Timetable {} }
+  Timetable { trips: [trip(:monday, "{week.leaves.zero_pad(2)}:00", "{week.returns}:00")] }
+}
+
+fn Colony.new(model: Model) -> Colony {
+  residents = Who.all.map(who => resident(who.name, timetable_for(model.weeks[Int(who)])))
+  neighbors = Who.all.map(who => match_of(residents[(Int(who) + 1) % 3], who.name).neighbor)
+  office = signed_in("admin")
+  office.send(Server.bays.add("A7", ""))
+  Colony { office, residents, neighbors }
+}
+
+fn Colony.match_for(self, model: Model, me: Who, other: Who) -> Match {
+  fit = model.fit(me, other)
+  Match { neighbor: @neighbors[Int(other)], fit, fewest_moves: min(fit.as_inner, fit.as_outer) }
+}
+
+fn Colony.offer_for(self, model: Model, me: Who, sent: Sent) -> Offer {
+  moves = model.moves(sent.from, sent.to, sent.position)
+  (other, my_position) = if me == sent.from {
+    (sent.to, sent.position)
+  } else {
+    (sent.from, sent.position.opposite())
+  }
+
+  Offer { neighbor: @neighbors[Int(other)], my_position, moves, has_lapsed: moves > sent.moves }
+}
+
+// Someone who isn't in the pair passes for its outer partner.
+fn Colony.arrangement_for(self, model: Model, me: Who) -> Arrangement {
+  (inner, outer) = (model.pair?.inner else me, model.pair?.outer else me)
+  if me == inner {
+    return Arrangement { pair_id: @pair_id, my_position: :inner, fit: model.fit(inner, outer) }
+  }
+
+  Arrangement { pair_id: @pair_id, my_position: :outer, fit: model.fit(outer, inner) }
+}
+
+// Sends what an up-to-date screen would, whether or not that screen would offer the action.
+fn Colony.send(self, model: Model, action: Action) -> Int {
+  bay = copy @office.send(Server.bays.overview()).bays[0]
+  reply = match action {
+    :set_week(who, week) => {
+      change = Edit.of(timetable_for(model.weeks[Int(who)]), timetable_for(week))
+      @residents[Int(who)].post_call(Server.timetables.save(change))
+    }
+    :invite(from, to, position) => {
+      seen = Seen.of(@match_for(model, from, to))
+      @residents[Int(from)].post_call(Server.invitations.invite(seen, position))
+    }
+    :accept(to, from) => {
+      sent = model.invitation(from, to) else Sent { from, to, position: :inner, moves: 2 }
+      @residents[Int(to)].post_call(Server.invitations.accept(Seen.of(@offer_for(model, to, sent))))
+    }
+    :decline(to, from) =>
+      @residents[Int(to)].post_call(Server.invitations.decline(@neighbors[Int(from)].id))
+    :ask_to_swap(who) => @residents[Int(who)].post_call(
+      Server.partnership.ask_to_swap(Seen.of(@arrangement_for(model, who)))
+    )
+    :agree_to_swap(who) => @residents[Int(who)].post_call(
+      Server.partnership.agree_to_swap(Seen.of(@arrangement_for(model, who)))
+    )
+    :show_times(who) => {
+      times = model.pair.map(pair => model.clashes(pair.inner, pair.outer)) else []
+      @residents[Int(who)].post_call(Server.partnership.show_times(@pair_id, Seen.of(times)))
+    }
+    :end(who) => @residents[Int(who)].post_call(Server.partnership.end(@pair_id))
+    :give_bay => @office.post_call(Server.bays.give(@pair_id, bay.id))
+    :take_bay_back => @office.post_call(Server.bays.take_back(Seen.of(bay)))
+    :remove(who) => @office.post_call(Server.register.remove(Seen.of(entry_of(@office, who.name))))
+    :approve(who) =>
+      @office.post_call(Server.register.approve(Seen.of(entry_of(@office, who.name))))
+  }
+
+  reply.status()
+}
+
+fn Colony.check_screens(edit self, model: Model, me: Who) {
+  client = copy @residents[Int(me)]
+  matches =
+    Who.all.filter(other => model.can_meet(me, other)).map(other => @match_for(model, me, other))
+  expect client.send(Server.matches.suggestions()).matches
+    == matches.sorted_by(it => it.fewest_moves)
+  expect client.send(Server.invitations.mine()) == Offers {
+    received: Who.all.filter_map(from => @offer_for(model, me, try model.invitation(from, me))),
+    sent: Who.all.filter_map(to => @offer_for(model, me, try model.invitation(me, to))),
+  }
+
+  found = client.send(Server.partnership.mine())
+  expect (found is none) == (model.pair_of(me) is none)
+  (some(ours), some(pair)) = (found, model.pair_of(me)) else return
+  @pair_id = ours.arrangement.pair_id
+  expect ours.arrangement == @arrangement_for(model, me)
+  expect ours.partner == @neighbors[Int(if me == pair.inner { pair.outer } else { pair.inner })]
+  swap: Swap = if pair.asker is none {
+    :unasked
+  } else if pair.asker == me {
+    :i_asked
+  } else {
+    :partner_asked
+  }
+
+  expect ours.swap == swap and (ours.parking is :given(_)) == pair.has_bay
+
+  :given(bay) = ours.parking else return
+  all = model.clashes(pair.inner, pair.outer)
+  expect bay.clashes == all.filter(clash => me == pair.inner or pair.shown.has(clash))
+  expect bay.withheld == model.withheld(pair)
+}
+
+fn compare(actions: [Action]) {
+  play(() => {
+    var model = Model {}
+    var colony = Colony(model)
+    for action in actions {
+      status = colony.send(model, action)
+      expect status < 500 and (status < 400) == model.apply(action)
+      for who in Who.all { colony.check_screens(model, who) }
+    }
+  })
+}
+
+type Actions = List<Action> where 20 <= it.size <= 30
+
+test "neighbors who are looking do as the model says" (actions: Actions) with scenarios {
+  set_time_limit(2m)
+  compare(actions)
+}
+
+// A pair with a bay seldom comes about by chance, or lasts long, so this begins with one.
+test "partners do as the model says" (actions: Actions) with scenarios {
+  set_time_limit(2m)
+  opening: List<Action> = [:invite(:asha, :bina, :inner), :accept(:bina, :asha), :give_bay]
+  compare(opening + actions.sorted_by(action => action is :end(_) | :remove(_)))
+}
