@@ -6,7 +6,9 @@ A Delhi residents' association's matcher for double-length parking bays, where t
 
     ADMIN_EMAIL=you@example.com ADMIN_PASSWORD=a-long-password stet run --watch
 
-Open http://127.0.0.1:8081. This needs Node 22.15 or later. Residents join with a code that's mailed to them, and until mail is set up, the server prints each mail instead. The admin signs in and opens Office, to add the bays, approve cars and appoint a secretary. The server also starts with no settings at all, but nobody can approve a car until there's an admin.
+Open http://127.0.0.1:8081. This needs Node 22.15 or later. Residents join with a code that's mailed to them. If there are no mail settings, `stet run` prints each mail instead. The admin signs in and opens Office, to add the bays, approve cars and appoint a secretary. Nobody can approve a car until there's an admin.
+
+**The built server doesn't print mail by itself.** It starts with no settings at all, but until its mail is set up (see Putting it online), nobody can join, be invited or reset a password. To try it on your own machine, set SMTP=log, which prints each mail.
 
     stet prove --thorough             # proves the claims
     stet test --thorough --scripts    # runs the tests, and opens the built app in Chromium
@@ -46,4 +48,4 @@ For a hosting service, run `stet release --verify --target x86_64-linux-gnu` and
 - STET_BEHIND_PROXY=https says that a proxy in front of it handles TLS. With no proxy, as on a local network, set it to `none`. Passwords and cookies then travel unencrypted.
 - DATA is the folder that it saves in, which has to be on a disk that lasts. After the first start, set DATA_THERE=1, so that it won't start empty if that disk is missing. Back it up with `out/backup --from FOLDER --to NEW_FOLDER`, and never with cp.
 - ADMIN_EMAIL and ADMIN_PASSWORD add an admin. Use an address that's yours, since its mail can reset the password. If no admin can sign in, a new address adds another. Any admin can demote or disable any other.
-- SMTP is the mail relay's HOST:PORT, and SMTP_LOGIN is user:password@HOST if it needs a login. MAIL_FROM is the sender's address, and SITE_URL is where a mail's links lead.
+- SMTP is the mail relay's HOST:PORT, and SMTP_LOGIN is user:password@HOST if it needs a login. MAIL_FROM is the sender's address, and SITE_URL is where a mail's links lead. Nobody can join until SMTP, MAIL_FROM and SITE_URL are all set. Don't use SMTP=log here, since whoever reads the log could then reset any password.
