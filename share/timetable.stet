@@ -74,3 +74,10 @@ pub fn Timetable.problem(self) -> Text? {
   early = try @trips.first_where(trip => @is_out_before(trip))
   "On {early.day.label} you leave before you're back from another trip."
 }
+
+// In a timetable that can be saved, the car is never on two trips at once.
+pub proof fn trips_never_overlap(timetable: Timetable, i: Int, j: Int, minute: WeekMinute) {
+  require timetable.is_possible() and 0 <= i < j < timetable.trips.size
+
+  claim not (timetable.trips[i].covers(minute) and timetable.trips[j].covers(minute))
+}
