@@ -2,7 +2,7 @@
 
 ## Open questions
 1. **Which wins, a private timetable or seeing every clash?** Each clash is one of the inner car's times, so the outer partner could see them all by saying that their own car stays at home. We let privacy win: when the outer partner's change brings new clashes, both see how many at once, but the outer partner sees when only after the inner one agrees. If all of someone's times clash and they agree anyway, their partner does see them all.
-2. **How much may counts give away?** A neighbor who keeps changing their own timetable and watching the counts could work out someone's times. We only slow that down: the secretary approves each car before its owner sees any count, and a timetable can be changed 6 times in 24 hours. Withdrawing a car starts that count again, but needs a new approval.
+2. **How much may counts give away?** A neighbor who keeps changing their own timetable and watching the counts could work out someone's times. We only slow that down: the secretary approves each car before its owner sees any count, and a timetable can be changed 6 times in 24 hours. Withdrawing a car starts that count again, but needs a new approval. That doesn't slow a secretary, who can approve their own car, or one under another account. So the association has to trust its secretaries not to probe.
 3. **Is it a clash if both cars move in the same minute?** We say no, since both drivers are there and can go in the right order. So there's no safety margin: someone who is often ten minutes late should enter that.
 
 ## Rules that must always hold
@@ -20,16 +20,18 @@
 - A clash is counted whenever the inner car leaves or returns while the outer one is parked, and at no other time.
 - Both positions are tried, and the calmest partners are suggested first.
 - Both partners see the same count, and the same times, apart from any that the inner partner hasn't yet agreed to show.
-- Only I can show my partner more of my times.
+- Only I can show my partner more of my times, and only those that clash are ever shown.
 
 ### Partners and bays
 - Each car has one partner at most, even when two invitations are accepted together.
 - Nobody becomes my partner unless one of us invited the other, and the other accepted.
-- Nobody sends an invitation in my name.
-- We change places only if we both agree.
-- Only the secretary approves a car, and only approved cars have partners.
+- Nobody sends an invitation in my name, and a stranger can't end one while we're both looking.
+- A partnership never begins with more moves than the invitation's sender saw.
+- We change places only if we both agree, and only with the timetables that we had when one of us asked.
+- Only the secretary approves a car, and only its owner or the secretary takes it off the register.
+- Only approved cars that have timetables have partners or invitations.
 - No two approved cars have the same number plate.
-- Only the secretary gives out bays, and no bay is given to two pairs.
+- Only the secretary gives out bays, a pair's bay exists, and no bay is given to two pairs.
 
 ## Other rules
 - Times are Delhi's, to the minute, and the week repeats. A day with no trip means that the car stays parked.

@@ -14,29 +14,51 @@ Open http://127.0.0.1:8081. This needs Node 22.15 or later. Residents join with 
     stet test --thorough --scripts    # runs the tests, and opens the built app in Chromium
 
 ## What's proved
+The proofs take the store's word for how its tables work, and the sign-in code's for who is calling. They're about calls that finish, and stop at the reply, before the page draws it.
+
+Of the saved rows, after every change and at every start (`is_valid` in src/facts.stet):
+- No car has two partners, and no bay has two pairs.
+- Partners have approved cars and timetables, and their bay exists.
+- Only those who are looking for a partner have invitations, with one between any two at most. So an invitation can't be used twice.
+
+Rows that another release saved are checked when this one starts, and it's proved that they can't pass unless all that is true.
+
 For every change that the server can make (src/rules.stet):
-- No car gets a second partner, and no bay gets a second pair.
-- A partnership begins only when one resident takes up the other's invitation, in the places that it offered. Partners change places only when one has asked and the other agrees. Nobody invites or asks in another's name.
-- Only its owner changes a timetable or a car's details. While partners keep their places, only the inner one changes which of their times may be shown.
+- A partnership begins only when one resident takes up the other's invitation, in the places that it offered, and with no more moves than there were when it was sent.
+- Partners change places only when one has asked and the other agrees. A request works once, and not after either timetable has changed.
+- Nobody invites or asks in another's name. Nobody else can delete an invitation while both its neighbors are still looking.
+- Whenever the times that the outer partner may see are set, they're just the pair's clashes at that moment. That includes a new pair and a change of places. At any other time, only the inner partner can set them.
+- Only its owner changes a timetable or a car's details. Only its owner or the office takes a car off the register.
 - Only the secretary or an admin approves a car, gives out a bay, or changes a pair that they aren't in.
 
-For any two timetables (share/clashes.stet):
+For any two timetables (share/):
 - The clashes that are worked out are just the inner car's departures and returns while the outer one is parked, and the count is the number of them. There are none if the outer car always leaves first and returns last.
 - The position that's picked has no more clashes than the other, and both neighbors get the same count for the same arrangement.
-- Sorting the suggestions puts the lowest count first and drops nobody. Finding the neighbors, and passing the right timetables to these functions, is only tested.
+- A timetable that passes the check for saving never has the car on two trips at once.
 
-For who sees a timetable (src/access.stet):
-- Only four functions can look inside a saved one. One returns the caller's own. One returns two counts, and only between approved cars. One answers only a partner, and gives no times until the pair has a bay. The last returns the clashes sealed, to be saved.
+For what a resident is sent (src/access.stet, matches.stet, invitations.stet and partnership.stet):
+- The suggestions are just the neighbors who are looking, calmest first, each with both counts for their timetable and the resident's.
+- Each invitation that's listed is to or from the resident, with its real places and today's count. That none is left out is only tested.
+- A partner gets their own pair, with its real places and counts, and their own partner's plate and phone number. They get no times until there's a bay. Then the inner partner gets every clash, and the outer one gets just those that were agreed, and the number of the rest.
+- Inviting, accepting, and asking or agreeing to change places only succeed with the counts that the caller was shown. Showing times shows just those that the caller saw.
+
+For who can learn a timetable (src/main.stet and privacy.stet):
+- Only four functions in src/access.stet, and the rules, can look inside a saved one.
+- Replacing someone's saved timetable makes no difference to the register, the bays, or anyone else's car, timetable, suggestions, invitations or partnership. The exceptions are the two counts, between neighbors who are both looking, and what their partner is sent. Counts do say something about a timetable, as NOTES.md explains. This doesn't cover the replies to writes, the notices that a change brings, or how long a reply takes.
+
+## What's only checked at run time
+- That no two approved cars have the same plate, and no two bays the same number. The store refuses such a change.
 
 ## What's only tested
-- That only approved cars have partners, that a pair's bay exists, that approved plates are unique and that a saved timetable's trips don't overlap. The server also checks these on every change.
-- That those four functions give away no more than they should, and that no reply gives away a timetable, a phone number or a plate (src/privacy.tests). Counts do say something about a timetable, as NOTES.md explains.
-- That what should be allowed works, including when people act at once, a reply is lost or the server crashes.
-- Accounts, notices, mail, and everything on the page.
+- That what should be allowed works. src/routes.tests compares the server with a plain model of the rules, and other tests have people act at once, lose a reply or crash the server.
+- That an inner partner who saves a timetable doesn't thereby show times that they were holding back, and the limit of 6 changes in 24 hours.
+- That no write or notice gives away a timetable, and no reply a phone number or a plate (src/privacy.tests). The outsiders there are a visitor, an unapproved resident, a neighbor, a partner, an ex-partner, the office and a secretary with a car. They try every route, but with only a few inputs each.
+- That a resident is refused by the office's routes, and can't use another's ids (src/access.tests). That test prints two "not tested" notes. It can't tell whose an invitation is, which is proved instead, and its disabled secretary owns no record, so src/people.tests checks that they're signed out.
+- Accounts, notices, mail, the queue's order, and everything on the page.
 
 ## Finding your way
 - share/ has the week, the timetable and the clashes, as plain functions.
-- src/ is the server. Start at state.stet, rules.stet and access.stet. Most of the other files export what one screen calls.
+- src/ is the server. Start at state.stet, rules.stet and access.stet. facts.stet and privacy.stet are for the proofs, and most of the other files export what one screen calls.
 - site/ is the page, which starts in site/src/app.stet. It uses Stet's look, data table, dialogs, menus, tabs, toasts and icons. It leaves out the range slider, which can't show a trip that runs past midnight, and the combobox, since a plain select is enough for the free bays.
 - Run `stet accept` after changing a saved type.
 

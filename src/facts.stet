@@ -1,5 +1,5 @@
 // What the saved rows say, in the words that the claims use. None of this is built into the server,
-// and it shares no helper with the routes, so that one slip can't change both.
+// and it shares only clashes.stet with the routes, so that one slip can't change both.
 part of state
 
 pub spec fn State.timetable_of(self, id: Str) -> Timetable? {

@@ -18,7 +18,7 @@ import ./privacy
 import ./routes
 import ./state { database }
 
-// Only these functions can look inside a saved timetable.
+// Only these functions can look inside a saved timetable. The rules only pass or refuse a change.
 claim never uses private_rows.read_as except [
   access.own_timetable,
   access.fit_with,
