@@ -40,7 +40,7 @@ For what a resident is sent (src/access.stet, matches.stet, invitations.stet and
 - The suggestions are just the neighbors who are looking, calmest first, each with both counts for their timetable and the resident's.
 - Each invitation that's listed is to or from the resident, with its real places and today's count. That none is left out is only tested.
 - A partner gets their own pair, with its real places and counts, and their own partner's plate and phone number. They get no times until there's a bay. Then the inner partner gets every clash, and the outer one gets just those that were agreed, and the number of the rest.
-- Inviting, accepting, and asking or agreeing to change places only succeed with the counts that the caller was shown. Showing times shows just those that the caller saw.
+- Inviting, accepting, and asking or agreeing to change places only succeed if the count that the caller was shown is still true. Showing times shows just those that the caller saw.
 
 For who can learn a timetable (src/main.stet and privacy.stet):
 - Only four functions in src/access.stet, and the rules, can look inside a saved one.
@@ -52,7 +52,7 @@ For who can learn a timetable (src/main.stet and privacy.stet):
 ## What's only tested
 - That what should be allowed works. src/routes.tests compares the server with a plain model of the rules, and other tests have people act at once, lose a reply or crash the server.
 - That an inner partner who saves a timetable doesn't thereby show times that they were holding back, and the limit of 6 changes in 24 hours.
-- That no write or notice gives away a timetable, and no reply a phone number or a plate (src/privacy.tests). The outsiders there are a visitor, an unapproved resident, a neighbor, a partner, an ex-partner, the office and a secretary with a car. They try every route, but with only a few inputs each.
+- That no write or notice gives away a timetable, and no reply a phone number or a plate (src/privacy.tests). The outsiders there are a visitor, an unapproved resident, a neighbor, a partner, an ex-partner, the office and a secretary with a car. They try each route with only a few inputs.
 - That a resident is refused by the office's routes, and can't use another's ids (src/access.tests). That test prints two "not tested" notes. It can't tell whose an invitation is, which is proved instead, and its disabled secretary owns no record, so src/people.tests checks that they're signed out.
 - Accounts, notices, mail, the queue's order, and everything on the page.
 

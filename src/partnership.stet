@@ -120,6 +120,8 @@ export mutation show_times(
 // This changes who has to move, and whose times are shown, so it takes both partners.
 
 export mutation ask_to_swap(user: User, edit db: State, edit tx: Tx, seen: Seen<Arrangement>) {
+  claim if succeeds { is_up_to_date(old db, user.id, seen.value) }
+
   var pair = unchanged_pair(db, user, seen)
   pair.swap_asked_by = user.id
   db.pairs.put(seen.value.pair_id, pair)
@@ -127,6 +129,8 @@ export mutation ask_to_swap(user: User, edit db: State, edit tx: Tx, seen: Seen<
 }
 
 export mutation agree_to_swap(user: User, edit db: State, edit tx: Tx, seen: Seen<Arrangement>) {
+  claim if succeeds { is_up_to_date(old db, user.id, seen.value) }
+
   pair = unchanged_pair(db, user, seen)
   if pair.swap_asked_by != pair.partner_of(user.id) {
     fail calls.invalid("Your partner hasn't asked to change places.")
@@ -146,12 +150,16 @@ export mutation drop_swap(user: User, edit db: State, edit tx: Tx, pair_id: Text
   news.report(edit db, edit tx, pair.partner_of(user.id), "would rather not change places")
 }
 
-fn unchanged_pair(db: State, user: User, seen: Seen<Arrangement>) -> Pair {
-  // So nobody asks or agrees to change places on counts that are out of date.
-  claim if succeeds {
-    seen.value.fit == db.true_fit(user.id, result.partner_of(user.id))
+spec fn is_up_to_date(db: State, id: Str, seen: Arrangement) -> Bool {
+  pair = db.pairs.row(seen.pair_id) else return false
+  if seen.my_position is :inner {
+    id == pair.inner and seen.fit == db.true_fit(id, pair.outer)
+  } else {
+    id == pair.outer and seen.fit == db.true_fit(id, pair.inner)
   }
+}
 
+fn unchanged_pair(db: State, user: User, seen: Seen<Arrangement>) -> Pair {
   id = seen.value.pair_id
   pair = access.own_pair_by_id(db, user, id)
   seen.check_unchanged(arrangement(user, id, pair, shared_week(db, user, id).fit))
