@@ -2,7 +2,7 @@ import calls { Edit }
 import test_tabs { BrowserTab, css, open_blank_tab }
 import server/scenarios { TestClient, becomes_true, kill, start, wait }
 import ../share/car { CarDetails, Color }
-import ../share/timetable { Timetable, trip }
+import ../share/timetable { Timetable, trip, weekdays }
 import ./account { sign_in_by_form, signed_in }
 import ./bays { give_new_bay, partners }
 import ./cars { car_of }
@@ -129,6 +129,23 @@ test "only the inner partner shows withheld times, and only those that they saw"
     // Saving a timetable isn't agreeing to show what's been held back.
     set_timetable(asha, Timetable { trips: [trip(:monday, "09:00", "18:00")] })
     expect bay_of(bina).withheld == 1 and bay_of(bina).clashes.size == 1
+  })
+}
+
+test "clearing a timetable for a holiday doesn't give away the times that were held back"
+    with scenarios {
+  play(() => {
+    usual = weekdays("09:00", "17:00")
+    (asha, bina) = partners("asha", "bina", usual, weekdays("08:00", "18:00"))
+    give_new_bay(signed_in("admin"), "A7")
+
+    // Bina says that her car stays at home, either before Asha's holiday or during it.
+    for person in if each(true, false) { [copy bina, copy asha] } else { [copy asha, copy bina] } {
+      set_timetable(person, Timetable {})
+    }
+
+    set_timetable(asha, usual)
+    expect bay_of(bina).clashes.is_empty() and bay_of(bina).withheld == 10
   })
 }
 
