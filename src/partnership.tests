@@ -149,7 +149,7 @@ test "clearing a timetable for a holiday doesn't give away the times that were h
   })
 }
 
-fn bay_of(person: TestClient) -> OurBay {
+pub fn bay_of(person: TestClient) -> OurBay {
   some(:given(bay)) = person.send(Server.partnership.mine())?.parking else panic("no bay")
   copy bay
 }

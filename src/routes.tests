@@ -1,15 +1,17 @@
 // Plays generated actions on the server and on a plain model of NOTES.md. The rules about saved
 // data would all hold on a server that refused everything, so this also checks what's accepted.
 import calls { Edit, ExportCall, Seen }
-import server/scenarios { TestClient }
+import server/scenarios { TestClient, wait }
 import ../share/clashes { Fit, Movement, Position }
 import ../share/timetable { Timetable, trip }
 import ./account { signed_in }
+import ./bays { give_new_bay, partners }
 import ./invitations { Offer, Offers }
 import ./main { play }
 import ./matches { Match, Neighbor, match_of, resident }
-import ./partnership { Arrangement, Swap }
+import ./partnership { Arrangement, Swap, arrangement_of, bay_of }
 import ./register { entry_of }
+import ./timetables { set_timetable }
 
 // With three residents there's one pair at most, and someone who is left out of it.
 type Who = asha | bina | chetan
@@ -297,4 +299,39 @@ test "partners do as the model says" (actions: Actions) with scenarios {
   set_time_limit(2m)
   opening: List<Action> = [:invite(:asha, :bina, :inner), :accept(:bina, :asha), :give_bay]
   compare(opening + actions.sorted_by(action => action is :end(_) | :remove(_)))
+}
+
+// ## What must never happen
+// The model could share a mistake with the server, so this doesn't use it.
+
+type Move = inner_saves(Week) | outer_saves(Week) | inner_shows
+type Moves = List<Move> where 10 <= it.size <= 20
+
+// So the outer partner gains none of the inner one's times by making up a timetable.
+test "a time is shown only if it clashes with an outer timetable that was agreed to" (moves: Moves)
+    with scenarios {
+  set_time_limit(2m)
+  play(() => {
+    var entered = timetable_for(:long)
+    var agreed = copy entered
+    (inner, outer) = partners("asha", "bina", timetable_for(:usual), entered)
+    give_new_bay(signed_in("admin"), "A7")
+    for move in moves {
+      match move {
+        :inner_saves(week) => set_timetable(inner, timetable_for(week))
+        :outer_saves(week) => {
+          entered = timetable_for(week)
+          set_timetable(outer, entered)
+        }
+        :inner_shows => {
+          times = Seen.of(bay_of(inner).clashes)
+          inner.send(Server.partnership.show_times(arrangement_of(inner).pair_id, times))
+          agreed = entered
+        }
+      }
+
+      expect bay_of(outer).clashes.all(clash => agreed.is_parked_at(clash.at))
+      wait(5h)  // This keeps within the limit on changes.
+    }
+  })
 }
