@@ -49,7 +49,7 @@
 - An invitation can't be accepted while a changed timetable makes its count higher than the sender saw.
 - Pairs queue for a bay in the order that they agreed, but the secretary may give one to any of them. A pair whose bay is taken back has its old place in the queue.
 - Each bay has its own number, and can be deleted only while it's free.
-- Agreeing to a partnership or to changing places is agreeing to show the clashes that there are then. The inner partner's own timetable changes are shown at once, unless some times are already waiting for their agreement.
+- Agreeing to a partnership or to changing places is agreeing to show the clashes that there are then. The inner partner's own timetable changes are shown at once, unless the outer one's timetable has changed since the inner one last agreed. New clashes then wait for their agreement, and saving takes them to the screen that asks for it.
 - A request to change places ends when either partner changes their timetable. Changing places keeps the bay.
 - Ending a partnership frees its bay. If the same two agree again, they join the back of the queue.
 - A resident is told, on their first screen and by mail, when someone else changes their car's approval, an invitation to or from them, their partnership, their bay or their clashes. An invitation that ends because one of the two has found another partner or left just disappears.

@@ -149,6 +149,26 @@ test "clearing a timetable for a holiday doesn't give away the times that were h
   })
 }
 
+test "an inner partner whose own change is held back is asked to show it"
+    with scenarios, test_tabs {
+  play(() => {
+    (asha, bina) = partners("asha", "bina", weekdays("09:00", "17:00"), weekdays("08:00", "18:00"))
+    give_new_bay(signed_in("admin"), "A7")
+    set_timetable(bina, weekdays("07:00", "18:00"))
+    tab = asha.open_tab("/timetable")
+    tab.type("Monday: return", "19:00")
+    tab.click("Save my timetable")
+    expect tab.has_text(css(".withheld"), "A changed timetable brings 1 new clash.")
+    tab.click("Show bina the times")
+
+    // She has now agreed to Bina's timetable, so her next change is shown at once.
+    tab.visit("/timetable")
+    tab.type("Tuesday: return", "19:00")
+    tab.click("Save my timetable")
+    expect tab.address() == "/timetable" and bay_of(bina).clashes.size == 2
+  })
+}
+
 pub fn bay_of(person: TestClient) -> OurBay {
   some(:given(bay)) = person.send(Server.partnership.mine())?.parking else panic("no bay")
   copy bay

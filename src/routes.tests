@@ -49,6 +49,7 @@ data Partners {
   shown: List<Movement>,
   has_bay: Bool = false,
   asker: Who? = none,
+  has_outer_changed: Bool = false,
 }
 
 type Model {
@@ -119,7 +120,7 @@ fn Model.apply(edit self, action: Action) -> Bool {
     :show_times(who) => {
       pair = @pair_of(who) else return false
       if pair.inner != who or not pair.has_bay { return false }
-      @pair = Partners { ..pair, shown: @clashes(pair.inner, pair.outer) }
+      @pair = Partners { ..pair, shown: @clashes(pair.inner, pair.outer), has_outer_changed: false }
     }
     :end(who) => {
       if @pair_of(who) is none { return false }
@@ -144,13 +145,13 @@ fn Model.apply(edit self, action: Action) -> Bool {
 fn Model.set_week(edit self, who: Who, week: Week) -> Bool {
   if @weeks[Int(who)] == week { return true }
   if @saves[Int(who)] == 6 { return false }
-  shows_at_once = @pair is some(pair) and pair.inner == who and @withheld(pair) == 0
   @weeks[Int(who)] = week
   @saves[Int(who)] += 1
 
   pair = @pair_of(who) else return true
-  shown = if shows_at_once { @clashes(pair.inner, pair.outer) } else { copy pair.shown }
-  @pair = Partners { ..pair, shown, asker: none }
+  has_outer_changed = pair.has_outer_changed or pair.outer == who
+  shown = if has_outer_changed { copy pair.shown } else { @clashes(pair.inner, pair.outer) }
+  @pair = Partners { ..pair, shown, asker: none, has_outer_changed }
   true
 }
 

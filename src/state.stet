@@ -55,6 +55,9 @@ pub data Pair {
   shown: Private<ShownTimes>,
   bay_id: Text? = none,
   swap_asked_by: Text? = none,
+
+  // Whether the outer partner's timetable is unchanged since the inner one agreed to show times.
+  is_outer_week_agreed: Bool = false,
 } where inner != outer
 
 pub fn Pair.has(self, id: Str) -> Bool { @inner == id or @outer == id }

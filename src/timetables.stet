@@ -54,8 +54,11 @@ fn update_pair(edit db: State, edit tx: Tx, user: User, earlier: PairsWeek) {
   // Any request to change places was made for the old timetable.
   var pair = Pair { ..saved, swap_asked_by: none }
 
-  // The inner partner's own change is shown at once, unless they're already holding times back.
-  if user.id == pair.inner and earlier.shared.withheld == 0 {
+  // The outer partner may have made up their timetable to catch the inner one's next change. So
+  // that is only shown at once against a timetable that the inner one has agreed to.
+  if user.id == pair.outer {
+    pair.is_outer_week_agreed = false
+  } else if pair.is_outer_week_agreed {
     pair.shown = access.sealed_clashes(db, pair.inner, pair.outer)
   }
 

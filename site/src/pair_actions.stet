@@ -12,7 +12,7 @@ pub view WithheldTimes(ours: Arrangement, bay: OurBay, partner: Str) {
   <div class="withheld">
     if ours.my_position is :inner {
       <p>
-        <b>"{partner}'s changed timetable brings {@added}. "</b>
+        <b>"A changed timetable brings {@added}. "</b>
         "The new times are part of your timetable, so they stay hidden until you agree to show them."
       </p>
       <button
@@ -23,7 +23,7 @@ pub view WithheldTimes(ours: Arrangement, bay: OurBay, partner: Str) {
       </button>
     } else {
       <p>
-        <b>"Your changed timetable brings {@added}. "</b>
+        <b>"A changed timetable brings {@added}. "</b>
         "The new times are part of {partner}'s timetable, so you'll see them once they agree."
       </p>
     }

@@ -6,6 +6,7 @@ import time
 import widgets/toasts
 import ../../share/timetable { ClockTime, Timetable, Trip, max_trips }
 import ../../share/week { Day }
+import ../../src/partnership
 import ../../src/timetables
 import ./layout { Shell }
 import ./week_chart { DayBar, HourScale, Legend }
@@ -34,7 +35,7 @@ view TimetableScreen() at "/timetable" in Shell {
       is_first = not @mine.is_entered
       await Server.timetables.save(form)
       toasts.show("Your timetable is saved.", kind: :success)
-      if is_first { router.push("/") }
+      if is_first or await has_times_to_show() { router.push("/") }
     }
   >
     <div class="days">
@@ -49,6 +50,12 @@ view TimetableScreen() at "/timetable" in Shell {
       <button class="primary">"Save my timetable"</button>
     </footer>
   </form>
+}
+
+// Whether the first screen is asking this resident to show their partner new times.
+fn has_times_to_show() -> Bool {
+  ours = await Server.partnership.mine() else return false
+  ours.arrangement.my_position is :inner and ours.parking is :given(bay) and bay.withheld > 0
 }
 
 view DayEditor(day: Day, edit week: Draft<Timetable>) {
