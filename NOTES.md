@@ -21,6 +21,7 @@
 - Both positions are tried, and the calmest partners are suggested first.
 - Both partners see the same count, and the same times, apart from any that the inner partner hasn't yet agreed to show.
 - Only I can show my partner more of my times, and only those that clash are ever shown.
+- Once my outer partner has changed their timetable, saving mine shows them nothing new until I've agreed.
 
 ### Partners and bays
 - Each car has one partner at most, even when two invitations are accepted together.

@@ -193,6 +193,33 @@ test "only I can show my partner more of my times" {
     == "only clashes are shown to a partner"
 }
 
+test "only the inner partner agrees to the outer one's timetable" {
+  agreed = Pair { ..pair("dev", "esha", bay_id: "1"), is_outer_week_agreed: true }
+  expect broken_rule("dev", db => db.pairs.put("dev and esha", agreed)) is none
+  expect broken_rule(each("esha", "secretary"), db => db.pairs.put("dev and esha", agreed))
+    == "only I can show my partner more of my times"
+}
+
+// Dev, who is inside, or Esha saves a timetable that keeps their clash, and saves their pair too.
+fn rule_against_saving(saver: Str, was_agreed: Bool, is_agreed: Bool, times: [Movement]) -> Text? {
+  plain = pair("dev", "esha", bay_id: "1")
+  var before = with_trips("dev", "esha")
+  before.pairs.put("dev and esha", Pair { ..plain, is_outer_week_agreed: was_agreed })
+  broken_rule_from(before, saver, db => {
+    set_trip(edit db, saver, "08:30", if saver == "dev" { "17:00" } else { "16:00" })
+    db.pairs.put("dev and esha", Pair { ..showing(plain, times), is_outer_week_agreed: is_agreed })
+  })
+}
+
+test rule_against_saving {
+  "dev", true, true, [first_returns]   => none
+  "dev", false, false, []              => none
+  "esha", true, false, []              => none
+  "dev", false, false, [first_returns] => "saving a timetable isn't agreeing to my partner's"
+  "dev", false, true, []               => "saving a timetable isn't agreeing to my partner's"
+  "esha", true, true, []               => "saving a timetable isn't agreeing to my partner's"
+}
+
 // Bina has offered Chetan this many moves, and he saves their pair with these times.
 fn rule_against_accepting(moves: Int, times: [Movement]) -> Text? {
   var before = with_trips("bina", "chetan")
