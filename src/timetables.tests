@@ -1,8 +1,10 @@
 import test_tabs { css }
 import server/scenarios { TestClient, kill, start, wait }
 import ../share/timetable { trip, weekdays }
-import ./account { joined }
+import ./account { joined, signed_in }
+import ./cars { add_car }
 import ./main { play }
+import ./register { approve_car }
 
 pub fn set_timetable(resident: TestClient, timetable: Timetable) {
   saved = resident.send(Server.timetables.mine()).timetable
@@ -76,5 +78,17 @@ test "a timetable can be changed six times in 24 hours" with scenarios {
     expect set_timetable(asha, Timetable {}) fails e and e.message.contains("6 times in 24 hours")
     wait(1h)
     set_timetable(asha, Timetable {})
+  })
+}
+
+test "a secretary gets no more changes by withdrawing and approving their own car" with scenarios {
+  play(() => {
+    office = signed_in("admin")
+    add_car(office, "Admin")
+    for minute in 1..=6 { set_timetable(office, weekdays("09:0{minute}", "17:00")) }
+    office.send(Server.cars.withdraw())
+    add_car(office, "Admin")
+    approve_car(office, "Admin")
+    expect set_timetable(office, Timetable {}) fails e and e.message.contains("6 times in 24 hours")
   })
 }
