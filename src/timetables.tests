@@ -1,8 +1,9 @@
+import calls { Seen }
 import test_tabs { css }
 import server/scenarios { TestClient, kill, start, wait }
 import ../share/timetable { trip, weekdays }
 import ./account { joined, signed_in }
-import ./cars { add_car }
+import ./cars { add_car, car_of }
 import ./main { play }
 import ./register { approve_car }
 
@@ -90,5 +91,42 @@ test "a secretary gets no more changes by withdrawing and approving their own ca
     add_car(office, "Admin")
     approve_car(office, "Admin")
     expect set_timetable(office, Timetable {}) fails e and e.message.contains("6 times in 24 hours")
+  })
+}
+
+type Errand = save_three | register_car | approve_car | remove_car | withdraw_car | wait_five_hours
+type Errands = List<Errand> where 15 <= it.size <= 25
+
+test "a change is allowed just if there haven't been six in 24 hours" (errands: Errands)
+    with scenarios {
+  set_time_limit(2m)
+  play(() => {
+    office = signed_in("admin")
+    var hour = 0, saved_at = List<Int>()
+    for errand in errands {
+      match errand {
+        :save_three => for _ in 0..3 {
+          week = weekdays("09:{saved_at.size.zero_pad(2)}", "17:00")
+          if saved_at.count(earlier => hour - earlier < 24) < 6 {
+            set_timetable(office, week)
+            saved_at.push(hour)
+          } else {
+            expect set_timetable(office, week) fails e and e.message.contains("6 times in 24 hours")
+          }
+        }
+        :register_car => _ = office.post_call(Server.cars.register(car_of("Admin")))
+        :approve_car => for entry in office.send(Server.register.list()) {
+          office.send(Server.register.approve(Seen.of(entry)))
+        }
+        :remove_car => for entry in office.send(Server.register.list()) {
+          office.send(Server.register.remove(Seen.of(entry)))
+        }
+        :withdraw_car => office.send(Server.cars.withdraw())
+        :wait_five_hours => {
+          wait(5h)
+          hour += 5
+        }
+      }
+    }
   })
 }
