@@ -2,7 +2,7 @@
 
 ## Open questions
 1. **Which wins, a private timetable or seeing every clash?** Each clash is one of the inner car's times, so the outer partner could see them all by saying that their own car stays at home. We let privacy win: when the outer partner's change brings new clashes, both see how many at once, but the outer partner sees when only after the inner one agrees. If all of someone's times clash and they agree anyway, their partner does see them all.
-2. **How much may counts give away?** A neighbor who keeps changing their own timetable and watching the counts could work out someone's times. We only slow that down: the secretary approves each car before its owner sees any count, and a timetable can be changed 6 times in 24 hours. Withdrawing a car starts that count again, but needs a new approval. That doesn't slow a secretary, who can approve their own car, or one under another account. So the association has to trust its secretaries not to probe.
+2. **How much may counts give away?** A neighbor who keeps changing their own timetable and watching the counts could work out someone's times. We only slow that down: the secretary approves each car before its owner sees any count, and a timetable can be changed 6 times in 24 hours. A secretary can get more tries by approving cars under other accounts. So the association has to trust its secretaries not to probe.
 3. **Is it a clash if both cars move in the same minute?** We say no, since both drivers are there and can go in the right order. So there's no safety margin: someone who is often ten minutes late should enter that.
 
 ## Rules that must always hold
@@ -17,6 +17,7 @@
 
 ### Timetables and clashes
 - My full timetable is shown only to me, and only I can change it.
+- Nobody changes their timetable more than 6 times in 24 hours, even by withdrawing their car.
 - A clash is counted whenever the inner car leaves or returns while the outer one is parked, and at no other time.
 - Both positions are tried, and the calmest partners are suggested first.
 - Both partners see the same count, and the same times, apart from any that the inner partner hasn't yet agreed to show.

@@ -10,7 +10,17 @@ pub State is saved_state.Stored {
   // These say who may change what.
   fn rules(before: State, after: State, edit tx: saved_state.Tx) {
     // A new table won't compile until it's listed here, so that it isn't left without a rule.
-    State { names: _, cars: _, timetables: _, invitations: _, pairs: _, bays: _, news: _ } = after
+    State {
+      names: _,
+      cars: _,
+      timetables: _,
+      timetable_changes: _,
+      invitations: _,
+      pairs: _,
+      bays: _,
+      news: _,
+    } = after
+
     (me, is_secretary) = (copy tx.user_id, tx.role >= Role.secretary.rank())
 
     kept_names = tx.keeps_rule(
@@ -38,6 +48,12 @@ pub State is saved_state.Stored {
     kept_timetables =
       tx.keeps_rule("only I can change my timetable", changes_only_own_timetable(before, after, me))
     proved require kept_timetables
+
+    kept_changes = tx.keeps_rule(
+      "a change of timetable counts for 24 hours",
+      forgets_no_recent_change(before, after, tx.now),
+    )
+    proved require kept_changes
 
     kept_invitations = tx.keeps_rule(
       "nobody sends an invitation in my name",
@@ -153,6 +169,13 @@ fn approves_no_car(before: State, after: State) -> Bool {
 fn changes_only_own_timetable(before: State, after: State, me: Str) -> Bool {
   after.timetables.all_changes(before.timetables, (id, _, row) => {
     id == me and (row is none or row?.owner == me)
+  })
+}
+
+fn forgets_no_recent_change(before: State, after: State, now: Moment) -> Bool {
+  after.timetable_changes.all_changes(before.timetable_changes, (_, old_times, new_times) => {
+    earlier = old_times else return true
+    earlier.all(at => now - at >= 24h or new_times?.has(at) == true)
   })
 }
 

@@ -31,9 +31,8 @@ pub CarIndexes is store.Indexes<Text, Car> {
   }
 }
 
-// `changes` has the times of the latest changes, since there's a limit on how often they're made.
-pub data SavedTimetable { timetable: Timetable, changes: List<Moment> = [] }
-  where timetable.is_possible()
+pub data SavedTimetable { timetable: Timetable } where timetable.is_possible()
+pub SavedTimetable is store.Row { removed = ["changes"] }
 
 // `moves` is the weekly count that the sender saw, and so agreed to.
 pub data Invitation { senders_position: Position, moves: Int }
@@ -102,6 +101,9 @@ pub type State {
   pub names: store.Table<Text, UserName> = store.Table(),
   pub cars: store.Table<Text, Car, store.InMemory, CarIndexes> = store.Table(),
   pub timetables: store.Table<Text, Private<SavedTimetable>> = store.Table(),
+
+  // When each resident last changed their timetable. There's a limit, so this outlasts their car.
+  pub timetable_changes: store.Table<Text, List<Moment>> = store.Table(),
 
   // The key is the sender and then the invitee.
   pub invitations: store.Table<(Text, Text), Invitation, store.InMemory, InvitationIndexes> =

@@ -80,6 +80,17 @@ test "only I can change my timetable" {
   expect broken_rule("asha", db => db.timetables.put("asha", binas)) == rule
 }
 
+test "a change of timetable counts for 24 hours" {
+  (now, rule) = (Moment.epoch(), "a change of timetable counts for 24 hours")
+  var before = sample_state()
+  before.timetable_changes.put("bina", [now - 24h, now - 23h])
+  user_id = each("bina", "secretary")
+  expect broken_rule_from(before, user_id, db => db.timetable_changes.put("bina", [now - 23h]))
+    is none
+  expect broken_rule_from(before, user_id, db => db.timetable_changes.put("bina", [now])) == rule
+  expect broken_rule_from(before, user_id, db => db.timetable_changes.remove("bina")) == rule
+}
+
 test "nobody sends an invitation in my name" {
   expect broken_rule("chetan", db => db.invitations.put(("chetan", "hari"), invitation)) is none
   expect broken_rule(

@@ -1,6 +1,6 @@
 // A resident's own timetable.
 import calls { Edit }
-import server/backend { Now, Tx, User }
+import server/backend { Tx, User }
 import server/private_rows { Private }
 import ../share/timetable { Timetable }
 import ./access
@@ -21,7 +21,6 @@ export query mine(user: User, db: State) -> MyTimetable {
 
 export mutation save(
   user: User,
-  now: Now,
   edit db: State,
   edit tx: Tx,
   change: Edit<Timetable>,
@@ -32,9 +31,10 @@ export mutation save(
   if timetable.problem() is some(problem) { fail calls.invalid(problem) }
   if saved?.timetable == timetable { return timetable }
 
-  changes = one_more_change(saved?.changes else [], now)
+  changes = one_more_change(db.timetable_changes.get(user.id) else [], tx.now)
+  db.timetable_changes.put(user.id, changes)
   week = week_with_partner(db, user)
-  db.timetables.put(user.id, Private(user.id, SavedTimetable { timetable, changes }))
+  db.timetables.put(user.id, Private(user.id, SavedTimetable { timetable }))
   if week is some(earlier) { update_pair(edit db, edit tx, user, earlier) }
   timetable
 }
