@@ -1,6 +1,8 @@
 import calls { Seen }
 import test_tabs { css }
-import server/scenarios { TestClient, becomes_true, checkpoint, last_as_reply, wait }
+import server/scenarios {
+  Checkpoint, TestClient, becomes_true, checkpoint, last_as_reply, set_peer, wait,
+}
 import ../share/timetable { Timetable, trip }
 import ./account { signed_in }
 import ./bays { give_new_bay, partners }
@@ -100,5 +102,49 @@ test "a partner hears each step of changing places and parting" with scenarios {
       "asha would rather not change places.",
       "asha asks to change places with you.",
     ]
+  })
+}
+
+// ## The order of mail
+
+// The notices in the mail that someone has been sent, oldest first.
+fn mailed_news(name: Str, since: Checkpoint) -> List<Text> {
+  since.outgoing_calls("MAIL {name}@example.com")
+    .flat_map(letter => letter.body.cut_text("\n\n").0.lines().map(line => Text(line)))
+}
+
+fn take_back_newest_bay(office: TestClient) {
+  bay = copy (office.send(Server.bays.overview()).bays.last() else panic("no bays"))
+  office.send(Server.bays.take_back(Seen.of(bay)))
+}
+
+const taken_back = "The secretary has taken back your bay, and you're in the queue again."
+
+test "the last mail doesn't give a bay that has been taken back" with scenarios {
+  play(() => {
+    (_, office, since) = (asha_and_bina(), signed_in("admin"), checkpoint())
+    for name in ["A1", "A2"] {
+      give_new_bay(office, name)
+      wait(5m)
+      take_back_newest_bay(office)
+      wait(5m)
+    }
+
+    wait(1h)
+    expect mailed_news("asha", since).last() == taken_back
+  })
+}
+
+test "mail that waited for the relay arrives in order" with scenarios {
+  play(() => {
+    (_, office, since) = (asha_and_bina(), signed_in("admin"), checkpoint())
+    wait(5m)
+    set_peer("smtp", :down)
+    give_new_bay(office, "A1")
+    wait(20m)
+    take_back_newest_bay(office)
+    set_peer("smtp", :ok)
+    wait(1h)
+    expect mailed_news("asha", since).last() == taken_back
   })
 }
