@@ -8,9 +8,9 @@ import ./account { signed_in }
 import ./bays { give_new_bay, partners }
 import ./invitations { send_invitation }
 import ./main { play }
-import ./matches { resident }
+import ./matches { match_of, resident }
 import ./partnership { arrangement_of, asha_and_bina }
-import ./register { entry_of }
+import ./register { approve_car, entry_of }
 import ./timetables { set_timetable }
 
 fn headlines(person: TestClient) -> List<Text> {
@@ -146,5 +146,40 @@ test "mail that waited for the relay arrives in order" with scenarios {
     set_peer("smtp", :ok)
     wait(1h)
     expect mailed_news("asha", since).last() == taken_back
+  })
+}
+
+type Event = invite | withdraw | remove_and_approve | short_wait | long_wait | relay_down | relay_up
+type Events = List<Event> where 10 <= it.size <= 20
+
+test "in the end, the mail tells the same story as the first screen" (events: Events)
+    with scenarios {
+  set_time_limit(2m)
+  play(() => {
+    (office, since) = (signed_in("admin"), checkpoint())
+    (asha, bina) = (resident("asha", Timetable {}), resident("bina", Timetable {}))
+    for event in events {
+      match event {
+        :invite => send_invitation(asha, "bina")
+        :withdraw => asha.send(Server.invitations.withdraw(match_of(asha, "bina").neighbor.id))
+        :remove_and_approve => {
+          office.send(Server.register.remove(Seen.of(entry_of(office, "bina"))))
+          approve_car(office, "bina")
+        }
+        :short_wait => wait(1m)
+        :long_wait => wait(40m)
+        :relay_down => set_peer("smtp", :down, optional: true)
+        :relay_up => set_peer("smtp", :ok)
+      }
+    }
+
+    set_peer("smtp", :ok)
+    wait(90m)
+    var story = List<Text>()
+    for text in reverse mailed_news("bina", since)[1..] {  // Her first mail is the code to join.
+      if not story.has(text) { story.push(text) }
+    }
+
+    expect story == headlines(bina)
   })
 }
