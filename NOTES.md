@@ -56,4 +56,4 @@
 - Ending a partnership frees its bay. If the same two agree again, they join the back of the queue.
 - A resident is told, on their first screen and by mail, when someone else changes their car's approval, an invitation to or from them, their partnership, their bay or their clashes. An invitation that ends because one of the two has found another partner or left just disappears.
 - Secretaries and admins are told when a car or a pair starts waiting.
-- The latest 8 notices are kept. A repeat replaces the earlier one, and isn't mailed if it comes within an hour of it.
+- The latest 8 notices are kept. A repeat replaces the earlier one. If it comes within an hour of it, its mail waits for an hour, or goes with any other news before then. A resident's mail is sent in order, and one mail may have several notices.

@@ -2,6 +2,7 @@
 import error
 import json { Json }
 import smtp
+import tasks
 import server/backend { Tx, User }
 import server/jobs
 import server/mail
@@ -9,7 +10,7 @@ import ./access
 import ./account
 import ./mail_settings { Mailer }
 import ./roles { Role }
-import ./state { Notice, State, database }
+import ./state { Notice, State, Unmailed, database }
 
 const notices_kept = 8
 
@@ -20,13 +21,12 @@ export query mine(user: User, db: State) -> List<Headline> {
   access.own_news(db, user).map(notice => Headline { text: notice.text, at: notice.at })
 }
 
-// A repeat takes the earlier notice's place, and isn't mailed within an hour of it. So a neighbor
-// who keeps inviting someone can't fill their screen or their inbox.
+// A repeat takes the earlier notice's place, and if it comes within an hour, its mail waits for up
+// to an hour. So a neighbor who keeps inviting someone can't fill their screen or their inbox.
 pub fn tell(edit db: State, edit tx: Tx, resident_id: Str, text: Str) {
   var notices = db.news.get(resident_id) else []
-  if not notices.any(notice => notice.text == text and tx.now - notice.at < 1h) {
-    Letters {}.add(edit tx, resident_id, Letter { resident_id, text })
-  }
+  is_repeat = notices.any(notice => notice.text == text and tx.now - notice.at < 1h)
+  add_to_outbox(edit db, resident_id, text, due: if is_repeat { tx.now + 1h } else { tx.now })
 
   notices.retain(notice => notice.text != text)
   notices.insert(0, Notice { text, at: tx.now })
@@ -59,10 +59,33 @@ Letters is jobs.Queue {
   Value = Letter
 }
 
+// Whatever is already waiting goes in the same letter, so that nothing overtakes it.
+fn add_to_outbox(edit db: State, resident_id: Str, text: Str, due: Moment) {
+  var unmailed = db.outbox.get(resident_id) else Unmailed { due }
+  unmailed.texts.retain(other => other != text)
+  unmailed.texts.push(text)
+  unmailed.due = min(unmailed.due, due)
+  db.outbox.put(resident_id, unmailed)
+}
+
+// Jobs run in any order, so a resident's letter waits until their last one has gone.
+fn queue_letter(edit db: State, edit tx: Tx, resident_id: Str) {
+  unmailed = db.outbox.get(resident_id) else panic("a row that's due is there")
+  if Letters {}.count_for(tx, resident_id) > 0 {
+    db.outbox.put(resident_id, Unmailed { ..unmailed, due: tx.now + 1m })
+  } else {
+    Letters {}.add(edit tx, resident_id, Letter { resident_id, text: unmailed.texts.join("\n") })
+    db.outbox.remove(resident_id)
+  }
+}
+
 // Runs until the server stops. `account_mail.send_links` logs what's wrong with the settings.
 pub fn send_letters() {
   (mailer, site_url) = (mail_settings.mailer(), mail_settings.site_url()) catch _ { return }
-  Letters {}.run_calls(database, :one_peer, job => send_letter(mailer, site_url, job))
+  _ = tasks.all(
+    () => jobs.when_due(database, db => db.outbox.times(it => it.due), queue_letter),
+    () => Letters {}.run_calls(database, :one_peer, job => send_letter(mailer, site_url, job)),
+  )
 }
 
 fn send_letter(mailer: Mailer, site_url: Href, job: jobs.Job<Letter>) {

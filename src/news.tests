@@ -79,6 +79,24 @@ test "an invitation is mailed once, however often it's sent" with scenarios, tes
   })
 }
 
+test "a neighbor who keeps on inviting and withdrawing causes one more mail an hour"
+    with scenarios {
+  play(() => {
+    (asha, _) = (resident("asha", Timetable {}), resident("bina", Timetable {}))
+    wait(2m)
+    since = checkpoint()
+    for _ in 0..15 {
+      send_invitation(asha, "bina")
+      wait(5m)
+      asha.send(Server.invitations.withdraw(match_of(asha, "bina").neighbor.id))
+      wait(5m)
+    }
+
+    // The first two go at once, and the others 70 and 130 minutes in.
+    expect since.outgoing_calls("MAIL bina@example.com").size == 4
+  })
+}
+
 test "a pair that's still waiting hears of a new count" with scenarios {
   play(() => {
     (asha, bina) = asha_and_bina()

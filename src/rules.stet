@@ -19,6 +19,7 @@ pub State is saved_state.Stored {
       pairs: _,
       bays: _,
       news: _,
+      outbox: _,
     } = after
 
     (me, is_secretary) = (copy tx.user_id, tx.role >= Role.secretary.rank())

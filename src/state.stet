@@ -96,6 +96,15 @@ pub BayIndexes is store.Indexes<Text, Bay> {
 
 pub data Notice { text: Text, at: Moment }
 
+// The notices that a resident hasn't been mailed yet, oldest first.
+pub data Unmailed { texts: List<Text> = [], due: Moment }
+
+pub data UnmailedIndexes { due: store.Due }
+
+pub UnmailedIndexes is store.Indexes<Text, Unmailed> {
+  fn add_keys(edit self, _id: Text, unmailed: Unmailed) { @due.add(unmailed.due) }
+}
+
 // A resident has one car, so a car goes by its owner's account id.
 pub type State {
   pub names: store.Table<Text, UserName> = store.Table(),
@@ -111,6 +120,7 @@ pub type State {
   pub pairs: store.Table<Text, Pair, store.InMemory, PairIndexes> = store.Table(),
   pub bays: store.Table<Text, Bay, store.InMemory, BayIndexes> = store.Table(),
   pub news: store.Table<Text, List<Notice>> = store.Table(),  // by the resident that it's for
+  pub outbox: store.Table<Text, Unmailed, store.InMemory, UnmailedIndexes> = store.Table(),
 }
 
 pub State is store.Tables
