@@ -39,6 +39,18 @@ test "a resident enters Monday, copies it, and adds a night out" with scenarios,
   })
 }
 
+test "copying Monday keeps a trip that's only half typed" with scenarios, test_tabs {
+  play(() => {
+    tab = joined("asha").open_tab("/timetable")
+    day = each("Monday", "Saturday")
+    tab.click("Add a trip on {day}")
+    tab.type("{day}: leave", "10:15")
+    tab.type("{day}: return", "")
+    tab.click("Copy Monday to Tue–Fri")
+    expect tab.is_visible("{day}: leave") and tab.value("{day}: leave") == "10:15"
+  })
+}
+
 test "trips that overlap are explained, and what was typed stays" with scenarios, test_tabs {
   play(() => {
     asha = joined("asha")
