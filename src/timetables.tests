@@ -1,7 +1,8 @@
 import calls { Seen }
-import test_tabs { css }
+import test_tabs { BrowserTab, css }
 import server/scenarios { TestClient, kill, start, wait }
 import ../share/timetable { trip, weekdays }
+import ../share/week { Day }
 import ./account { joined, signed_in }
 import ./cars { add_car, car_of }
 import ./main { play }
@@ -62,6 +63,65 @@ test "trips that overlap are explained, and what was typed stays" with scenarios
     expect tab.is_visible("On Tuesday you leave before you're back from another trip.")
     expect tab.value("Tuesday, trip 2: leave") == "17:00"
     expect not asha.send(Server.timetables.mine()).is_entered
+  })
+}
+
+// These are Monday, a day that it's copied to, and one that it isn't.
+type FormDay = Day where it is :monday | :friday | :saturday
+
+type FormStep = add(FormDay) | clear_return(FormDay) | remove_first(FormDay) | copy_monday
+type FormSteps = List<FormStep> where 10 <= it.size <= 20
+
+fn trip_name(day: Day, nth: Int) -> Text {
+  if nth == 0 { day.label } else { "{day.label}, trip {nth + 1}" }
+}
+
+// The times in each day's fields.
+fn typed_week(tab: BrowserTab) -> List<List<(Text, Text)>> {
+  Day.all.map(day => {
+    var trips = List<(Text, Text)>()
+    while tab.is_visible("{trip_name(day, trips.size)}: leave") {
+      name = trip_name(day, trips.size)
+      trips.push((tab.value("{name}: leave"), tab.value("{name}: return")))
+    }
+
+    trips
+  })
+}
+
+test "each button on the form changes just the trips that it names" (steps: FormSteps)
+    with scenarios, test_tabs {
+  set_time_limit(2m)
+  play(() => {
+    tab = joined("asha").open_tab("/timetable")
+    var week = List.filled(7, List<(Text, Text)>())
+    for minute, step in steps {
+      match step {
+        :add(day) if week.sum(trips => trips.size) < 21 => {
+          (name, leaves) = (trip_name(day, week[Int(day)].size), "08:{minute.zero_pad(2)}")
+          tab.click("Add a trip on {day.label}")
+          tab.type("{name}: leave", leaves)
+          tab.type("{name}: return", "18:00")
+          week[Int(day)].push((leaves, "18:00"))
+        }
+        :clear_return(day) if not week[Int(day)].is_empty() => {
+          tab.type("{day.label}: return", "")
+          week[Int(day)][0].1 = ""
+        }
+        :remove_first(day) if not week[Int(day)].is_empty() => {
+          tab.click("Remove {day.label}'s trip")
+          _ = week[Int(day)].remove(0)
+        }
+        :copy_monday => {
+          tab.click("Copy Monday to Tue–Fri")
+          for day in 1..5 { week[day] = copy week[0] }
+        }
+        else => continue
+      }
+
+      expect typed_week(tab) == week
+      wait(1s)
+    }
   })
 }
 
