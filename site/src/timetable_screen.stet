@@ -43,7 +43,7 @@ view TimetableScreen() at "/timetable" in Shell {
       for day in Day.all { <DayEditor day={day} week={edit @draft}/> }
     </div>
     <footer>
-      <button type="button" on.click={@draft.set(with_monday_copied(typed(@draft)))}>
+      <button type="button" on.click={copy_monday(edit @draft)}>
         <Icon name={icons.copy_plus}/>
         "Copy Monday to Tue–Fri"
       </button>
@@ -121,13 +121,16 @@ fn typed(week: Draft<Timetable>) -> Timetable {
   Timetable { trips: week.trips.filter_map(trip => trip.value()) }
 }
 
-fn with_monday_copied(timetable: Timetable) -> Timetable {
-  var trips = timetable.trips.filter(trip => trip.day is :saturday | :sunday)
-  for trip in timetable.trips.filter(trip => trip.day is :monday) {
-    for day in Day.all[..5] { trips.push(Trip { ..trip, day }) }
+// This copies what's in the fields, so that a trip that's half typed isn't lost.
+fn copy_monday(edit week: Draft<Timetable>) {
+  week.trips.retain(trip => trip.day.value() is some(:monday | :saturday | :sunday))
+  for row in rows_on(week, :monday) {
+    for day in Day.all[1..5] {
+      var copied = copy week.trips[row]
+      copied.day.set(day)
+      week.trips.push(copied)
+    }
   }
-
-  Timetable { trips }
 }
 
 // A day's first trip is most often to work, and a later one is an evening out.
