@@ -52,6 +52,18 @@ test "copying Monday keeps a trip that's only half typed" with scenarios, test_t
   })
 }
 
+test "a double click on Remove takes one trip" with scenarios, test_tabs {
+  play(() => {
+    asha = joined("asha")
+    evening = trip(:monday, "19:00", "21:00")
+    set_timetable(asha, Timetable { trips: [trip(:monday, "07:00", "08:00"), evening] })
+    tab = asha.open_tab("/timetable")
+    tab.double_click("Remove Monday's trip")
+    tab.click("Save my timetable")
+    expect asha.send(Server.timetables.mine()).timetable.trips == [evening]
+  })
+}
+
 test "trips that overlap are explained, and what was typed stays" with scenarios, test_tabs {
   play(() => {
     asha = joined("asha")
