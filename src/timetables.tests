@@ -81,7 +81,12 @@ test "trips that overlap are explained, and what was typed stays" with scenarios
 // These are Monday, a day that it's copied to, and one that it isn't.
 type FormDay = Day where it is :monday | :friday | :saturday
 
-type FormStep = add(FormDay) | clear_return(FormDay) | remove_first(FormDay) | copy_monday
+type FormStep =
+  | add(FormDay)
+  | clear_return(FormDay)
+  | remove_first(FormDay, is_double_click: Bool)
+  | copy_monday
+
 type FormSteps = List<FormStep> where 10 <= it.size <= 20
 
 fn trip_name(day: Day, nth: Int) -> Text {
@@ -120,8 +125,9 @@ test "each button on the form changes just the trips that it names" (steps: Form
           tab.type("{day.label}: return", "")
           week[Int(day)][0].1 = ""
         }
-        :remove_first(day) if not week[Int(day)].is_empty() => {
-          tab.click("Remove {day.label}'s trip")
+        :remove_first(day, is_double_click) if not week[Int(day)].is_empty() => {
+          button = "Remove {day.label}'s trip"
+          if is_double_click { tab.double_click(button) } else { tab.click(button) }
           _ = week[Int(day)].remove(0)
         }
         :copy_monday => {
