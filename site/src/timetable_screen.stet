@@ -65,7 +65,8 @@ view DayEditor(day: Day, edit week: Draft<Timetable>) {
     <strong>{day.label}</strong>
     <div class="trips">
       if @rows.is_empty() { <span class="muted">"At home"</span> }
-      for nth, row in @rows key row {
+      // Removing a trip renews these rows, so that a double click can't take the next one too.
+      for nth, row in @rows key (row, @rows.size) {
         <TripFields
           day={day}
           nth={nth}
