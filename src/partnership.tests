@@ -199,6 +199,20 @@ test "partners change places once both agree, and keep their bay" with scenarios
   })
 }
 
+test "someone who is urged to go inside is told that their times will show"
+    with scenarios, test_tabs {
+  play(() => {
+    // Asha makes up a busy week, so that Bina would have fewer moves with every one of hers shown.
+    busy = Timetable { trips: weekdays("05:00", "06:00").trips + weekdays("20:00", "21:00").trips }
+    (asha, bina) = partners("asha", "bina", Timetable {}, weekdays("08:00", "18:00"))
+    give_new_bay(signed_in("admin"), "A7")
+    set_timetable(asha, busy)
+    tab = bina.open_tab("/")
+    expect tab.has_text(css(".swap"), "It would be calmer the other way round.")
+    expect tab.has_text(css(".swap"), "asha would see the time of each, from your timetable.")
+  })
+}
+
 test "nobody changes places alone, or on numbers that have changed" with scenarios {
   play(() => {
     (asha, bina) = asha_and_bina()
