@@ -8,6 +8,7 @@ import ./bays { give_new_bay, partners }
 import ./cars { car_of }
 import ./invitations { acceptance, send_invitation }
 import ./main { play }
+import ./matches { resident }
 import ./timetables { set_timetable }
 
 // Asha parks inside. Bina is in her way on Monday evening, and for both ends of Saturday's night
@@ -210,6 +211,43 @@ test "someone who is urged to go inside is told that their times will show"
     tab = bina.open_tab("/")
     expect tab.has_text(css(".swap"), "It would be calmer the other way round.")
     expect tab.has_text(css(".swap"), "asha would see the time of each, from your timetable.")
+  })
+}
+
+// These are all the ways in which src/rules.stet lets someone's times be shown by their agreement.
+type Consent = inviting | accepting | asking_to_swap | agreeing_to_swap | showing
+
+test "each way of agreeing to show my times says so first" with scenarios, test_tabs {
+  play(() => {
+    (consent, usual) = (each(Consent.all), weekdays("09:00", "17:00"))
+    (me, other) = match consent {
+      :inviting | :accepting => (resident("asha", usual), resident("bina", Timetable {}))
+      :asking_to_swap | :agreeing_to_swap => {
+        (inner, outer) = partners("bina", "asha", Timetable {}, usual)
+        (outer, inner)
+      }
+      :showing => partners("asha", "bina", usual, usual)
+    }
+
+    if consent is :accepting { send_invitation(other, "asha", :outer) }
+    if consent is :agreeing_to_swap {
+      other.send(Server.partnership.ask_to_swap(Seen.of(arrangement_of(other))))
+    }
+
+    if consent is :showing {
+      give_new_bay(signed_in("admin"), "A7")
+      set_timetable(other, Timetable {})
+    }
+
+    tab = me.open_tab(if consent is :inviting | :accepting { "/partners" } else { "/" })
+    if consent is :inviting { tab.click("Invite bina") }
+    if consent is :accepting { tab.click("Accept bina's invitation") }
+    expect match consent {
+      :inviting | :accepting =>
+        tab.has_text(css("dialog"), "you'll both see the time of each clash")
+      :asking_to_swap | :agreeing_to_swap => tab.has_text(css(".swap"), "bina would see the time")
+      :showing => tab.has_text(css(".withheld"), "The new times are part of your timetable")
+    }
   })
 }
 
