@@ -44,6 +44,9 @@ pub view SwapPanel(ours: Arrangement, swap: Swap, partner: Str) {
         :partner_asked => <b>"{partner} asks to change places. "</b>
       }
       "With you {place(@other_position)}, there would be {@outcome}."
+      if @other_position is :inner and ours.fit.as_inner > 0 {
+        " {partner} would see the time of each, from your timetable."
+      }
     </p>
     <div class="row">
       match swap {
