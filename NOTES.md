@@ -1,9 +1,14 @@
 # Notes
 
 ## Open questions
-1. **Which wins, a private timetable or seeing every clash?** Each clash is one of the inner car's times, so the outer partner could see them all by saying that their own car stays at home. We let privacy win: when the outer partner's change brings new clashes, both see how many at once, but the outer partner sees when only after the inner one agrees. If all of someone's times clash and they agree anyway, their partner does see them all.
-2. **How much may counts give away?** A neighbor who keeps changing their own timetable and watching the counts could work out someone's times. We only slow that down: the secretary approves each car before its owner sees any count, and a timetable can be changed 6 times in 24 hours. A secretary can get more tries by approving cars under other accounts. So the association has to trust its secretaries not to probe.
+1. **May a neighbor be able to work out my timetable?** The spec wants it private, but also wants counts and clash times shown. Someone who makes up timetables of their own can work it out from those. The secretary's approval and the limit of 6 changes a day don't stop that:
+   - **Any neighbor who is looking** can find someone's leaving and returning times to the minute in 4 changes, if they're the same on each weekday. The other person isn't told. Showing only a band, such as "calm" or "busy", or renewing the counts once a week, would slow that down.
+   - **The inner partner** can find the outer one's five different weekdays to the minute in 5 changes, by seeing which of their own times clash. The outer one is only told that the clashes have changed. The alternative is that new times wait for the outer partner's agreement too.
+   - **A secretary** gets 6 more tries with each further account whose car they approve. Stopping that takes a second approver.
+2. **Which wins, a private timetable or seeing every clash?** Each clash is one of the inner car's times, so the outer partner could see them all by saying that their own car stays at home. We let privacy win: once the outer partner has changed their timetable, both see how many new clashes there are, but the outer partner sees when only after the inner one agrees, which may be never. After agreeing, the inner partner's own changes are shown at once, even if every new time clashes. So someone who takes a partner while their own week is empty may show all of it when they fill it in. The alternative is to ask after every change.
 3. **Is it a clash if both cars move in the same minute?** We say no, since both drivers are there and can go in the right order. So there's no safety margin: someone who is often ten minutes late should enter that.
+4. **Should a new plate or flat need a new approval?** It doesn't, so an approved resident can put in another car, and nobody is told. Nor are "DL 3C AB 0123" and "DL 03 C AB 123" taken for one plate, so two accounts could each find a partner for one car. Asking again would cost them their partner and bay, unless the old details stood meanwhile.
+5. **Does anyone stay away for days?** A trip is shorter than 24 hours. So a car that's away from Monday to Friday has to be entered as four trips, and counts up to 8 moves in place of 2. The alternative is to ask for the day of each return.
 
 ## Rules that must always hold
 
@@ -40,7 +45,7 @@
 - A return that's earlier on the clock than its departure is on the next day, and Sunday night runs into Monday. So a trip is shorter than 24 hours.
 - A timetable has up to 21 trips, which can't overlap or touch.
 - A resident has one car. A second car in the household needs its driver's own account.
-- A resident can withdraw their car, which deletes its details and their timetable, and ends any partnership.
+- A resident can withdraw their car, which deletes its details and their timetable, and ends any partnership. The server keeps a copy of each save's reply for a day, in case it's sent again, and a withdrawal doesn't delete those.
 - Editing an approved car keeps its approval. Saving a removed car's details applies again.
 - Plates are compared without their spaces, hyphens and case. An approved resident who enters another approved car's plate is refused, and so learns that it's registered, though not whose it is.
 - Disabling an account takes its car off the register, and enabling it doesn't put the car back.

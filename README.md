@@ -28,6 +28,8 @@ For every change that the server can make (src/rules.stet):
 - Partners change places only when one has asked and the other agrees. A request works once, and not after either timetable has changed.
 - Nobody invites or asks in another's name. Nobody else can delete an invitation while both its neighbors are still looking.
 - Whenever the times that the outer partner may see are set, they're just the pair's clashes at that moment. That includes a new pair and a change of places. At any other time, only the inner partner can set them.
+- Once the outer partner has changed their timetable, saving the inner one's shows no new time until the inner partner has agreed.
+- A change of timetable that has been counted stays counted for 24 hours, even if the car is withdrawn. Counting each one, and refusing the seventh, is only tested.
 - Only its owner changes a timetable or a car's details. Only its owner or the office takes a car off the register.
 - Only the secretary or an admin approves a car, gives out a bay, or changes a pair that they aren't in.
 
@@ -44,23 +46,24 @@ For what a resident is sent (src/access.stet, matches.stet, invitations.stet and
 
 For who can learn a timetable (src/main.stet and privacy.stet):
 - Only four functions in src/access.stet, and the rules, can look inside a saved one.
-- Replacing someone's saved timetable makes no difference to the register, the bays, or anyone else's car, timetable, suggestions, invitations or partnership. The exceptions are the two counts, between neighbors who are both looking, and what their partner is sent. Counts do say something about a timetable, as NOTES.md explains. This doesn't cover the replies to writes, the notices that a change brings, or how long a reply takes.
+- Replacing someone's saved timetable makes no difference to the register, the bays, or anyone else's car, timetable, suggestions, invitations or partnership. The exceptions are the two counts, between neighbors who are both looking, and what their partner is sent. **Those exceptions are enough to work a timetable out in a few tries,** as the first question in NOTES.md explains. This doesn't cover the replies to writes, the notices that a change brings, or how long a reply takes.
 
 ## What's only checked at run time
 - That no two approved cars have the same plate, and no two bays the same number. The store refuses such a change.
 
 ## What's only tested
 - That what should be allowed works. src/routes.tests compares the server with a plain model of the rules, and other tests have people act at once, lose a reply or crash the server.
-- That an inner partner who saves a timetable doesn't thereby show times that they were holding back, and the limit of 6 changes in 24 hours.
+- That the page says so before someone agrees to show their times.
 - That no write or notice gives away a timetable, and no reply a phone number or a plate (src/privacy.tests). The outsiders there are a visitor, an unapproved resident, a neighbor, a partner, an ex-partner, the office and a secretary with a car. They try each route with only a few inputs.
 - That a resident is refused by the office's routes, and can't use another's ids (src/access.tests). That test prints two "not tested" notes. It can't tell whose an invitation is, which is proved instead, and its disabled secretary owns no record, so src/people.tests checks that they're signed out.
-- Accounts, notices, mail, the queue's order, and everything on the page.
+- That every notice is mailed in the end, and in order, even if the mail relay is down for a while.
+- Accounts, notices, the queue's order, and everything on the page.
 
 ## Finding your way
 - share/ has the week, the timetable and the clashes, as plain functions.
 - src/ is the server. Start at state.stet, rules.stet and access.stet. facts.stet and privacy.stet are for the proofs, and most of the other files export what one screen calls.
 - site/ is the page, which starts in site/src/app.stet. It uses Stet's look, data table, dialogs, menus, tabs, toasts and icons. It leaves out the range slider, which can't show a trip that runs past midnight, and the combobox, since a plain select is enough for the free bays.
-- Run `stet accept` after changing a saved type.
+- Run `stet accept` after changing a saved type. If it says that an earlier release refuses the new data, take a backup before you deploy.
 
 ## Putting it online
 Stet's pages are experimental.
