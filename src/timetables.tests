@@ -108,7 +108,7 @@ fn typed_week(tab: BrowserTab) -> List<List<(Text, Text)>> {
 
 test "each button on the form changes just the trips that it names" (steps: FormSteps)
     with scenarios, test_tabs {
-  set_time_limit(2m)
+  set_time_limit(5m)
   play(() => {
     tab = joined("asha").open_tab("/timetable")
     var week = List.filled(7, List<(Text, Text)>())

@@ -65,11 +65,11 @@ view DayEditor(day: Day, edit week: Draft<Timetable>) {
     <strong>{day.label}</strong>
     <div class="trips">
       if @rows.is_empty() { <span class="muted">"At home"</span> }
-      // Removing a trip renews these rows, so that a double click can't take the next one too.
-      for nth, row in @rows key (row, @rows.size) {
+      for nth, row in @rows key row {
         <TripFields
           day={day}
           nth={nth}
+          trips_that_day={@rows.size}
           trip={edit @week.trips[row]}
           on.remove={_ = @week.trips.remove(row)}
         />
@@ -92,7 +92,7 @@ view DayEditor(day: Day, edit week: Draft<Timetable>) {
   </div>
 }
 
-view TripFields(day: Day, nth: Int, edit trip: Draft<Trip>, on.remove) {
+view TripFields(day: Day, nth: Int, trips_that_day: Int, edit trip: Draft<Trip>, on.remove) {
   live name = if nth == 0 { Text(day.label) } else { "{day.label}, trip {nth + 1}" }
   live number = if nth == 0 { Text("") } else { " {nth + 1}" }
 
@@ -100,7 +100,9 @@ view TripFields(day: Day, nth: Int, edit trip: Draft<Trip>, on.remove) {
     <div><input type="time" aria-label="{@name}: leave" value={edit @trip.leaves} required/></div>
     <span class="muted">"to"</span>
     <div><input type="time" aria-label="{@name}: return" value={edit @trip.returns} required/></div>
+    // Removing a trip renews this button, so that a double click can't take the next one too.
     <button
+      key={trips_that_day}
       type="button"
       class="ghost icon small"
       aria-label="Remove {day.label}'s trip{@number}"
