@@ -170,6 +170,44 @@ test "an inner partner whose own change is held back is asked to show it"
   })
 }
 
+test "a week that's filled in later waits for Show, and so does each change to it"
+    with scenarios, test_tabs {
+  play(() => {
+    (esha, faiz) = partners("esha", "faiz")
+    give_new_bay(signed_in("admin"), "A7")
+    eshas = esha.open_tab("/timetable")
+    eshas.click("Add a trip on Monday")  // This is from 9:00 to 18:00.
+    eshas.click("Copy Monday to Tue–Fri")
+    eshas.click("Save my timetable")
+    faizs = faiz.open_tab("/")
+    expect faizs.is_visible("10 moves a week") and faizs.count(css(".clash")) == 0
+    expect faizs.has_text(css(".withheld"), "10 new clashes.")
+    expect eshas.is_visible("10 moves a week") and eshas.count(css(".clash")) == 10
+    eshas.click("Show faiz the times")
+    expect becomes_true(15s, () => faizs.count(css(".clash")) == 10)
+
+    eshas.visit("/timetable")
+    eshas.type("Monday: leave", "09:30")
+    eshas.click("Remove Friday's trip")
+    eshas.click("Save my timetable")
+    expect eshas.is_visible("8 moves a week") and eshas.is_visible("Show faiz the times")
+    expect becomes_true(15s, () => faizs.is_visible("8 moves a week"))
+    expect faizs.count(css(".clash")) == 7 and faizs.has_text(css(".withheld"), "1 new clash.")
+    expect clashes_on(faizs, "Monday") == ["6:00 pm esha returns"]
+
+    // With nothing left to show, she stays where she is.
+    eshas.visit("/timetable")
+    eshas.click("Remove Monday's trip")
+    eshas.click("Save my timetable")
+    expect eshas.address() == "/timetable"
+    expect becomes_true(15s, () => faizs.count(css(".withheld")) == 0)
+    expect faizs.count(css(".clash")) == 6 and bay_of(faiz) == bay_of(esha)
+    for day in ["Tuesday", "Wednesday", "Thursday"] {
+      expect clashes_on(faizs, day) == ["9:00 am esha leaves", "6:00 pm esha returns"]
+    }
+  })
+}
+
 pub fn bay_of(person: TestClient) -> OurBay {
   some(:given(bay)) = person.send(Server.partnership.mine())?.parking else panic("no bay")
   copy bay
