@@ -308,30 +308,27 @@ test "partners do as the model says" (actions: Actions) with scenarios {
 type Move = inner_saves(Week) | outer_saves(Week) | inner_shows
 type Moves = List<Move> where 10 <= it.size <= 20
 
-// So the outer partner gains none of the inner one's times by making up a timetable.
-test "a time is shown only if it clashes with an outer timetable that was agreed to" (moves: Moves)
-    with scenarios {
+test "the outer partner sees just the clashes that the inner one saw when they last agreed" (
+  moves: Moves,
+) with scenarios {
   set_time_limit(2m)
   play(() => {
-    var entered = timetable_for(:long)
-    var agreed = copy entered
-    (inner, outer) = partners("asha", "bina", timetable_for(:usual), entered)
+    (inner, outer) = partners("asha", "bina", timetable_for(:usual), timetable_for(:early))
     give_new_bay(signed_in("admin"), "A7")
+    var agreed = bay_of(inner).clashes
     for move in moves {
       match move {
         :inner_saves(week) => set_timetable(inner, timetable_for(week))
-        :outer_saves(week) => {
-          entered = timetable_for(week)
-          set_timetable(outer, entered)
-        }
+        :outer_saves(week) => set_timetable(outer, timetable_for(week))
         :inner_shows => {
-          times = Seen.of(bay_of(inner).clashes)
-          inner.send(Server.partnership.show_times(arrangement_of(inner).pair_id, times))
-          agreed = entered
+          agreed = bay_of(inner).clashes
+          inner.send(Server.partnership.show_times(arrangement_of(inner).pair_id, Seen.of(agreed)))
         }
       }
 
-      expect bay_of(outer).clashes.all(clash => agreed.is_parked_at(clash.at))
+      (all, outers) = (bay_of(inner).clashes, bay_of(outer))
+      expect outers.clashes == all.filter(clash => agreed.has(clash))
+      expect outers.clashes.size + outers.withheld == all.size
       wait(5h)  // This keeps within the limit on changes.
     }
   })

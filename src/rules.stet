@@ -92,6 +92,10 @@ pub State is saved_state.Stored {
     )
     proved require kept_times
 
+    kept_saves =
+      tx.keeps_rule("saving a timetable shows no new time", saves_show_nothing_new(before, after))
+    proved require kept_saves
+
     kept_clashes =
       tx.keeps_rule("only clashes are shown to a partner", shows_only_clashes(before, after))
     proved require kept_clashes
@@ -310,6 +314,15 @@ fn saves_show_only_what_was_agreed(before: State, after: State) -> Bool {
     if id == later.outer { return not later.is_outer_week_agreed }
     earlier = before.pairs.get(pair_id) else return true
     earlier.is_outer_week_agreed or shows_no_more(earlier, later)
+  })
+}
+
+// A change that sets the times to show leaves both timetables as they were.
+fn saves_show_nothing_new(before: State, after: State) -> Bool {
+  after.pairs.all_changes(before.pairs, (_, old_pair, new_pair) => {
+    pair = new_pair else return true
+    old_pair?.shown == pair.shown
+      or after.timetables.all_changes(before.timetables, (id, _, _) => not pair.has(id))
   })
 }
 
