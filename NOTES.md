@@ -5,10 +5,9 @@
    - **Any neighbor who is looking** can find someone's leaving and returning times to the minute in 4 changes, if they're the same on each weekday. The other person isn't told. Showing only a band, such as "calm" or "busy", or renewing the counts once a week, would slow that down.
    - **The inner partner** can find the outer one's five different weekdays to the minute in 5 changes, by seeing which of their own times clash. The outer one is only told that the clashes have changed. The alternative is that new times wait for the outer partner's agreement too.
    - **A secretary** gets 6 more tries with each further account whose car they approve. Stopping that takes a second approver.
-2. **Which wins, a private timetable or seeing every clash?** Each clash is one of the inner car's times, so the outer partner could see them all by saying that their own car stays at home. We let privacy win: once the outer partner has changed their timetable, both see how many new clashes there are, but the outer partner sees when only after the inner one agrees, which may be never. After agreeing, the inner partner's own changes are shown at once, even if every new time clashes. So someone who takes a partner while their own week is empty may show all of it when they fill it in. The alternative is to ask after every change.
-3. **Is it a clash if both cars move in the same minute?** We say no, since both drivers are there and can go in the right order. So there's no safety margin: someone who is often ten minutes late should enter that.
-4. **Should a new plate or flat need a new approval?** It doesn't, so an approved resident can put in another car, and nobody is told. Nor are "DL 3C AB 0123" and "DL 03 C AB 123" taken for one plate, so two accounts could each find a partner for one car. Asking again would cost them their partner and bay, unless the old details stood meanwhile.
-5. **Does anyone stay away for days?** A trip is shorter than 24 hours. So a car that's away from Monday to Friday has to be entered as four trips, and counts up to 8 moves in place of 2. The alternative is to ask for the day of each return.
+2. **Is it a clash if both cars move in the same minute?** We say no, since both drivers are there and can go in the right order. So there's no safety margin: someone who is often ten minutes late should enter that.
+3. **Should a new plate or flat need a new approval?** It doesn't, so an approved resident can put in another car, and nobody is told. Nor are "DL 3C AB 0123" and "DL 03 C AB 123" taken for one plate, so two accounts could each find a partner for one car. Asking again would cost them their partner and bay, unless the old details stood meanwhile.
+4. **Does anyone stay away for days?** A trip is shorter than 24 hours. So a car that's away from Monday to Friday has to be entered as four trips, and counts up to 8 moves in place of 2. The alternative is to ask for the day of each return.
 
 ## Rules that must always hold
 
@@ -27,7 +26,7 @@
 - Both positions are tried, and the calmest partners are suggested first.
 - Both partners see the same count, and the same times, apart from any that the inner partner hasn't yet agreed to show.
 - Only I can show my partner more of my times, and only those that clash are ever shown.
-- Once my outer partner has changed their timetable, saving mine shows them nothing new until I've agreed.
+- My outer partner never sees a time of mine that I haven't agreed to show. Saving a timetable is never agreeing.
 
 ### Partners and bays
 - Each car has one partner at most, even when two invitations are accepted together.
@@ -56,7 +55,9 @@
 - An invitation can't be accepted while a changed timetable makes its count higher than the sender saw.
 - Pairs queue for a bay in the order that they agreed, but the secretary may give one to any of them. A pair whose bay is taken back has its old place in the queue.
 - Each bay has its own number, and can be deleted only while it's free.
-- Agreeing to a partnership or to changing places is agreeing to show the clashes that there are then. The inner partner's own timetable changes are shown at once, unless the outer one's timetable has changed since the inner one last agreed. New clashes then wait for their agreement, and saving takes them to the screen that asks for it.
+- Privacy wins over seeing new times at once. The outer partner sees just those of the present clashes that there were when the inner one last agreed, and the number of the rest, which may wait forever. So a clash that has gone disappears at once, and shows again if it comes back before the next agreement.
+- Entering the partnership, changing places and pressing Show each agree to the clashes that there are then. For an invitation's sender, that's when it's accepted. Saving takes the inner partner to Show when there's something to show.
+- Releases before 2027-01-08 didn't record whether times were agreed to or just saved. A pair of theirs that had a bay keeps the times that it was showing, and one that had none waits for Show.
 - A request to change places ends when either partner changes their timetable. Changing places keeps the bay.
 - Ending a partnership frees its bay. If the same two agree again, they join the back of the queue.
 - A resident is told, on their first screen and by mail, when someone else changes their car's approval, an invitation to or from them, their partnership, their bay or their clashes. An invitation that ends because one of the two has found another partner or left just disappears.

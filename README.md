@@ -28,7 +28,7 @@ For every change that the server can make (src/rules.stet):
 - Partners change places only when one has asked and the other agrees. A request works once, and not after either timetable has changed.
 - Nobody invites or asks in another's name. Nobody else can delete an invitation while both its neighbors are still looking.
 - Whenever the times that the outer partner may see are set, they're just the pair's clashes at that moment. That includes a new pair and a change of places. At any other time, only the inner partner can set them.
-- Once the outer partner has changed their timetable, saving the inner one's shows no new time until the inner partner has agreed.
+- Saving either partner's timetable leaves the times that the outer one may see as they were.
 - A change of timetable that has been counted stays counted for 24 hours, even if the car is withdrawn. Counting each one, and refusing the seventh, is only tested.
 - Only its owner changes a timetable or a car's details. Only its owner or the office takes a car off the register.
 - Only the secretary or an admin approves a car, gives out a bay, or changes a pair that they aren't in.

@@ -110,8 +110,7 @@ export mutation accept(user: User, now: Now, edit db: State, edit tx: Tx, seen: 
   }
 
   shown = access.sealed_clashes(db, inner, outer)
-  pair = Pair { inner, outer, agreed_at: now, shown, is_outer_week_agreed: true }
-  db.pairs.insert(tx.new_id(), pair)
+  db.pairs.insert(tx.new_id(), Pair { inner, outer, agreed_at: now, shown })
   db.drop_invitations(inner)
   db.drop_invitations(outer)
   news.report(edit db, edit tx, sender_id, "has accepted your invitation")

@@ -95,7 +95,7 @@ fn parking(db: State, pair_id: Str, pair: Pair, shared: access.SharedWeek) -> Pa
   })
 }
 
-// The inner partner agrees to show their clashes with the other's new timetable.
+// The inner partner agrees to show the clashes that there are now.
 export mutation show_times(
   user: User,
   edit db: State,
@@ -112,7 +112,6 @@ export mutation show_times(
 
   seen.check_unchanged(shared_week(db, user, pair_id).clashes)
   pair.shown = access.sealed_clashes(db, pair.inner, pair.outer)
-  pair.is_outer_week_agreed = true
   db.pairs.put(pair_id, pair)
   news.report(edit db, edit tx, pair.outer, "has shown you the times of your new clashes")
 }
@@ -138,15 +137,7 @@ export mutation agree_to_swap(user: User, edit db: State, edit tx: Tx, seen: See
   }
 
   shown = access.sealed_clashes(db, pair.outer, pair.inner)
-  swapped = Pair {
-    ..pair,
-    inner: pair.outer,
-    outer: pair.inner,
-    shown,
-    swap_asked_by: none,
-    is_outer_week_agreed: true,
-  }
-
+  swapped = Pair { ..pair, inner: pair.outer, outer: pair.inner, shown, swap_asked_by: none }
   db.pairs.put(seen.value.pair_id, swapped)
   news.report(edit db, edit tx, pair.partner_of(user.id), "has agreed to change places")
 }

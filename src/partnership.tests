@@ -89,8 +89,10 @@ test "the next clash follows Delhi's clock and the partner's timetable" with sce
     expect tab.texts(next) == ["Saturday at 8:15 pm"]
 
     set_timetable(asha, Timetable { trips: [trip(:tuesday, "06:00", "07:00")] })
+    show_clashes(asha)
     expect becomes_true(15s, () => tab.texts(next) == ["Tomorrow at 6:00 am"])
     set_timetable(asha, Timetable { trips: [trip(:monday, "07:00", "09:00")] })
+    show_clashes(asha)
     expect becomes_true(15s, () => tab.texts(next) == ["Next Monday at 7:00 am"])
     set_timetable(asha, Timetable {})
     expect becomes_true(15s, () => tab.texts(next) == ["Nose to tail, all week"])
@@ -162,11 +164,11 @@ test "an inner partner whose own change is held back is asked to show it"
     expect tab.has_text(css(".withheld"), "A changed timetable brings 1 new clash.")
     tab.click("Show bina the times")
 
-    // She has now agreed to Bina's timetable, so her next change is shown at once.
+    // That agreed to one time, and not to her next change.
     tab.visit("/timetable")
     tab.type("Tuesday: return", "19:00")
     tab.click("Save my timetable")
-    expect tab.address() == "/timetable" and bay_of(bina).clashes.size == 2
+    expect tab.is_visible("Show bina the times") and bay_of(bina).clashes.size == 1
   })
 }
 
@@ -206,6 +208,11 @@ test "a week that's filled in later waits for Show, and so does each change to i
       expect clashes_on(faizs, day) == ["9:00 am esha leaves", "6:00 pm esha returns"]
     }
   })
+}
+
+pub fn show_clashes(inner: TestClient) {
+  seen = Seen.of(bay_of(inner).clashes)
+  inner.send(Server.partnership.show_times(arrangement_of(inner).pair_id, seen))
 }
 
 pub fn bay_of(person: TestClient) -> OurBay {

@@ -12,7 +12,7 @@ import ./cars { add_car, car_of }
 import ./invitations { Offer, acceptance, send_invitation }
 import ./main { play }
 import ./matches { Match, match_of, resident }
-import ./partnership { Arrangement, arrangement_of }
+import ./partnership { Arrangement, arrangement_of, show_clashes }
 import ./people { id_of, invited, make_secretary }
 import ./timetables { set_timetable }
 
@@ -114,6 +114,8 @@ test "a partner can't see the times that don't clash" with scenarios {
       () => enter(asha, weekdays("09:00", "20:00")),
       () => enter(asha, weekdays("11:45", "20:00")),
     )
+
+    show_clashes(asha)
 
     // Bina tries to see the rest, by making every one of them a clash.
     set_timetable(bina, Timetable {})

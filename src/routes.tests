@@ -9,7 +9,7 @@ import ./bays { give_new_bay, partners }
 import ./invitations { Offer, Offers }
 import ./main { play }
 import ./matches { Match, Neighbor, match_of, resident }
-import ./partnership { Arrangement, Swap, arrangement_of, bay_of }
+import ./partnership { Arrangement, Swap, bay_of, show_clashes }
 import ./register { entry_of }
 import ./timetables { set_timetable }
 
@@ -49,7 +49,6 @@ data Partners {
   shown: List<Movement>,
   has_bay: Bool = false,
   asker: Who? = none,
-  has_outer_changed: Bool = false,
 }
 
 type Model {
@@ -120,7 +119,7 @@ fn Model.apply(edit self, action: Action) -> Bool {
     :show_times(who) => {
       pair = @pair_of(who) else return false
       if pair.inner != who or not pair.has_bay { return false }
-      @pair = Partners { ..pair, shown: @clashes(pair.inner, pair.outer), has_outer_changed: false }
+      @pair = Partners { ..pair, shown: @clashes(pair.inner, pair.outer) }
     }
     :end(who) => {
       if @pair_of(who) is none { return false }
@@ -149,9 +148,7 @@ fn Model.set_week(edit self, who: Who, week: Week) -> Bool {
   @saves[Int(who)] += 1
 
   pair = @pair_of(who) else return true
-  has_outer_changed = pair.has_outer_changed or pair.outer == who
-  shown = if has_outer_changed { copy pair.shown } else { @clashes(pair.inner, pair.outer) }
-  @pair = Partners { ..pair, shown, asker: none, has_outer_changed }
+  @pair = Partners { ..pair, asker: none }
   true
 }
 
@@ -322,7 +319,7 @@ test "the outer partner sees just the clashes that the inner one saw when they l
         :outer_saves(week) => set_timetable(outer, timetable_for(week))
         :inner_shows => {
           agreed = bay_of(inner).clashes
-          inner.send(Server.partnership.show_times(arrangement_of(inner).pair_id, Seen.of(agreed)))
+          show_clashes(inner)
         }
       }
 

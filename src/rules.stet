@@ -115,13 +115,9 @@ pub State is saved_state.Stored {
     are_swaps_current = swaps_are_for_same_timetables(before, after)
     tx.guard_rule("a new timetable ends a request to change places", are_swaps_current)
 
-    are_saves_discreet = saves_show_only_what_was_agreed(before, after)
-    tx.guard_rule("saving a timetable isn't agreeing to my partner's", are_saves_discreet)
-
     // These proofs start from valid rows. The `if` leaves out the tests that break a rule.
     if not tx.skips_proof {
       proved require if before.is_valid() { are_swaps_current }
-      proved require if before.is_valid() { are_saves_discreet }
       proved require if before.is_valid() { after.is_valid() }
     }
   }
@@ -298,22 +294,7 @@ fn asks_only_in_own_name(before: State, after: State, me: Str) -> Bool {
 fn shows_only_own_times(before: State, after: State, me: Str) -> Bool {
   after.pairs.all_changes(before.pairs, (_, old_pair, new_pair) => {
     (some(earlier), some(later)) = (old_pair, new_pair) else return true
-    earlier.inner == me or later.inner != earlier.inner or shows_no_more(earlier, later)
-  })
-}
-
-fn shows_no_more(earlier: Pair, later: Pair) -> Bool {
-  later.shown == earlier.shown and (earlier.is_outer_week_agreed or not later.is_outer_week_agreed)
-}
-
-// The outer partner's new timetable hasn't been agreed to. Until it has, the inner one's shows
-// nothing new.
-fn saves_show_only_what_was_agreed(before: State, after: State) -> Bool {
-  after.timetables.all_changes(before.timetables, (id, _, _) => {
-    (pair_id, later) = after.pair_of(id) else return true
-    if id == later.outer { return not later.is_outer_week_agreed }
-    earlier = before.pairs.get(pair_id) else return true
-    earlier.is_outer_week_agreed or shows_no_more(earlier, later)
+    earlier.inner == me or later.inner != earlier.inner or later.shown == earlier.shown
   })
 }
 

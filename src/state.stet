@@ -43,8 +43,8 @@ pub InvitationIndexes is store.Indexes<(Text, Text), Invitation> {
   fn add_keys(edit self, key: (Text, Text), _invitation: Invitation) { @invitee.add(key.1) }
 }
 
-// The inner car's times that its owner has agreed to show. Without this, the outer partner could
-// see them all, by saying that their own car stays at home.
+// The clashes that there were when the inner partner last agreed. Without this, the outer partner
+// could see all of the inner car's times, by saying that their own car stays at home.
 pub data ShownTimes { times: List<Movement> = [] }
 
 pub data Pair {
@@ -54,10 +54,36 @@ pub data Pair {
   shown: Private<ShownTimes>,
   bay_id: Text? = none,
   swap_asked_by: Text? = none,
+} where inner != outer
 
-  // Whether the outer partner's timetable is unchanged since the inner one agreed to show times.
+pub Pair is store.Row {
+  version = 2
+
+  // Version 1 doesn't say whether its times were agreed to, or just saved. A pair that's waiting
+  // for a bay isn't shown any yet, so its times wait for Show.
+  fn upgrade(take old: PairV1) -> Pair {
+    Pair {
+      inner: old.inner,
+      outer: old.outer,
+      agreed_at: old.agreed_at,
+      shown: if old.bay_id is none { Private(old.inner, ShownTimes {}) } else { old.shown },
+      bay_id: old.bay_id,
+      swap_asked_by: old.swap_asked_by,
+    }
+  }
+}
+
+data PairV1 {
+  inner: Text,
+  outer: Text,
+  agreed_at: Moment,
+  shown: Private<ShownTimes>,
+  bay_id: Text? = none,
+  swap_asked_by: Text? = none,
   is_outer_week_agreed: Bool = false,
 } where inner != outer
+
+pub PairV1 is store.Row
 
 pub fn Pair.has(self, id: Str) -> Bool { @inner == id or @outer == id }
 

@@ -204,31 +204,19 @@ test "only I can show my partner more of my times" {
     == "only clashes are shown to a partner"
 }
 
-test "only the inner partner agrees to the outer one's timetable" {
-  agreed = Pair { ..pair("dev", "esha", bay_id: "1"), is_outer_week_agreed: true }
-  expect broken_rule("dev", db => db.pairs.put("dev and esha", agreed)) is none
-  expect broken_rule(each("esha", "secretary"), db => db.pairs.put("dev and esha", agreed))
-    == "only I can show my partner more of my times"
-}
-
 // Dev, who is inside, or Esha saves a timetable that keeps their clash, and saves their pair too.
-fn rule_against_saving(saver: Str, was_agreed: Bool, is_agreed: Bool, times: [Movement]) -> Text? {
-  plain = pair("dev", "esha", bay_id: "1")
-  var before = with_trips("dev", "esha")
-  before.pairs.put("dev and esha", Pair { ..plain, is_outer_week_agreed: was_agreed })
-  broken_rule_from(before, saver, db => {
+fn rule_against_saving(saver: Str, times: [Movement]) -> Text? {
+  broken_rule_from(with_trips("dev", "esha"), saver, db => {
     set_trip(edit db, saver, "08:30", if saver == "dev" { "17:00" } else { "16:00" })
-    db.pairs.put("dev and esha", Pair { ..showing(plain, times), is_outer_week_agreed: is_agreed })
+    db.pairs.put("dev and esha", showing(pair("dev", "esha", bay_id: "1"), times))
   })
 }
 
 test rule_against_saving {
-  "dev", true, true, [first_returns]   => none
-  "dev", false, false, []              => none
-  "esha", true, false, []              => none
-  "dev", false, false, [first_returns] => "saving a timetable isn't agreeing to my partner's"
-  "dev", false, true, []               => "saving a timetable isn't agreeing to my partner's"
-  "esha", true, true, []               => "saving a timetable isn't agreeing to my partner's"
+  "dev", []               => none
+  "esha", []              => none
+  "dev", [first_returns]  => "saving a timetable shows no new time"
+  "esha", [first_returns] => "only I can show my partner more of my times"
 }
 
 // Bina has offered Chetan this many moves, and he saves their pair with these times.
@@ -292,11 +280,12 @@ test "a new timetable ends a request to change places" {
     db.pairs.put("farah and gita", pair("farah", "gita"))
   }) is none
 
-  // Nor can a timetable be slipped in with the change of places.
-  expect broken_rule("gita", db => {
-    set_trip(edit db, "gita", "08:00", "16:00")
-    db.pairs.put("farah and gita", showing(pair("gita", "farah"), [second_leaves, second_returns]))
-  }) == rule
+  // Nor can a timetable be slipped in with the change of places. That shows new times too, and that
+  // rule comes first.
+  var after = sample_state()
+  set_trip(edit after, "gita", "08:00", "16:00")
+  after.pairs.put("farah and gita", showing(pair("gita", "farah"), [second_leaves, second_returns]))
+  expect not swaps_are_for_same_timetables(sample_state(), after)
 }
 
 // ## Pairs and bays

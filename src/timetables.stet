@@ -52,17 +52,9 @@ fn update_pair(edit db: State, edit tx: Tx, user: User, earlier: PairsWeek) {
   (pair_id, saved) = access.own_pair(db, user) else return
 
   // Any request to change places was made for the old timetable.
-  var pair = Pair { ..saved, swap_asked_by: none }
-
-  // The outer partner may have made up their timetable to catch the inner one's next change. So
-  // that is only shown at once against a timetable that the inner one has agreed to.
-  if user.id == pair.outer {
-    pair.is_outer_week_agreed = false
-  } else if pair.is_outer_week_agreed {
-    pair.shown = access.sealed_clashes(db, pair.inner, pair.outer)
-  }
-
+  pair = Pair { ..saved, swap_asked_by: none }
   db.pairs.put(pair_id, pair)
+
   later = week_with_partner(db, user) else return
   position = pair.position_of(user.id)
   if (pair.bay_id is not none and later.all_clashes != earlier.all_clashes)
