@@ -1,41 +1,11 @@
 #!/usr/bin/env python3
 # Checks what README.md says about mail on the built server. A scene can't, since tests may always
 # print mail, as `stet run` does.
-import contextlib, json, os, re, subprocess, tempfile, time, urllib.error, urllib.request
-
-
-def wait_for(pattern, log):
-    deadline = time.monotonic() + 60
-    while not (found := re.search(pattern, open(log).read())):
-        assert time.monotonic() < deadline, f"no {pattern!r} in:\n{open(log).read()}"
-        time.sleep(0.05)
-    return found
-
-
-@contextlib.contextmanager
-def server(**settings):
-    with tempfile.TemporaryDirectory() as folder, open(f"{folder}/log", "w") as log:
-        env = {"PORT": os.environ["PORT"], **settings}
-        process = subprocess.Popen([os.environ["PROGRAM"]], cwd=folder, env=env, stdout=log, stderr=log)
-        try:
-            wait_for(r"ready \d+", log.name)
-            yield log.name
-        finally:
-            process.kill()
-            process.wait()
+from built_server import Client, server, wait_for
 
 
 def call(export, **arguments):
-    request = urllib.request.Request(
-        f"{os.environ['URL']}/_calls/{export}",
-        json.dumps(arguments).encode(),
-        {"content-type": "application/json"},
-    )
-    try:
-        reply = urllib.request.build_opener(urllib.request.ProxyHandler({})).open(request, timeout=60)
-    except urllib.error.HTTPError as refusal:
-        return refusal.code, json.load(refusal)["message"]
-    return reply.status, json.load(reply)
+    return Client().call(export, **arguments)
 
 
 asha = {"email": "asha@example.com", "password": "a-long-password"}

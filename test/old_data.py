@@ -1,0 +1,37 @@
+#!/usr/bin/env python3
+# Starts the built server on data that an earlier release saved, with the layout in saved/0002-*.
+# It has three pairs, in which the inner car is out on Monday from 9:00 to 18:00 and the outer one
+# stays at home:
+#
+#   inner  plate           outer   bay   its times were shown by
+#   asha   DL 3C AB 0123   chetan  A1    entering the partnership
+#   bina   DL 03 C AB 123  dev     A2    entering the partnership
+#   esha   DL 1C AA 3      faiz    none  saving her week afterward
+import os, zipfile
+from built_server import Client, server
+
+
+def signed_in(name):
+    client = Client()
+    client.send("account/sign_in", email=f"{name}@example.com", password="a-long-password")
+    return client
+
+
+def bay_of(client):
+    bay = client.send("partnership/mine")["parking"]["given"]
+    return bay["name"], [clash["at"] for clash in bay["clashes"]], bay["withheld"]
+
+
+data = os.path.abspath("data")
+os.mkdir(data, 0o700)
+zipfile.ZipFile(f"{os.path.dirname(__file__)}/data/release_2.zip").extractall(data)
+monday = [9 * 60, 18 * 60]
+
+with server(DATA=data, DATA_THERE="1"):
+    office, chetan, dev, faiz = map(signed_in, ["admin", "chetan", "dev", "faiz"])
+    assert bay_of(chetan) == ("A1", monday, 0) and bay_of(dev) == ("A2", monday, 0)
+
+    # Getting a bay doesn't show the times that Esha only saved.
+    overview = office.send("bays/overview")
+    office.send("bays/give", pair_id=overview["queue"][0]["id"], bay_id=overview["bays"][2]["id"])
+    assert bay_of(faiz) == ("A3", [], 2)
