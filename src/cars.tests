@@ -22,6 +22,11 @@ pub fn add_car(resident: TestClient, name: Str) {
   resident.send(Server.cars.register(car_of(name)))
 }
 
+pub fn set_car(resident: TestClient, details: CarDetails) {
+  saved = resident.send(Server.cars.mine()) else panic("no car")
+  _ = resident.send(Server.cars.update(Edit.of(saved.details, details)))
+}
+
 fn fill_in_car(tab: BrowserTab, plate: Str) {
   tab.type("Flat", "B-204")
   tab.type("Phone", "98100 12345")

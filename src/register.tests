@@ -1,8 +1,9 @@
 import calls { Edit }
 import test_tabs { css }
 import server/scenarios { TestClient, becomes_true }
+import ../share/car { Plate }
 import ./account { joined, signed_in }
-import ./cars { add_car, car_of }
+import ./cars { add_car, car_of, set_car }
 import ./main { play }
 import ./people { invited }
 
@@ -73,6 +74,26 @@ test "a plate is approved once however it's written, and a stranger can't reserv
     add_car(bina, "bina")
     approve_car(office, "bina")
     expect bina.send(Server.cars.update(Edit.of(car_of("bina"), stolen))) fails e
+      and e.message == refusal
+  })
+}
+
+fn applicant(name: Str, plate: Plate) -> TestClient {
+  person = joined(name)
+  person.send(Server.cars.register(CarDetails { ..car_of(name), plate }))
+  person
+}
+
+test "zeros at the start of a number don't make another plate" with scenarios {
+  play(() => {
+    (office, refusal) = (signed_in("admin"), "Another approved car has that number plate.")
+    _ = (applicant("asha", "DL 3C AB 0123"), applicant("bina", "DL 03 C AB 123"))
+    approve_car(office, "asha")
+    expect approve_car(office, "bina") fails e and e.message == refusal
+
+    (chetan, _) = (applicant("chetan", "DL 3C AB 1230"), applicant("dev", "DL 30 C AB 123"))
+    for name in ["chetan", "dev"] { approve_car(office, name) }
+    expect set_car(chetan, CarDetails { ..car_of("chetan"), plate: "dl3c-ab-123" }) fails e
       and e.message == refusal
   })
 }
