@@ -6,7 +6,7 @@
    - **The inner partner** can find the outer one's five different weekdays to the minute in 5 changes, by seeing which of their own times clash. The outer one is only told that the clashes have changed. The alternative is that new times wait for the outer partner's agreement too.
    - **A secretary** gets 6 more tries with each further account whose car they approve. Stopping that takes a second approver.
 2. **Is it a clash if both cars move in the same minute?** We say no, since both drivers are there and can go in the right order. So there's no safety margin: someone who is often ten minutes late should enter that.
-3. **Should a new plate or flat need a new approval?** It doesn't, so an approved resident can put in another car, and nobody is told. Nor are "DL 3C AB 0123" and "DL 03 C AB 123" taken for one plate, so two accounts could each find a partner for one car. Asking again would cost them their partner and bay, unless the old details stood meanwhile.
+3. **Should a new plate or flat need a new approval?** It doesn't, so an approved resident can put in another car, and nobody is told. Asking again would cost them their partner and bay, unless the old details stood meanwhile.
 4. **Does anyone stay away for days?** A trip is shorter than 24 hours. So a car that's away from Monday to Friday has to be entered as four trips, and counts up to 8 moves in place of 2. The alternative is to ask for the day of each return.
 
 ## Rules that must always hold
@@ -36,7 +36,7 @@
 - We change places only if we both agree, and only with the timetables that we had when one of us asked.
 - Only the secretary approves a car, and only its owner or the secretary takes it off the register.
 - Only approved cars that have timetables have partners or invitations.
-- No two approved cars have the same number plate.
+- The office can't approve a plate that another approved car has, however it's spaced or padded with zeros, and no approved car can change to one.
 - Only the secretary gives out bays, a pair's bay exists, and no bay is given to two pairs.
 
 ## Other rules
@@ -46,7 +46,8 @@
 - A resident has one car. A second car in the household needs its driver's own account.
 - A resident can withdraw their car, which deletes its details and their timetable, and ends any partnership. The server keeps a copy of each save's reply for a day, in case it's sent again, and a withdrawal doesn't delete those.
 - Editing an approved car keeps its approval. Saving a removed car's details applies again.
-- Plates are compared without their spaces, hyphens and case. An approved resident who enters another approved car's plate is refused, and so learns that it's registered, though not whose it is.
+- Plates are compared without their spaces, hyphens and case, and then without the zeros at the start of each run of digits. They're shown as typed. An approved resident who enters another approved car's plate is refused, and so learns that it's registered, though not whose it is.
+- Two cars that an earlier release approved, and whose plates now count as one, keep their partners and can be edited until the office removes one.
 - Disabling an account takes its car off the register, and enabling it doesn't put the car back.
 - A secretary may approve their own car and give their own pair a bay, since there may be only one secretary.
 - Neighbors with equally few moves are listed by name. A resident who has a partner sees no suggestions.

@@ -8,6 +8,8 @@ A Delhi residents' association's matcher for double-length parking bays, where t
 
 Open http://127.0.0.1:8081. This needs Node 22.15 or later. Residents join with a code that's mailed to them. If there are no mail settings, `stet run` prints each mail instead. The admin signs in and opens Office, to add the bays, approve cars and appoint a secretary. Nobody can approve a car until there's an admin.
 
+The app takes "DL 3C AB 0123" and "dl03c-ab-123" for one plate, and won't approve it twice. Other lookalikes, such as O for 0, are left to the secretary's eye.
+
 **The built server doesn't print mail by itself.** It starts with no settings at all, but until its mail is set up (see Putting it online), nobody can join, be invited or reset a password. To try it on your own machine, set SMTP=log, which prints each mail.
 
     stet prove --thorough             # proves the claims
@@ -31,6 +33,7 @@ For every change that the server can make (src/rules.stet):
 - Saving either partner's timetable leaves the times that the outer one may see as they were.
 - A change of timetable that has been counted stays counted for 24 hours, even if the car is withdrawn. Counting each one, and refusing the seventh, is only tested.
 - Only its owner changes a timetable or a car's details. Only its owner or the office takes a car off the register.
+- No car is approved with a plate that another approved car has, or changes to one while it's approved. Which ways of writing a plate count as one is only tested.
 - Only the secretary or an admin approves a car, gives out a bay, or changes a pair that they aren't in.
 
 For any two timetables (share/):
@@ -49,7 +52,7 @@ For who can learn a timetable (src/main.stet and privacy.stet):
 - Replacing someone's saved timetable makes no difference to the register, the bays, or anyone else's car, timetable, suggestions, invitations or partnership. The exceptions are the two counts, between neighbors who are both looking, and what their partner is sent. **Those exceptions are enough to work a timetable out in a few tries,** as the first question in NOTES.md explains. This doesn't cover the replies to writes, the notices that a change brings, or how long a reply takes.
 
 ## What's only checked at run time
-- That no two approved cars have the same plate, and no two bays the same number. The store refuses such a change.
+- That no two bays have the same number. The store refuses such a change.
 
 ## What's only tested
 - That what should be allowed works. src/routes.tests compares the server with a plain model of the rules, and other tests have people act at once, lose a reply or crash the server.

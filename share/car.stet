@@ -25,15 +25,26 @@ pub data CarDetails { flat: Flat, phone: Phone, model: Model, color: Color = :wh
 
 const letters_and_digits = ascii_set_where(c => c is 'a'..='z' | 'A'..='Z' | '0'..='9')
 
-// Two ways of writing one plate, such as "dl3c-ab-1234" and "DL 3C AB 1234", have the same key.
-pub fn plate_key(plate: Str) -> Text { plate.upper_ascii().replace(" ", "").replace("-", "") }
+fn symbols_of(plate: Str) -> Text { plate.upper_ascii().replace(" ", "").replace("-", "") }
+
+// Two ways of writing one plate, such as "dl3c-ab-123" and "DL 03 C AB 0123", have the same key.
+pub fn plate_key(plate: Str) -> Text {
+  var key = "", is_in_number = false
+  for character in symbols_of(plate).chars {
+    if character == '0' and not is_in_number { continue }
+    key.push_char(character)
+    is_in_number = character.is_digit()
+  }
+
+  key
+}
 
 pub fn is_plate(text: Str) -> Bool {
-  key = plate_key(text)
+  symbols = symbols_of(text)
   text.size <= 20
-    and 6 <= key.size <= 11
-    and key.bytes.all(byte => letters_and_digits.has(byte))
-    and key.bytes.any(byte => byte.is_digit())
+    and 6 <= symbols.size <= 11
+    and symbols.bytes.all(byte => letters_and_digits.has(byte))
+    and symbols.bytes.any(byte => byte.is_digit())
 }
 
 pub fn is_phone(text: Str) -> Bool {
@@ -45,5 +56,8 @@ pub fn is_phone(text: Str) -> Bool {
 expect plate_key("dl3c-ab-1234") == plate_key("DL 3C AB 1234")
 expect is_plate(each("DL 3C AB 1234", "22 BH 1234 AA", "hr26dk8337"))
 expect not is_plate(each("", "DL 1", "MY NEW CAR", "DL 3C AB 1234!", "DL 3C AB 1234 5678"))
+
+// Zeros count here.
+expect is_plate(each("DL 0001", "DL 0000")) and not is_plate("DL 003 CAB 0123")
 expect is_phone(each("98100 12345", "+91-98100-12345", "011 2345 6789"))
 expect not is_phone(each("", "98100", "call 9810012345"))

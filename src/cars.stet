@@ -1,7 +1,7 @@
 // A resident's own car.
 import calls { Edit }
 import server/backend { Tx, User }
-import ../share/car { CarDetails }
+import ../share/car { CarDetails, plate_key }
 import ./access
 import ./news
 import ./register { take_off }
@@ -29,13 +29,16 @@ export mutation update(
   change: Edit<CarDetails>,
 ) -> CarDetails {
   var car = access.own_car(db, user) else fail calls.not_found("You haven't registered a car.")
-  car.details = change.over(car.details)
+  details = change.over(car.details)
+  is_new_plate = plate_key(details.plate) != plate_key(car.details.plate)
+  if car.standing is :approved and is_new_plate { db.check_plate_is_free(user.id, details.plate) }
+
+  car.details = details
   if car.standing is :removed {
     car.standing = :waiting
     announce_application(edit db, edit tx)
   }
 
-  if car.standing is :approved { db.check_plate_is_free(user.id, car.details.plate) }
   db.cars.put(user.id, car)
   car.details
 }

@@ -47,9 +47,10 @@ test "a resident registers a car, after a mistake, and then edits it" with scena
     tab.visit("/car")
     expect tab.value("Color") == "red" and tab.value("Number plate") == "DL 3C AB 1234"
     tab.type("Model", "Tata Nexon")
+    tab.type("Number plate", "dl 03c-AB 0123")
     tab.click("Save")
     tab.reload()
-    expect tab.value("Model") == "Tata Nexon"
+    expect tab.value("Model") == "Tata Nexon" and tab.texts(css(".plate")) == ["dl 03c-AB 0123"]
   })
 }
 

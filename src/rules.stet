@@ -40,6 +40,10 @@ pub State is saved_state.Stored {
     )
     proved require kept_approvals
 
+    kept_plates =
+      tx.keeps_rule("no car takes an approved car's plate", takes_no_held_plate(before, after))
+    proved require kept_plates
+
     kept_standings = tx.keeps_rule(
       "only its owner or the secretary takes a car off the register",
       is_secretary or after.cars.all_changes(before.cars, (id, _, _) => id == me),
@@ -164,6 +168,14 @@ fn describes_only_own_car(before: State, after: State, me: Str) -> Bool {
 fn approves_no_car(before: State, after: State) -> Bool {
   after.cars.all_changes(before.cars, (_, old_car, new_car) => {
     new_car?.standing != :approved or old_car?.standing == :approved
+  })
+}
+
+// This isn't an invariant, since two cars that already share a plate keep it.
+fn takes_no_held_plate(before: State, after: State) -> Bool {
+  after.cars.all_changes(before.cars, (_, old_car, new_car) => {
+    plate = new_car?.held_plate() else return true
+    old_car?.held_plate() == plate or after.holder_count(plate) <= 1
   })
 }
 

@@ -22,12 +22,17 @@ pub type Standing = waiting | approved | removed
 
 pub data Car { details: CarDetails, standing: Standing = :waiting }
 
+// Only an approved car holds its plate, so a stranger can't reserve a resident's.
+pub fn Car.held_plate(self) -> Text? {
+  if @standing is :approved { plate_key(@details.plate) } else { none }
+}
+
 pub data CarIndexes { plate: store.Index<Text> }
 
-// Only an approved car holds its plate, so a stranger can't reserve a resident's.
+// The key isn't unique, since old data may have one plate twice. A rule stops any new case.
 pub CarIndexes is store.Indexes<Text, Car> {
   fn add_keys(edit self, _id: Text, car: Car) {
-    if car.standing is :approved { @plate.add_unique(plate_key(car.details.plate)) }
+    if car.held_plate() is some(plate) { @plate.add(plate) }
   }
 }
 
@@ -245,8 +250,12 @@ pub fn State.drop_invitations(edit self, id: Str) {
   }
 }
 
+fn State.holder_count(self, key: Str) -> Int { @cars.count_by(it => it.plate, key) }
+
 pub fn State.check_plate_is_free(self, car_id: Str, plate: Str) {
-  if @cars.find(it => it.plate, plate_key(plate)) is some((holder, _)) and holder != car_id {
+  key = plate_key(plate)
+  own = if @cars.get(car_id)?.held_plate() == key { 1 } else { 0 }
+  if @holder_count(key) > own {
     fail calls.invalid("Another approved car has that number plate.")
   }
 }

@@ -71,6 +71,21 @@ test "only the secretary approves a car" {
     == "only the secretary approves a car"
 }
 
+test "no car takes an approved car's plate" {
+  rule = "no car takes an approved car's plate"
+  twin = Car { details: CarDetails { ..car_of("hari"), flat: "C-7" }, standing: :approved }
+  expect broken_rule("bina", db => db.cars.put("bina", twin)) == rule
+
+  var before = sample_state()
+  before.cars.put("asha", Car { ..twin, standing: each(:waiting, :removed) })
+  expect broken_rule_from(before, "secretary", db => db.cars.put("asha", twin)) == rule
+
+  // Two cars that an earlier release approved can still be edited.
+  before.cars.put("asha", twin)
+  repainted = Car { ..twin, details: CarDetails { ..twin.details, color: :red } }
+  expect broken_rule_from(before, "asha", db => db.cars.put("asha", repainted)) is none
+}
+
 test "only I can change my timetable" {
   saved = SavedTimetable { timetable: Timetable {} }
   (ashas, binas) = (Private("asha", saved), Private("bina", saved))

@@ -22,6 +22,15 @@ def bay_of(client):
     return bay["name"], [clash["at"] for clash in bay["clashes"]], bay["withheld"]
 
 
+def entry_of(office, name):
+    return next(entry for entry in office.send("register/list") if entry["name"] == name)
+
+
+def edit_car(client, **changes):
+    saved = client.send("cars/mine")["details"]
+    client.send("cars/update", change={"was": saved, "now": saved | changes})
+
+
 data = os.path.abspath("data")
 os.mkdir(data, 0o700)
 zipfile.ZipFile(f"{os.path.dirname(__file__)}/data/release_2.zip").extractall(data)
@@ -35,3 +44,12 @@ with server(DATA=data, DATA_THERE="1"):
     overview = office.send("bays/overview")
     office.send("bays/give", pair_id=overview["queue"][0]["id"], bay_id=overview["bays"][2]["id"])
     assert bay_of(faiz) == ("A3", [], 2)
+
+    # Asha's and Bina's plates now count as one. Both go on as before, until the office removes one.
+    bina, refusal = signed_in("bina"), (400, "Another approved car has that number plate.")
+    edit_car(bina, phone="98100 54321", plate="DL3CAB123")
+    assert bay_of(bina) == ("A2", monday, 0)
+    assert office.call("register/approve", seen=entry_of(office, "bina")) == refusal
+    office.send("register/remove", seen=entry_of(office, "bina"))
+    assert office.call("register/approve", seen=entry_of(office, "bina")) == refusal
+    assert dev.send("partnership/mine") is None and bay_of(chetan) == ("A1", monday, 0)

@@ -3,7 +3,7 @@ import ../../share/car { Color }
 import ../../src/matches { Neighbor }
 import ../../src/state { Standing }
 
-pub view NumberPlate(plate: Str) { <span class="plate">{plate.upper_ascii()}</span> }
+pub view NumberPlate(plate: Str) { <span class="plate">{plate}</span> }
 
 pub view StandingBadge(standing: Standing) {
   match standing {
