@@ -13,7 +13,7 @@ import ./partnership { arrangement_of, asha_and_bina }
 import ./register { approve_car, entry_of }
 import ./timetables { set_timetable }
 
-fn headlines(person: TestClient) -> List<Text> {
+pub fn headlines(person: TestClient) -> List<Text> {
   person.send(Server.news.mine()).map(headline => headline.text)
 }
 

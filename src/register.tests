@@ -1,11 +1,18 @@
 import calls { Edit }
-import test_tabs { css }
-import server/scenarios { TestClient, becomes_true }
-import ../share/car { Plate }
+import test_tabs { BrowserTab, css }
+import server/scenarios { TestClient, becomes_true, kill, start }
+import ../share/car { Flat, Plate }
+import ../share/timetable { Timetable }
 import ./account { joined, signed_in }
+import ./bays { give_new_bay }
 import ./cars { add_car, car_of, set_car }
+import ./invitations { acceptance, send_invitation }
 import ./main { play }
+import ./matches { resident }
+import ./news { headlines }
+import ./partnership { bay_of }
 import ./people { invited }
+import ./timetables { set_timetable }
 
 pub fn entry_of(office: TestClient, name: Str) -> Entry {
   entries = office.send(Server.register.list())
@@ -106,5 +113,53 @@ test "disabling an account takes its car off the register" with scenarios {
     office.send(Server.people.set_disabled(id, true))
     expect entry_of(office, "asha").standing is :removed
     expect approve_car(office, "asha") fails e and e.message.contains("account is disabled")
+  })
+}
+
+// ## Changed cars
+
+fn ashas_car(plate: Plate, flat: Flat) -> CarDetails {
+  CarDetails { ..car_of("asha"), plate, flat }
+}
+
+// Asha, of flat B-1, is approved with DL 3C AB 0123, and shares a bay with Bina.
+fn asha_in_a_bay() -> (TestClient, TestClient) {
+  (asha, bina, office) = (joined("asha"), resident("bina", Timetable {}), signed_in("admin"))
+  asha.send(Server.cars.register(ashas_car("DL 3C AB 0123", "B-1")))
+  approve_car(office, "asha")
+  set_timetable(asha, Timetable {})
+  send_invitation(asha, "bina")
+  bina.send(acceptance(bina, "asha"))
+  give_new_bay(office, "A7")
+  (asha, bina)
+}
+
+// The old plate and flat of each changed car, and then the new ones.
+fn listed_changes(office: BrowserTab) -> List<Text> { office.texts(css(".changes dd")) }
+
+test "a new plate and flat stand at once, and are listed until the secretary confirms them"
+    with scenarios, test_tabs {
+  play(() => {
+    ((asha, bina), (secretary, _)) = (asha_in_a_bay(), invited("sec", :secretary))
+    set_car(asha, ashas_car("UP 16 XY 9999", "C-7"))
+    kill()
+    start([])
+
+    (binas, office) = (bina.open_tab("/"), secretary.open_tab("/office/cars"))
+    expect binas.is_visible("Bay A7") and binas.texts(css(".contact .plate")) == ["UP 16 XY 9999"]
+    expect listed_changes(office) == ["DL 3C AB 0123", "B-1", "UP 16 XY 9999", "C-7"]
+    office.click("Confirm asha's car")
+    expect listed_changes(office).is_empty() and bay_of(asha).name == "A7"
+  })
+}
+
+test "the office hears of a changed car, and the partner of its new plate" with scenarios {
+  play(() => {
+    ((asha, bina), (secretary, _)) = (asha_in_a_bay(), invited("sec", :secretary))
+    set_car(asha, ashas_car("UP 16 XY 9999", "C-7"))
+    expect headlines(bina)[0] == "asha has changed their car's number plate."
+    for office in [secretary, signed_in("admin")] {
+      expect headlines(office).first() == "A car's new plate or flat is waiting to be confirmed."
+    }
   })
 }
