@@ -1,7 +1,7 @@
 import calls { Edit }
 import test_tabs { BrowserTab, css }
-import server/scenarios { TestClient, becomes_true, kill, start }
-import ../share/car { Flat, Plate }
+import server/scenarios { TestClient, becomes_true, kill, start, wait }
+import ../share/car { Color, Flat, Plate }
 import ../share/timetable { Timetable }
 import ./account { joined, signed_in }
 import ./bays { give_new_bay }
@@ -11,7 +11,7 @@ import ./main { play }
 import ./matches { resident }
 import ./news { headlines }
 import ./partnership { bay_of }
-import ./people { invited }
+import ./people { invited, make_secretary }
 import ./timetables { set_timetable }
 
 pub fn entry_of(office: TestClient, name: Str) -> Entry {
@@ -160,6 +160,65 @@ test "the office hears of a changed car, and the partner of its new plate" with 
     expect headlines(bina)[0] == "asha has changed their car's number plate."
     for office in [secretary, signed_in("admin")] {
       expect headlines(office).first() == "A car's new plate or flat is waiting to be confirmed."
+    }
+  })
+}
+
+// Those with the same `car` are one plate.
+table Spelling | plate: Str      | car: Int {
+  padded       | "DL 3C AB 0123" | 1
+  rewritten    | "DL 03C AB 123" | 1
+  lookalike    | "DL 3C AB 1230" | 2
+  another      | "UP 16 XY 9999" | 3
+}
+
+type CarEvent = set_plate(Spelling) | move_house | repaint | confirm | remove_and_approve
+type CarEvents = List<CarEvent> where 8 <= it.size <= 12
+
+test "a car is listed just while it differs from what the office last saw, and each change is told" (
+  events: CarEvents,
+  is_asha_a_secretary: Bool,
+) with scenarios, test_tabs {
+  set_time_limit(5m)
+  play(() => {
+    ((asha, bina), admin) = (asha_in_a_bay(), signed_in("admin"))
+    if is_asha_a_secretary { make_secretary("asha") }
+    office = admin.open_tab("/office/cars")
+    var spelling = Spelling.padded, details = ashas_car(spelling.plate, "B-1")
+    var approved = copy details, approved_car = spelling.car
+    var is_listed = false, has_partner = true
+    for minute, event in events {
+      (was_listed, old_car) = (is_listed, spelling.car)
+      if event is :remove_and_approve {
+        admin.send(Server.register.remove(Seen.of(entry_of(admin, "asha"))))
+        has_partner = false
+      }
+
+      news_before = [admin, bina].map(person => person.send(Server.news.mine()))
+      match event {
+        :set_plate(chosen) => (spelling, details.plate) = (chosen, chosen.plate)
+        :move_house => details.flat = if details.flat == "B-1" { "C-7" } else { "B-1" }
+        :repaint => (details.color, details.model, details.phone) =
+          (Color.all[minute % 9], "Swift {minute}", "98100 1234{minute}")
+        :confirm if not is_listed => continue
+        :confirm => office.click("Confirm asha's car")
+        :remove_and_approve => approve_car(admin, "asha")
+      }
+
+      if event is :confirm | :remove_and_approve {
+        (approved, approved_car) = (copy details, spelling.car)
+      } else {
+        set_car(asha, details)
+      }
+
+      is_listed = spelling.car != approved_car or details.flat != approved.flat
+      office.reload()
+      expect listed_changes(office)
+        == if is_listed { [approved.plate, approved.flat, details.plate, details.flat] } else { [] }
+      expect (admin.send(Server.news.mine()) != news_before[0]) == (is_listed and not was_listed)
+      expect (bina.send(Server.news.mine()) != news_before[1])
+        == (has_partner and spelling.car != old_car)
+      wait(1m)
     }
   })
 }
