@@ -6,8 +6,7 @@
    - **The inner partner** can find the outer one's five different weekdays to the minute in 5 changes, by seeing which of their own times clash. The outer one is only told that the clashes have changed. The alternative is that new times wait for the outer partner's agreement too.
    - **A secretary** gets 6 more tries with each further account whose car they approve. Stopping that takes a second approver.
 2. **Is it a clash if both cars move in the same minute?** We say no, since both drivers are there and can go in the right order. So there's no safety margin: someone who is often ten minutes late should enter that.
-3. **Should a new plate or flat need a new approval?** It doesn't, so an approved resident can put in another car, and nobody is told. Asking again would cost them their partner and bay, unless the old details stood meanwhile.
-4. **Does anyone stay away for days?** A trip is shorter than 24 hours. So a car that's away from Monday to Friday has to be entered as four trips, and counts up to 8 moves in place of 2. The alternative is to ask for the day of each return.
+3. **Does anyone stay away for days?** A trip is shorter than 24 hours. So a car that's away from Monday to Friday has to be entered as four trips, and counts up to 8 moves in place of 2. The alternative is to ask for the day of each return.
 
 ## Rules that must always hold
 
@@ -16,7 +15,7 @@
 - **A resident** registers one car and keeps its timetable. Until the secretary approves the car, they see no neighbor, and no neighbor sees them.
 - **A resident whose car is approved** sees the name, the flat, and the car's model and color of each neighbor who is looking for a partner, and how many moves a week they'd have together. They can invite, accept, decline and withdraw.
 - **Partners** also see each other's number plate and phone number, and, once they have a bay, the times when they clash. Either can end the partnership.
-- **The secretary** sees every car's details, approves and removes cars, keeps the list of bays and gives them out. The office shows no timetable, count or clash. A secretary can have a car too, like any resident.
+- **The secretary** sees every car's details, approves and removes cars, confirms changed ones, keeps the list of bays and gives them out. The office shows no timetable, count or clash. A secretary can have a car too, like any resident.
 - **An admin** can do all that the secretary can, and appoints secretaries.
 
 ### Timetables and clashes
@@ -35,6 +34,7 @@
 - A partnership never begins with more moves than the invitation's sender saw.
 - We change places only if we both agree, and only with the timetables that we had when one of us asked.
 - Only the secretary approves a car, and only its owner or the secretary takes it off the register.
+- No resident can give their approved car another plate or flat without the office's seeing it listed. Only the office can confirm it, and only with the details that it saw.
 - Only approved cars that have timetables have partners or invitations.
 - The office can't approve a plate that another approved car has, however it's spaced or padded with zeros, and no approved car can change to one.
 - Only the secretary gives out bays, a pair's bay exists, and no bay is given to two pairs.
@@ -45,11 +45,13 @@
 - A timetable has up to 21 trips, which can't overlap or touch.
 - A resident has one car. A second car in the household needs its driver's own account.
 - A resident can withdraw their car, which deletes its details and their timetable, and ends any partnership. The server keeps a copy of each save's reply for a day, in case it's sent again, and a withdrawal doesn't delete those.
-- Editing an approved car keeps its approval. Saving a removed car's details applies again.
+- Editing an approved car keeps its approval, partner and bay, and the new details stand at once. Saving a removed car's details applies again.
+- An approved car is listed as changed while its plate or flat differs from what the office last approved or confirmed. Flats are compared just as they're typed. For a car that an earlier release saved, the details that it had then count as approved.
+- A changed car holds only its new plate. If another car is approved with the old one meanwhile, it can't go back.
 - Plates are compared without their spaces, hyphens and case, and then without the zeros at the start of each run of digits. They're shown as typed. An approved resident who enters another approved car's plate is refused, and so learns that it's registered, though not whose it is.
 - Two cars that an earlier release approved, and whose plates now count as one, keep their partners and can be edited until the office removes one.
 - Disabling an account takes its car off the register, and enabling it doesn't put the car back.
-- A secretary may approve their own car and give their own pair a bay, since there may be only one secretary.
+- A secretary may approve or confirm their own car and give their own pair a bay, since there may be only one secretary.
 - Neighbors with equally few moves are listed by name. A resident who has a partner sees no suggestions.
 - The sender of an invitation chooses who parks inside, and may choose the less calm way.
 - Two neighbors have one invitation between them at most, and a new one from either replaces it. Finding a partner ends all of a resident's other invitations.
@@ -62,5 +64,5 @@
 - A request to change places ends when either partner changes their timetable. Changing places keeps the bay.
 - Ending a partnership frees its bay. If the same two agree again, they join the back of the queue.
 - A resident is told, on their first screen and by mail, when someone else changes their car's approval, an invitation to or from them, their partnership, their bay or their clashes. An invitation that ends because one of the two has found another partner or left just disappears.
-- Secretaries and admins are told when a car or a pair starts waiting.
+- Secretaries and admins are told when a car or a pair starts waiting, and when a car joins the list of changed cars. A partner is told when the other's plate changes, even back again. Nobody is told of a new phone, model or color, a rewritten plate or a confirmation.
 - The latest 8 notices are kept. A repeat replaces the earlier one. If it comes within an hour of it, its mail waits for an hour, or goes with any other news before then. A resident's mail is sent in order, and one mail may have several notices.

@@ -6,7 +6,7 @@ A Delhi residents' association's matcher for double-length parking bays, where t
 
     ADMIN_EMAIL=you@example.com ADMIN_PASSWORD=a-long-password stet run --watch
 
-Open http://127.0.0.1:8081. This needs Node 22.15 or later. Residents join with a code that's mailed to them. If there are no mail settings, `stet run` prints each mail instead. The admin signs in and opens Office, to add the bays, approve cars and appoint a secretary. Nobody can approve a car until there's an admin.
+Open http://127.0.0.1:8081. This needs Node 22.15 or later. Residents join with a code that's mailed to them. If there are no mail settings, `stet run` prints each mail instead. The admin signs in and opens Office, to add the bays, approve cars, confirm changed ones and appoint a secretary. Nobody can approve a car until there's an admin.
 
 The app takes "DL 3C AB 0123" and "dl03c-ab-123" for one plate, and won't approve it twice. Other lookalikes, such as O for 0, are left to the secretary's eye.
 
@@ -34,6 +34,7 @@ For every change that the server can make (src/rules.stet):
 - A change of timetable that has been counted stays counted for 24 hours, even if the car is withdrawn. Counting each one, and refusing the seventh, is only tested.
 - Only its owner changes a timetable or a car's details. Only its owner or the office takes a car off the register.
 - No car is approved with a plate that another approved car has, or changes to one while it's approved. Which ways of writing a plate count as one is only tested.
+- The plate and flat that a car was approved with stay on record through any edit. Only the secretary or an admin replaces them, and only with those that the car already had.
 - Only the secretary or an admin approves a car, gives out a bay, or changes a pair that they aren't in.
 
 For any two timetables (share/):
@@ -46,6 +47,10 @@ For what a resident is sent (src/access.stet, matches.stet, invitations.stet and
 - Each invitation that's listed is to or from the resident, with its real places and today's count. That none is left out is only tested.
 - A partner gets their own pair, with its real places and counts, and their own partner's plate and phone number. They get no times until there's a bay. Then the inner partner gets every clash, and the outer one gets just those that were agreed, and the number of the rest.
 - Inviting, accepting, and asking or agreeing to change places only succeed if the count that the caller was shown is still true. Showing times shows just those that the caller saw.
+
+For the office (src/register.stet):
+- The register has every approved car. It gives the plate and flat on record beside the present ones just if they differ.
+- Approving or confirming a car puts on record just the plate and flat that the caller saw.
 
 For who can learn a timetable (src/main.stet and privacy.stet):
 - Only four functions in src/access.stet, and the rules, can look inside a saved one.

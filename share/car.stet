@@ -23,6 +23,13 @@ pub table Color | label: Str | paint: Literal {
 
 pub data CarDetails { flat: Flat, phone: Phone, model: Model, color: Color = :white, plate: Plate }
 
+// What the office checks, to know which car this is and where its driver lives.
+pub data PlateAndFlat { plate: Plate, flat: Flat }
+
+pub fn CarDetails.plate_and_flat(self) -> PlateAndFlat {
+  PlateAndFlat { plate: @plate, flat: @flat }
+}
+
 const letters_and_digits = ascii_set_where(c => c is 'a'..='z' | 'A'..='Z' | '0'..='9')
 
 fn symbols_of(plate: Str) -> Text { plate.upper_ascii().replace(" ", "").replace("-", "") }

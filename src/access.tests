@@ -2,17 +2,18 @@ import calls { Edit, Seen }
 import server/access_test { Customer }
 import server/scenarios { TestClient, anonymous }
 import server/two_worlds
+import ../share/car { CarDetails }
 import ../share/timetable { weekdays }
 import ./account { joined, signed_in }
 import ./bays { ListedBay, partners }
-import ./cars { add_car, car_of }
+import ./cars { add_car, car_of, set_car }
 import ./invitations { acceptance, send_invitation }
 import ./main { play }
 import ./matches { resident }
 import ./partnership { arrangement_of }
 import ./people { invited }
-import ./privacy { pair_up_others }
-import ./register { approve_car, entry_of }
+import ./privacy { confirm_a_change, pair_up_others }
+import ./register { approve_car, confirm_car, entry_of }
 
 // This fails if a user can see or change what's another's, or use what's only for staff. It finds
 // each export by itself. What the app is meant to share is listed here.
@@ -33,6 +34,7 @@ test "only staff can tell what a member's email address is" with scenarios {
   two_worlds.run(play, worlds => {
     (admin, (bo, _)) = (signed_in("admin"), invited("bo"))
     pair_up_others()
+    confirm_a_change()
     _ = worlds.secretly_either(
       owner: admin,
       outsiders: [bo, anonymous()],
@@ -56,10 +58,12 @@ fn set_up_users(name: Str) -> Customer {
   ((clerk, _), (leaver, leaver_id)) =
     (invited("clerk-{name}", :secretary), invited("left-{name}", :secretary))
 
-  // The test copies the first approval here, the first bay that's given and the first that's taken
-  // back. Each only works once, so each is undone, and then the test can have everyone try it.
+  // The test copies the first approval here, the first confirmation, the first bay that's given and
+  // the first that's taken back. Each only works once, so each is undone, and then the test can
+  // have everyone try it.
   approve_and_undo("new-{name}", admin)
   (queued, _) = partners("q-{name}", "r-{name}")
+  confirm_and_undo("q-{name}", queued, admin)
   first_given = give_own_bay(admin, "q-{name}", queued)
   people = sharing_a_bay(name, admin) + looking_for_one(name) + [queued]
   admin.send(Server.bays.take_back(Seen.of(first_given)))
@@ -78,6 +82,15 @@ fn approve_and_undo(name: Str, admin: TestClient) {
   approve_car(admin, name)
   admin.send(Server.register.remove(Seen.of(entry_of(admin, name))))
   _ = applicant.send(Server.cars.update(Edit.of(car_of(name), car_of(name))))
+}
+
+fn confirm_and_undo(name: Str, owner: TestClient, admin: TestClient) {
+  for flat in ["C-{name}", car_of(name).flat] {
+    set_car(owner, CarDetails { ..car_of(name), flat })
+    confirm_car(admin, name)
+  }
+
+  set_car(owner, CarDetails { ..car_of(name), flat: "C-{name}" })
 }
 
 // Adds a bay, and gives it to this resident's pair, wherever they are in the queue.

@@ -28,19 +28,32 @@ export mutation update(
   edit tx: Tx,
   change: Edit<CarDetails>,
 ) -> CarDetails {
-  var car = access.own_car(db, user) else fail calls.not_found("You haven't registered a car.")
-  details = change.over(car.details)
-  is_new_plate = plate_key(details.plate) != plate_key(car.details.plate)
-  if car.standing is :approved and is_new_plate { db.check_plate_is_free(user.id, details.plate) }
-
-  car.details = details
-  if car.standing is :removed {
-    car.standing = :waiting
-    announce_application(edit db, edit tx)
+  saved = access.own_car(db, user) else fail calls.not_found("You haven't registered a car.")
+  details = change.over(saved.details)
+  if saved.standing is :approved {
+    edit_approved_car(edit db, edit tx, user, saved, details)
+  } else {
+    db.cars.put(user.id, Car { details })
+    if saved.standing is :removed { announce_application(edit db, edit tx) }
   }
 
+  details
+}
+
+// The notices name no plate or flat, so that `news.tell` knows a repeat and holds back its mail.
+fn edit_approved_car(edit db: State, edit tx: Tx, user: User, saved: Car, details: CarDetails) {
+  is_new_plate = plate_key(details.plate) != plate_key(saved.details.plate)
+  if is_new_plate { db.check_plate_is_free(user.id, details.plate) }
+  car = Car { ..saved, details, approved_as: saved.last_approved() }
   db.cars.put(user.id, car)
-  car.details
+
+  if car.is_changed() and not saved.is_changed() {
+    news.tell_the_office(edit db, edit tx, "A car's new plate or flat is waiting to be confirmed.")
+  }
+
+  if is_new_plate and access.own_pair(db, user) is some((_, pair)) {
+    news.report(edit db, edit tx, pair.partner_of(user.id), "has changed their car's number plate")
+  }
 }
 
 // This is for someone who has sold their car or is moving out. Their timetable is deleted too.

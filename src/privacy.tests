@@ -8,12 +8,13 @@ import ../share/clashes { Fit }
 import ../share/timetable { Timetable, trip, weekdays }
 import ./account { joined, signed_in }
 import ./bays { give_new_bay, partners }
-import ./cars { add_car, car_of }
+import ./cars { add_car, car_of, set_car }
 import ./invitations { Offer, acceptance, send_invitation }
 import ./main { play }
 import ./matches { Match, match_of, resident }
 import ./partnership { Arrangement, arrangement_of, show_clashes }
 import ./people { id_of, invited, make_secretary }
+import ./register { approve_car, confirm_car }
 import ./timetables { set_timetable }
 
 // Replaces a timetable that has no trips.
@@ -24,6 +25,15 @@ fn enter(person: TestClient, timetable: Timetable) -> Reply {
 // The test can't make up an invitation or an acceptance, which has to match what its sender was
 // shown. So in a scene that has none, two others send them for it to copy.
 pub fn pair_up_others() { _ = partners("yash", "zoya") }
+
+// The same goes for the office's confirmation of a changed car.
+pub fn confirm_a_change() {
+  (vijay, office) = (joined("vijay"), signed_in("admin"))
+  add_car(vijay, "vijay")
+  approve_car(office, "vijay")
+  set_car(vijay, CarDetails { ..car_of("vijay"), flat: "C-7" })
+  confirm_car(office, "vijay")
+}
 
 // The same goes for a mailed link, and for withdrawing the account that it's for.
 fn use_mailed_links() {
@@ -78,6 +88,7 @@ test "the office and an unapproved resident learn nothing of a timetable" with s
   two_worlds.run(play, worlds => {
     pair_up_others()
     use_mailed_links()
+    confirm_a_change()
     (asha, newcomer) = (resident("asha", Timetable {}), joined("newcomer"))
     found = match_of(resident("bina", Timetable {}), "asha")
     add_car(newcomer, "newcomer")
@@ -93,6 +104,7 @@ test "a neighbor can't tell apart two timetables that give the same counts" with
   is_secretary = each(false, true)
   two_worlds.run(play, worlds => {
     use_mailed_links()
+    confirm_a_change()
     (asha, bina) = (resident("asha", Timetable {}), resident("bina", office_hours()))
     if is_secretary { make_secretary("bina") }
     choose_a_shift(edit worlds, asha, [copy bina])
@@ -105,6 +117,7 @@ test "a partner can't see the times that don't clash" with scenarios {
   is_secretary = each(false, true)
   two_worlds.run(play, worlds => {
     use_mailed_links()
+    confirm_a_change()
     (asha, bina) = partners("asha", "bina", Timetable {}, weekdays("08:00", "19:00"))
     give_new_bay(signed_in("admin"), "A7")
     if is_secretary { make_secretary("bina") }
@@ -168,6 +181,7 @@ test "an ex-partner and a secretary with a car learn nothing of another pair" wi
     free = secretary.send(Server.bays.overview()).bays[0].id
     secretary.send(Server.bays.give(arrangement_of(asha).pair_id, free))
     use_mailed_links()
+    confirm_a_change()
 
     (outsiders, theirs) = ([bina, secretary], arrangement_of(chetan))
     choose_any_week(edit worlds, asha, outsiders)

@@ -3,33 +3,83 @@
 import calls { Seen }
 import fields
 import server/backend { Staff, Tx }
-import ../share/car { CarDetails }
+import ../share/car { CarDetails, PlateAndFlat, plate_key }
 import ./access
 import ./account
 import ./news
 import ./state { Car, Standing, State }
 
-pub data Entry { key id: Text, name: Text, car: CarDetails, standing: Standing }
+pub data Entry {
+  key id: Text,
+  name: Text,
+  car: CarDetails,
+  standing: Standing,
+
+  // What the office last approved or confirmed, if the car now has another plate or flat.
+  changed_from: PlateAndFlat?,
+}
+
 pub Entry is fields.Fields
 
 fn entry(db: State, id: Str, car: Car) -> Entry {
-  Entry { id, name: account.name_of(db, id), car: car.details, standing: car.standing }
+  claim result.id == id and if car.standing is :approved { shows_any_change(result, car) }
+
+  Entry {
+    id,
+    name: account.name_of(db, id),
+    car: car.details,
+    standing: car.standing,
+    changed_from: if car.is_changed() { car.last_approved() } else { none },
+  }
 }
 
 export query list(secretary: Staff, db: State) -> List<Entry> {
+  // No approved car is left out, or passes for the one that the office approved if it isn't.
+  claim every id: Text {
+    if succeeds and db.cars.row(id) is some(car) and car.standing is :approved {
+      any listed in result { listed.id == id and shows_any_change(listed, car) }
+    }
+  }
+
   access.all_cars(db, secretary).map(((id, car)) => entry(db, id, car))
 }
 
+spec fn shows_any_change(listed: Entry, car: Car) -> Bool {
+  (was, now) = (car.last_approved(), car.details)
+  listed.car == now
+    and if plate_key(was.plate) == plate_key(now.plate) and was.flat == now.flat {
+      listed.changed_from is none
+    } else {
+      listed.changed_from == was
+    }
+}
+
 export mutation approve(secretary: Staff, edit db: State, edit tx: Tx, seen: Seen<Entry>) {
-  var car = unchanged_car(db, secretary, seen)
+  claim if succeeds { is_approved_as_seen(db, seen.value) }
+
+  car = unchanged_car(db, secretary, seen)
   if tx.members.get(seen.value.id)?.disabled == true {
     fail calls.invalid("Their account is disabled. Enable it under Accounts first.")
   }
 
   db.check_plate_is_free(seen.value.id, car.details.plate)
-  car.standing = :approved
-  db.cars.put(seen.value.id, car)
+  db.cars.put(seen.value.id, Car { ..car, standing: :approved, approved_as: none })
   news.tell(edit db, edit tx, seen.value.id, "The secretary has approved your car.")
+}
+
+// Accepts an approved car's new plate or flat.
+export mutation confirm(secretary: Staff, edit db: State, seen: Seen<Entry>) {
+  claim if succeeds { is_approved_as_seen(db, seen.value) }
+
+  car = unchanged_car(db, secretary, seen)
+  if not car.is_changed() { fail calls.invalid("That car has no change to confirm.") }
+  db.cars.put(seen.value.id, Car { ..car, approved_as: none })
+}
+
+spec fn is_approved_as_seen(db: State, seen: Entry) -> Bool {
+  car = db.cars.row(seen.id) else return false
+  car.standing is :approved
+    and car.last_approved() == PlateAndFlat { plate: seen.car.plate, flat: seen.car.flat }
 }
 
 // This is for an application that's turned down, and for a resident who has moved out.

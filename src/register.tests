@@ -1,6 +1,7 @@
 import calls { Edit }
+import tasks
 import test_tabs { BrowserTab, css }
-import server/scenarios { TestClient, becomes_true, kill, start, wait }
+import server/scenarios { TestClient, becomes_true, checkpoint, kill, start, wait }
 import ../share/car { Color, Flat, Plate }
 import ../share/timetable { Timetable }
 import ./account { joined, signed_in }
@@ -21,6 +22,10 @@ pub fn entry_of(office: TestClient, name: Str) -> Entry {
 
 pub fn approve_car(office: TestClient, name: Str) {
   office.send(Server.register.approve(Seen.of(entry_of(office, name))))
+}
+
+pub fn confirm_car(office: TestClient, name: Str) {
+  office.send(Server.register.confirm(Seen.of(entry_of(office, name))))
 }
 
 test "the secretary approves one car, and turns down another, whose owner applies again"
@@ -164,6 +169,96 @@ test "the office hears of a changed car, and the partner of its new plate" with 
   })
 }
 
+test "only the office confirms a change, and only the one that it saw" with scenarios, test_tabs {
+  play(() => {
+    ((asha, _), (secretary, _)) = (asha_in_a_bay(), invited("sec", :secretary))
+    set_car(asha, ashas_car("UP 16 XY 9999", "C-7"))
+    (office, seen) = (secretary.open_tab("/office/cars"), Seen.of(entry_of(secretary, "asha")))
+    set_car(asha, ashas_car("UP 16 XY 8888", "C-7"))
+    expect secretary.send(Server.register.confirm(seen)) fails e and e.code == "changed_elsewhere"
+    expect asha.send(Server.register.confirm(Seen.of(entry_of(secretary, "asha")))) fails e
+      and e.kind is :forbidden
+
+    // The screen catches up by itself, but she may not have noticed, so her press is stopped too.
+    expect becomes_true(15s, () => listed_changes(office).has("UP 16 XY 8888"))
+    office.click("Confirm asha's car")
+    expect listed_changes(office) == ["DL 3C AB 0123", "B-1", "UP 16 XY 8888", "C-7"]
+
+    set_car(asha, ashas_car("DL 3C AB 0123", "B-1"))
+    expect becomes_true(15s, () => listed_changes(office).is_empty())
+  })
+}
+
+test "a change that arrives together with a confirmation is still listed" with scenarios {
+  play(() => {
+    (asha, office) = (applicant("asha", "DL 3C AB 0123"), signed_in("admin"))
+    approve_car(office, "asha")
+    (first, second) = (ashas_car("UP 16 XY 9999", "C-7"), ashas_car("UP 16 XY 8888", "C-7"))
+    set_car(asha, first)
+    confirming = Server.register.confirm(Seen.of(entry_of(office, "asha")))
+    (confirmed, _) = simulate(
+      only: [],
+      () => tasks.all(
+        () => office.post_call(confirming),
+        () => asha.post_call(Server.cars.update(Edit.of(first, second))),
+      ),
+    )
+
+    listed = entry_of(office, "asha")
+    expect listed.car == second
+    expect listed.changed_from?.plate
+      == if confirmed.status() == 200 { "UP 16 XY 9999" } else { "DL 3C AB 0123" }
+  })
+}
+
+test "the secretary removes a changed car, which confirming doesn't bring back"
+    with scenarios, test_tabs {
+  play(() => {
+    ((asha, bina), admin) = (asha_in_a_bay(), signed_in("admin"))
+    set_car(asha, ashas_car("UP 16 XY 9999", "B-1"))
+    office = admin.open_tab("/office/cars")
+    office.click("Remove asha's car")
+    office.click("Take it off")
+    expect listed_changes(office).is_empty() and bina.send(Server.partnership.mine()) is none
+    expect confirm_car(admin, "asha") fails e and e.message == "That car has no change to confirm."
+  })
+}
+
+test "a rewritten plate, and a new phone, model and color, tell nobody" with scenarios {
+  play(() => {
+    ((asha, bina), office) = (asha_in_a_bay(), signed_in("admin"))
+    everyone = [copy asha, bina, copy office]
+    news_before = everyone.map(person => person.send(Server.news.mine()))
+    rewritten = ashas_car("DL 03C AB 123", "B-1")
+    set_car(asha, CarDetails { ..rewritten, phone: "99999 11111", model: "Nexon", color: :red })
+    expect everyone.map(person => person.send(Server.news.mine())) == news_before
+    expect entry_of(office, "asha").changed_from is none
+  })
+}
+
+test "a resident who keeps changing their plate causes one notice, and one more mail an hour"
+    with scenarios {
+  play(() => {
+    (asha, bina) = asha_in_a_bay()
+    wait(2m)
+    (since, notices_before) = (checkpoint(), headlines(bina).size)
+    for number in 1..=15 {
+      for plate in ["UP 16 XY {number}", "DL 3C AB 0123"] {
+        set_car(asha, ashas_car(plate, "B-1"))
+        wait(5m)
+      }
+    }
+
+    // The first goes at once, and the others just over one hour and two hours in.
+    for name in ["bina", "admin"] {
+      expect since.outgoing_calls("MAIL {name}@example.com").size == 3
+    }
+
+    expect headlines(bina).size == notices_before + 1
+    expect headlines(signed_in("admin")).count(text => text.contains("plate")) == 1
+  })
+}
+
 // Those with the same `car` are one plate.
 table Spelling | plate: Str      | car: Int {
   padded       | "DL 3C AB 0123" | 1
@@ -178,12 +273,11 @@ type CarEvents = List<CarEvent> where 8 <= it.size <= 12
 test "a car is listed just while it differs from what the office last saw, and each change is told" (
   events: CarEvents,
   is_asha_a_secretary: Bool,
-) with scenarios, test_tabs {
-  set_time_limit(5m)
+) with scenarios {
+  set_time_limit(2m)
   play(() => {
     ((asha, bina), admin) = (asha_in_a_bay(), signed_in("admin"))
     if is_asha_a_secretary { make_secretary("asha") }
-    office = admin.open_tab("/office/cars")
     var spelling = Spelling.padded, details = ashas_car(spelling.plate, "B-1")
     var approved = copy details, approved_car = spelling.car
     var is_listed = false, has_partner = true
@@ -201,7 +295,7 @@ test "a car is listed just while it differs from what the office last saw, and e
         :repaint => (details.color, details.model, details.phone) =
           (Color.all[minute % 9], "Swift {minute}", "98100 1234{minute}")
         :confirm if not is_listed => continue
-        :confirm => office.click("Confirm asha's car")
+        :confirm => confirm_car(admin, "asha")
         :remove_and_approve => approve_car(admin, "asha")
       }
 
@@ -212,9 +306,9 @@ test "a car is listed just while it differs from what the office last saw, and e
       }
 
       is_listed = spelling.car != approved_car or details.flat != approved.flat
-      office.reload()
-      expect listed_changes(office)
-        == if is_listed { [approved.plate, approved.flat, details.plate, details.flat] } else { [] }
+      listed = entry_of(admin, "asha")
+      expect listed.car == details
+      expect listed.changed_from == if is_listed { some(approved.plate_and_flat()) } else { none }
       expect (admin.send(Server.news.mine()) != news_before[0]) == (is_listed and not was_listed)
       expect (bina.send(Server.news.mine()) != news_before[1])
         == (has_partner and spelling.car != old_car)

@@ -40,6 +40,12 @@ pub State is saved_state.Stored {
     )
     proved require kept_approvals
 
+    kept_confirmations = tx.keeps_rule(
+      "only the secretary confirms a car's plate and flat",
+      keeps_what_was_approved(before, after, is_secretary),
+    )
+    proved require kept_confirmations
+
     kept_plates =
       tx.keeps_rule("no car takes an approved car's plate", takes_no_held_plate(before, after))
     proved require kept_plates
@@ -168,6 +174,18 @@ fn describes_only_own_car(before: State, after: State, me: Str) -> Bool {
 fn approves_no_car(before: State, after: State) -> Bool {
   after.cars.all_changes(before.cars, (_, old_car, new_car) => {
     new_car?.standing != :approved or old_car?.standing == :approved
+  })
+}
+
+// What the office approved changes only when it accepts the details that a car already has. So even
+// a secretary's edit of their own car is listed.
+fn keeps_what_was_approved(before: State, after: State, is_secretary: Bool) -> Bool {
+  after.cars.all_changes(before.cars, (_, old_car, new_car) => {
+    later = new_car else return true
+    if later.standing is not :approved { return true }
+    earlier = old_car else return false
+    (earlier.standing is :approved and later.last_approved() == earlier.last_approved())
+      or (is_secretary and later.last_approved() == earlier.details.plate_and_flat())
   })
 }
 

@@ -9,7 +9,7 @@ import server/members
 import server/private_rows { Private }
 import server/saved_state
 import server/store
-import ../share/car { CarDetails, plate_key }
+import ../share/car { CarDetails, PlateAndFlat, plate_key }
 import ../share/clashes { Fit, Movement, Position }
 import ../share/timetable { Timetable }
 import ./roles { Role }
@@ -20,7 +20,22 @@ pub type UserName = Text
 // Where a car stands with the secretary.
 pub type Standing = waiting | approved | removed
 
-pub data Car { details: CarDetails, standing: Standing = :waiting }
+pub data Car {
+  details: CarDetails,
+  standing: Standing = :waiting,
+
+  // What the office last approved or confirmed. It's none until the car is edited after that.
+  approved_as: PlateAndFlat? = none,
+}
+
+pub fn Car.last_approved(self) -> PlateAndFlat { @approved_as else @details.plate_and_flat() }
+
+// Whether the office has a new plate or flat to confirm.
+pub fn Car.is_changed(self) -> Bool {
+  approved = @last_approved()
+  @standing is :approved
+    and (plate_key(@details.plate) != plate_key(approved.plate) or @details.flat != approved.flat)
+}
 
 // Only an approved car holds its plate, so a stranger can't reserve a resident's.
 pub fn Car.held_plate(self) -> Text? {

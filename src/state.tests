@@ -71,10 +71,32 @@ test "only the secretary approves a car" {
     == "only the secretary approves a car"
 }
 
+test "only the secretary confirms a car's plate and flat" {
+  rule = "only the secretary confirms a car's plate and flat"
+  details = each(
+    CarDetails { ..car_of("hari"), plate: "UP 16 XY 9999" },
+    CarDetails { ..car_of("hari"), flat: "C-7" },
+  )
+  confirmed = Car { details, standing: :approved }
+  listed = Car { ..confirmed, approved_as: car_of("hari").plate_and_flat() }
+  expect broken_rule("hari", db => db.cars.put("hari", listed)) is none
+  expect broken_rule("hari", db => db.cars.put("hari", confirmed)) == rule
+
+  var before = sample_state()
+  before.cars.put("hari", listed)
+  expect broken_rule_from(before, "secretary", db => db.cars.put("hari", confirmed)) is none
+  expect broken_rule_from(before, "hari", db => db.cars.put("hari", confirmed)) == rule
+
+  // Nor is a secretary's edit of their own car a confirmation.
+  before.cars.put("secretary", Car { details: car_of("secretary"), standing: :approved })
+  expect broken_rule_from(before, "secretary", db => db.cars.put("secretary", confirmed)) == rule
+}
+
 test "no car takes an approved car's plate" {
   rule = "no car takes an approved car's plate"
   twin = Car { details: CarDetails { ..car_of("hari"), flat: "C-7" }, standing: :approved }
-  expect broken_rule("bina", db => db.cars.put("bina", twin)) == rule
+  changed = Car { ..twin, approved_as: car_of("bina").plate_and_flat() }
+  expect broken_rule("bina", db => db.cars.put("bina", changed)) == rule
 
   var before = sample_state()
   before.cars.put("asha", Car { ..twin, standing: each(:waiting, :removed) })

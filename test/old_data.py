@@ -39,6 +39,7 @@ monday = [9 * 60, 18 * 60]
 with server(DATA=data, DATA_THERE="1"):
     office, chetan, dev, faiz = map(signed_in, ["admin", "chetan", "dev", "faiz"])
     assert bay_of(chetan) == ("A1", monday, 0) and bay_of(dev) == ("A2", monday, 0)
+    assert not any("changed_from" in entry for entry in office.send("register/list"))
 
     # Getting a bay doesn't show the times that Esha only saved.
     overview = office.send("bays/overview")
@@ -47,7 +48,9 @@ with server(DATA=data, DATA_THERE="1"):
 
     # Asha's and Bina's plates now count as one. Both go on as before, until the office removes one.
     bina, refusal = signed_in("bina"), (400, "Another approved car has that number plate.")
-    edit_car(bina, phone="98100 54321", plate="DL3CAB123")
+    edit_car(bina, flat="C-7", plate="DL3CAB123")
+    assert entry_of(office, "bina")["changed_from"] == {"plate": "DL 03 C AB 123", "flat": "B-2"}
+    office.send("register/confirm", seen=entry_of(office, "bina"))
     assert bay_of(bina) == ("A2", monday, 0)
     assert office.call("register/approve", seen=entry_of(office, "bina")) == refusal
     office.send("register/remove", seen=entry_of(office, "bina"))

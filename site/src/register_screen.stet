@@ -1,7 +1,9 @@
-// The secretary's register: the cars that are waiting to be approved, and then all of them.
+// The secretary's register: the cars that are waiting to be approved, those that have changed,
+// and then all of them.
 import calls
 import extra/data_table { DataTable }
 import widgets/dialog
+import ../../share/car { PlateAndFlat }
 import ../../src/register { Entry }
 import ./car_parts { NumberPlate, StandingBadge }
 import ./office { Office }
@@ -18,6 +20,17 @@ view RegisterScreen() at "/office/cars" in Office {
   <ul class="list applications">
     for entry in @applications { <Application entry={entry}/> }
   </ul>
+  <h2>"Changed cars"</h2>
+  if @entries.all(entry => entry.changed_from is none) {
+    <p class="muted">
+      "None has changed. An approved car appears here if it gets a new plate or flat."
+    </p>
+  }
+  <ul class="list changes">
+    for entry in @entries {
+      if entry.changed_from is some(approved) { <ChangedCar entry={entry} approved={approved}/> }
+    }
+  </ul>
   <h2>"All cars"</h2>
   <RegisterTable entries={@entries}/>
 }
@@ -31,6 +44,28 @@ view Application(entry: Entry) {
     <NumberPlate plate={entry.car.plate}/>
     <Decisions entry={entry}/>
   </li>
+}
+
+view ChangedCar(entry: Entry, approved: PlateAndFlat) {
+  <li>
+    <div>
+      {entry.name}
+      <small>"{entry.car.color.label} {entry.car.model} · {entry.car.phone}"</small>
+    </div>
+    <dl class="comparison">
+      <ComparedDetails label="Was" details={approved}/>
+      <ComparedDetails label="Now" details={entry.car.plate_and_flat()}/>
+    </dl>
+    <Decisions entry={entry}/>
+  </li>
+}
+
+view ComparedDetails(label: Str, details: PlateAndFlat) {
+  <div>
+    <dt class="muted">{label}</dt>
+    <dd><NumberPlate plate={details.plate}/></dd>
+    <dd>{details.flat}</dd>
+  </div>
 }
 
 view RegisterTable(entries: List<Entry>) {
@@ -50,7 +85,9 @@ view RegisterTable(entries: List<Entry>) {
       match field {
         "car.plate" => <NumberPlate plate={entry.car.plate}/>
         "standing" => <StandingBadge standing={entry.standing}/>
-        "actions" => if entry.standing is not :waiting { <Decisions entry={entry}/> }
+        "actions" => if entry.standing is not :waiting and entry.changed_from is none {
+          <Decisions entry={entry}/>
+        }
         else => "{@table.cell_text(entry, field)}"
       }
     }
@@ -69,6 +106,15 @@ view Decisions(entry: Entry) {
         on.click={await Server.register.approve(@decision.seen)}
       >
         "Approve"
+      </button>
+    }
+    if entry.changed_from is not none {
+      <button
+        class="small"
+        aria-label="Confirm {entry.name}'s car"
+        on.click={await Server.register.confirm(@decision.seen)}
+      >
+        "Confirm"
       </button>
     }
     if entry.standing is not :removed {
