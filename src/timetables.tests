@@ -40,6 +40,15 @@ test "a resident enters Monday, copies it, and adds a night out" with scenarios,
   })
 }
 
+const warning = "a determined neighbor or partner could work out your usual times from the clashes"
+
+test "before the first save, the form warns that usual times can be worked out"
+    with scenarios, test_tabs {
+  play(() => {
+    expect joined("asha").open_tab("/timetable").has_text(css(".alert"), warning)
+  })
+}
+
 test "copying Monday keeps a trip that's only half typed" with scenarios, test_tabs {
   play(() => {
     tab = joined("asha").open_tab("/timetable")
