@@ -4,6 +4,7 @@ import server/scenarios { TestClient, kill, start, wait }
 import ../share/timetable { trip, weekdays }
 import ../share/week { Day }
 import ./account { joined, signed_in }
+import ./bays { partners }
 import ./cars { add_car, car_of }
 import ./main { play }
 import ./register { approve_car }
@@ -46,6 +47,20 @@ test "before the first save, the form warns that usual times can be worked out"
     with scenarios, test_tabs {
   play(() => {
     expect joined("asha").open_tab("/timetable").has_text(css(".alert"), warning)
+  })
+}
+
+test "no screen promises a private timetable without that warning" with scenarios, test_tabs {
+  play(() => {
+    tab = (if each(true, false) { joined("asha") } else { partners("asha", "bina").0 }).open_tab(
+      "/"
+    )
+    for address in ["/", "/partners", "/timetable", "/car", "/account"] {
+      tab.visit(address)
+      text = tab.screen().lower_ascii()
+      is_promise = ["only you ", "private", "nobody else"].any(words => text.contains(words))
+      expect not is_promise or text.contains(warning)
+    }
   })
 }
 
