@@ -2,6 +2,7 @@
 import icons { Icon }
 import ../../src/state { Standing }
 import ./bay_drawing { ExampleBay }
+import ./wording { privacy_warning }
 
 // `standing` is none until they've registered a car.
 pub view GettingStarted(standing: Standing?, has_timetable: Bool) {
@@ -21,7 +22,7 @@ pub view GettingStarted(standing: Standing?, has_timetable: Bool) {
         <a class="button primary" href="/car">"Register my car"</a>
       </Step>
       <Step title="Enter your usual week" is_done={has_timetable}>
-        <p>"Say when you leave and return on each day. Only you can open it."</p>
+        <p>"Say when you leave and return on each day. Only you can open it. {privacy_warning}"</p>
         <a class="button" class.primary={@has_car} href="/timetable">"Enter my week"</a>
       </Step>
       <Step title="The secretary approves your car" is_done={standing == :approved}>

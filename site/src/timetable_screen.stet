@@ -10,6 +10,7 @@ import ../../src/partnership
 import ../../src/timetables
 import ./layout { Shell }
 import ./week_chart { DayBar, HourScale, Legend }
+import ./wording { privacy_warning }
 
 view TimetableScreen() at "/timetable" in Shell {
   live mine = await Server.timetables.mine()
@@ -24,7 +25,7 @@ view TimetableScreen() at "/timetable" in Shell {
   </header>
   <p class="alert">
     <Icon name={icons.lock}/>
-    "Only you can open this timetable. Neighbors see how often you'd clash, and the partner in your bay sees when."
+    "Only you can open this timetable. Neighbors see how often you'd clash, and the partner in your bay sees when. {privacy_warning}"
   </p>
   <form
     class="card"
