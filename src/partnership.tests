@@ -1,11 +1,11 @@
 import calls { Edit }
 import test_tabs { BrowserTab, css, open_blank_tab }
 import server/scenarios { TestClient, becomes_true, kill, start, wait }
-import ../share/car { CarDetails, Color }
+import ../share/car { CarDetails, Color, Phone }
 import ../share/timetable { Timetable, trip, weekdays }
 import ./account { sign_in_by_form, signed_in }
 import ./bays { give_new_bay, partners }
-import ./cars { car_of }
+import ./cars { car_of, set_car }
 import ./invitations { acceptance, send_invitation }
 import ./main { play }
 import ./matches { resident }
@@ -55,6 +55,20 @@ test "both partners see the same clashes, each in their own words" with scenario
     expect ashas.texts(css(".contact .plate")) == [car_of("bina").plate]
     expect ashas.attribute(css(".contact a"), "href") == "tel:9810000410"
   })
+}
+
+// The links that Bina has for calling Asha, who has this phone number.
+fn call_links(phone: Phone) -> List<Text> {
+  (asha, bina) = partners("asha", "bina")
+  set_car(asha, CarDetails { ..car_of("asha"), phone })
+  (tab, link) = (bina.open_tab("/"), css(".contact a"))
+  expect tab.has_text(css(".contact"), phone)
+  if tab.count(link) == 0 { [] } else { [tab.attribute(link, "href") else ""] }
+}
+
+test "the call button dials the partner's number" with scenarios, test_tabs {
+  (phone, link) = each(("+91 98100 12345", "tel:+919810012345"), ("98100 12345", "tel:9810012345"))
+  play(() => { expect call_links(phone) == [link] })
 }
 
 test "a pair sees its place in the queue, and is sent no times until it has a bay"
