@@ -62,6 +62,7 @@
 - Entering the partnership, changing places and pressing Show each agree to the clashes that there are then. For an invitation's sender, that's when it's accepted. Saving takes the inner partner to Show when there's something to show.
 - Releases before 2027-01-08 didn't record whether times were agreed to or just saved. A pair of theirs that had a bay keeps the times that it was showing, and one that had none waits for Show.
 - A request to change places ends when either partner changes their timetable. Changing places keeps the bay.
+- A partner's phone number has a call button, unless it can't be dialed, as with a + in the middle.
 - Ending a partnership frees its bay. If the same two agree again, they join the back of the queue.
 - A resident is told, on their first screen and by mail, when someone else changes their car's approval, an invitation to or from them, their partnership, their bay or their clashes. An invitation that ends because one of the two has found another partner or left just disappears.
 - Secretaries and admins are told when a car or a pair starts waiting, and when a car joins the list of changed cars. A partner is told when the other's plate changes, even back again. Nobody is told of a new phone, model or color, a rewritten plate or a confirmation.

@@ -67,8 +67,16 @@ fn call_links(phone: Phone) -> List<Text> {
 }
 
 test "the call button dials the partner's number" with scenarios, test_tabs {
-  (phone, link) = each(("+91 98100 12345", "tel:+919810012345"), ("98100 12345", "tel:9810012345"))
+  (phone, link) = each(
+    ("+91 98100 12345", "tel:+919810012345"),
+    ("98100 12345", "tel:9810012345"),
+    ("+91-98100-12345", "tel:+919810012345"),
+  )
   play(() => { expect call_links(phone) == [link] })
+}
+
+test "a number that can't be dialed is shown without a link" with scenarios, test_tabs {
+  play(() => { expect call_links("98100+12345").is_empty() })
 }
 
 test "a pair sees its place in the queue, and is sent no times until it has a bay"

@@ -76,9 +76,10 @@ view Contact(ours: Partnership) {
       <p>"{ours.partner.name}, {ours.partner.flat}"</p>
       <NumberPlate plate={ours.partners_plate}/>
     </div>
-    <a class="button" href="tel:{ours.partners_phone.replace(" ", "")}">
-      <Icon name={icons.phone}/>
-      {ours.partners_phone}
-    </a>
+    if Href.tel(ours.partners_phone) is some(link) {
+      <a class="button" href={link}><Icon name={icons.phone}/>{ours.partners_phone}</a>
+    } else {
+      <span>{ours.partners_phone}</span>
+    }
   </div>
 }
