@@ -1,12 +1,7 @@
 # Notes
 
 ## Open questions
-1. **May a neighbor be able to work out my timetable?** The spec wants it private, but also wants counts and clash times shown. Someone who makes up timetables of their own can work it out from those. The secretary's approval and the limit of 6 changes a day don't stop that:
-   - **Any neighbor who is looking** can find someone's leaving and returning times to the minute in 4 changes, if they're the same on each weekday. The other person isn't told. Showing only a band, such as "calm" or "busy", or renewing the counts once a week, would slow that down.
-   - **The inner partner** can find the outer one's five different weekdays to the minute in 5 changes, by seeing which of their own times clash. The outer one is only told that the clashes have changed. The alternative is that new times wait for the outer partner's agreement too.
-   - **A secretary** gets 6 more tries with each further account whose car they approve. Stopping that takes a second approver.
-2. **Is it a clash if both cars move in the same minute?** We say no, since both drivers are there and can go in the right order. So there's no safety margin: someone who is often ten minutes late should enter that.
-3. **Does anyone stay away for days?** A trip is shorter than 24 hours. So a car that's away from Monday to Friday has to be entered as four trips, and counts up to 8 moves in place of 2. The alternative is to ask for the day of each return.
+1. **Should the times that were on show before this release be hidden again?** Earlier releases didn't record whether times were agreed to or just saved. A pair of theirs that had a bay keeps the times that it was showing, since the outer partner has them already and needs them. One that had no bay waits for Show. Hiding them all would cost every pair that has a clash one press of Show.
 
 ## Rules that must always hold
 
@@ -23,7 +18,7 @@
 - Nobody changes their timetable more than 6 times in 24 hours, even by withdrawing their car.
 - A clash is counted whenever the inner car leaves or returns while the outer one is parked, and at no other time.
 - Both positions are tried, and the calmest partners are suggested first.
-- Both partners see the same count, and the same times, apart from any that the inner partner hasn't yet agreed to show.
+- Both partners see the same count. The inner partner sees every clash without the outer one's agreement, and the outer one sees the same times, apart from any that the inner one hasn't yet agreed to show.
 - Only I can show my partner more of my times, and only those that clash are ever shown.
 - My outer partner never sees a time of mine that I haven't agreed to show. Saving a timetable is never agreeing.
 
@@ -41,7 +36,12 @@
 
 ## Other rules
 - Times are Delhi's, to the minute, and the week repeats. A day with no trip means that the car stays parked.
-- A return that's earlier on the clock than its departure is on the next day, and Sunday night runs into Monday. So a trip is shorter than 24 hours.
+- A return that's earlier on the clock than its departure is on the next day, and Sunday night runs into Monday. So a trip is shorter than 24 hours, and a car that's away for days has to be entered as several trips.
+- Moving in the same minute isn't a clash, since both drivers are there and can go in the right order. There's no safety margin.
+- Counts are exact, with 6 changes a day and no second approver. So usual times can be worked out, and the page warns of that before the first save:
+  - Any neighbor who is looking can find a regular commuter's times in 4 changes, unnoticed.
+  - An inner partner can find the outer one's week in 5.
+  - A secretary gets 6 more tries with each further account whose car they approve.
 - A timetable has up to 21 trips, which can't overlap or touch.
 - A resident has one car. A second car in the household needs its driver's own account.
 - A resident can withdraw their car, which deletes its details and their timetable, and ends any partnership. The server keeps a copy of each save's reply for a day, in case it's sent again, and a withdrawal doesn't delete those.
@@ -60,7 +60,6 @@
 - Each bay has its own number, and can be deleted only while it's free.
 - Privacy wins over seeing new times at once. The outer partner sees just those of the present clashes that there were when the inner one last agreed, and the number of the rest, which may wait forever. So a clash that has gone disappears at once, and shows again if it comes back before the next agreement.
 - Entering the partnership, changing places and pressing Show each agree to the clashes that there are then. For an invitation's sender, that's when it's accepted. Saving takes the inner partner to Show when there's something to show.
-- Releases before 2027-01-08 didn't record whether times were agreed to or just saved. A pair of theirs that had a bay keeps the times that it was showing, and one that had none waits for Show.
 - A request to change places ends when either partner changes their timetable. Changing places keeps the bay.
 - A partner's phone number has a call button, unless it can't be dialed, as with a + in the middle.
 - Ending a partnership frees its bay. If the same two agree again, they join the back of the queue.

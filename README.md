@@ -54,14 +54,15 @@ For the office (src/register.stet):
 
 For who can learn a timetable (src/main.stet and privacy.stet):
 - Only four functions in src/access.stet, and the rules, can look inside a saved one.
-- Replacing someone's saved timetable makes no difference to the register, the bays, or anyone else's car, timetable, suggestions, invitations or partnership. The exceptions are the two counts, between neighbors who are both looking, and what their partner is sent. **Those exceptions are enough to work a timetable out in a few tries,** as the first question in NOTES.md explains. This doesn't cover the replies to writes, the notices that a change brings, or how long a reply takes.
+- Replacing someone's saved timetable makes no difference to the register, the bays, or anyone else's car, timetable, suggestions, invitations or partnership. The exceptions are the two counts, between neighbors who are both looking, and what their partner is sent. **Those exceptions are enough to work a timetable out in a few tries,** as NOTES.md explains and the timetable screen warns. This doesn't cover the replies to writes, the notices that a change brings, or how long a reply takes.
 
 ## What's only checked at run time
 - That no two bays have the same number. The store refuses such a change.
 
 ## What's only tested
 - That what should be allowed works. src/routes.tests compares the server with a plain model of the rules, and other tests have people act at once, lose a reply or crash the server.
-- That the page says so before someone agrees to show their times.
+- That the page says so before someone agrees to show their times, and warns that times can be worked out.
+- That the last release's data opens as NOTES.md says (test/old_data.py).
 - That no write or notice gives away a timetable, and no reply a phone number or a plate (src/privacy.tests). The outsiders there are a visitor, an unapproved resident, a neighbor, a partner, an ex-partner, the office and a secretary with a car. They try each route with only a few inputs.
 - That a resident is refused by the office's routes, and can't use another's ids (src/access.tests). That test prints two "not tested" notes. It can't tell whose an invitation is, which is proved instead, and its disabled secretary owns no record, so src/people.tests checks that they're signed out.
 - That every notice is mailed in the end, and in order, even if the mail relay is down for a while.
