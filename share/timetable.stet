@@ -10,7 +10,12 @@ pub data Trip { day: Day, leaves: ClockTime, returns: ClockTime }
 
 pub const max_trips = 21
 
-pub data Timetable { trips: List<Trip> = [] }
+pub type LeewayMinutes = Int where 0 <= it <= 120, "Enter whole minutes, from 0 to 120."
+
+// How early or late the driver may be, on any of their trips.
+pub data Leeway { leaving: LeewayMinutes, returning: LeewayMinutes }
+
+pub data Timetable { trips: List<Trip> = [], leeway: Leeway = Leeway { leaving: 0, returning: 0 } }
 
 fn minute_of_day(clock: ClockTime) -> Int { clock.hour * 60 + clock.minute }
 

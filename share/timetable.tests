@@ -9,6 +9,15 @@ pub fn weekdays(leaves: Str, returns: Str) -> Timetable {
   Timetable { trips: Day.all[..5].map(day => trip(day, leaves, returns)) }
 }
 
+// Most people's leeway is 10 minutes in leaving and 20 in returning.
+pub fn with_leeway(
+  timetable: Timetable,
+  leaving: LeewayMinutes = 10,
+  returning: LeewayMinutes = 20,
+) -> Timetable {
+  Timetable { ..timetable, leeway: Leeway { leaving, returning } }
+}
+
 fn problem_with(trips: [Trip]) -> Text? { Timetable { trips }.problem() }
 
 test "a car can stay at home, go out twice in a day, or be out overnight" {

@@ -1,12 +1,13 @@
 import calls { Seen }
 import test_tabs { BrowserTab, css }
-import server/scenarios { TestClient, kill, start, wait }
-import ../share/timetable { trip, weekdays }
+import server/scenarios { TestClient, becomes_true, kill, start, wait }
+import ../share/timetable { Leeway, trip, weekdays, with_leeway }
 import ../share/week { Day }
 import ./account { joined, signed_in }
 import ./bays { partners }
 import ./cars { add_car, car_of }
 import ./main { play }
+import ./partnership { arrangement_of }
 import ./register { approve_car }
 
 pub fn set_timetable(resident: TestClient, timetable: Timetable) {
@@ -242,5 +243,96 @@ test "a change is allowed just if there haven't been six in 24 hours" (errands: 
         }
       }
     }
+  })
+}
+
+// ## Leeway
+
+const leaving_field = "Minutes early or late in leaving"
+const returning_field = "Minutes early or late in returning"
+
+fn typed_leeway(tab: BrowserTab) -> (Text, Text) {
+  (tab.value(leaving_field), tab.value(returning_field))
+}
+
+fn leeway_of(resident: TestClient) -> Leeway {
+  resident.send(Server.timetables.mine()).timetable.leeway
+}
+
+test "a first timetable starts with a leeway of 10 and 20, which is explained"
+    with scenarios, test_tabs {
+  play(() => {
+    asha = joined("asha")
+    tab = asha.open_tab("/timetable")
+    expect typed_leeway(tab) == ("10", "20")
+    expect tab.has_text(css(".leeway"), "Say how early or late you may be on any trip")
+    tab.click("Save my timetable")
+    expect leeway_of(asha) == Leeway { leaving: 10, returning: 20 }
+  })
+}
+
+test "a saved leeway of 0 and 0 isn't replaced by that suggestion" with scenarios, test_tabs {
+  play(() => {
+    asha = joined("asha")
+    already_open = asha.open_tab("/timetable")
+    set_timetable(asha, weekdays("09:00", "17:00"))
+    expect typed_leeway(asha.open_tab("/timetable")) == ("0", "0")
+    expect becomes_true(15s, () => typed_leeway(already_open) == ("0", "0"))
+  })
+}
+
+test "a leeway of 0 or 120 is accepted, and is still there after a restart"
+    with scenarios, test_tabs {
+  (leaving, returning) = each((0, 120), (120, 0))
+  play(() => {
+    tab = joined("asha").open_tab("/timetable")
+    tab.type(leaving_field, "{leaving}")
+    tab.type(returning_field, "{returning}")
+    tab.click("Save my timetable")
+    kill()
+    start([])
+    tab.visit("/timetable")
+    expect typed_leeway(tab) == ("{leaving}", "{returning}")
+  })
+}
+
+test "the form refuses any other leeway" with scenarios, test_tabs {
+  play(() => {
+    asha = joined("asha")
+    (tab, field) = (asha.open_tab("/timetable"), each(leaving_field, returning_field))
+    for typed in ["121", "-1", "7.5", "ten", ""] {
+      tab.type(field, typed)
+      tab.click("Save my timetable")
+      expect tab.attribute(field, "aria-invalid") == "true"
+      expect not asha.send(Server.timetables.mine()).is_entered
+      wait(1s)
+    }
+  })
+}
+
+test "the server refuses any other leeway" with scenarios {
+  play(() => {
+    asha = joined("asha")
+    for minutes in ["121", "-1", "7.5", "null", "120"] {
+      leeway = each(`"leaving": 0, "returning": `, `"returning": 0, "leaving": `) + minutes
+      body = `{"change": {"was": {}, "now": {"leeway": {` + leeway + "}}}}"
+      is_saved = asha.post("/_calls/timetables/save", body).status() == 200
+      expect is_saved == (minutes == "120")
+      expect asha.send(Server.timetables.mine()).is_entered == is_saved
+    }
+  })
+}
+
+test "changing only the leeway ends a request to change places, and is one of the day's six"
+    with scenarios {
+  play(() => {
+    week = weekdays("09:00", "18:00")
+    (asha, bina) = partners("asha", "bina", week, week)
+    bina.send(Server.partnership.ask_to_swap(Seen.of(arrangement_of(bina))))
+    set_timetable(asha, with_leeway(week, 0, 1))
+    expect bina.send(Server.partnership.mine())?.swap == :unasked
+
+    for minutes in 3..=6 { set_timetable(asha, with_leeway(week, minutes, 1)) }
+    expect set_timetable(asha, week) fails e and e.message.contains("6 times in 24 hours")
   })
 }

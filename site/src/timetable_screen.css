@@ -8,6 +8,7 @@ form, .alert { max-width: none }
 .bar { grid-column: 4 }
 .trips { display: grid; gap: .4rem }
 .trip { display: flex; flex-wrap: wrap; align-items: center; gap: .25rem .5rem }
+.leeway p { margin: 0 }
 
 @media (max-width: 62rem) {
   .day { grid-template-columns: 1fr auto }

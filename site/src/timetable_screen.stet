@@ -4,7 +4,7 @@ import icons { Icon }
 import router
 import time
 import widgets/toasts
-import ../../share/timetable { ClockTime, Timetable, Trip, max_trips }
+import ../../share/timetable { ClockTime, Leeway, Timetable, Trip, max_trips }
 import ../../share/week { Day }
 import ../../src/partnership
 import ../../src/timetables
@@ -12,9 +12,12 @@ import ./layout { Shell }
 import ./week_chart { DayBar, HourScale, Legend }
 import ./wording { privacy_warning }
 
+const suggested_leeway = Leeway { leaving: 10, returning: 20 }
+
 view TimetableScreen() at "/timetable" in Shell {
   live mine = await Server.timetables.mine()
   var draft = Draft.of(@mine.timetable)
+    .preset((edit first) => if not @mine.is_entered { first.leeway.set(suggested_leeway) })
 
   <title>"My timetable"</title>
   <header>
@@ -43,6 +46,7 @@ view TimetableScreen() at "/timetable" in Shell {
       <div class="day heading"><Legend/><div class="bar"><HourScale/></div></div>
       for day in Day.all { <DayEditor day={day} week={edit @draft}/> }
     </div>
+    <LeewayFields leeway={edit @draft.leeway}/>
     <footer>
       <button type="button" on.click={copy_monday(edit @draft)}>
         <Icon name={icons.copy_plus}/>
@@ -113,6 +117,25 @@ view TripFields(day: Day, nth: Int, trips_that_day: Int, edit trip: Draft<Trip>,
     </button>
     if @trip.value()?.is_overnight() == true { <span class="badge">"next day"</span> }
   </div>
+}
+
+view LeewayFields(edit leeway: Draft<Leeway>) {
+  <fieldset class="leeway">
+    <legend>"Leeway"</legend>
+    <p class="muted">
+      "Nobody keeps to the minute. Say how early or late you may be on any trip, from 0 to 120 minutes. If that could leave the outer car in the way, it's counted as a close call."
+    </p>
+    <div class="field-pairs">
+      <label>
+        "Minutes early or late in leaving"
+        <input inputmode="numeric" value={edit @leeway.leaving} required/>
+      </label>
+      <label>
+        "Minutes early or late in returning"
+        <input inputmode="numeric" value={edit @leeway.returning} required/>
+      </label>
+    </div>
+  </fieldset>
 }
 
 // The positions of one day's trips in the draft.
