@@ -1,7 +1,7 @@
 // In a long, narrow bay the outer car blocks the inner one. A clash is a time when it has to be
-// moved.
-import ./timetable { Timetable }
-import ./week { WeekMinute }
+// moved, and a close call is one when it may have to be, if someone runs early or late.
+import ./timetable { LeewayMinutes, Timetable, Trip }
+import ./week { WeekMinute, minutes_a_week }
 
 pub type Direction = leaving | returning
 
@@ -56,6 +56,114 @@ pub proof fn nose_to_tail_is_calm(inner: Timetable, outer: Timetable) {
   }
 
   claim count(inner, outer) == 0
+}
+
+// ## Close calls
+
+// Returns the inner car's movements that don't clash but aren't safe, from Monday on.
+pub fn close_calls_between(inner: Timetable, outer: Timetable) -> List<Movement> {
+  // They're just the departures and returns that the outer car usually clears, but may not.
+  claim every call in result {
+    is_made_by(inner, call)
+      and not outer.is_parked_at(call.at)
+      and not is_safe(outer, call.at, leeway_for(inner, call))
+  }
+
+  claim every trip in inner.trips {
+    outer.is_parked_at(trip.start())
+      or is_safe(outer, trip.start(), inner.leeway.leaving)
+      or result.has(Movement { at: trip.start(), direction: :leaving })
+  }
+
+  claim every trip in inner.trips {
+    outer.is_parked_at(trip.end())
+      or is_safe(outer, trip.end(), inner.leeway.returning)
+      or result.has(Movement { at: trip.end(), direction: :returning })
+  }
+
+  claim result.size == close_call_count(inner, outer)
+
+  departures = inner.trips
+    .filter(trip => is_close(outer, trip.start(), inner.leeway.leaving))
+    .map(trip => Movement { at: trip.start(), direction: :leaving })
+  returns = inner.trips
+    .filter(trip => is_close(outer, trip.end(), inner.leeway.returning))
+    .map(trip => Movement { at: trip.end(), direction: :returning })
+  (departures + returns).sorted_by(call => call.at)
+}
+
+pub fn close_call_count(inner: Timetable, outer: Timetable) -> Int {
+  inner.trips.count(trip => is_close(outer, trip.start(), inner.leeway.leaving))
+    + inner.trips.count(trip => is_close(outer, trip.end(), inner.leeway.returning))
+}
+
+fn is_close(outer: Timetable, minute: WeekMinute, margin: LeewayMinutes) -> Bool {
+  claim result == (not outer.is_parked_at(minute) and not is_safe(outer, minute, margin))
+
+  not outer.is_parked_at(minute) and not outer.is_surely_out(minute, margin)
+}
+
+spec fn is_made_by(inner: Timetable, movement: Movement) -> Bool {
+  any trip in inner.trips {
+    movement.at == if movement.direction is :leaving { trip.start() } else { trip.end() }
+  }
+}
+
+spec fn leeway_for(inner: Timetable, movement: Movement) -> Int {
+  if movement.direction is :leaving { inner.leeway.leaving } else { inner.leeway.returning }
+}
+
+// The claims count minutes on past Sunday night, so Monday can follow a trip that began on Sunday.
+spec fn time_during(trip: Trip, minute: WeekMinute) -> Int {
+  if minute < trip.start() { minute + minutes_a_week } else { minute }
+}
+
+spec fn usual_return(trip: Trip) -> Int {
+  if trip.end() < trip.start() { trip.end() + minutes_a_week } else { trip.end() }
+}
+
+spec fn is_safe(outer: Timetable, minute: WeekMinute, margin: Int) -> Bool {
+  any trip in outer.trips {
+    time_during(trip, minute) - margin >= trip.start() + outer.leeway.leaving
+      and time_during(trip, minute) + margin <= usual_return(trip) - outer.leeway.returning
+  }
+}
+
+// While both keep within their leeway, a movement that wasn't counted finds the outer car away.
+// `inner_late`, `leaves_late` and `returns_late` are in minutes, and are negative for early.
+pub proof fn nobody_is_surprised(
+  inner: Timetable,
+  outer: Timetable,
+  movement: Movement,
+  inner_late: Int,
+  leaves_late: fn(Trip) -> Int,
+  returns_late: fn(Trip) -> Int,
+) {
+  require is_made_by(inner, movement) and inner_late.abs() <= leeway_for(inner, movement)
+  require every trip in outer.trips {
+    leaves_late(trip).abs() <= outer.leeway.leaving
+      and returns_late(trip).abs() <= outer.leeway.returning
+  }
+
+  claim between(inner, outer).has(movement)
+    or close_calls_between(inner, outer).has(movement)
+    or any trip in outer.trips {
+      trip.start() + leaves_late(trip)
+        <= time_during(trip, movement.at) + inner_late
+        <= usual_return(trip) + returns_late(trip)
+    }
+
+  prove between(inner, outer).has(movement) or not outer.is_parked_at(movement.at)
+  prove outer.is_parked_at(movement.at)
+    or close_calls_between(inner, outer).has(movement)
+    or is_safe(outer, movement.at, leeway_for(inner, movement))
+}
+
+// So timetables that were saved before there was any leeway keep their counts and their times.
+pub proof fn no_leeway_is_never_close(inner: Timetable, outer: Timetable) {
+  require inner.leeway.leaving == 0 and inner.leeway.returning == 0 and outer.leeway == inner.leeway
+
+  claim close_call_count(inner, outer) == 0
 }
 
 // ## Trying both positions

@@ -57,6 +57,16 @@ pub fn Timetable.is_parked_at(self, minute: WeekMinute) -> Bool {
   not @trips.any(trip => trip.covers(minute))
 }
 
+// Whether one trip is sure to cover the time from `margin` before this minute to `margin` after it,
+// even if the driver leaves late and returns early.
+pub fn Timetable.is_surely_out(self, minute: WeekMinute, margin: LeewayMinutes) -> Bool {
+  @trips.any(trip => {
+    since_start = minutes_until(trip.start(), minute)
+    since_start - margin >= @leeway.leaving
+      and since_start + margin <= trip.length() - @leeway.returning
+  })
+}
+
 // Whether one car could make all of these trips.
 pub fn Timetable.is_possible(self) -> Bool {
   @trips.size <= max_trips and @trips.all(trip => trip.length() > 0 and not @is_out_before(trip))
