@@ -174,26 +174,41 @@ pub fn Position.opposite(self) -> Position {
   if self is :inner { :outer } else { :inner }
 }
 
-// How many clashes a week one resident would have with another, by where the first of them parks.
-pub data Fit { as_inner: Int, as_outer: Int }
+// How many clashes and close calls there are in a week.
+pub data Tally { moves: Int, close_calls: Int }
 
-pub fn fit(mine: Timetable, theirs: Timetable) -> Fit {
-  Fit { as_inner: count(mine, theirs), as_outer: count(theirs, mine) }
+pub fn tally(inner: Timetable, outer: Timetable) -> Tally {
+  Tally { moves: count(inner, outer), close_calls: close_call_count(inner, outer) }
 }
 
-pub fn Fit.moves(self, position: Position) -> Int {
+pub fn Tally.total(self) -> Int { @moves + @close_calls }
+
+pub fn Tally.is_calmer_than(self, other: Tally) -> Bool {
+  claim result
+    == (@moves < other.moves or (@moves == other.moves and @close_calls < other.close_calls))
+
+  (@moves, @close_calls) < (other.moves, other.close_calls)
+}
+
+// What one resident would have with another, by where the first of them parks.
+pub data Fit { as_inner: Tally, as_outer: Tally }
+
+pub fn fit(mine: Timetable, theirs: Timetable) -> Fit {
+  Fit { as_inner: tally(mine, theirs), as_outer: tally(theirs, mine) }
+}
+
+pub fn Fit.tally(self, position: Position) -> Tally {
   if position is :inner { @as_inner } else { @as_outer }
 }
 
 pub fn Fit.calmest(self) -> Position {
-  claim every other: Position { @moves(result) <= @moves(other) }
+  claim every other: Position { @tally(result).moves <= @tally(other).moves }
+  claim every other: Position { not @tally(other).is_calmer_than(@tally(result)) }
 
-  if @as_inner <= @as_outer { :inner } else { :outer }
+  if @as_outer.is_calmer_than(@as_inner) { :outer } else { :inner }
 }
-
-pub fn Fit.fewest_moves(self) -> Int { @moves(@calmest()) }
 
 // Two neighbors are never told different numbers for the same arrangement.
 pub proof fn both_see_the_same(mine: Timetable, theirs: Timetable, position: Position) {
-  claim fit(mine, theirs).moves(position) == fit(theirs, mine).moves(position.opposite())
+  claim fit(mine, theirs).tally(position) == fit(theirs, mine).tally(position.opposite())
 }

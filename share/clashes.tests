@@ -9,14 +9,17 @@ fn describe(movement: Movement) -> Text {
   "{day_of(movement.at).short} {clock_text(movement.at)} {movement.direction.name}"
 }
 
+pub fn moves(number: Int, close_calls: Int = 0) -> Tally { Tally { moves: number, close_calls } }
+
 test "a long day outside a short one is calm, and the other way round it isn't" {
   result = fit(weekdays("08:00", "19:00"), weekdays("09:00", "17:00"))
-  expect result == Fit { as_inner: 10, as_outer: 0 }
-  expect result.calmest() is :outer and result.fewest_moves() == 0
+  expect result == Fit { as_inner: moves(10), as_outer: moves(0) }
+  expect result.calmest() is :outer and result.tally(:outer) == moves(0)
 }
 
 test "a car that stays at home is calm inside, and always in the way outside" {
-  expect fit(Timetable {}, weekdays("09:00", "17:00")) == Fit { as_inner: 0, as_outer: 10 }
+  expect fit(Timetable {}, weekdays("09:00", "17:00"))
+    == Fit { as_inner: moves(0), as_outer: moves(10) }
 }
 
 test "cars that move in the same minute don't clash, but a minute apart they do" {
@@ -36,7 +39,7 @@ test "a night shift runs into the next day, and Sunday's into Monday" {
 
 // ## Close calls
 
-fn one_trip(day: Day, leaves: Str, returns: Str) -> Timetable {
+pub fn one_trip(day: Day, leaves: Str, returns: Str) -> Timetable {
   Timetable { trips: [trip(day, leaves, returns)] }
 }
 
@@ -77,6 +80,13 @@ test "a movement that's near both ends of a short trip is one close call" {
   inner = with_leeway(one_trip(:sunday, "23:55", "09:00"), 120, 0)
   outer = with_leeway(one_trip(:sunday, "23:50", "00:05"), 120, 120)
   expect close_calls_between(inner, outer).map(describe) == ["Sun 11:55 pm leaving"]
+}
+
+test "fewer moves are calmer, and with equal moves, fewer close calls" {
+  expect Fit { as_inner: moves(1), as_outer: moves(0, close_calls: 40) }.calmest() is :outer
+  expect Fit { as_inner: moves(1, close_calls: 1), as_outer: moves(1) }.calmest() is :outer
+  expect Fit { as_inner: moves(1), as_outer: moves(1, close_calls: 1) }.calmest() is :inner
+  expect Fit { as_inner: moves(1), as_outer: moves(1) }.calmest() is :inner
 }
 
 // ## Against a slow model

@@ -40,7 +40,7 @@ pub fn own_timetable(db: State, user: User) -> SavedTimetable? {
   copy try stored.read(private_rows.read_as(user.id))
 }
 
-// A neighbor's timetable leaves this function only as two counts.
+// A neighbor's timetable leaves this function only as the counts for both positions.
 pub fn fit_with(db: State, user: User, neighbor_id: Str) -> Fit? {
   claim if result is not none {
     db.cars.row(user.id)?.standing == :approved and db.cars.row(neighbor_id)?.standing == :approved
@@ -59,7 +59,7 @@ pub fn fit_with(db: State, user: User, neighbor_id: Str) -> Fit? {
 // `withheld` counts the clashes whose times the inner partner hasn't yet agreed to show.
 pub data SharedWeek { fit: Fit, clashes: List<Movement>, withheld: Int }
 
-// Partners see their two counts, and once they have a bay, the times when they clash.
+// Partners see their counts, and once they have a bay, the times when they clash.
 pub fn shared_week(db: State, user: User, pair_id: Str) -> SharedWeek? {
   claim if result is some(shared) {
     db.pairs.row(pair_id) is some(ours)
@@ -90,9 +90,9 @@ pub fn shared_week(db: State, user: User, pair_id: Str) -> SharedWeek? {
       and db.pairs.row(pair_id) is some(ours)
       and ours.bay_id is not none {
     if ours.inner == user.id {
-      shared.clashes.size == shared.fit.as_inner
+      shared.clashes.size == shared.fit.as_inner.moves
     } else {
-      shared.clashes.size + shared.withheld == shared.fit.as_outer
+      shared.clashes.size + shared.withheld == shared.fit.as_outer.moves
     }
   }
 

@@ -14,7 +14,11 @@ pub spec fn Pair.agreed_times(self) -> List<Movement>? {
 // The counts for two residents' saved timetables, from the first one's side.
 pub spec fn State.true_fit(self, id: Str, other_id: Str) -> Fit? {
   (mine, theirs) = (try @timetable_of(id), try @timetable_of(other_id))
-  Fit { as_inner: clashes.count(mine, theirs), as_outer: clashes.count(theirs, mine) }
+  Fit { as_inner: true_tally(mine, theirs), as_outer: true_tally(theirs, mine) }
+}
+
+spec fn true_tally(inner: Timetable, outer: Timetable) -> Tally {
+  Tally { moves: clashes.count(inner, outer), close_calls: clashes.close_call_count(inner, outer) }
 }
 
 // Whether these are the clashes that a partner should be told of, and the number that's withheld.

@@ -34,7 +34,7 @@ export query mine(user: User, db: State) -> Offers {
 
 spec fn has_true_count(db: State, id: Str, found: Offer) -> Bool {
   fit = db.true_fit(id, found.neighbor.id) else return false
-  found.moves == if found.my_position is :inner { fit.as_inner } else { fit.as_outer }
+  found.moves == if found.my_position is :inner { fit.as_inner.moves } else { fit.as_outer.moves }
 }
 
 fn received_from(db: State, user: User, sender_id: Str) -> Offer? {
@@ -48,7 +48,7 @@ fn sent_to(db: State, user: User, invitee_id: Str) -> Offer? {
 }
 
 fn offer(found: Match, my_position: Position, invitation: Invitation) -> Offer {
-  moves = found.fit.moves(my_position)
+  moves = found.fit.tally(my_position).moves
   Offer { neighbor: found.neighbor, my_position, moves, has_lapsed: moves > invitation.moves }
 }
 
@@ -62,8 +62,10 @@ export mutation invite(
 ) {
   // The invitation is for the place that the sender chose, and the count that they saw.
   claim if succeeds {
-    db.invitations.row((user.id, seen.value.neighbor.id))
-      == Invitation { senders_position: my_position, moves: seen.value.fit.moves(my_position) }
+    db.invitations.row((user.id, seen.value.neighbor.id)) == Invitation {
+      senders_position: my_position,
+      moves: seen.value.fit.tally(my_position).moves,
+    }
   }
 
   check_is_looking(db, user)
@@ -72,7 +74,11 @@ export mutation invite(
     else fail calls.invalid("They're no longer looking for a partner.")
   seen.check_unchanged(found)
 
-  invitation = Invitation { senders_position: my_position, moves: found.fit.moves(my_position) }
+  invitation = Invitation {
+    senders_position: my_position,
+    moves: found.fit.tally(my_position).moves,
+  }
+
   db.invitations.remove((invitee_id, user.id))
   db.invitations.put((user.id, invitee_id), invitation)
   news.report(edit db, edit tx, invitee_id, "has invited you to share a bay")

@@ -2,7 +2,7 @@
 import fields
 import server/backend { User }
 import ../share/car { Color }
-import ../share/clashes { Fit }
+import ../share/clashes { Fit, Tally }
 import ./access
 import ./account
 import ./state { Car, State }
@@ -16,7 +16,8 @@ pub fn Neighbor.new(db: State, id: Str, car: Car) -> Neighbor {
   Neighbor { id, name, flat: details.flat, model: details.model, color: details.color }
 }
 
-pub data Match { neighbor: Neighbor, fit: Fit, fewest_moves: Int }
+// `calmest` has the counts for the calmer position.
+pub data Match { neighbor: Neighbor, fit: Fit, calmest: Tally }
 pub Match is fields.Fields
 
 // `obstacle` says why the resident can't look for a partner now.
@@ -34,7 +35,7 @@ export query suggestions(user: User, db: State) -> Suggestions {
   }
 
   claim succeeds and every i in 1..result.matches.size {
-    result.matches[i - 1].fewest_moves <= result.matches[i].fewest_moves
+    not result.matches[i].calmest.is_calmer_than(result.matches[i - 1].calmest)
   }
 
   if db.obstacle_for(user.id) is some(obstacle) { return Suggestions { obstacle } }
@@ -47,19 +48,23 @@ export query suggestions(user: User, db: State) -> Suggestions {
 spec fn is_true_of(db: State, id: Str, found: Match) -> Bool {
   db.may_meet(id, found.neighbor.id)
     and found.fit == db.true_fit(id, found.neighbor.id)
-    and found.fewest_moves == min(found.fit.as_inner, found.fit.as_outer)
+    and (found.calmest == found.fit.as_inner or found.calmest == found.fit.as_outer)
+    and not found.fit.as_inner.is_calmer_than(found.calmest)
+    and not found.fit.as_outer.is_calmer_than(found.calmest)
 }
 
 // Gives none unless both of them are looking for a partner.
 pub fn match_with(db: State, user: User, neighbor_id: Str) -> Match? {
   car = try access.neighbors_car(db, user, neighbor_id)
   fit = try access.fit_with(db, user, neighbor_id)
-  Match { neighbor: Neighbor(db, neighbor_id, car), fit, fewest_moves: fit.fewest_moves() }
+  Match { neighbor: Neighbor(db, neighbor_id, car), fit, calmest: fit.tally(fit.calmest()) }
 }
 
 fn calmest_first(matches: [Match]) -> List<Match> {
   claim is_permutation(result, matches)
-  claim every i in 1..result.size { result[i - 1].fewest_moves <= result[i].fewest_moves }
+  claim every i in 1..result.size { not result[i].calmest.is_calmer_than(result[i - 1].calmest) }
 
-  matches.sorted_by(found => (found.fewest_moves, found.neighbor.name.lower_ascii()))
+  matches.sorted_by(
+    found => (found.calmest.moves, found.calmest.close_calls, found.neighbor.name.lower_ascii())
+  )
 }

@@ -1,6 +1,7 @@
 import test_tabs { css }
 import server/scenarios { TestClient, becomes_true }
-import ../share/timetable { Timetable, trip, weekdays }
+import ../share/clashes { one_trip }
+import ../share/timetable { Timetable, trip, weekdays, with_leeway }
 import ./account { joined, signed_in }
 import ./cars { add_car }
 import ./main { play }
@@ -39,12 +40,80 @@ test "neighbors are suggested calmest first, each in the better position"
     expect tab.texts(css(".match h3")) == ["dev", "chetan", "bina"]
     expect tab.texts(css(".match .moves")) == ["No moves", "2 moves a week", "5 moves a week"]
     expect tab.texts(css(".match .arrangement")) == [
-      "with you inside. The other way round: 10.",
-      "with you outside. The other way round: 10.",
+      "with you inside. The other way round: 10 moves a week and no close calls.",
+      "with you outside. The other way round: 10 moves a week and no close calls.",
       "whichever of you is inside.",
     ]
     expect tab.texts(css("td .as-inner")) == ["0", "10", "5"]
     expect tab.texts(css("td .as-outer")) == ["10", "2", "5"]
+  })
+}
+
+// Each of these drives from Monday to Friday, with a leeway of 10 and 20.
+pub table Commuter | leaves: Str | returns: Str {
+  anil             | "08:00"     | "17:00"
+  bina             | "08:50"     | "19:00"
+  chetan           | "09:00"     | "18:00"
+  dev              | "09:00"     | "18:00"
+  esha             | "08:00"     | "19:00"
+}
+
+pub fn week_of(who: Commuter) -> Timetable { with_leeway(weekdays(who.leaves, who.returns)) }
+
+pub fn commuter(who: Commuter) -> TestClient { resident(who.name, week_of(who)) }
+
+test "with equal moves, the neighbor with fewer close calls comes first" with scenarios, test_tabs {
+  play(() => {
+    tab = Commuter.all.map(commuter)[Int(Commuter.chetan)].open_tab("/partners")
+    (none_at_all, five, ten) = ("No close calls", "5 close calls a week", "10 close calls a week")
+    expect tab.texts(css(".match h3")) == ["esha", "bina", "dev"]
+    expect tab.texts(css(".match .moves")) == ["No moves", "No moves", "No moves"]
+    expect tab.texts(css(".match .close-calls")) == [none_at_all, five, ten]
+    expect tab.texts(css(".match:has(.calm) h3")) == ["esha"]
+    expect tab.texts(css(".match .arrangement")) == [
+      "with you inside. The other way round: 10 moves a week and no close calls.",
+      "with you inside. The other way round: 10 moves a week and no close calls.",
+      "whichever of you is inside.",
+    ]
+
+    // Anil is the fourth.
+    expect tab.texts(css("td .as-inner")) == ["0", "0", "0", "5"]
+    expect tab.texts(css("td .as-inner + .close-calls")) == [none_at_all, five, ten, none_at_all]
+    expect tab.texts(css("td .as-outer")) == ["10", "10", "0", "5"]
+    expect tab.texts(css("td .as-outer + .close-calls"))
+      == [none_at_all, none_at_all, ten, none_at_all]
+
+    tab.click("Invite bina")
+    expect tab.texts(css(".choice strong")) == ["No moves", "10 moves a week"]
+    expect tab.texts(css(".choice .close-calls")) == [five, none_at_all]
+  })
+}
+
+// There's one move either way round, and a close call too with Gita inside.
+pub fn gitas_and_haris_weeks() -> (Timetable, Timetable) {
+  (
+    with_leeway(one_trip(:monday, "09:00", "18:00")),
+    with_leeway(one_trip(:monday, "08:50", "17:00")),
+  )
+}
+
+test "with equal moves, the position with fewer close calls is suggested"
+    with scenarios, test_tabs {
+  play(() => {
+    (gitas, haris) = gitas_and_haris_weeks()
+    for (person, other, place, choice) in [
+      (resident("gita", gitas), "hari", "outside", "outer"),
+      (resident("hari", haris), "gita", "inside", "inner"),
+    ] {
+      tab = person.open_tab("/partners")
+      expect tab.texts(css(".match :is(.moves, .close-calls, .arrangement)")) == [
+        "1 move a week",
+        "No close calls",
+        "with you {place}. The other way round: 1 move and 1 close call a week.",
+      ]
+      tab.click("Invite {other}")
+      expect tab.is_checked(css("input[value={choice}]"))
+    }
   })
 }
 

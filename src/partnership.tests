@@ -2,13 +2,13 @@ import calls { Edit }
 import test_tabs { BrowserTab, css, open_blank_tab }
 import server/scenarios { TestClient, becomes_true, kill, start, wait }
 import ../share/car { CarDetails, Color, Phone }
-import ../share/timetable { Timetable, trip, weekdays }
+import ../share/timetable { Timetable, trip, weekdays, with_leeway }
 import ./account { sign_in_by_form, signed_in }
 import ./bays { give_new_bay, partners }
 import ./cars { car_of, set_car }
 import ./invitations { acceptance, send_invitation }
 import ./main { play }
-import ./matches { resident }
+import ./matches { gitas_and_haris_weeks, resident }
 import ./timetables { set_timetable }
 
 // Asha parks inside. Bina is in her way on Monday evening, and for both ends of Saturday's night
@@ -85,11 +85,12 @@ test "a pair sees its place in the queue, and is sent no times until it has a ba
     _ = partners("chetan", "dev")
     tab = asha_and_bina().1.open_tab("/")
     expect tab.is_visible("You're number 2 in the secretary's queue.")
-    expect tab.is_visible("3 moves a week") and not tab.received_text().contains("returning")
+    expect tab.is_visible("3 moves a week") and not tab.received_text().contains(`"direction":`)
     give_new_bay(signed_in("admin"), "A1")
     expect becomes_true(15s, () => tab.is_visible("You're number 1 in the secretary's queue."))
     give_new_bay(signed_in("admin"), "A2")
     expect becomes_true(15s, () => tab.count(css(".clash")) == 3)
+    expect tab.received_text().contains(`"direction":`)  // Every time comes with one.
   })
 }
 
@@ -251,8 +252,9 @@ test "partners change places once both agree, and keep their bay" with scenarios
     (asha, bina) = asha_and_bina()
     give_new_bay(signed_in("admin"), "A7")
     (ashas, binas) = (asha.open_tab("/"), bina.open_tab("/"))
-    expect ashas.texts(css(".swap p"))
-      == ["It would be calmer the other way round. With you outside, there would be 1 move a week."]
+    expect ashas.texts(css(".swap p")) == [
+      "It would be calmer the other way round. With you outside, there would be 1 move a week and no close calls.",
+    ]
     ashas.click("Ask to change places")
     expect becomes_true(15s, () => binas.is_visible("Stay as we are"))
     binas.click("Stay as we are")
@@ -264,6 +266,25 @@ test "partners change places once both agree, and keep their bay" with scenarios
     ashas.click("Change places")
     expect ashas.is_visible("You park outside") and ashas.is_visible("Bay A7")
     expect ashas.texts(css(".clash")) == ["8:00 am bina leaves"]
+  })
+}
+
+test "both partners are told if the other way round has fewer close calls"
+    with scenarios, test_tabs {
+  play(() => {
+    (gitas, haris) = gitas_and_haris_weeks()
+    (gita, hari) = partners("gita", "hari", gitas, haris)
+    for tab in [gita.open_tab("/"), hari.open_tab("/")] {
+      expect tab.texts(css(".moves, .close-calls")) == ["1 move a week", "1 close call a week"]
+      expect tab.has_text(css(".swap"), "It would be calmer the other way round.")
+      expect tab.has_text(css(".swap"), "there would be 1 move a week and no close calls.")
+    }
+
+    gita.send(Server.partnership.ask_to_swap(Seen.of(arrangement_of(gita))))
+    hari.send(Server.partnership.agree_to_swap(Seen.of(arrangement_of(hari))))
+    expect gita.open_tab("/")
+      .has_text(css(".swap"), "there would be 1 move and 1 close call a week.")
+    expect not hari.open_tab("/").has_text(css(".swap"), "calmer")
   })
 }
 
@@ -331,6 +352,22 @@ test "nobody changes places alone, or on numbers that have changed" with scenari
     expect bina.send(agreeing) fails e and e.code == "changed_elsewhere"
     expect bina.send(Server.partnership.agree_to_swap(Seen.of(arrangement_of(bina)))) fails e
       and e.message == "Your partner hasn't asked to change places."
+  })
+}
+
+test "nobody asks or agrees to change places on close calls that have changed" with scenarios {
+  play(() => {
+    week = weekdays("09:00", "18:00")
+    (asha, bina) = partners("asha", "bina", week, week)
+    (ashas, binas) = (Seen.of(arrangement_of(asha)), Seen.of(arrangement_of(bina)))
+    set_timetable(asha, with_leeway(week))
+    expect bina.send(Server.partnership.ask_to_swap(binas)) fails e
+      and e.code == "changed_elsewhere"
+
+    bina.send(Server.partnership.ask_to_swap(Seen.of(arrangement_of(bina))))
+    expect asha.send(Server.partnership.agree_to_swap(ashas)) fails e
+      and e.code == "changed_elsewhere"
+    asha.send(Server.partnership.agree_to_swap(Seen.of(arrangement_of(asha))))
   })
 }
 

@@ -85,7 +85,7 @@ pub fn hidden_from_other_pairs(
   proof_only(identical(before, after))
 }
 
-// A neighbor may learn that there's a timetable, and while both are looking, their two counts.
+// A neighbor may learn that there's a timetable, and while both are looking, their counts.
 spec fn may_tell_apart(db: State, changed: State, id: Str, owner: Str) -> Bool {
   id == owner
     or db.timetables.row(owner) is none

@@ -4,7 +4,7 @@ import calls { Edit, Seen }
 import server/scenarios { Reply, TestClient, anonymous }
 import server/two_worlds
 import ../share/car { CarDetails }
-import ../share/clashes { Fit }
+import ../share/clashes { Fit, moves }
 import ../share/timetable { Timetable, trip, weekdays }
 import ./account { joined, signed_in }
 import ./bays { give_new_bay, partners }
@@ -45,7 +45,12 @@ fn use_mailed_links() {
 // A caller might try to learn a count by seeing whether a guess at it is accepted.
 fn guess_at(outsiders: [TestClient], found: Match) {
   for outsider in outsiders {
-    guess = Match { ..found, fit: Fit { as_inner: 0, as_outer: 0 }, fewest_moves: 0 }
+    guess = Match {
+      ..found,
+      fit: Fit { as_inner: moves(0), as_outer: moves(0) },
+      calmest: moves(0),
+    }
+
     _ = outsider.post_call(Server.invitations.invite(Seen.of(guess), :inner))
     offer = Offer { neighbor: found.neighbor, my_position: :inner, moves: 0, has_lapsed: false }
     _ = outsider.post_call(Server.invitations.accept(Seen.of(offer)))
@@ -81,6 +86,12 @@ fn choose_any_week(edit worlds: two_worlds.Worlds, asha: TestClient, outsiders: 
 
 fn office_hours() -> Timetable { weekdays("09:00", "17:00") }
 
+// An outsider who saves just any week can rightly get different counts in the two worlds, as
+// NOTES.md says. So where the counts are shown, the scene saves one that keeps them the same.
+const saving_any_week: [Str] = ["POST /_calls/timetables/save"]
+
+fn shorter_hours() -> Timetable { weekdays("09:30", "16:30") }
+
 // ## Timetables
 
 test "the office and an unapproved resident learn nothing of a timetable" with scenarios {
@@ -108,8 +119,9 @@ test "a neighbor can't tell apart two timetables that give the same counts" with
     (asha, bina) = (resident("asha", Timetable {}), resident("bina", office_hours()))
     if is_secretary { make_secretary("bina") }
     choose_a_shift(edit worlds, asha, [copy bina])
+    set_timetable(bina, shorter_hours())
     trade_invitations(asha, bina, "bina")
-  })
+  }, except: saving_any_week)
 }
 
 test "a partner can't see the times that don't clash" with scenarios {

@@ -2,8 +2,8 @@
 // data would all hold on a server that refused everything, so this also checks what's accepted.
 import calls { Edit, ExportCall, Seen }
 import server/scenarios { TestClient, wait }
-import ../share/clashes { Fit, Movement, Position }
-import ../share/timetable { Timetable, trip }
+import ../share/clashes { Fit, Movement, Position, Tally }
+import ../share/timetable { LeewayMinutes, Timetable, trip, with_leeway }
 import ./account { signed_in }
 import ./bays { give_new_bay, partners }
 import ./invitations { Offer, Offers }
@@ -16,13 +16,14 @@ import ./timetables { set_timetable }
 // With three residents there's one pair at most, and someone who is left out of it.
 type Who = asha | bina | chetan
 
-// Each of these has one trip on Monday, apart from the last.
-table Week | leaves: Int | returns: Int {
-  early    | 8           | 16
-  usual    | 9           | 17
-  late     | 10          | 18
-  long     | 7           | 19
-  home     | 0           | 0
+// Each of these has one trip on Monday, apart from the last. Its leeway is in minutes.
+table Week | leaves: Int | returns: Int | leaving: LeewayMinutes | returning: LeewayMinutes {
+  early    | 8           | 16           | 10                     | 20
+  usual    | 9           | 17           | 0                      | 0
+  erratic  | 9           | 17           | 51                     | 120
+  late     | 10          | 18           | 10                     | 60
+  long     | 7           | 19           | 70                     | 0
+  home     | 0           | 0            | 0                      | 0
 }
 
 type Action =
@@ -59,18 +60,39 @@ type Model {
   pair: Partners? = none,
 }
 
+fn movements(week: Week) -> List<Movement> {
+  if week is :home { return [] }
+  [
+    Movement { at: week.leaves * 60, direction: :leaving },
+    Movement { at: week.returns * 60, direction: :returning },
+  ]
+}
+
 fn Model.clashes(self, inner: Who, outer: Who) -> List<Movement> {
   (inside, outside) = (@weeks[Int(inner)], @weeks[Int(outer)])
-  if inside is :home { return [] }
-  [
-    Movement { at: inside.leaves * 60, direction: :leaving },
-    Movement { at: inside.returns * 60, direction: :returning },
-  ].filter(move => not (outside.leaves * 60 <= move.at <= outside.returns * 60))
+  movements(inside).filter(move => not (outside.leaves * 60 <= move.at <= outside.returns * 60))
+}
+
+fn Model.close_calls(self, inner: Who, outer: Who) -> List<Movement> {
+  (inside, outside) = (@weeks[Int(inner)], @weeks[Int(outer)])
+  movements(inside).filter(move => {
+    leeway = if move.direction is :leaving { inside.leaving } else { inside.returning }
+    is_safe = move.at - leeway >= outside.leaves * 60 + outside.leaving
+      and move.at + leeway <= outside.returns * 60 - outside.returning
+    not is_safe and not @clashes(inner, outer).has(move)
+  })
+}
+
+fn Model.tally(self, inner: Who, outer: Who) -> Tally {
+  Tally { moves: @clashes(inner, outer).size, close_calls: @close_calls(inner, outer).size }
 }
 
 fn Model.fit(self, me: Who, other: Who) -> Fit {
-  Fit { as_inner: @clashes(me, other).size, as_outer: @clashes(other, me).size }
+  Fit { as_inner: @tally(me, other), as_outer: @tally(other, me) }
 }
+
+// There are two close calls at most, so one move outweighs them.
+fn fuss(tally: Tally) -> Int { tally.moves * 10 + tally.close_calls }
 
 fn Model.moves(self, me: Who, other: Who, position: Position) -> Int {
   if position is :inner { @clashes(me, other).size } else { @clashes(other, me).size }
@@ -164,7 +186,8 @@ type Colony {
 
 fn timetable_for(week: Week) -> Timetable {
   if week is :home { return Timetable {} }
-  Timetable { trips: [trip(:monday, "{week.leaves.zero_pad(2)}:00", "{week.returns}:00")] }
+  trips = [trip(:monday, "{week.leaves.zero_pad(2)}:00", "{week.returns}:00")]
+  with_leeway(Timetable { trips }, week.leaving, week.returning)
 }
 
 fn Colony.new(model: Model) -> Colony {
@@ -177,7 +200,8 @@ fn Colony.new(model: Model) -> Colony {
 
 fn Colony.match_for(self, model: Model, me: Who, other: Who) -> Match {
   fit = model.fit(me, other)
-  Match { neighbor: @neighbors[Int(other)], fit, fewest_moves: min(fit.as_inner, fit.as_outer) }
+  calmest = [fit.as_inner, fit.as_outer].sorted_by(fuss)[0]
+  Match { neighbor: @neighbors[Int(other)], fit, calmest }
 }
 
 fn Colony.offer_for(self, model: Model, me: Who, sent: Sent) -> Offer {
@@ -245,7 +269,7 @@ fn Colony.check_screens(edit self, model: Model, me: Who) {
   matches =
     Who.all.filter(other => model.can_meet(me, other)).map(other => @match_for(model, me, other))
   expect client.send(Server.matches.suggestions()).matches
-    == matches.sorted_by(it => it.fewest_moves)
+    == matches.sorted_by(it => fuss(it.calmest))
   expect client.send(Server.invitations.mine()) == Offers {
     received: Who.all.filter_map(from => @offer_for(model, me, try model.invitation(from, me))),
     sent: Who.all.filter_map(to => @offer_for(model, me, try model.invitation(me, to))),

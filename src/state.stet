@@ -10,7 +10,7 @@ import server/private_rows { Private }
 import server/saved_state
 import server/store
 import ../share/car { CarDetails, PlateAndFlat, plate_key }
-import ../share/clashes { Fit, Movement, Position }
+import ../share/clashes { Fit, Movement, Position, Tally }
 import ../share/timetable { Timetable }
 import ./roles { Role }
 

@@ -59,7 +59,7 @@ fn update_pair(edit db: State, edit tx: Tx, user: User, earlier: PairsWeek) {
   position = pair.position_of(user.id)
   if (pair.bay_id is not none and later.all_clashes != earlier.all_clashes)
       or later.shared.withheld != earlier.shared.withheld
-      or later.shared.fit.moves(position) != earlier.shared.fit.moves(position) {
+      or later.shared.fit.tally(position).moves != earlier.shared.fit.tally(position).moves {
     deed = "has changed their timetable, which changes your clashes"
     news.report(edit db, edit tx, pair.partner_of(user.id), deed)
   }

@@ -5,6 +5,7 @@ import widgets/toasts
 import ../../share/clashes { Position }
 import ../../src/invitations
 import ../../src/matches { Match }
+import ./counts { CloseCalls }
 import ./wording { moves_a_week, place, what_partners_see }
 
 pub view InviteButton(found: Match, ...button) {
@@ -46,6 +47,9 @@ view PositionChoice(found: Match, position: Position) {
       checked={position == found.fit.calmest()}
     />
     <span>"I park {place(position)}"</span>
-    <strong>{moves_a_week(found.fit.moves(position))}</strong>
+    <span class="counts">
+      <strong>{moves_a_week(found.fit.tally(position).moves)}</strong>
+      <CloseCalls count={found.fit.tally(position).close_calls}/>
+    </span>
   </label>
 }

@@ -6,13 +6,14 @@ import ../../src/partnership { Partnership }
 import ./bay_drawing { BayDrawing, Occupant }
 import ./car_parts { NumberPlate }
 import ./clash_times { ClashWeek, NextClash }
+import ./counts { CloseCalls }
 import ./pair_actions { EndButton, SwapPanel, WithheldTimes }
 import ./wording { moves_a_week, place }
 
 pub view OurBay(ours: Partnership, timetable: Timetable) {
   live partner = ours.partner.name
   live my_position = ours.arrangement.my_position
-  live moves = ours.arrangement.fit.moves(@my_position)
+  live tally = ours.arrangement.fit.tally(@my_position)
 
   <header><hgroup><Heading ours={ours}/></hgroup></header>
   if ours.parking is :given(bay) {
@@ -33,7 +34,10 @@ pub view OurBay(ours: Partnership, timetable: Timetable) {
       <div><EndButton pair_id={ours.arrangement.pair_id} partner={@partner}/></div>
     </div>
     <div class="card stack">
-      <h2 class="moves" class.calm={@moves == 0}>{moves_a_week(@moves)}</h2>
+      <div>
+        <h2 class="moves" class.calm={@tally.total() == 0}>{moves_a_week(@tally.moves)}</h2>
+        <CloseCalls count={@tally.close_calls}/>
+      </div>
       if ours.parking is :given(bay) {
         <ClashWeek
           clashes={bay.clashes}

@@ -3,7 +3,7 @@ import calls
 import icons { Icon }
 import widgets/dialog
 import ../../src/partnership { Arrangement, OurBay, Swap }
-import ./wording { moves_a_week, place }
+import ./wording { moves_and_close_calls, place }
 
 pub view WithheldTimes(ours: Arrangement, bay: OurBay, partner: Str) {
   live decision = calls.deciding_on(bay.clashes)
@@ -33,8 +33,8 @@ pub view WithheldTimes(ours: Arrangement, bay: OurBay, partner: Str) {
 pub view SwapPanel(ours: Arrangement, swap: Swap, partner: Str) {
   live decision = calls.deciding_on(ours)
   live other_position = ours.my_position.opposite()
-  live is_calmer = ours.fit.moves(@other_position) < ours.fit.moves(ours.my_position)
-  live outcome = moves_a_week(ours.fit.moves(@other_position)).lower_ascii()
+  live is_calmer = ours.fit.tally(@other_position).is_calmer_than(ours.fit.tally(ours.my_position))
+  live outcome = moves_and_close_calls(ours.fit.tally(@other_position))
 
   <div class="swap" class.notable={@is_calmer or swap is :partner_asked}>
     <p>
@@ -44,7 +44,7 @@ pub view SwapPanel(ours: Arrangement, swap: Swap, partner: Str) {
         :partner_asked => <b>"{partner} asks to change places. "</b>
       }
       "With you {place(@other_position)}, there would be {@outcome}."
-      if @other_position is :inner and ours.fit.as_inner > 0 {
+      if @other_position is :inner and ours.fit.as_inner.moves > 0 {
         " {partner} would see the time of each, from your timetable."
       }
     </p>

@@ -1,13 +1,14 @@
 // Where a resident looks for a partner.
 import extra/data_table { DataTable }
-import ../../share/clashes { Fit }
+import ../../share/clashes { Fit, Tally }
 import ../../src/invitations { Offer, Offers }
 import ../../src/matches { Match }
 import ./car_parts { NeighborHeading }
+import ./counts { CloseCalls, Counts }
 import ./invite_dialog { InviteButton }
 import ./layout { Shell }
 import ./offers { OfferLists }
-import ./wording { moves_a_week, place }
+import ./wording { moves_and_close_calls, place }
 
 const cards_shown = 3
 
@@ -21,7 +22,7 @@ view PartnersScreen() at "/partners" in Shell {
     <hgroup>
       <h1>"Find a partner"</h1>
       <p>
-        "The outer car has to be moved whenever the inner one leaves or returns while it's parked."
+        "The outer car has to be moved whenever the inner one leaves or returns while it's parked. A close call is a time when it may have to be, if one of you runs early or late."
       </p>
     </hgroup>
   </header>
@@ -50,7 +51,7 @@ view MatchCard(found: Match, offers: Offers) {
   <li class="card match">
     <NeighborHeading neighbor={found.neighbor}/>
     <div>
-      <p class="moves" class.calm={found.fewest_moves == 0}>{moves_a_week(found.fewest_moves)}</p>
+      <Counts tally={found.calmest}/>
       <p class="arrangement muted">{arrangement(found.fit)}</p>
     </div>
     <NextStep found={found} offers={offers} aria-label="Invite {found.neighbor.name}"/>
@@ -73,7 +74,8 @@ fn has_open_offer(offers: [Offer], found: Match) -> Bool {
 
 fn arrangement(fit: Fit) -> Text {
   if fit.as_inner == fit.as_outer { return "whichever of you is inside." }
-  "with you {place(fit.calmest())}. The other way round: {fit.moves(fit.calmest().opposite())}."
+  other = moves_and_close_calls(fit.tally(fit.calmest().opposite()))
+  "with you {place(fit.calmest())}. The other way round: {other}."
 }
 
 view MatchTable(matches: List<Match>, offers: Offers) {
@@ -81,8 +83,8 @@ view MatchTable(matches: List<Match>, offers: Offers) {
     data_table.column("neighbor.name", "Neighbor"),
     data_table.column("neighbor.flat", "Flat"),
     data_table.column("neighbor.model", "Car"),
-    data_table.column("fit.as_inner", "Moves, you inside"),
-    data_table.column("fit.as_outer", "Moves, you outside"),
+    data_table.column("fit.as_inner.moves", "Moves, you inside"),
+    data_table.column("fit.as_outer.moves", "Moves, you outside"),
     data_table.actions_column("Invitation", width: 130),
   ]
   live table = data_table.table(matches, found => found.neighbor.id, @columns)
@@ -90,15 +92,15 @@ view MatchTable(matches: List<Match>, offers: Offers) {
   <DataTable table={@table} label="Everyone who is looking">
     view cell(found, field) {
       match field {
-        "fit.as_inner" => <Count
+        "fit.as_inner.moves" => <Count
           class="as-inner"
-          moves={found.fit.as_inner}
-          fewest={found.fewest_moves}
+          tally={found.fit.as_inner}
+          calmest={found.calmest}
         />
-        "fit.as_outer" => <Count
+        "fit.as_outer.moves" => <Count
           class="as-outer"
-          moves={found.fit.as_outer}
-          fewest={found.fewest_moves}
+          tally={found.fit.as_outer}
+          calmest={found.calmest}
         />
         "actions" => <NextStep
           found={found}
@@ -112,6 +114,10 @@ view MatchTable(matches: List<Match>, offers: Offers) {
   </DataTable>
 }
 
-view Count(moves: Int, fewest: Int, ...span) {
-  <span class.fewest={moves == fewest} class.muted={moves != fewest} ...>"{moves}"</span>
+// The close calls share the moves' cell, so that hiding a column can't leave the moves alone.
+view Count(tally: Tally, calmest: Tally, ...span) {
+  <div class.fewest={tally == calmest} class.muted={tally != calmest}>
+    <span ...>"{tally.moves}"</span>
+    <CloseCalls count={tally.close_calls}/>
+  </div>
 }
