@@ -1,15 +1,15 @@
 // How two neighbors agree: one invites the other, and the other accepts.
 import calls { Seen }
 import server/backend { Now, Tx, User }
-import ../share/clashes { Position }
+import ../share/clashes { Position, Tally }
 import ./access
 import ./matches { Match, Neighbor, match_with }
 import ./news
 import ./state { Invitation, Pair, State }
 
-// An invitation, as the resident at either end sees it. `moves` is the count by today's timetables,
-// and `has_lapsed` says that it's more than the sender agreed to.
-pub data Offer { neighbor: Neighbor, my_position: Position, moves: Int, has_lapsed: Bool }
+// An invitation, as the resident at either end sees it. `tally` is by today's timetables, and
+// `has_lapsed` says that it's more than the sender agreed to.
+pub data Offer { neighbor: Neighbor, my_position: Position, tally: Tally, has_lapsed: Bool }
 
 pub data Offers { received: List<Offer>, sent: List<Offer> }
 
@@ -34,7 +34,7 @@ export query mine(user: User, db: State) -> Offers {
 
 spec fn has_true_count(db: State, id: Str, found: Offer) -> Bool {
   fit = db.true_fit(id, found.neighbor.id) else return false
-  found.moves == if found.my_position is :inner { fit.as_inner.moves } else { fit.as_outer.moves }
+  found.tally == if found.my_position is :inner { fit.as_inner } else { fit.as_outer }
 }
 
 fn received_from(db: State, user: User, sender_id: Str) -> Offer? {
@@ -48,8 +48,12 @@ fn sent_to(db: State, user: User, invitee_id: Str) -> Offer? {
 }
 
 fn offer(found: Match, my_position: Position, invitation: Invitation) -> Offer {
-  moves = found.fit.tally(my_position).moves
-  Offer { neighbor: found.neighbor, my_position, moves, has_lapsed: moves > invitation.moves }
+  tally = found.fit.tally(my_position)
+
+  // A move may turn into a close call, but not the other way round.
+  has_lapsed =
+    tally.moves > invitation.moves or tally.total() > invitation.moves + invitation.close_calls
+  Offer { neighbor: found.neighbor, my_position, tally, has_lapsed }
 }
 
 // Two neighbors have one invitation between them at most, so this replaces any that either sent.
@@ -60,11 +64,12 @@ export mutation invite(
   seen: Seen<Match>,
   my_position: Position,
 ) {
-  // The invitation is for the place that the sender chose, and the count that they saw.
+  // The invitation is for the place that the sender chose, and the counts that they saw.
   claim if succeeds {
     db.invitations.row((user.id, seen.value.neighbor.id)) == Invitation {
       senders_position: my_position,
       moves: seen.value.fit.tally(my_position).moves,
+      close_calls: seen.value.fit.tally(my_position).close_calls,
     }
   }
 
@@ -74,10 +79,8 @@ export mutation invite(
     else fail calls.invalid("They're no longer looking for a partner.")
   seen.check_unchanged(found)
 
-  invitation = Invitation {
-    senders_position: my_position,
-    moves: found.fit.tally(my_position).moves,
-  }
+  Tally { moves, close_calls } = found.fit.tally(my_position)
+  invitation = Invitation { senders_position: my_position, moves, close_calls }
 
   db.invitations.remove((invitee_id, user.id))
   db.invitations.put((user.id, invitee_id), invitation)
@@ -87,7 +90,7 @@ export mutation invite(
 // Changes are made one at a time, so of two acceptances that arrive together, the second finds that
 // its invitation has gone.
 export mutation accept(user: User, now: Now, edit db: State, edit tx: Tx, seen: Seen<Offer>) {
-  // The invitee gets the partner, the place and the count that they saw.
+  // The invitee gets the partner, the place and the counts that they saw.
   claim if succeeds {
     has_true_count(db, user.id, seen.value) and any id: Text {
       db.pairs.row(id) is some(pair)
@@ -106,7 +109,9 @@ export mutation accept(user: User, now: Now, edit db: State, edit tx: Tx, seen: 
     else fail calls.invalid("That invitation was withdrawn, or its sender has found a partner.")
   seen.check_unchanged(current)
   if current.has_lapsed {
-    fail calls.invalid("That's more moves than they agreed to, so send an invitation of your own.")
+    fail calls.invalid(
+      "That's more moves or close calls than they agreed to, so send an invitation of your own."
+    )
   }
 
   (inner, outer) = if current.my_position is :inner {

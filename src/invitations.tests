@@ -2,10 +2,10 @@ import calls { ExportCall }
 import tasks
 import test_tabs { css }
 import server/scenarios { TestClient, becomes_true, stored_rows }
-import ../share/timetable { Timetable, weekdays }
+import ../share/timetable { Timetable, weekdays, with_leeway }
 import ./account { joined, signed_in }
 import ./main { play }
-import ./matches { Suggestions, match_of, resident }
+import ./matches { Suggestions, commuter, match_of, resident, week_of }
 import ./register { entry_of }
 import ./timetables { set_timetable }
 
@@ -134,6 +134,28 @@ test "an invitation still stands if its count goes down" with scenarios {
   })
 }
 
+test "nobody invites or accepts on close calls that have changed" with scenarios {
+  play(() => {
+    (chetan, bina) = (commuter(:chetan), commuter(:bina))
+    send_invitation(chetan, "bina")
+    (accepting, match_as_first_seen) = (acceptance(bina, "chetan"), match_of(chetan, "bina"))
+    set_timetable(bina, with_leeway(week_of(:bina), 0, 20))  // This leaves no close calls.
+    expect bina.send(accepting) fails e and e.code == "changed_elsewhere"
+    expect chetan.send(Server.invitations.invite(Seen.of(match_as_first_seen), :inner)) fails e
+      and e.code == "changed_elsewhere"
+  })
+}
+
+test "a close call that turns into a move makes an invitation lapse" with scenarios {
+  play(() => {
+    (chetan, bina) = (commuter(:chetan), commuter(:bina))
+    send_invitation(chetan, "bina")
+    set_timetable(bina, with_leeway(weekdays("09:01", "19:00")))
+    expect match_of(bina, "chetan").fit.as_outer == Tally { moves: 5, close_calls: 0 }
+    expect bina.send(acceptance(bina, "chetan")) fails e and e.message.contains("more moves")
+  })
+}
+
 test "a car that's taken off the register loses its invitations and its partner" with scenarios {
   play(() => {
     (asha, bina, chetan) = (office_worker("asha"), office_worker("bina"), office_worker("chetan"))
@@ -159,7 +181,7 @@ test "a resident invites a neighbor, who sees it from their own side and accepts
     ashas.click("Invite bina")
     expect ashas.texts(css(".choice strong")) == ["10 moves a week", "No moves"]
     ashas.click("Send the invitation")
-    expect ashas.texts(css(".sent small")) == ["No moves with you outside"]
+    expect ashas.texts(css(".sent small")) == ["With you outside: no moves and no close calls"]
     expect not ashas.is_visible("Invite bina")
 
     expect becomes_true(15s, () => binas.is_visible("Accept asha's invitation"))
@@ -213,5 +235,38 @@ test "a lapsed invitation can't be accepted, but either neighbor can send a new 
     expect binas.texts(css(".received .moves")) == ["5 moves a week"]
     expect not binas.is_visible("Accept asha's invitation") and binas.is_visible("Invite asha")
     expect ashas.is_visible("Count went up: invite again") and ashas.is_visible("Invite bina")
+  })
+}
+
+test "an invitation lapses while it has more close calls, and moves may become close calls"
+    with scenarios, test_tabs {
+  play(() => {
+    (chetan, bina, anil) = (commuter(:chetan), commuter(:bina), commuter(:anil))
+    for name in ["bina", "anil"] { send_invitation(chetan, name) }
+    counts = css(".received :is(.moves, .close-calls)")
+
+    set_timetable(bina, with_leeway(week_of(:bina), 10, 41))
+    binas = bina.open_tab("/partners")
+    expect binas.texts(counts) == ["No moves", "10 close calls a week"]
+    expect binas.count(css(".received .calm")) == 0
+    expect not binas.is_visible("Accept chetan's invitation")
+    expect bina.send(acceptance(bina, "chetan")) fails e and e.message.contains("or close calls")
+    expect chetan.open_tab("/partners").texts(css(".sent small")).sorted() == [
+      "With you inside: 5 moves a week and no close calls",
+      "With you inside: no moves, but 10 close calls a week",
+    ]
+
+    set_timetable(bina, with_leeway(week_of(:bina), 10, 40))
+    expect becomes_true(15s, () => binas.is_visible("Accept chetan's invitation"))
+    expect binas.texts(counts) == ["No moves", "5 close calls a week"]
+
+    at_five_moves = acceptance(anil, "chetan")
+    set_timetable(anil, with_leeway(weekdays("08:00", "18:00")))
+    expect anil.send(at_five_moves) fails e and e.code == "changed_elsewhere"
+    anils = anil.open_tab("/partners")
+    expect anils.texts(counts) == ["No moves", "5 close calls a week"]
+    anils.click("Accept chetan's invitation")
+    anils.click("Become partners")
+    expect has_partner(anil) and has_partner(chetan)
   })
 }

@@ -52,7 +52,7 @@ fn guess_at(outsiders: [TestClient], found: Match) {
     }
 
     _ = outsider.post_call(Server.invitations.invite(Seen.of(guess), :inner))
-    offer = Offer { neighbor: found.neighbor, my_position: :inner, moves: 0, has_lapsed: false }
+    offer = Offer { neighbor: found.neighbor, my_position: :inner, tally: moves(0), has_lapsed: false }
     _ = outsider.post_call(Server.invitations.accept(Seen.of(offer)))
   }
 }

@@ -2,7 +2,7 @@
 // data would all hold on a server that refused everything, so this also checks what's accepted.
 import calls { Edit, ExportCall, Seen }
 import server/scenarios { TestClient, wait }
-import ../share/clashes { Fit, Movement, Position, Tally }
+import ../share/clashes { Fit, Movement, Position, Tally, moves }
 import ../share/timetable { LeewayMinutes, Timetable, trip, with_leeway }
 import ./account { signed_in }
 import ./bays { give_new_bay, partners }
@@ -42,7 +42,7 @@ type Action =
 
 // ## The model
 
-data Sent { from: Who, to: Who, position: Position, moves: Int }
+data Sent { from: Who, to: Who, position: Position, tally: Tally }
 
 data Partners {
   inner: Who,
@@ -94,8 +94,13 @@ fn Model.fit(self, me: Who, other: Who) -> Fit {
 // There are two close calls at most, so one move outweighs them.
 fn fuss(tally: Tally) -> Int { tally.moves * 10 + tally.close_calls }
 
-fn Model.moves(self, me: Who, other: Who, position: Position) -> Int {
-  if position is :inner { @clashes(me, other).size } else { @clashes(other, me).size }
+fn Model.offered(self, me: Who, other: Who, position: Position) -> Tally {
+  if position is :inner { @tally(me, other) } else { @tally(other, me) }
+}
+
+fn Model.has_lapsed(self, sent: Sent) -> Bool {
+  (seen, now) = (sent.tally, @offered(sent.from, sent.to, sent.position))
+  now.moves > seen.moves or now.moves + now.close_calls > seen.moves + seen.close_calls
 }
 
 fn Model.withheld(self, pair: Partners) -> Int {
@@ -121,11 +126,11 @@ fn Model.apply(edit self, action: Action) -> Bool {
     :invite(from, to, position) => {
       if not @can_meet(from, to) { return false }
       @sent.retain(it => (it.from, it.to) != (from, to) and (it.from, it.to) != (to, from))
-      @sent.push(Sent { from, to, position, moves: @moves(from, to, position) })
+      @sent.push(Sent { from, to, position, tally: @offered(from, to, position) })
     }
     :accept(to, from) => {
       sent = @invitation(from, to) else return false
-      if @moves(from, to, sent.position) > sent.moves { return false }
+      if @has_lapsed(sent) { return false }
       (inner, outer) = if sent.position is :inner { (from, to) } else { (to, from) }
       @pair = Partners { inner, outer, shown: @clashes(inner, outer) }
       @sent.clear()
@@ -205,14 +210,14 @@ fn Colony.match_for(self, model: Model, me: Who, other: Who) -> Match {
 }
 
 fn Colony.offer_for(self, model: Model, me: Who, sent: Sent) -> Offer {
-  moves = model.moves(sent.from, sent.to, sent.position)
+  tally = model.offered(sent.from, sent.to, sent.position)
   (other, my_position) = if me == sent.from {
     (sent.to, sent.position)
   } else {
     (sent.from, sent.position.opposite())
   }
 
-  Offer { neighbor: @neighbors[Int(other)], my_position, moves, has_lapsed: moves > sent.moves }
+  Offer { neighbor: @neighbors[Int(other)], my_position, tally, has_lapsed: model.has_lapsed(sent) }
 }
 
 // Someone who isn't in the pair passes for its outer partner.
@@ -238,7 +243,7 @@ fn Colony.send(self, model: Model, action: Action) -> Int {
       @residents[Int(from)].post_call(Server.invitations.invite(seen, position))
     }
     :accept(to, from) => {
-      sent = model.invitation(from, to) else Sent { from, to, position: :inner, moves: 2 }
+      sent = model.invitation(from, to) else Sent { from, to, position: :inner, tally: moves(2) }
       @residents[Int(to)].post_call(Server.invitations.accept(Seen.of(@offer_for(model, to, sent))))
     }
     :decline(to, from) =>

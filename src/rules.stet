@@ -85,7 +85,7 @@ pub State is saved_state.Stored {
     proved require kept_places
 
     kept_counts = tx.keeps_rule(
-      "nobody gets a partner with more moves than they offered",
+      "nobody gets a partner with more moves or close calls than they offered",
       keeps_to_offered_counts(before, after, me),
     )
     proved require kept_counts
@@ -283,23 +283,25 @@ fn is_agreed_swap(me: Str, earlier: Pair, later: Pair) -> Bool {
       or (me == earlier.outer and earlier.swap_asked_by == earlier.inner))
 }
 
-// An invitation has the count from when it's sent, and a new pair's is no higher.
+// An invitation has the counts from when it's sent. A new pair has no more moves, and no more moves
+// and close calls together.
 fn keeps_to_offered_counts(before: State, after: State, me: Str) -> Bool {
   after.invitations.all_changes(before.invitations, (key, _, sent) => {
     invitation = sent else return true
-    invitation.moves
+    Tally { moves: invitation.moves, close_calls: invitation.close_calls }
       == if invitation.senders_position is :inner {
-        count_of(after, key.0, key.1)
+        tally_of(after, key.0, key.1)
       } else {
-        count_of(after, key.1, key.0)
+        tally_of(after, key.1, key.0)
       }
   })
     and after.pairs.all_changes(before.pairs, (_, old_pair, new_pair) => {
       (none, some(pair)) = (old_pair, new_pair) else return true
       sender = if me == pair.inner { pair.outer } else { pair.inner }
       before.invitations.get((sender, me)) is some(invitation)
-        and count_of(after, pair.inner, pair.outer) is some(count)
-        and count <= invitation.moves
+        and tally_of(after, pair.inner, pair.outer) is some(tally)
+        and tally.moves <= invitation.moves
+        and tally.moves + tally.close_calls <= invitation.moves + invitation.close_calls
     })
 }
 
@@ -359,8 +361,8 @@ fn read_timetable(db: State, id: Str) -> Timetable? {
   copy (try stored.read(private_rows.read_as(id))).timetable
 }
 
-fn count_of(db: State, inner: Str, outer: Str) -> Int? {
-  clashes.count(try read_timetable(db, inner), try read_timetable(db, outer))
+fn tally_of(db: State, inner: Str, outer: Str) -> Tally? {
+  clashes.tally(try read_timetable(db, inner), try read_timetable(db, outer))
 }
 
 // A car that's put in a pair is in no other.

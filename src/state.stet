@@ -54,8 +54,8 @@ pub CarIndexes is store.Indexes<Text, Car> {
 pub data SavedTimetable { timetable: Timetable } where timetable.is_possible()
 pub SavedTimetable is store.Row { removed = ["changes"] }
 
-// `moves` is the weekly count that the sender saw, and so agreed to.
-pub data Invitation { senders_position: Position, moves: Int }
+// `moves` and `close_calls` are the weekly counts that the sender saw, and so agreed to.
+pub data Invitation { senders_position: Position, moves: Int, close_calls: Int = 0 }
 
 pub data InvitationIndexes { invitee: store.Index<Text> }
 

@@ -1,6 +1,6 @@
 // These tests break each rule on purpose. The mutations never do, so nothing else would notice if a
 // rule were weakened or removed.
-import ../share/timetable { trip }
+import ../share/timetable { trip, with_leeway }
 import ./cars { car_of }
 
 // Asha's car is waiting for approval. Bina has invited Chetan and Hari, with herself inside. Dev is
@@ -256,6 +256,8 @@ test rule_against_saving {
   "esha", [first_returns] => "only I can show my partner more of my times"
 }
 
+const over_the_offer = "nobody gets a partner with more moves or close calls than they offered"
+
 // Bina has offered Chetan this many moves, and he saves their pair with these times.
 fn rule_against_accepting(moves: Int, times: [Movement]) -> Text? {
   var before = with_trips("bina", "chetan")
@@ -270,7 +272,7 @@ fn rule_against_accepting(moves: Int, times: [Movement]) -> Text? {
 test rule_against_accepting {
   1, [first_returns]               => none
   2, [first_returns]               => none
-  0, [first_returns]               => "nobody gets a partner with more moves than they offered"
+  0, [first_returns]               => over_the_offer
   1, [first_leaves, first_returns] => "only clashes are shown to a partner"
   1, [second_leaves]               => "only clashes are shown to a partner"
   1, []                            => "only clashes are shown to a partner"
@@ -289,8 +291,45 @@ fn rule_against_offering(senders_position: Position, moves: Int) -> Text? {
 test rule_against_offering {
   :inner, 2 => none
   :outer, 0 => none
-  :inner, 3 => "nobody gets a partner with more moves than they offered"
-  :outer, 2 => "nobody gets a partner with more moves than they offered"
+  :inner, 3 => over_the_offer
+  :outer, 2 => over_the_offer
+}
+
+// Gives this resident a leeway of 120 and 120. In `with_trips`, that makes a close call of the
+// movement that doesn't clash.
+fn make_erratic(edit db: State, id: Str) {
+  timetable = with_leeway(read_timetable(db, id) else never, 120, 120)
+  db.timetables.put(id, Private(id, SavedTimetable { timetable }))
+}
+
+// Bina has offered Chetan these counts, and he accepts with one move and one close call.
+fn rule_against_accepting_close_call(moves: Int, close_calls: Int) -> Text? {
+  var before = with_trips("bina", "chetan")
+  make_erratic(edit before, "chetan")
+  before.invitations.put(("bina", "chetan"), Invitation { ..invitation, moves, close_calls })
+  added = showing(pair("bina", "chetan"), [first_returns])
+  broken_rule_from(before, "chetan", db => add_pair(edit db, added))
+}
+
+test rule_against_accepting_close_call {
+  1, 1 => none
+  2, 0 => none
+  1, 0 => over_the_offer
+  0, 2 => over_the_offer
+}
+
+// Bina invites Chetan again, when there's one move and one close call.
+fn rule_against_offering_close_calls(close_calls: Int) -> Text? {
+  var before = with_trips("bina", "chetan")
+  make_erratic(edit before, "chetan")
+  sent = Invitation { ..invitation, moves: 1, close_calls }
+  broken_rule_from(before, "bina", db => db.invitations.put(("bina", "chetan"), sent))
+}
+
+test rule_against_offering_close_calls {
+  1 => none
+  0 => over_the_offer
+  2 => over_the_offer
 }
 
 // Gita agrees to go inside, and saves these times.

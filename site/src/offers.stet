@@ -4,7 +4,8 @@ import router
 import widgets/dialog
 import ../../src/invitations { Offer, Offers }
 import ./car_parts { NeighborHeading }
-import ./wording { moves_a_week, place, what_partners_see }
+import ./counts { Counts }
+import ./wording { moves_and_close_calls, place, what_partners_see }
 
 pub view OfferLists(offers: Offers) {
   if not offers.received.is_empty() {
@@ -32,7 +33,7 @@ view ReceivedOffer(offer: Offer) {
   <li class="card received">
     <NeighborHeading neighbor={offer.neighbor}/>
     <div>
-      <p class="moves" class.calm={offer.moves == 0}>{moves_a_week(offer.moves)}</p>
+      <Counts tally={offer.tally}/>
       <p class="muted">"with you {place(offer.my_position)}."</p>
     </div>
     if offer.has_lapsed {
@@ -77,7 +78,7 @@ view SentOffer(offer: Offer) {
   <li class="sent">
     <div>
       "{offer.neighbor.name}, {offer.neighbor.flat}"
-      <small>"{moves_a_week(offer.moves)} with you {place(offer.my_position)}"</small>
+      <small>"With you {place(offer.my_position)}: {moves_and_close_calls(offer.tally)}"</small>
     </div>
     if offer.has_lapsed {
       <span class="badge warning">"Count went up: invite again"</span>
