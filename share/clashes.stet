@@ -97,6 +97,11 @@ pub fn close_call_count(inner: Timetable, outer: Timetable) -> Int {
     + inner.trips.count(trip => is_close(outer, trip.end(), inner.leeway.returning))
 }
 
+// The times that an inner partner agrees to show, with the clashes first.
+pub fn both_kinds(inner: Timetable, outer: Timetable) -> List<Movement> {
+  between(inner, outer) + close_calls_between(inner, outer)
+}
+
 fn is_close(outer: Timetable, minute: WeekMinute, margin: LeewayMinutes) -> Bool {
   claim result == (not outer.is_parked_at(minute) and not is_safe(outer, minute, margin))
 

@@ -3,7 +3,7 @@
 import calls
 import server/backend { Staff, User }
 import server/private_rows { Private }
-import ../share/clashes { Fit, Movement, Position }
+import ../share/clashes { Fit, Movement, Position, Tally }
 import ./state { Bay, Car, Invitation, Notice, Pair, SavedTimetable, ShownTimes, State }
 
 pub fn own_car(db: State, user: User) -> Car? { db.cars.get(user.id) }
@@ -56,15 +56,15 @@ pub fn fit_with(db: State, user: User, neighbor_id: Str) -> Fit? {
   clashes.fit(mine.timetable, theirs.timetable)
 }
 
-// `withheld` counts the clashes whose times the inner partner hasn't yet agreed to show.
-pub data SharedWeek { fit: Fit, clashes: List<Movement>, withheld: Int }
+// `withheld` counts those whose times the inner partner hasn't yet agreed to show.
+pub data SharedWeek { fit: Fit, clashes: List<Movement>, close_calls: List<Movement>, withheld: Tally }
 
-// Partners see their counts, and once they have a bay, the times when they clash.
+// Partners see their counts, and once they have a bay, the times of their clashes and close calls.
 pub fn shared_week(db: State, user: User, pair_id: Str) -> SharedWeek? {
   claim if result is some(shared) {
     db.pairs.row(pair_id) is some(ours)
       and (ours.inner == user.id or ours.outer == user.id)
-      and (ours.bay_id is not none or shared.clashes.is_empty())
+      and (ours.bay_id is not none or (shared.clashes.is_empty() and shared.close_calls.is_empty()))
   }
 
   // A partner is always answered, with the counts for their own timetable and the other's.
@@ -75,24 +75,28 @@ pub fn shared_week(db: State, user: User, pair_id: Str) -> SharedWeek? {
 
   claim if result is some(shared) {
     db.pairs.row(pair_id) is some(ours)
-      and db.are_times_for(user.id, ours, shared.clashes, shared.withheld)
+      and db.are_times_for(user.id, ours, shared.clashes, shared.close_calls, shared.withheld)
   }
 
   // The outer partner never sees a time that the inner one hasn't agreed to show.
   claim if result is some(shared)
       and db.pairs.row(pair_id) is some(ours)
       and ours.inner != user.id {
-    ours.agreed_times() is some(agreed) and every clash in shared.clashes { agreed.has(clash) }
+    ours.agreed_times() is some(agreed)
+      and (every clash in shared.clashes { agreed.has(clash) })
+      and every call in shared.close_calls { agreed.has(call) }
   }
 
-  // No clash goes missing. Once there's a bay, each one is listed, or counted as withheld.
+  // None goes missing. Once there's a bay, each one is listed, or counted as withheld.
   claim if result is some(shared)
       and db.pairs.row(pair_id) is some(ours)
       and ours.bay_id is not none {
     if ours.inner == user.id {
       shared.clashes.size == shared.fit.as_inner.moves
+        and shared.close_calls.size == shared.fit.as_inner.close_calls
     } else {
-      shared.clashes.size + shared.withheld == shared.fit.as_outer.moves
+      shared.clashes.size + shared.withheld.moves == shared.fit.as_outer.moves
+        and shared.close_calls.size + shared.withheld.close_calls == shared.fit.as_outer.close_calls
     }
   }
 
@@ -104,11 +108,15 @@ pub fn shared_week(db: State, user: User, pair_id: Str) -> SharedWeek? {
   shown = (try pair.shown.read(private_rows.read_as(pair.inner))).times
 
   position = pair.position_of(user.id)
-  all = clashes.between(inner, outer)
+  (all_clashes, all_calls) = (clashes.between(inner, outer), clashes.close_calls_between(inner, outer))
   SharedWeek {
     fit: if position is :inner { clashes.fit(inner, outer) } else { clashes.fit(outer, inner) },
-    clashes: if pair.bay_id is none { [] } else { visible_from(position, all, shown) },
-    withheld: all.count(clash => not shown.has(clash)),
+    clashes: if pair.bay_id is none { [] } else { visible_from(position, all_clashes, shown) },
+    close_calls: if pair.bay_id is none { [] } else { visible_from(position, all_calls, shown) },
+    withheld: Tally {
+      moves: all_clashes.count(clash => not shown.has(clash)),
+      close_calls: all_calls.count(call => not shown.has(call)),
+    },
   }
 }
 
@@ -124,19 +132,19 @@ fn visible_from(position: Position, all: [Movement], shown: [Movement]) -> List<
   if position is :inner { all } else { all.filter(clash => shown.has(clash)) }
 }
 
-// Returns the times when two cars clash now, to save in their Pair. The caller can't look inside.
-pub fn sealed_clashes(db: State, inner_id: Str, outer_id: Str) -> Private<ShownTimes> {
+// Returns two cars' clashes and close calls, to save in their Pair. The caller can't look inside.
+pub fn sealed_times(db: State, inner_id: Str, outer_id: Str) -> Private<ShownTimes> {
   claim result.owner == inner_id
   claim db.timetable_of(inner_id) is some(inner)
     and db.timetable_of(outer_id) is some(outer)
-    and result.read(private_rows.read_as(inner_id))?.times == clashes.between(inner, outer)
+    and result.read(private_rows.read_as(inner_id))?.times == clashes.both_kinds(inner, outer)
 
   timetables = [inner_id, outer_id].map(id => {
     stored = db.timetables.get(id) else panic("partners have timetables")
     copy (stored.read(private_rows.read_as(id)) else panic("a timetable is its owner's")).timetable
   })
 
-  Private(inner_id, ShownTimes { times: clashes.between(timetables[0], timetables[1]) })
+  Private(inner_id, ShownTimes { times: clashes.both_kinds(timetables[0], timetables[1]) })
 }
 
 // ## Invitations

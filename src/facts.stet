@@ -21,25 +21,44 @@ spec fn true_tally(inner: Timetable, outer: Timetable) -> Tally {
   Tally { moves: clashes.count(inner, outer), close_calls: clashes.close_call_count(inner, outer) }
 }
 
-// Whether these are the clashes that a partner should be told of, and the number that's withheld.
+// Whether these are the times that a partner should be told of, and the numbers that are withheld.
 pub spec fn State.are_times_for(
   self,
   id: Str,
   pair: Pair,
-  times: [Movement],
-  withheld: Int,
+  clash_times: [Movement],
+  close_times: [Movement],
+  withheld: Tally,
 ) -> Bool {
   inner = @timetable_of(pair.inner) else return false
   outer = @timetable_of(pair.outer) else return false
   agreed = pair.agreed_times() else return false
-  all = clashes.between(inner, outer)
-  withheld == all.count(clash => not agreed.has(clash))
-    and if pair.bay_id is none {
+  pair.tells(id, clashes.between(inner, outer), agreed, clash_times, withheld.moves)
+    and pair.tells(
+      id,
+      clashes.close_calls_between(inner, outer),
+      agreed,
+      close_times,
+      withheld.close_calls,
+    )
+}
+
+// The same rule holds for each kind of time.
+spec fn Pair.tells(
+  self,
+  id: Str,
+  all: [Movement],
+  agreed: [Movement],
+  times: [Movement],
+  withheld: Int,
+) -> Bool {
+  withheld == all.count(time => not agreed.has(time))
+    and if @bay_id is none {
       times.is_empty()
-    } else if id == pair.inner {
+    } else if id == @inner {
       times == all
     } else {
-      times == all.filter(clash => agreed.has(clash))
+      times == all.filter(time => agreed.has(time))
     }
 }
 

@@ -120,7 +120,7 @@ export mutation accept(user: User, now: Now, edit db: State, edit tx: Tx, seen: 
     (sender_id, user.id)
   }
 
-  shown = access.sealed_clashes(db, inner, outer)
+  shown = access.sealed_times(db, inner, outer)
   db.pairs.insert(tx.new_id(), Pair { inner, outer, agreed_at: now, shown })
   db.drop_invitations(inner)
   db.drop_invitations(outer)

@@ -23,7 +23,7 @@ claim never uses private_rows.read_as except [
   access.own_timetable,
   access.fit_with,
   access.shared_week,
-  access.sealed_clashes,
+  access.sealed_times,
   state.State.rules,
 ]
 

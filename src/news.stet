@@ -6,6 +6,7 @@ import tasks
 import server/backend { Tx, User }
 import server/jobs
 import server/mail
+import ../share/clashes { Tally }
 import ./access
 import ./account
 import ./mail_settings { Mailer }
@@ -38,6 +39,12 @@ pub fn tell(edit db: State, edit tx: Tx, resident_id: Str, text: Str) {
 pub fn report(edit db: State, edit tx: Tx, resident_id: Str, deed: Str) {
   text = "{account.name_of(db, tx.user_id)} {deed}."
   tell(edit db, edit tx, resident_id, text)
+}
+
+// What a notice calls the times that these count.
+pub fn kinds_in(tallies: [Tally]) -> Str {
+  if tallies.all(tally => tally.close_calls == 0) { return "clashes" }
+  if tallies.all(tally => tally.moves == 0) { "close calls" } else { "clashes or close calls" }
 }
 
 pub fn tell_the_office(edit db: State, edit tx: Tx, text: Str) {

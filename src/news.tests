@@ -3,7 +3,7 @@ import test_tabs { css }
 import server/scenarios {
   Checkpoint, TestClient, becomes_true, checkpoint, last_as_reply, set_peer, wait,
 }
-import ../share/timetable { Timetable, trip }
+import ../share/timetable { Timetable, trip, with_leeway }
 import ./account { signed_in }
 import ./bays { give_new_bay, partners }
 import ./invitations { send_invitation }
@@ -56,6 +56,43 @@ test "the inner partner hears when one withheld clash gives way to another" with
     // Asha is now blocked as she returns, and not as she leaves. Bina sees no difference.
     set_timetable(bina, monday("08:00", "16:00"))
     expect headlines(asha)[0] == "bina has changed their timetable, which changes your clashes."
+  })
+}
+
+test "a partner hears of a new leeway only if it changes the close calls" with scenarios {
+  play(() => {
+    outer = monday("08:00", "18:00")
+    (asha, bina) = partners("asha", "bina", monday("09:00", "17:00"), outer)
+    if each(true, false) { give_new_bay(signed_in("admin"), "A7") }
+    earlier = headlines(asha)
+    set_timetable(bina, with_leeway(outer, 60, 60))
+    expect headlines(asha) == earlier
+    set_timetable(bina, with_leeway(outer, 61, 60))
+    expect headlines(asha)[0] == "bina has changed their timetable, which changes your close calls."
+  })
+}
+
+test "the inner partner hears when one withheld close call gives way to another" with scenarios {
+  play(() => {
+    outer = monday("08:00", "18:00")
+    (asha, bina) = partners("asha", "bina", monday("09:00", "17:00"), outer)
+    set_timetable(bina, with_leeway(outer, 61, 0))
+    give_new_bay(signed_in("admin"), "A7")
+    set_timetable(bina, with_leeway(outer, 0, 61))
+    expect headlines(asha)[0] == "bina has changed their timetable, which changes your close calls."
+  })
+}
+
+test "a partner hears when a clash and a close call trade places" with scenarios {
+  play(() => {
+    inner = with_leeway(monday("09:00", "17:00"))
+    (asha, bina) = partners("asha", "bina", inner, monday("09:01", "17:00"))
+    give_new_bay(signed_in("admin"), "A7")
+
+    // The counts are the same as before, and so are the times.
+    set_timetable(bina, monday("09:00", "16:59"))
+    expect headlines(asha)[0]
+      == "bina has changed their timetable, which changes your clashes or close calls."
   })
 }
 

@@ -1,14 +1,20 @@
-// What two partners share: their places, their bay, and the clashes that remain.
+// What two partners share: their places, their bay, and the clashes and close calls that remain.
 import calls { Seen }
 import server/backend { Tx, User }
-import ../share/clashes { Fit, Movement, Position }
+import ../share/clashes { Fit, Movement, Position, Tally }
 import ./access
 import ./matches { Neighbor }
 import ./news
 import ./state { Pair, State }
 
-// `withheld` counts the clashes whose times only the inner partner can see so far.
-pub data OurBay { name: Text, location: Text, clashes: List<Movement>, withheld: Int }
+// `withheld` counts those whose times only the inner partner can see so far.
+pub data OurBay {
+  name: Text,
+  location: Text,
+  clashes: List<Movement>,
+  close_calls: List<Movement>,
+  withheld: Tally,
+}
 
 // A place in the queue is counted from 1.
 pub type Parking = queued(place: Int) | given(bay: OurBay)
@@ -47,7 +53,7 @@ export query mine(user: User, db: State) -> Partnership? {
   }
 }
 
-// Whether this is the resident's own pair, with its real places, counts and clashes, and their own
+// Whether this is the resident's own pair, with its real places, counts and times, and their own
 // partner's plate and phone number.
 spec fn is_true_of(db: State, id: Str, ours: Partnership) -> Bool {
   pair = db.pairs.row(ours.arrangement.pair_id) else return false
@@ -67,7 +73,7 @@ spec fn is_true_of(db: State, id: Str, ours: Partnership) -> Bool {
       :queued(_) => pair.bay_id is none
       :given(bay) => pair.bay_id is some(bay_id)
         and db.bays.row(bay_id)?.name == bay.name
-        and db.are_times_for(id, pair, bay.clashes, bay.withheld)
+        and db.are_times_for(id, pair, bay.clashes, bay.close_calls, bay.withheld)
     }
 }
 
@@ -91,11 +97,13 @@ fn parking(db: State, pair_id: Str, pair: Pair, shared: access.SharedWeek) -> Pa
     name: bay.name,
     location: bay.location,
     clashes: shared.clashes,
+    close_calls: shared.close_calls,
     withheld: shared.withheld,
   })
 }
 
-// The inner partner agrees to show the clashes that there are now.
+// The inner partner agrees to show the times that there are now. `seen` has the clashes, and then
+// the close calls.
 export mutation show_times(
   user: User,
   edit db: State,
@@ -110,10 +118,12 @@ export mutation show_times(
     fail calls.forbidden("Only the partner who parks inside a bay can show its times.")
   }
 
-  seen.check_unchanged(shared_week(db, user, pair_id).clashes)
-  pair.shown = access.sealed_clashes(db, pair.inner, pair.outer)
+  shared = shared_week(db, user, pair_id)
+  seen.check_unchanged(shared.clashes + shared.close_calls)
+  pair.shown = access.sealed_times(db, pair.inner, pair.outer)
   db.pairs.put(pair_id, pair)
-  news.report(edit db, edit tx, pair.outer, "has shown you the times of your new clashes")
+  deed = "has shown you the times of your new {news.kinds_in([shared.withheld])}"
+  news.report(edit db, edit tx, pair.outer, deed)
 }
 
 // ## Changing places
@@ -136,7 +146,7 @@ export mutation agree_to_swap(user: User, edit db: State, edit tx: Tx, seen: See
     fail calls.invalid("Your partner hasn't asked to change places.")
   }
 
-  shown = access.sealed_clashes(db, pair.outer, pair.inner)
+  shown = access.sealed_times(db, pair.outer, pair.inner)
   swapped = Pair { ..pair, inner: pair.outer, outer: pair.inner, shown, swap_asked_by: none }
   db.pairs.put(seen.value.pair_id, swapped)
   news.report(edit db, edit tx, pair.partner_of(user.id), "has agreed to change places")

@@ -2,13 +2,15 @@ import calls { Edit }
 import test_tabs { BrowserTab, css, open_blank_tab }
 import server/scenarios { TestClient, becomes_true, kill, start, wait }
 import ../share/car { CarDetails, Color, Phone }
+import ../share/clashes { moves, one_trip }
 import ../share/timetable { Timetable, trip, weekdays, with_leeway }
 import ./account { sign_in_by_form, signed_in }
 import ./bays { give_new_bay, partners }
 import ./cars { car_of, set_car }
 import ./invitations { acceptance, send_invitation }
 import ./main { play }
-import ./matches { gitas_and_haris_weeks, resident }
+import ./matches { gitas_and_haris_weeks, resident, week_of }
+import ./news { headlines }
 import ./timetables { set_timetable }
 
 // Asha parks inside. Bina is in her way on Monday evening, and for both ends of Saturday's night
@@ -23,7 +25,7 @@ pub fn asha_and_bina() -> (TestClient, TestClient) {
 }
 
 fn clashes_on(tab: BrowserTab, day: Str) -> List<Text> {
-  tab.texts(css("[aria-label='Clashes on {day}'] li"))
+  tab.texts(css("[aria-label='Clashes and close calls on {day}'] li"))
 }
 
 test "both partners see the same clashes, each in their own words" with scenarios, test_tabs {
@@ -154,7 +156,7 @@ test "only the inner partner shows withheld times, and only those that they saw"
 
     // Saving a timetable isn't agreeing to show what's been held back.
     set_timetable(asha, Timetable { trips: [trip(:monday, "09:00", "18:00")] })
-    expect bay_of(bina).withheld == 1 and bay_of(bina).clashes.size == 1
+    expect bay_of(bina).withheld == moves(1) and bay_of(bina).clashes.size == 1
   })
 }
 
@@ -171,7 +173,7 @@ test "clearing a timetable for a holiday doesn't give away the times that were h
     }
 
     set_timetable(asha, usual)
-    expect bay_of(bina).clashes.is_empty() and bay_of(bina).withheld == 10
+    expect bay_of(bina).clashes.is_empty() and bay_of(bina).withheld == moves(10)
   })
 }
 
@@ -234,8 +236,14 @@ test "a week that's filled in later waits for Show, and so does each change to i
 }
 
 pub fn show_clashes(inner: TestClient) {
-  seen = Seen.of(bay_of(inner).clashes)
+  seen = Seen.of(times_of(inner))
   inner.send(Server.partnership.show_times(arrangement_of(inner).pair_id, seen))
+}
+
+// The clashes and then the close calls that this partner can see.
+pub fn times_of(person: TestClient) -> List<Movement> {
+  bay = bay_of(person)
+  bay.clashes + bay.close_calls
 }
 
 pub fn bay_of(person: TestClient) -> OurBay {
@@ -298,7 +306,10 @@ test "someone who is urged to go inside is told that their times will show"
     set_timetable(asha, busy)
     tab = bina.open_tab("/")
     expect tab.has_text(css(".swap"), "It would be calmer the other way round.")
-    expect tab.has_text(css(".swap"), "asha would see the time of each, from your timetable.")
+    expect tab.has_text(
+      css(".swap"),
+      "asha would see the time of each clash and close call, from your timetable.",
+    )
   })
 }
 
@@ -308,10 +319,13 @@ type Consent = inviting | accepting | asking_to_swap | agreeing_to_swap | showin
 test "each way of agreeing to show my times says so first" with scenarios, test_tabs {
   play(() => {
     (consent, usual) = (each(Consent.all), weekdays("09:00", "17:00"))
+
+    // With the first of these outside there are only clashes, and with the second only close calls.
+    others = each(Timetable {}, with_leeway(usual))
     (me, other) = match consent {
-      :inviting | :accepting => (resident("asha", usual), resident("bina", Timetable {}))
+      :inviting | :accepting => (resident("asha", usual), resident("bina", others))
       :asking_to_swap | :agreeing_to_swap => {
-        (inner, outer) = partners("bina", "asha", Timetable {}, usual)
+        (inner, outer) = partners("bina", "asha", others, usual)
         (outer, inner)
       }
       :showing => partners("asha", "bina", usual, usual)
@@ -324,7 +338,7 @@ test "each way of agreeing to show my times says so first" with scenarios, test_
 
     if consent is :showing {
       give_new_bay(signed_in("admin"), "A7")
-      set_timetable(other, Timetable {})
+      set_timetable(other, others)
     }
 
     tab = me.open_tab(if consent is :inviting | :accepting { "/partners" } else { "/" })
@@ -332,9 +346,11 @@ test "each way of agreeing to show my times says so first" with scenarios, test_
     if consent is :accepting { tab.click("Accept bina's invitation") }
     expect match consent {
       :inviting | :accepting =>
-        tab.has_text(css("dialog"), "you'll both see the time of each clash")
-      :asking_to_swap | :agreeing_to_swap => tab.has_text(css(".swap"), "bina would see the time")
+        tab.has_text(css("dialog"), "you'll both see the time of each clash and close call")
+      :asking_to_swap | :agreeing_to_swap =>
+        tab.has_text(css(".swap"), "bina would see the time of each clash and close call")
       :showing => tab.has_text(css(".withheld"), "The new times are part of your timetable")
+        and tab.has_text(css(".withheld"), "That shows both clashes and close calls.")
     }
   })
 }
@@ -400,5 +416,95 @@ test "nobody else can end a partnership or change its places" with scenarios {
     ] {
       expect chetan.send(call) fails e and e.kind is :not_found
     }
+  })
+}
+
+// ## Close calls
+
+test "close calls wait for Show, and an agreed time stays shown when it becomes a clash"
+    with scenarios, test_tabs {
+  play(() => {
+    (chetan, esha) = partners("chetan", "esha", week_of(:chetan), week_of(:esha))
+    give_new_bay(signed_in("admin"), "A7")
+    var erratic = with_leeway(week_of(:esha), 120, 120)
+    set_timetable(esha, erratic)
+    (chetans, eshas) = (chetan.open_tab("/"), esha.open_tab("/"))
+    (counts, times) = (css(".moves, .close-calls"), css(".clash, .close-call"))
+    for tab in [chetans, eshas] {
+      expect tab.texts(counts) == ["No moves", "10 close calls a week"]
+      expect tab.texts(css(".next-clash strong")) == ["No clashes, but 10 close calls a week"]
+      expect tab.count(css(".calm, .next-clash.none")) == 0
+      expect tab.has_text(css(".withheld"), "10 new close calls.")
+    }
+
+    expect headlines(chetan)[0]
+      == "esha has changed their timetable, which changes your close calls."
+    expect chetans.count(css(".close-call")) == 10 and chetans.count(css(".close-mark")) == 10
+    expect eshas.count(times) == 0 and not eshas.received_text().contains(`"direction":`)
+
+    chetans.click("Show esha the times")
+    expect becomes_true(15s, () => eshas.count(css(".close-call")) == 10)
+    expect headlines(esha)[0] == "chetan has shown you the times of your new close calls."
+    shown = eshas.texts(css(".close-call b"))
+
+    erratic.trips[0] = trip(:monday, "08:00", "17:00")
+    set_timetable(esha, erratic)
+    for tab in [chetans, eshas] {
+      expect becomes_true(15s, () => tab.texts(counts) == ["1 move a week", "9 close calls a week"])
+      expect tab.texts(css(":is(.clash, .close-call) b")) == shown
+      expect tab.texts(css(".next-clash strong")) == ["Today at 6:00 pm"]
+      expect tab.count(css(".withheld")) == 0 and tab.is_visible("Close call")
+    }
+
+    expect clashes_on(eshas, "Monday")
+      == ["9:00 am chetan leaves (close call)", "6:00 pm chetan returns"]
+    expect eshas.attribute(css("[data-day=monday] .close-mark"), "style") == "left: 37.5%;"
+  })
+}
+
+test "becoming partners agrees to the close calls, which aren't sent until there's a bay"
+    with scenarios, test_tabs {
+  play(() => {
+    (chetan, bina) = partners("chetan", "bina", week_of(:chetan), week_of(:bina))
+    tabs = [chetan.open_tab("/"), bina.open_tab("/")]
+    for tab in tabs {
+      expect tab.is_visible("5 close calls a week")
+      expect not tab.received_text().contains(`"direction":`)
+    }
+
+    give_new_bay(signed_in("admin"), "A7")
+    for tab in tabs {
+      expect becomes_true(15s, () => tab.count(css(".close-call")) == 5)
+    }
+  })
+}
+
+test "the next clash is about clashes alone, even while a close call is waiting"
+    with scenarios, test_tabs {
+  play(() => {
+    // Asha's return at 4 pm today is safe at first, and her trip on Friday clashes.
+    week = Timetable { trips: [trip(:monday, "09:00", "16:00"), trip(:friday, "09:00", "16:00")] }
+    (asha, bina) = partners("asha", "bina", week, one_trip(:monday, "08:00", "17:00"))
+    give_new_bay(signed_in("admin"), "A7")
+    ashas = asha.open_tab("/timetable")
+    ashas.type("Minutes early or late in returning", "61")
+    ashas.click("Save my timetable")
+    expect ashas.is_visible("Show bina the times")
+    binas = bina.open_tab("/")
+    for tab in [ashas, binas] {
+      expect tab.has_text(css(".withheld"), "1 new close call.")
+      expect tab.texts(css(".next-clash strong")) == ["Friday at 9:00 am"]
+    }
+
+    // Asha agrees to nothing that she hasn't seen.
+    seen = Seen.of(times_of(asha))
+    set_timetable(bina, one_trip(:monday, "09:01", "17:00"))
+    expect asha.send(Server.partnership.show_times(arrangement_of(asha).pair_id, seen)) fails e
+      and e.code == "changed_elsewhere"
+    expect becomes_true(15s, () => binas.count(css(".next-clash")) == 0)
+    expect binas.has_text(
+      css(".withheld"),
+      "1 new clash and 1 new close call, so 2 times are waiting.",
+    )
   })
 }

@@ -9,7 +9,7 @@ import ./bays { give_new_bay, partners }
 import ./invitations { Offer, Offers }
 import ./main { play }
 import ./matches { Match, Neighbor, match_of, resident }
-import ./partnership { Arrangement, Swap, bay_of, show_clashes }
+import ./partnership { Arrangement, Swap, bay_of, show_clashes, times_of }
 import ./register { entry_of }
 import ./timetables { set_timetable }
 
@@ -83,6 +83,10 @@ fn Model.close_calls(self, inner: Who, outer: Who) -> List<Movement> {
   })
 }
 
+fn Model.times(self, inner: Who, outer: Who) -> List<Movement> {
+  @clashes(inner, outer) + @close_calls(inner, outer)
+}
+
 fn Model.tally(self, inner: Who, outer: Who) -> Tally {
   Tally { moves: @clashes(inner, outer).size, close_calls: @close_calls(inner, outer).size }
 }
@@ -103,8 +107,11 @@ fn Model.has_lapsed(self, sent: Sent) -> Bool {
   now.moves > seen.moves or now.moves + now.close_calls > seen.moves + seen.close_calls
 }
 
-fn Model.withheld(self, pair: Partners) -> Int {
-  @clashes(pair.inner, pair.outer).count(clash => not pair.shown.has(clash))
+fn Model.withheld(self, pair: Partners) -> Tally {
+  Tally {
+    moves: @clashes(pair.inner, pair.outer).count(clash => not pair.shown.has(clash)),
+    close_calls: @close_calls(pair.inner, pair.outer).count(call => not pair.shown.has(call)),
+  }
 }
 
 fn Model.pair_of(self, who: Who) -> Partners? {
@@ -132,7 +139,7 @@ fn Model.apply(edit self, action: Action) -> Bool {
       sent = @invitation(from, to) else return false
       if @has_lapsed(sent) { return false }
       (inner, outer) = if sent.position is :inner { (from, to) } else { (to, from) }
-      @pair = Partners { inner, outer, shown: @clashes(inner, outer) }
+      @pair = Partners { inner, outer, shown: @times(inner, outer) }
       @sent.clear()
     }
     :decline(to, from) => @sent.retain(it => (it.from, it.to) != (from, to))
@@ -140,13 +147,13 @@ fn Model.apply(edit self, action: Action) -> Bool {
     :agree_to_swap(who) => {
       pair = @pair_of(who) else return false
       if pair.asker is none or pair.asker == who { return false }
-      shown = @clashes(pair.outer, pair.inner)
+      shown = @times(pair.outer, pair.inner)
       @pair = Partners { inner: pair.outer, outer: pair.inner, shown, has_bay: pair.has_bay }
     }
     :show_times(who) => {
       pair = @pair_of(who) else return false
       if pair.inner != who or not pair.has_bay { return false }
-      @pair = Partners { ..pair, shown: @clashes(pair.inner, pair.outer) }
+      @pair = Partners { ..pair, shown: @times(pair.inner, pair.outer) }
     }
     :end(who) => {
       if @pair_of(who) is none { return false }
@@ -255,7 +262,7 @@ fn Colony.send(self, model: Model, action: Action) -> Int {
       Server.partnership.agree_to_swap(Seen.of(@arrangement_for(model, who)))
     )
     :show_times(who) => {
-      times = model.pair.map(pair => model.clashes(pair.inner, pair.outer)) else []
+      times = model.pair.map(pair => model.times(pair.inner, pair.outer)) else []
       @residents[Int(who)].post_call(Server.partnership.show_times(@pair_id, Seen.of(times)))
     }
     :end(who) => @residents[Int(who)].post_call(Server.partnership.end(@pair_id))
@@ -299,6 +306,8 @@ fn Colony.check_screens(edit self, model: Model, me: Who) {
   :given(bay) = ours.parking else return
   all = model.clashes(pair.inner, pair.outer)
   expect bay.clashes == all.filter(clash => me == pair.inner or pair.shown.has(clash))
+  calls = model.close_calls(pair.inner, pair.outer)
+  expect bay.close_calls == calls.filter(call => me == pair.inner or pair.shown.has(call))
   expect bay.withheld == model.withheld(pair)
 }
 
@@ -334,27 +343,29 @@ test "partners do as the model says" (actions: Actions) with scenarios {
 type Move = inner_saves(Week) | outer_saves(Week) | inner_shows
 type Moves = List<Move> where 10 <= it.size <= 20
 
-test "the outer partner sees just the clashes that the inner one saw when they last agreed" (
+test "the outer partner sees just the times that the inner one saw when they last agreed" (
   moves: Moves,
 ) with scenarios {
   set_time_limit(2m)
   play(() => {
     (inner, outer) = partners("asha", "bina", timetable_for(:usual), timetable_for(:early))
     give_new_bay(signed_in("admin"), "A7")
-    var agreed = bay_of(inner).clashes
+    var agreed = times_of(inner)
     for move in moves {
       match move {
         :inner_saves(week) => set_timetable(inner, timetable_for(week))
         :outer_saves(week) => set_timetable(outer, timetable_for(week))
         :inner_shows => {
-          agreed = bay_of(inner).clashes
+          agreed = times_of(inner)
           show_clashes(inner)
         }
       }
 
-      (all, outers) = (bay_of(inner).clashes, bay_of(outer))
-      expect outers.clashes == all.filter(clash => agreed.has(clash))
-      expect outers.clashes.size + outers.withheld == all.size
+      (all, outers) = (bay_of(inner), bay_of(outer))
+      expect outers.clashes == all.clashes.filter(clash => agreed.has(clash))
+      expect outers.close_calls == all.close_calls.filter(call => agreed.has(call))
+      expect outers.clashes.size + outers.withheld.moves == all.clashes.size
+      expect outers.close_calls.size + outers.withheld.close_calls == all.close_calls.size
       wait(5h)  // This keeps within the limit on changes.
     }
   })

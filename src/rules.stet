@@ -106,8 +106,10 @@ pub State is saved_state.Stored {
       tx.keeps_rule("saving a timetable shows no new time", saves_show_nothing_new(before, after))
     proved require kept_saves
 
-    kept_clashes =
-      tx.keeps_rule("only clashes are shown to a partner", shows_only_clashes(before, after))
+    kept_clashes = tx.keeps_rule(
+      "only clashes and close calls are shown to a partner",
+      shows_only_clashes(before, after),
+    )
     proved require kept_clashes
 
     kept_pairs = tx.keeps_rule(
@@ -322,7 +324,7 @@ fn asks_only_in_own_name(before: State, after: State, me: Str) -> Bool {
   )
 }
 
-// Both partners have agreed to a new pair or a change of places, and so to showing its clashes.
+// Both partners have agreed to a new pair or a change of places, and so to showing its times.
 fn shows_only_own_times(before: State, after: State, me: Str) -> Bool {
   after.pairs.all_changes(before.pairs, (_, old_pair, new_pair) => {
     (some(earlier), some(later)) = (old_pair, new_pair) else return true
@@ -339,7 +341,7 @@ fn saves_show_nothing_new(before: State, after: State) -> Bool {
   })
 }
 
-// Whenever the times to show are set, they're just the clashes that there are then.
+// Whenever the times to show are set, they're just the clashes and close calls that there are then.
 fn shows_only_clashes(before: State, after: State) -> Bool {
   after.pairs.all_changes(before.pairs, (_, old_pair, new_pair) => {
     pair = new_pair else return true
@@ -351,7 +353,8 @@ fn shows_only_clashes(before: State, after: State) -> Bool {
 
     read_timetable(after, pair.inner) is some(inner)
       and read_timetable(after, pair.outer) is some(outer)
-      and pair.shown.read(private_rows.read_as(pair.inner))?.times == clashes.between(inner, outer)
+      and pair.shown.read(private_rows.read_as(pair.inner))?.times
+        == clashes.both_kinds(inner, outer)
   })
 }
 

@@ -63,8 +63,9 @@ pub InvitationIndexes is store.Indexes<(Text, Text), Invitation> {
   fn add_keys(edit self, key: (Text, Text), _invitation: Invitation) { @invitee.add(key.1) }
 }
 
-// The clashes that there were when the inner partner last agreed. Without this, the outer partner
-// could see all of the inner car's times, by saying that their own car stays at home.
+// The clashes and close calls that there were when the inner partner last agreed, whichever kind
+// they are now. Without this, the outer partner could see all of the inner car's times, by
+// saying that their own car stays at home.
 pub data ShownTimes { times: List<Movement> = [] }
 
 pub data Pair {

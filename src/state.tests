@@ -218,6 +218,8 @@ const first_returns = Movement { at: 17 * 60, direction: :returning }
 const second_leaves = Movement { at: 8 * 60, direction: :leaving }
 const second_returns = Movement { at: 16 * 60, direction: :returning }
 
+const not_the_times = "only clashes and close calls are shown to a partner"
+
 fn showing(plain: Pair, times: [Movement]) -> Pair {
   Pair { ..plain, shown: Private(plain.inner, ShownTimes { times }) }
 }
@@ -233,12 +235,11 @@ test "only I can show my partner more of my times" {
   ) == "only I can show my partner more of my times"
 
   all = showing(more, [first_leaves, first_returns])
-  expect broken_rule_from(before, "dev", db => db.pairs.put("dev and esha", all))
-    == "only clashes are shown to a partner"
+  expect broken_rule_from(before, "dev", db => db.pairs.put("dev and esha", all)) == not_the_times
 
   misfiled = Pair { ..more, shown: Private("esha", ShownTimes { times: [first_returns] }) }
   expect broken_rule_from(before, "dev", db => db.pairs.put("dev and esha", misfiled))
-    == "only clashes are shown to a partner"
+    == not_the_times
 }
 
 // Dev, who is inside, or Esha saves a timetable that keeps their clash, and saves their pair too.
@@ -273,9 +274,9 @@ test rule_against_accepting {
   1, [first_returns]               => none
   2, [first_returns]               => none
   0, [first_returns]               => over_the_offer
-  1, [first_leaves, first_returns] => "only clashes are shown to a partner"
-  1, [second_leaves]               => "only clashes are shown to a partner"
-  1, []                            => "only clashes are shown to a partner"
+  1, [first_leaves, first_returns] => not_the_times
+  1, [second_leaves]               => not_the_times
+  1, []                            => not_the_times
 }
 
 // Chetan, who goes out once, invites Hari, who stays at home.
@@ -307,7 +308,7 @@ fn rule_against_accepting_close_call(moves: Int, close_calls: Int) -> Text? {
   var before = with_trips("bina", "chetan")
   make_erratic(edit before, "chetan")
   before.invitations.put(("bina", "chetan"), Invitation { ..invitation, moves, close_calls })
-  added = showing(pair("bina", "chetan"), [first_returns])
+  added = showing(pair("bina", "chetan"), [first_returns, first_leaves])
   broken_rule_from(before, "chetan", db => add_pair(edit db, added))
 }
 
@@ -316,6 +317,17 @@ test rule_against_accepting_close_call {
   2, 0 => none
   1, 0 => over_the_offer
   0, 2 => over_the_offer
+}
+
+test "agreeing covers close calls too, and only I can show them" {
+  var before = with_trips("dev", "esha")
+  make_erratic(edit before, "esha")
+  clash = showing(pair("dev", "esha", bay_id: "1"), [first_returns])
+  both = showing(clash, [first_returns, first_leaves])
+  expect broken_rule_from(before, "dev", db => db.pairs.put("dev and esha", both)) is none
+  expect broken_rule_from(before, "dev", db => db.pairs.put("dev and esha", clash)) == not_the_times
+  expect broken_rule_from(before, "esha", db => db.pairs.put("dev and esha", both))
+    == "only I can show my partner more of my times"
 }
 
 // Bina invites Chetan again, when there's one move and one close call.
@@ -344,8 +356,8 @@ fn rule_against_swapping(times: [Movement]) -> Text? {
 
 test rule_against_swapping {
   [second_leaves]                 => none
-  [second_leaves, second_returns] => "only clashes are shown to a partner"
-  [first_returns]                 => "only clashes are shown to a partner"
+  [second_leaves, second_returns] => not_the_times
+  [first_returns]                 => not_the_times
 }
 
 test "a new timetable ends a request to change places" {

@@ -39,13 +39,13 @@ export mutation save(
   timetable
 }
 
-// The outer partner's view may leave out some times, so `all_clashes` has them all, sealed.
-data PairsWeek { shared: access.SharedWeek, all_clashes: Private<ShownTimes> }
+// The outer partner's view may leave out some times, so `all_times` has them all, sealed.
+data PairsWeek { shared: access.SharedWeek, all_times: Private<ShownTimes> }
 
 fn week_with_partner(db: State, user: User) -> PairsWeek? {
   (pair_id, pair) = try access.own_pair(db, user)
   shared = try access.shared_week(db, user, pair_id)
-  PairsWeek { shared, all_clashes: access.sealed_clashes(db, pair.inner, pair.outer) }
+  PairsWeek { shared, all_times: access.sealed_times(db, pair.inner, pair.outer) }
 }
 
 fn update_pair(edit db: State, edit tx: Tx, user: User, earlier: PairsWeek) {
@@ -57,10 +57,13 @@ fn update_pair(edit db: State, edit tx: Tx, user: User, earlier: PairsWeek) {
 
   later = week_with_partner(db, user) else return
   position = pair.position_of(user.id)
-  if (pair.bay_id is not none and later.all_clashes != earlier.all_clashes)
+  (was, now) = (earlier.shared.fit.tally(position), later.shared.fit.tally(position))
+
+  // The clashes come first in `all_times`, so a time that changes its kind changes that or a count.
+  if (pair.bay_id is not none and later.all_times != earlier.all_times)
       or later.shared.withheld != earlier.shared.withheld
-      or later.shared.fit.tally(position).moves != earlier.shared.fit.tally(position).moves {
-    deed = "has changed their timetable, which changes your clashes"
+      or now != was {
+    deed = "has changed their timetable, which changes your {news.kinds_in([was, now])}"
     news.report(edit db, edit tx, pair.partner_of(user.id), deed)
   }
 }

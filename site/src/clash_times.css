@@ -9,5 +9,6 @@
 .bar, ul { grid-column: 2 }
 ul { display: flex; flex-wrap: wrap; gap: 0 1rem; margin: .35rem 0 0; padding: 0; list-style: none; font-size: .875rem }
 ul:empty { display: none }
-.clash { margin: 0 }
+.clash, .close-call { margin: 0 }
 .clash b { color: var(--destructive) }
+.close-call b { color: var(--warning) }

@@ -1,4 +1,4 @@
-// The times when a clash remains: the next one, and the whole week's.
+// The times that remain: the next clash, and the whole week's clashes and close calls.
 import icons { Icon }
 import ../../share/clashes { Movement, Position }
 import ../../share/timetable { Timetable }
@@ -6,8 +6,9 @@ import ../../share/week {
   Day, WeekMinute, clock_text, day_of, in_delhi, minutes_a_day, minutes_until,
 }
 import ./week_chart { DayBar, HourScale, Legend }
+import ./wording { close_calls_a_week }
 
-pub view NextClash(clashes: List<Movement>, my_position: Position, partner: Str) {
+pub view NextClash(clashes: List<Movement>, close_calls: Int, my_position: Position, partner: Str) {
   var now = in_delhi(Clock.now())
   live next = clashes.min_by(clash => minutes_until(@now, clash.at))
 
@@ -25,6 +26,14 @@ pub view NextClash(clashes: List<Movement>, my_position: Position, partner: Str)
         <small>"Next clash"</small>
         <strong>"{day_from(@now, clash.at)} at {clock_text(clash.at)}"</strong>
         <p>"{what_happens(clash, my_position, partner)}, so {who_moves(my_position, partner)}."</p>
+      </div>
+    </div>
+  } else if close_calls > 0 {
+    <div class="next-clash">
+      <Icon name={icons.triangle_alert}/>
+      <div>
+        <strong>"No clashes, but {close_calls_a_week(close_calls)}"</strong>
+        <p>"The outer car may have to be moved if one of you runs early or late."</p>
       </div>
     </div>
   } else {
@@ -60,27 +69,36 @@ fn who_moves(my_position: Position, partner: Str) -> Text {
   if my_position is :inner { "{partner}'s car has to be moved" } else { "your car has to be moved" }
 }
 
-// Marks the clashes on the resident's own timetable.
-pub view ClashWeek(clashes: List<Movement>, mine: Timetable, my_position: Position, partner: Str) {
+fn on_day(times: [Movement], day: Day) -> List<Movement> {
+  times.filter(time => day_of(time.at) == day).sorted_by(time => time.at)
+}
+
+fn marks_on(times: [Movement], day: Day) -> List<Int> {
+  on_day(times, day).map(time => time.at % minutes_a_day)
+}
+
+// Marks the clashes and close calls on the resident's own timetable.
+pub view ClashWeek(clashes: List<Movement>, close_calls: List<Movement>, mine: Timetable, my_position: Position, partner: Str) {
   <div class="clash-week">
     <div class="day heading"><div class="bar"><HourScale/></div></div>
     for day in Day.all {
-      todays = clashes.filter(clash => day_of(clash.at) == day)
       <div class="day">
         <strong>{day.short}</strong>
         <div class="bar">
-          <DayBar timetable={mine} day={day} marks={todays.map(clash => clash.at % minutes_a_day)}/>
+          <DayBar timetable={mine} day={day} marks={marks_on(clashes, day)} close_marks={marks_on(close_calls, day)}/>
         </div>
-        <ul aria-label="Clashes on {day.label}">
-          for clash in todays key clash.at {
-            <li class="clash">
-              <b>{clock_text(clash.at)}</b>
-              " {what_happens(clash, my_position, partner)}"
+        <ul aria-label="Clashes and close calls on {day.label}">
+          for time in on_day(clashes + close_calls, day) key time.at {
+            is_close = close_calls.has(time)
+            <li class={if is_close { "close-call" } else { "clash" }}>
+              <b>{clock_text(time.at)}</b>
+              " {what_happens(time, my_position, partner)}"
+              if is_close { <i>" (close call)"</i> }
             </li>
           }
         </ul>
       </div>
     }
   </div>
-  <Legend has_clashes={not clashes.is_empty()}/>
+  <Legend has_clashes={not clashes.is_empty()} has_close_calls={not close_calls.is_empty()}/>
 }

@@ -42,7 +42,7 @@ pub view GettingStarted(standing: Standing?, has_timetable: Bool) {
         }
       </Step>
       <Step title="The secretary gives you a bay" is_done={false}>
-        <p>"You both see any time when a car still has to be moved."</p>
+        <p>"You both see any time when a car still has to be moved, or may have to be."</p>
       </Step>
     </ol>
     <div class="card stack">

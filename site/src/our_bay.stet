@@ -17,13 +17,13 @@ pub view OurBay(ours: Partnership, timetable: Timetable) {
 
   <header><hgroup><Heading ours={ours}/></hgroup></header>
   if ours.parking is :given(bay) {
-    if bay.withheld > 0 {
+    if bay.withheld.total() > 0 {
       <WithheldTimes ours={ours.arrangement} bay={bay} partner={@partner}/>
     }
 
-    // With some times withheld, the outer partner can't be told which clash is next.
-    if bay.withheld == 0 or @my_position is :inner {
-      <NextClash clashes={bay.clashes} my_position={@my_position} partner={@partner}/>
+    // With a clash withheld, the outer partner can't be told which is next.
+    if bay.withheld.moves == 0 or @my_position is :inner {
+      <NextClash clashes={bay.clashes} close_calls={@tally.close_calls} my_position={@my_position} partner={@partner}/>
     }
   }
   <div class="halves">
@@ -41,12 +41,13 @@ pub view OurBay(ours: Partnership, timetable: Timetable) {
       if ours.parking is :given(bay) {
         <ClashWeek
           clashes={bay.clashes}
+          close_calls={bay.close_calls}
           mine={timetable}
           my_position={@my_position}
           partner={@partner}
         />
       } else {
-        <p class="muted">"You'll both see the time of any clash here, once you have a bay."</p>
+        <p class="muted">"You'll both see the time of any clash or close call here, once you have a bay."</p>
       }
       <SwapPanel ours={ours.arrangement} swap={ours.swap} partner={@partner}/>
     </div>

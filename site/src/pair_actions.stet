@@ -2,18 +2,19 @@
 import calls
 import icons { Icon }
 import widgets/dialog
+import ../../share/clashes { Tally }
 import ../../src/partnership { Arrangement, OurBay, Swap }
 import ./wording { moves_and_close_calls, place }
 
 pub view WithheldTimes(ours: Arrangement, bay: OurBay, partner: Str) {
-  live decision = calls.deciding_on(bay.clashes)
-  live added = bay.withheld.with_noun("new clash", "new clashes")
+  live decision = calls.deciding_on(bay.clashes + bay.close_calls)
+  live added = new_times(bay.withheld)
 
   <div class="withheld">
     if ours.my_position is :inner {
       <p>
         <b>"A changed timetable brings {@added}. "</b>
-        "The new times are part of your timetable, so they stay hidden until you agree to show them."
+        "The new times are part of your timetable, so they stay hidden until you agree to show them. That shows both clashes and close calls."
       </p>
       <button
         class="primary"
@@ -30,6 +31,14 @@ pub view WithheldTimes(ours: Arrangement, bay: OurBay, partner: Str) {
   </div>
 }
 
+fn new_times(withheld: Tally) -> Text {
+  clashes = withheld.moves.with_noun("new clash", "new clashes")
+  close_calls = withheld.close_calls.with_noun("new close call", "new close calls")
+  if withheld.close_calls == 0 { return clashes }
+  if withheld.moves == 0 { return close_calls }
+  "{clashes} and {close_calls}, so {withheld.total()} times are waiting"
+}
+
 pub view SwapPanel(ours: Arrangement, swap: Swap, partner: Str) {
   live decision = calls.deciding_on(ours)
   live other_position = ours.my_position.opposite()
@@ -44,8 +53,8 @@ pub view SwapPanel(ours: Arrangement, swap: Swap, partner: Str) {
         :partner_asked => <b>"{partner} asks to change places. "</b>
       }
       "With you {place(@other_position)}, there would be {@outcome}."
-      if @other_position is :inner and ours.fit.as_inner.moves > 0 {
-        " {partner} would see the time of each, from your timetable."
+      if @other_position is :inner and ours.fit.as_inner.total() > 0 {
+        " {partner} would see the time of each clash and close call, from your timetable."
       }
     </p>
     <div class="row">

@@ -60,7 +60,7 @@ view TimetableScreen() at "/timetable" in Shell {
 // Whether the first screen is asking this resident to show their partner new times.
 fn has_times_to_show() -> Bool {
   ours = await Server.partnership.mine() else return false
-  ours.arrangement.my_position is :inner and ours.parking is :given(bay) and bay.withheld > 0
+  ours.arrangement.my_position is :inner and ours.parking is :given(bay) and bay.withheld.total() > 0
 }
 
 view DayEditor(day: Day, edit week: Draft<Timetable>) {

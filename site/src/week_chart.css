@@ -7,6 +7,7 @@
   position: absolute; inset-block: -.2rem; width: .35rem; translate: -50%;
   border-radius: 1rem; background: var(--destructive); outline: 2px solid var(--card);
 }
+.close-mark { position: absolute; inset-block-start: 50%; translate: -50% -50% }
 
 .hour-scale { display: grid; grid-template-columns: repeat(4, 1fr); font-size: .75rem; color: var(--muted-foreground) }
 
@@ -15,3 +16,9 @@
 .key::before { content: ""; width: .8rem; height: .8rem; border-radius: 3px; background: var(--accent) }
 .key.out::before { background: var(--chart-1) }
 .key.clashing::before { width: .35rem; height: 1rem; background: var(--destructive) }
+
+/* A clash is a solid bar and a close call a hollow diamond, so they differ by more than color. */
+.close-mark, .key.close::before {
+  box-sizing: border-box; width: .75rem; height: .75rem; rotate: 45deg;
+  border: 2px solid var(--warning); border-radius: 1px; background: var(--card);
+}

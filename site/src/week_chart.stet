@@ -26,8 +26,8 @@ fn describe(spans: [Span]) -> Text {
 
 fn percent_of_day(minutes: Int) -> F64 { F64(minutes) * 100.0 / F64(minutes_a_day) }
 
-// `marks` has the times of the day's clashes, in minutes from its midnight.
-pub view DayBar(timetable: Timetable, day: Day, marks: List<Int> = []) {
+// `marks` has the day's clashes and `close_marks` its close calls, in minutes from its midnight.
+pub view DayBar(timetable: Timetable, day: Day, marks: List<Int> = [], close_marks: List<Int> = []) {
   live spans = spans_on(timetable, day)
 
   <div class="day-bar" data-day={day.name} role="img" aria-label="{day.label}: {describe(@spans)}">
@@ -37,6 +37,9 @@ pub view DayBar(timetable: Timetable, day: Day, marks: List<Int> = []) {
         style.left="{percent_of_day(span.from)}%"
         style.width="{percent_of_day(span.to - span.from)}%"
       ></span>
+    }
+    for mark in close_marks {
+      <span class="close-mark" style.left="{percent_of_day(mark)}%"></span>
     }
     for mark in marks {
       <span class="mark" style.left="{percent_of_day(mark)}%"></span>
@@ -53,10 +56,11 @@ pub view HourScale() {
   </div>
 }
 
-pub view Legend(has_clashes: Bool = false) {
+pub view Legend(has_clashes: Bool = false, has_close_calls: Bool = false) {
   <p class="legend">
     <span class="key parked">"You're parked"</span>
     <span class="key out">"You're out"</span>
     if has_clashes { <span class="key clashing">"Clash"</span> }
+    if has_close_calls { <span class="key close">"Close call"</span> }
   </p>
 }

@@ -26,7 +26,7 @@ pub table place(position: Position) -> Str {
   :outer => "outside"
 }
 
-pub const what_partners_see = "Partners see each other's phone number and plate. Once you have a bay, you'll both see the time of each clash, which is when the inner car leaves or returns."
+pub const what_partners_see = "Partners see each other's phone number and plate. Once you have a bay, you'll both see the time of each clash and close call, which is when the inner car leaves or returns."
 
 // This goes wherever the page says that a timetable is private.
 pub const privacy_warning =
