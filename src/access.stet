@@ -57,7 +57,12 @@ pub fn fit_with(db: State, user: User, neighbor_id: Str) -> Fit? {
 }
 
 // `withheld` counts those whose times the inner partner hasn't yet agreed to show.
-pub data SharedWeek { fit: Fit, clashes: List<Movement>, close_calls: List<Movement>, withheld: Tally }
+pub data SharedWeek {
+  fit: Fit,
+  clashes: List<Movement>,
+  close_calls: List<Movement>,
+  withheld: Tally,
+}
 
 // Partners see their counts, and once they have a bay, the times of their clashes and close calls.
 pub fn shared_week(db: State, user: User, pair_id: Str) -> SharedWeek? {
@@ -108,7 +113,8 @@ pub fn shared_week(db: State, user: User, pair_id: Str) -> SharedWeek? {
   shown = (try pair.shown.read(private_rows.read_as(pair.inner))).times
 
   position = pair.position_of(user.id)
-  (all_clashes, all_calls) = (clashes.between(inner, outer), clashes.close_calls_between(inner, outer))
+  (all_clashes, all_calls) =
+    (clashes.between(inner, outer), clashes.close_calls_between(inner, outer))
   SharedWeek {
     fit: if position is :inner { clashes.fit(inner, outer) } else { clashes.fit(outer, inner) },
     clashes: if pair.bay_id is none { [] } else { visible_from(position, all_clashes, shown) },

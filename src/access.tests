@@ -3,7 +3,8 @@ import server/access_test { Customer }
 import server/scenarios { TestClient, anonymous }
 import server/two_worlds
 import ../share/car { CarDetails }
-import ../share/timetable { weekdays }
+import ../share/timetable { Timetable, trip, weekdays, with_leeway }
+import ../share/week { Day }
 import ./account { joined, signed_in }
 import ./bays { ListedBay, partners }
 import ./cars { add_car, car_of, set_car }
@@ -120,7 +121,10 @@ fn sharing_a_bay(name: Str, admin: TestClient) -> List<TestClient> {
 
 // Returns two neighbors, one of whom has invited the other.
 fn looking_for_one(name: Str) -> List<TestClient> {
-  week = weekdays("08:00", "19:00")
+  // The test can tell whose timetable this is, since its times depend on the name.
+  minutes = name.bytes.sum(byte => Int(byte)) % 60
+  trips = Day.all.map(day => trip(day, "08:{minutes.zero_pad(2)}", "19:00"))
+  week = with_leeway(Timetable { trips })
   (host, guest) = (resident("host-{name}", week), resident("guest-{name}", week))
   send_invitation(host, "guest-{name}")
   changing = Server.account.change_password("a-password", "another-password")

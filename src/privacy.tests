@@ -5,14 +5,14 @@ import server/scenarios { Reply, TestClient, anonymous }
 import server/two_worlds
 import ../share/car { CarDetails }
 import ../share/clashes { Fit, moves }
-import ../share/timetable { Timetable, trip, weekdays }
+import ../share/timetable { Timetable, trip, weekdays, with_leeway }
 import ./account { joined, signed_in }
 import ./bays { give_new_bay, partners }
 import ./cars { add_car, car_of, set_car }
 import ./invitations { Offer, acceptance, send_invitation }
 import ./main { play }
 import ./matches { Match, match_of, resident }
-import ./partnership { Arrangement, arrangement_of, show_clashes }
+import ./partnership { Arrangement, arrangement_of, bay_of, show_clashes }
 import ./people { id_of, invited, make_secretary }
 import ./register { approve_car, confirm_car }
 import ./timetables { set_timetable }
@@ -52,7 +52,13 @@ fn guess_at(outsiders: [TestClient], found: Match) {
     }
 
     _ = outsider.post_call(Server.invitations.invite(Seen.of(guess), :inner))
-    offer = Offer { neighbor: found.neighbor, my_position: :inner, tally: moves(0), has_lapsed: false }
+    offer = Offer {
+      neighbor: found.neighbor,
+      my_position: :inner,
+      tally: moves(0),
+      has_lapsed: false,
+    }
+
     _ = outsider.post_call(Server.invitations.accept(Seen.of(offer)))
   }
 }
@@ -64,13 +70,14 @@ fn trade_invitations(asha: TestClient, outsider: TestClient, name: Str) {
   send_invitation(asha, name)
 }
 
-// Asha's two timetables have no time in common, but give the same counts with office hours.
+// Asha's two timetables have no time or leeway in common, but give the same counts with office
+// hours.
 fn choose_a_shift(edit worlds: two_worlds.Worlds, asha: TestClient, outsiders: [TestClient]) {
   _ = worlds.secretly_either(
     owner: asha,
     outsiders: outsiders,
     () => enter(asha, weekdays("08:00", "16:00")),
-    () => enter(asha, weekdays("10:30", "21:15")),
+    () => enter(asha, with_leeway(weekdays("10:30", "21:15"))),
   )
 }
 
@@ -80,7 +87,7 @@ fn choose_any_week(edit worlds: two_worlds.Worlds, asha: TestClient, outsiders: 
     owner: asha,
     outsiders: outsiders,
     () => enter(asha, weekdays("08:00", "19:00")),
-    () => enter(asha, Timetable { trips: [trip(:sunday, "22:00", "06:00")] }),
+    () => enter(asha, with_leeway(Timetable { trips: [trip(:sunday, "22:00", "06:00")] })),
   )
 }
 
@@ -146,6 +153,29 @@ test "a partner can't see the times that don't clash" with scenarios {
     set_timetable(bina, Timetable {})
     if is_secretary { give_own_bay_again(bina) }
   })
+}
+
+test "a partner who sees a close call can't see the leeway, or the times that are safe"
+    with scenarios {
+  set_time_limit(5m)
+  two_worlds.run(play, worlds => {
+    use_mailed_links()
+    binas = weekdays("08:00", "19:00")
+    (asha, bina) = partners("asha", "bina", Timetable {}, binas)
+    give_new_bay(signed_in("admin"), "A7")
+    _ = worlds.secretly_either(
+      owner: asha,
+      outsiders: [copy bina],
+      () => enter(asha, with_leeway(weekdays("09:00", "18:50"), 5, 15)),
+      () => enter(asha, with_leeway(weekdays("09:45", "18:50"), 30, 90)),
+    )
+
+    show_clashes(asha)
+
+    // Bina tries to see the rest, by making every one of them a close call.
+    set_timetable(bina, with_leeway(binas, 120, 120))
+    expect bay_of(bina).close_calls.size == 5 and bay_of(bina).withheld.close_calls == 5
+  }, except: saving_any_week)
 }
 
 fn give_own_bay_again(secretary: TestClient) {

@@ -42,7 +42,7 @@ test "a resident enters Monday, copies it, and adds a night out" with scenarios,
   })
 }
 
-const warning = "a determined neighbor or partner could work out your usual times from the clashes"
+const warning = "a determined neighbor or partner could work out your usual times from the clashes and close calls, and your leeway too"
 
 test "before the first save, the form warns that usual times can be worked out"
     with scenarios, test_tabs {

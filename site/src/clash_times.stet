@@ -78,14 +78,25 @@ fn marks_on(times: [Movement], day: Day) -> List<Int> {
 }
 
 // Marks the clashes and close calls on the resident's own timetable.
-pub view ClashWeek(clashes: List<Movement>, close_calls: List<Movement>, mine: Timetable, my_position: Position, partner: Str) {
+pub view ClashWeek(
+  clashes: List<Movement>,
+  close_calls: List<Movement>,
+  mine: Timetable,
+  my_position: Position,
+  partner: Str,
+) {
   <div class="clash-week">
     <div class="day heading"><div class="bar"><HourScale/></div></div>
     for day in Day.all {
       <div class="day">
         <strong>{day.short}</strong>
         <div class="bar">
-          <DayBar timetable={mine} day={day} marks={marks_on(clashes, day)} close_marks={marks_on(close_calls, day)}/>
+          <DayBar
+            timetable={mine}
+            day={day}
+            marks={marks_on(clashes, day)}
+            close_marks={marks_on(close_calls, day)}
+          />
         </div>
         <ul aria-label="Clashes and close calls on {day.label}">
           for time in on_day(clashes + close_calls, day) key time.at {

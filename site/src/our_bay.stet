@@ -23,7 +23,12 @@ pub view OurBay(ours: Partnership, timetable: Timetable) {
 
     // With a clash withheld, the outer partner can't be told which is next.
     if bay.withheld.moves == 0 or @my_position is :inner {
-      <NextClash clashes={bay.clashes} close_calls={@tally.close_calls} my_position={@my_position} partner={@partner}/>
+      <NextClash
+        clashes={bay.clashes}
+        close_calls={@tally.close_calls}
+        my_position={@my_position}
+        partner={@partner}
+      />
     }
   }
   <div class="halves">
@@ -47,7 +52,9 @@ pub view OurBay(ours: Partnership, timetable: Timetable) {
           partner={@partner}
         />
       } else {
-        <p class="muted">"You'll both see the time of any clash or close call here, once you have a bay."</p>
+        <p class="muted">
+          "You'll both see the time of any clash or close call here, once you have a bay."
+        </p>
       }
       <SwapPanel ours={ours.arrangement} swap={ours.swap} partner={@partner}/>
     </div>

@@ -28,7 +28,7 @@ view TimetableScreen() at "/timetable" in Shell {
   </header>
   <p class="alert">
     <Icon name={icons.lock}/>
-    "Only you can open this timetable. Neighbors see how often you'd clash, and the partner in your bay sees when. {privacy_warning}"
+    "Only you can open this timetable and its leeway. Neighbors see how often you'd clash or have a close call, and the partner in your bay sees when. {privacy_warning}"
   </p>
   <form
     class="card"
@@ -60,7 +60,9 @@ view TimetableScreen() at "/timetable" in Shell {
 // Whether the first screen is asking this resident to show their partner new times.
 fn has_times_to_show() -> Bool {
   ours = await Server.partnership.mine() else return false
-  ours.arrangement.my_position is :inner and ours.parking is :given(bay) and bay.withheld.total() > 0
+  ours.arrangement.my_position is :inner
+    and ours.parking is :given(bay)
+    and bay.withheld.total() > 0
 }
 
 view DayEditor(day: Day, edit week: Draft<Timetable>) {

@@ -27,7 +27,12 @@ fn describe(spans: [Span]) -> Text {
 fn percent_of_day(minutes: Int) -> F64 { F64(minutes) * 100.0 / F64(minutes_a_day) }
 
 // `marks` has the day's clashes and `close_marks` its close calls, in minutes from its midnight.
-pub view DayBar(timetable: Timetable, day: Day, marks: List<Int> = [], close_marks: List<Int> = []) {
+pub view DayBar(
+  timetable: Timetable,
+  day: Day,
+  marks: List<Int> = [],
+  close_marks: List<Int> = [],
+) {
   live spans = spans_on(timetable, day)
 
   <div class="day-bar" data-day={day.name} role="img" aria-label="{day.label}: {describe(@spans)}">

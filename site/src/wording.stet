@@ -29,5 +29,4 @@ pub table place(position: Position) -> Str {
 pub const what_partners_see = "Partners see each other's phone number and plate. Once you have a bay, you'll both see the time of each clash and close call, which is when the inner car leaves or returns."
 
 // This goes wherever the page says that a timetable is private.
-pub const privacy_warning =
-  "Even so, a determined neighbor or partner could work out your usual times from the clashes."
+pub const privacy_warning = "Even so, a determined neighbor or partner could work out your usual times from the clashes and close calls, and your leeway too."
