@@ -1,7 +1,7 @@
 #!/usr/bin/env python3
-# Starts the built server on data that an earlier release saved, with the layout in saved/0002-*.
-# It has three pairs, in which the inner car is out on Monday from 9:00 to 18:00 and the outer one
-# stays at home:
+# Starts the built server on data that earlier releases saved. The first has the layout in
+# saved/0002-*, and three pairs, in which the inner car is out on Monday from 9:00 to 18:00 and the
+# outer one stays at home:
 #
 #   inner  plate           outer   bay   its times were shown by
 #   asha   DL 3C AB 0123   chetan  A1    entering the partnership
@@ -19,7 +19,8 @@ def signed_in(name):
 
 def bay_of(client):
     bay = client.send("partnership/mine")["parking"]["given"]
-    return bay["name"], [clash["at"] for clash in bay["clashes"]], bay["withheld"]
+    assert bay["close_calls"] == [] and bay["withheld"]["close_calls"] == 0
+    return bay["name"], [clash["at"] for clash in bay["clashes"]], bay["withheld"]["moves"]
 
 
 def entry_of(office, name):
@@ -31,12 +32,20 @@ def edit_car(client, **changes):
     client.send("cars/update", change={"was": saved, "now": saved | changes})
 
 
-data = os.path.abspath("data")
-os.mkdir(data, 0o700)
-zipfile.ZipFile(f"{os.path.dirname(__file__)}/data/release_2.zip").extractall(data)
+def unpacked(release):
+    data = os.path.abspath(release)
+    os.mkdir(data, 0o700)
+    zipfile.ZipFile(f"{os.path.dirname(__file__)}/data/{release}.zip").extractall(data)
+    return data
+
+
+def tally(moves, close_calls=0):
+    return {"moves": moves, "close_calls": close_calls}
+
+
 monday = [9 * 60, 18 * 60]
 
-with server(DATA=data, DATA_THERE="1"):
+with server(DATA=unpacked("release_2"), DATA_THERE="1"):
     office, chetan, dev, faiz = map(signed_in, ["admin", "chetan", "dev", "faiz"])
     assert bay_of(chetan) == ("A1", monday, 0) and bay_of(dev) == ("A2", monday, 0)
     assert not any("changed_from" in entry for entry in office.send("register/list"))
@@ -56,3 +65,35 @@ with server(DATA=data, DATA_THERE="1"):
     office.send("register/remove", seen=entry_of(office, "bina"))
     assert office.call("register/approve", seen=entry_of(office, "bina")) == refusal
     assert dev.send("partnership/mine") is None and bay_of(chetan) == ("A1", monday, 0)
+
+# The next has the layout in saved/0003-*, from before there was any leeway. Gita (Monday 9:00 to
+# 18:00) is inside Hari (8:50 to 17:00) in bay A1. Chetan has invited Dev, with himself inside. They
+# and three others have the weeks of `Commuter` in src/matches.tests.
+with server(DATA=unpacked("release_3"), DATA_THERE="1"):
+    everyone = [signed_in(name) for name in ["chetan", "dev", "gita", "hari", "anil", "bina", "esha"]]
+    chetan, dev, gita, hari = everyone[:4]
+    for person in everyone:
+        assert person.send("timetables/mine")["timetable"]["leeway"] == {"leaving": 0, "returning": 0}
+
+    for partner in [gita, hari]:
+        assert bay_of(partner) == ("A1", [18 * 60], 0)
+        fit = partner.send("partnership/mine")["arrangement"]["fit"]
+        assert fit == {"as_inner": tally(1), "as_outer": tally(1)}
+
+    matches = chetan.send("matches/suggestions")["matches"]
+    assert [(it["neighbor"]["name"], it["fit"]["as_inner"], it["fit"]["as_outer"]) for it in matches] == [
+        ("bina", tally(0), tally(10)),
+        ("dev", tally(0), tally(0)),
+        ("esha", tally(0), tally(10)),
+        ("anil", tally(5), tally(5)),
+    ]
+
+    # Chetan saw no close calls, so Dev can't accept with any.
+    [offer] = dev.send("invitations/mine")["received"]
+    assert (offer["tally"], offer["has_lapsed"]) == (tally(0), False)
+    week = dev.send("timetables/mine")["timetable"]
+    dev.send("timetables/save", change={"was": week, "now": week | {"leeway": {"leaving": 10, "returning": 20}}})
+    [offer] = dev.send("invitations/mine")["received"]
+    assert (offer["tally"], offer["has_lapsed"]) == (tally(0, 10), True)
+    status, message = dev.call("invitations/accept", seen=offer)
+    assert status == 400 and "more moves or close calls than they agreed to" in message
