@@ -33,6 +33,8 @@ main.flow > section { border-block-start: 0; padding-block-start: 0 }
 .moves { font-size: 1.5rem; font-weight: 650; line-height: 1.25 }
 .moves.calm { color: var(--success) }
 .fewest { font-weight: 700 }
+.counts-cell > :first-child { display: block }
+.list > .sent small { white-space: normal }  /* It has the close calls, so it mustn't be cut short. */
 
 /* Signing in */
 .sign-in { width: 100%; max-width: 24rem; margin-inline: auto }

@@ -270,3 +270,16 @@ test "an invitation lapses while it has more close calls, and moves may become c
     expect has_partner(anil) and has_partner(chetan)
   })
 }
+
+test "no count of close calls is cut off on a phone" with scenarios, test_tabs {
+  play(() => {
+    (chetan, dev, _) = (commuter(:chetan), commuter(:dev), commuter(:bina))
+    send_invitation(chetan, "bina")
+    send_invitation(dev, "chetan")
+    tab = chetan.open_tab("/partners")
+    tab.resize(360, 800)
+    expect not tab.overflows_horizontally(css(".sent small"))
+    boxes = tab.bounding_boxes(css(".close-calls"))
+    expect boxes.size == 7 and boxes.all(box => box.width > 0.0 and box.x + box.width <= 360.0)
+  })
+}

@@ -5,4 +5,4 @@
   border: 1px solid var(--border); border-radius: var(--radius);
 }
 .choice:has(:checked) { border-color: var(--ring); background: var(--selected) }
-.counts { display: grid; justify-items: end; margin-inline-start: auto }
+.counts { display: grid; justify-items: end; margin-inline-start: auto; font-size: .875rem; white-space: nowrap }

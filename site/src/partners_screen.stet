@@ -116,7 +116,7 @@ view MatchTable(matches: List<Match>, offers: Offers) {
 
 // The close calls share the moves' cell, so that hiding a column can't leave the moves alone.
 view Count(tally: Tally, calmest: Tally, ...span) {
-  <div class.fewest={tally == calmest} class.muted={tally != calmest}>
+  <div class="counts-cell" class.fewest={tally == calmest} class.muted={tally != calmest}>
     <span ...>"{tally.moves}"</span>
     <CloseCalls count={tally.close_calls}/>
   </div>
