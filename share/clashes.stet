@@ -99,6 +99,11 @@ pub fn close_call_count(inner: Timetable, outer: Timetable) -> Int {
 
 // The times that an inner partner agrees to show, with the clashes first.
 pub fn both_kinds(inner: Timetable, outer: Timetable) -> List<Movement> {
+  claim every time: Movement {
+    result.has(time)
+      == (between(inner, outer).has(time) or close_calls_between(inner, outer).has(time))
+  }
+
   between(inner, outer) + close_calls_between(inner, outer)
 }
 

@@ -103,6 +103,16 @@ export mutation accept(user: User, now: Now, edit db: State, edit tx: Tx, seen: 
     }
   }
 
+  // Neither car in the new pair is in another.
+  claim if succeeds {
+    every id: Text {
+      if db.pairs.row(id) is some(pair)
+          and not identical(db.pairs.row(id), (old db).pairs.row(id)) {
+        db.pair_count(pair.inner) <= 1 and db.pair_count(pair.outer) <= 1
+      }
+    }
+  }
+
   check_is_looking(db, user)
   sender_id = seen.value.neighbor.id
   current = received_from(db, user, sender_id)

@@ -189,7 +189,7 @@ pub fn State.is_looking(self, id: Str) -> Bool {
 
 fn State.is_approved(self, id: Str) -> Bool { @cars.get(id)?.standing == :approved }
 
-fn State.pair_count(self, id: Str) -> Int {
+pub fn State.pair_count(self, id: Str) -> Int {
   claim every pair_id: Text {
     if result <= 1 and @pairs.row(pair_id) is some(pair) and pair.has(id) {
       @is_only_in(pair_id, id)
