@@ -1,6 +1,6 @@
 # Nose to Tail Parking
 
-A Delhi residents' association's matcher for double-length parking bays, where the outer car blocks the inner one. Residents enter their usual week, and the app suggests the neighbors with whom they'd have to move a car least often. Two of them agree, the secretary gives them a bay, and both see the times when a clash remains. [NOTES.md](NOTES.md) has the rules and the open questions.
+A Delhi residents' association's matcher for double-length parking bays, where the outer car blocks the inner one. Residents enter their usual week and how early or late they may run, which is their leeway. The app suggests the neighbors with whom they'd have to move a car least often, and then those with the fewest close calls, when they might have to. Two of them agree, the secretary gives them a bay, and both see the times of the clashes and close calls that remain. [NOTES.md](NOTES.md) has the rules.
 
 ## Starting it
 
@@ -26,10 +26,10 @@ Of the saved rows, after every change and at every start (`is_valid` in src/fact
 Rows that another release saved are checked when this one starts, and it's proved that they can't pass unless all that is true.
 
 For every change that the server can make (src/rules.stet):
-- A partnership begins only when one resident takes up the other's invitation, in the places that it offered, and with no more moves than there were when it was sent.
+- A partnership begins only when one resident takes up the other's invitation, in the places that it offered, and with no more moves, and no more moves and close calls together, than there were when it was sent.
 - Partners change places only when one has asked and the other agrees. A request works once, and not after either timetable has changed.
 - Nobody invites or asks in another's name. Nobody else can delete an invitation while both its neighbors are still looking.
-- Whenever the times that the outer partner may see are set, they're just the pair's clashes at that moment. That includes a new pair and a change of places. At any other time, only the inner partner can set them.
+- Whenever the times that the outer partner may see are set, they're just the pair's clashes and close calls at that moment. That includes a new pair and a change of places. At any other time, only the inner partner can set them.
 - Saving either partner's timetable leaves the times that the outer one may see as they were.
 - A change of timetable that has been counted stays counted for 24 hours, even if the car is withdrawn. Counting each one, and refusing the seventh, is only tested.
 - Only its owner changes a timetable or a car's details. Only its owner or the office takes a car off the register.
@@ -39,37 +39,40 @@ For every change that the server can make (src/rules.stet):
 
 For any two timetables (share/):
 - The clashes that are worked out are just the inner car's departures and returns while the outer one is parked, and the count is the number of them. There are none if the outer car always leaves first and returns last.
-- The position that's picked has no more clashes than the other, and both neighbors get the same count for the same arrangement.
+- The close calls are just its other departures and returns that aren't safe with both leeways, as NOTES.md defines it, and their count is the number of them. There are none if both leeways are 0 and 0.
+- While both drivers keep within their leeway, the outer car is away for every departure and return that's neither a clash nor a close call.
+- The position that's picked has no more clashes than the other, and with as many, no more close calls. Both neighbors get the same counts for the same arrangement.
 - A timetable that passes the check for saving never has the car on two trips at once.
 
 For what a resident is sent (src/access.stet, matches.stet, invitations.stet and partnership.stet):
-- The suggestions are just the neighbors who are looking, calmest first, each with both counts for their timetable and the resident's.
-- Each invitation that's listed is to or from the resident, with its real places and today's count. That none is left out is only tested.
-- A partner gets their own pair, with its real places and counts, and their own partner's plate and phone number. They get no times until there's a bay. Then the inner partner gets every clash, and the outer one gets just those that were agreed, and the number of the rest.
-- Inviting, accepting, and asking or agreeing to change places only succeed if the count that the caller was shown is still true. Showing times shows just those that the caller saw.
+- The suggestions are just the neighbors who are looking, calmest first, each with the moves and close calls in both positions for their timetable and the resident's. That equally calm ones are in order of name is only tested.
+- Each invitation that's listed is to or from the resident, with its real places and today's counts. That none is left out is only tested.
+- A partner gets their own pair, with its real places and counts, and their own partner's plate and phone number. They get no times until there's a bay. Then the inner partner gets every clash and close call, and the outer one gets just those that were agreed, and the number of the rest.
+- Inviting, accepting, and asking or agreeing to change places only succeed if the moves and close calls that the caller was shown are still true. Showing times shows just those that the caller saw.
 
 For the office (src/register.stet):
 - The register has every approved car. It gives the plate and flat on record beside the present ones just if they differ.
 - Approving or confirming a car puts on record just the plate and flat that the caller saw.
 
-For who can learn a timetable (src/main.stet and privacy.stet):
+For who can learn a timetable, which includes its leeway (src/main.stet and privacy.stet):
 - Only four functions in src/access.stet, and the rules, can look inside a saved one.
-- Replacing someone's saved timetable makes no difference to the register, the bays, or anyone else's car, timetable, suggestions, invitations or partnership. The exceptions are the two counts, between neighbors who are both looking, and what their partner is sent. **Those exceptions are enough to work a timetable out in a few tries,** as NOTES.md explains and the timetable screen warns. This doesn't cover the replies to writes, the notices that a change brings, or how long a reply takes.
+- Replacing someone's saved timetable makes no difference to the register, the bays, or anyone else's car, timetable, suggestions, invitations or partnership. The exceptions are the moves and close calls in both positions, between neighbors who are both looking, and what their partner is sent. **Those exceptions are enough to work out a timetable and its leeway in a few tries,** as NOTES.md explains and the timetable screen warns. This doesn't cover the replies to writes, the notices that a change brings, or how long a reply takes.
 
 ## What's only checked at run time
 - That no two bays have the same number. The store refuses such a change.
+- That a leeway is whole minutes from 0 to 120. A call with any other is refused as it's read.
 
 ## What's only tested
 - That what should be allowed works. src/routes.tests compares the server with a plain model of the rules, and other tests have people act at once, lose a reply or crash the server.
 - That the page says so before someone agrees to show their times, and warns that times can be worked out.
-- That the last release's data opens as NOTES.md says (test/old_data.py).
-- That no write or notice gives away a timetable, and no reply a phone number or a plate (src/privacy.tests). The outsiders there are a visitor, an unapproved resident, a neighbor, a partner, an ex-partner, the office and a secretary with a car. They try each route with only a few inputs.
+- That the last two releases' data opens as NOTES.md says (test/old_data.py).
+- That no write or notice gives away a timetable, and no reply a phone number or a plate (src/privacy.tests). The outsiders there are a visitor, an unapproved resident, a neighbor, a partner, an ex-partner, the office and a secretary with a car. They try each route with only a few inputs. In two scenes, the outsider's own timetable is chosen by hand, since just any would rightly change the counts.
 - That a resident is refused by the office's routes, and can't use another's ids (src/access.tests). That test prints two "not tested" notes. It can't tell whose an invitation is, which is proved instead, and its disabled secretary owns no record, so src/people.tests checks that they're signed out.
 - That every notice is mailed in the end, and in order, even if the mail relay is down for a while.
 - Accounts, notices, the queue's order, and everything on the page.
 
 ## Finding your way
-- share/ has the week, the timetable and the clashes, as plain functions.
+- share/ has the week, the timetable, the clashes and the close calls, as plain functions.
 - src/ is the server. Start at state.stet, rules.stet and access.stet. facts.stet and privacy.stet are for the proofs, and most of the other files export what one screen calls.
 - site/ is the page, which starts in site/src/app.stet. It uses Stet's look, data table, dialogs, menus, tabs, toasts and icons. It leaves out the range slider, which can't show a trip that runs past midnight, and the combobox, since a plain select is enough for the free bays.
 - Run `stet accept` after changing a saved type. If it says that an earlier release refuses the new data, take a backup before you deploy.
