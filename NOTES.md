@@ -42,7 +42,7 @@ None.
 ## Other rules
 - Times are Delhi's, to the minute, and the week repeats. A day with no trip means that the car stays parked.
 - A return that's earlier on the clock than its departure is on the next day, and Sunday night runs into Monday. So a trip is shorter than 24 hours, and a car that's away for days has to be entered as several trips.
-- Moving in the same minute isn't a clash, since both drivers are there and can go in the right order. It's a close call if either might be off the wrong way.
+- Moving in the same minute isn't a clash, since both drivers are there and can go in the right order. It's a close call if either has any leeway for it.
 - A leeway is how early or late I may be in leaving, and in returning. Each is whole minutes from 0 to 120, and applies to all my trips. It runs over midnight, and from Sunday into Monday. The form for a first timetable starts at 10 and 20.
 - Wherever a resident sees a number of moves, they see the close calls for the same arrangement, even if there are none. "No moves" is green only with no close calls.
 - Counts are exact, with 6 changes a day and no second approver. So usual times and leeway can be worked out, and the page warns of that before the first save:
