@@ -1,7 +1,7 @@
 # Notes
 
 ## Open questions
-None.
+- **Should a notice name or count times that its reader may not see?** The ticket asks for every changed time. But no times are shown until there's a bay, and the outer partner sees only those that the inner one agreed to. Those rules win, so such times are left out, and a notice may be just its first sentence. They aren't counted in "and 4 more" either, since that would tell how many hidden times had moved.
 
 ## Rules that must always hold
 
@@ -39,6 +39,11 @@ None.
 - The office can't approve a plate that another approved car has, however it's spaced or padded with zeros, and no approved car can change to one.
 - Only the secretary gives out bays, a pair's bay exists, and no bay is given to two pairs.
 
+### Notices
+- Every time that a notice names was changed by that save, and is under the right heading.
+- A notice names or counts only times that its reader's own screen showed, just before the save or just after it.
+- Naming the times never decides who is told, or when.
+
 ## Other rules
 - Times are Delhi's, to the minute, and the week repeats. A day with no trip means that the car stays parked.
 - A return that's earlier on the clock than its departure is on the next day, and Sunday night runs into Monday. So a trip is shorter than 24 hours, and a car that's away for days has to be entered as several trips.
@@ -73,5 +78,8 @@ None.
 - A partner's phone number has a call button, unless it can't be dialed, as with a + in the middle.
 - Ending a partnership frees its bay. If the same two agree again, they join the back of the queue.
 - A resident is told, on their first screen and by mail, when someone else changes their car's approval, an invitation to or from them, their partnership, their bay, their clashes or their close calls. Until a pair has a bay, that means their counts, or how many times would wait for Show. An invitation that ends because one of the two has found another partner or left just disappears.
+- The notice of a partner's save goes on to name the times, in the same words on the first screen and in the mail. "New clashes:" and "New close calls:" have those that are of that kind now and weren't just before, and "Gone:" has those that were either and are now neither. The parts come in that order, and an empty one is left out.
+- A time is written as "Mon 6:00 pm (returning)", by what the inner car does, so a departure and a return in the same minute are different times. A part names its first six, from Monday on, and counts any others, as in "and 4 more".
+- A notice keeps its words, so the times in it outlast the bay, the partnership and a withdrawn car.
 - Secretaries and admins are told when a car or a pair starts waiting, and when a car joins the list of changed cars. A partner is told when the other's plate changes, even back again. Nobody is told of a new phone, model or color, a rewritten plate or a confirmation.
-- The latest 8 notices are kept. A repeat replaces the earlier one. If it comes within an hour of it, its mail waits for an hour, or goes with any other news before then. A resident's mail is sent in order, and one mail may have several notices.
+- The latest 8 notices are kept. A notice is a repeat only if its whole text is the same, and then replaces the earlier one. If it comes within an hour of it, its mail waits for an hour, or goes with any other news before then. A resident's mail is sent in order, and one mail may have several notices.
