@@ -64,29 +64,38 @@ pub data SharedWeek {
   withheld: Tally,
 }
 
-// Partners see their counts, and once they have a bay, the times of their clashes and close calls.
 pub fn shared_week(db: State, user: User, pair_id: Str) -> SharedWeek? {
+  week_seen_by(db, user.id, pair_id)
+}
+
+// What the user's partner sees, for writing a notice to them. It mustn't be sent to the user, so
+// main.stet limits who can call this.
+pub fn partners_week(db: State, user: User) -> SharedWeek? {
+  (pair_id, pair) = try own_pair(db, user)
+  week_seen_by(db, pair.partner_of(user.id), pair_id)
+}
+
+// Partners see their counts, and once they have a bay, the times of their clashes and close calls.
+fn week_seen_by(db: State, id: Str, pair_id: Str) -> SharedWeek? {
   claim if result is some(shared) {
     db.pairs.row(pair_id) is some(ours)
-      and (ours.inner == user.id or ours.outer == user.id)
+      and (ours.inner == id or ours.outer == id)
       and (ours.bay_id is not none or (shared.clashes.is_empty() and shared.close_calls.is_empty()))
   }
 
   // A partner is always answered, with the counts for their own timetable and the other's.
   claim if db.is_valid() and db.pairs.row(pair_id) is some(ours) {
-    (if ours.inner == user.id { result?.fit == db.true_fit(ours.inner, ours.outer) })
-      and (if ours.outer == user.id { result?.fit == db.true_fit(ours.outer, ours.inner) })
+    (if ours.inner == id { result?.fit == db.true_fit(ours.inner, ours.outer) })
+      and (if ours.outer == id { result?.fit == db.true_fit(ours.outer, ours.inner) })
   }
 
   claim if result is some(shared) {
     db.pairs.row(pair_id) is some(ours)
-      and db.are_times_for(user.id, ours, shared.clashes, shared.close_calls, shared.withheld)
+      and db.are_times_for(id, ours, shared.clashes, shared.close_calls, shared.withheld)
   }
 
   // The outer partner never sees a time that the inner one hasn't agreed to show.
-  claim if result is some(shared)
-      and db.pairs.row(pair_id) is some(ours)
-      and ours.inner != user.id {
+  claim if result is some(shared) and db.pairs.row(pair_id) is some(ours) and ours.inner != id {
     ours.agreed_times() is some(agreed)
       and (every clash in shared.clashes { agreed.has(clash) })
       and every call in shared.close_calls { agreed.has(call) }
@@ -96,7 +105,7 @@ pub fn shared_week(db: State, user: User, pair_id: Str) -> SharedWeek? {
   claim if result is some(shared)
       and db.pairs.row(pair_id) is some(ours)
       and ours.bay_id is not none {
-    if ours.inner == user.id {
+    if ours.inner == id {
       shared.clashes.size == shared.fit.as_inner.moves
         and shared.close_calls.size == shared.fit.as_inner.close_calls
     } else {
@@ -106,13 +115,13 @@ pub fn shared_week(db: State, user: User, pair_id: Str) -> SharedWeek? {
   }
 
   pair = try db.pairs.get(pair_id)
-  if not pair.has(user.id) { return none }
+  if not pair.has(id) { return none }
   (inner_row, outer_row) = (try db.timetables.get(pair.inner), try db.timetables.get(pair.outer))
   inner = (try inner_row.read(private_rows.read_as(pair.inner))).timetable
   outer = (try outer_row.read(private_rows.read_as(pair.outer))).timetable
   shown = (try pair.shown.read(private_rows.read_as(pair.inner))).times
 
-  position = pair.position_of(user.id)
+  position = pair.position_of(id)
   (all_clashes, all_calls) =
     (clashes.between(inner, outer), clashes.close_calls_between(inner, outer))
   SharedWeek {

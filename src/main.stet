@@ -17,15 +17,19 @@ import ./people
 import ./privacy
 import ./routes
 import ./state { database }
+import ./timetables
 
 // Only these functions can look inside a saved timetable. The rules only pass or refuse a change.
 claim never uses private_rows.read_as except [
   access.own_timetable,
   access.fit_with,
-  access.shared_week,
+  access.week_seen_by,
   access.sealed_times,
   state.State.rules,
 ]
+
+// A partner's view of the week is only for telling them of a save.
+claim never uses access.partners_week except [timetables.save]
 
 fn main() {
   system.private_file_modes()  // so that this machine's other users can't read what it saves

@@ -9,6 +9,7 @@ import server/mail
 import ../share/clashes { Tally }
 import ./access
 import ./account
+import ./changed_times { ChangedTimes }
 import ./mail_settings { Mailer }
 import ./roles { Role }
 import ./state { Notice, State, Unmailed, database }
@@ -39,6 +40,19 @@ pub fn tell(edit db: State, edit tx: Tx, resident_id: Str, text: Str) {
 pub fn report(edit db: State, edit tx: Tx, resident_id: Str, deed: Str) {
   text = "{account.name_of(db, tx.user_id)} {deed}."
   tell(edit db, edit tx, resident_id, text)
+}
+
+// Tells a resident that the caller's new timetable changes their `kinds`, and names the times.
+pub fn report_save(
+  edit db: State,
+  edit tx: Tx,
+  resident_id: Str,
+  kinds: Str,
+  changed: ChangedTimes,
+) {
+  name = account.name_of(db, tx.user_id)
+  opening = "{name} has changed their timetable, which changes your {kinds}."
+  tell(edit db, edit tx, resident_id, ([opening] + changed.parts()).join(" "))
 }
 
 // What a notice calls the times that these count.

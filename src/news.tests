@@ -3,12 +3,12 @@ import test_tabs { css }
 import server/scenarios {
   Checkpoint, TestClient, becomes_true, checkpoint, last_as_reply, set_peer, wait,
 }
-import ../share/timetable { Timetable, trip, with_leeway }
+import ../share/timetable { Timetable, Trip, trip, with_leeway }
 import ./account { signed_in }
 import ./bays { give_new_bay, partners }
 import ./invitations { send_invitation }
 import ./main { play }
-import ./matches { match_of, resident }
+import ./matches { Commuter, match_of, resident, week_of }
 import ./partnership { arrangement_of, asha_and_bina }
 import ./register { approve_car, entry_of }
 import ./timetables { set_timetable }
@@ -43,7 +43,8 @@ test "a partner hears of a new timetable only if it changes the clashes" with sc
     set_timetable(bina, Timetable { trips: [trip(:monday, "07:00", "17:30")] })
     expect headlines(asha)[0] == "The secretary has given you bay A7."
     set_timetable(bina, Timetable { trips: [trip(:monday, "07:00", "19:00")] })
-    expect headlines(asha)[0] == "bina has changed their timetable, which changes your clashes."
+    expect headlines(asha)[0]
+      == "bina has changed their timetable, which changes your clashes. Gone: Mon 6:00 pm (returning)."
   })
 }
 
@@ -55,7 +56,8 @@ test "the inner partner hears when one withheld clash gives way to another" with
 
     // Asha is now blocked as she returns, and not as she leaves. Bina sees no difference.
     set_timetable(bina, monday("08:00", "16:00"))
-    expect headlines(asha)[0] == "bina has changed their timetable, which changes your clashes."
+    expect headlines(asha)[0]
+      == "bina has changed their timetable, which changes your clashes. New clashes: Mon 5:00 pm (returning). Gone: Mon 9:00 am (leaving)."
   })
 }
 
@@ -63,12 +65,15 @@ test "a partner hears of a new leeway only if it changes the close calls" with s
   play(() => {
     outer = monday("08:00", "18:00")
     (asha, bina) = partners("asha", "bina", monday("09:00", "17:00"), outer)
-    if each(true, false) { give_new_bay(signed_in("admin"), "A7") }
+    has_bay = each(true, false)
+    if has_bay { give_new_bay(signed_in("admin"), "A7") }
     earlier = headlines(asha)
     set_timetable(bina, with_leeway(outer, 60, 60))
     expect headlines(asha) == earlier
     set_timetable(bina, with_leeway(outer, 61, 60))
-    expect headlines(asha)[0] == "bina has changed their timetable, which changes your close calls."
+    times = if has_bay { " New close calls: Mon 9:00 am (leaving)." } else { "" }
+    expect headlines(asha)[0]
+      == "bina has changed their timetable, which changes your close calls.{times}"
   })
 }
 
@@ -79,7 +84,8 @@ test "the inner partner hears when one withheld close call gives way to another"
     set_timetable(bina, with_leeway(outer, 61, 0))
     give_new_bay(signed_in("admin"), "A7")
     set_timetable(bina, with_leeway(outer, 0, 61))
-    expect headlines(asha)[0] == "bina has changed their timetable, which changes your close calls."
+    expect headlines(asha)[0]
+      == "bina has changed their timetable, which changes your close calls. New close calls: Mon 5:00 pm (returning). Gone: Mon 9:00 am (leaving)."
   })
 }
 
@@ -92,7 +98,7 @@ test "a partner hears when a clash and a close call trade places" with scenarios
     // The counts are the same as before, and so are the times.
     set_timetable(bina, monday("09:00", "16:59"))
     expect headlines(asha)[0]
-      == "bina has changed their timetable, which changes your clashes or close calls."
+      == "bina has changed their timetable, which changes your clashes or close calls. New clashes: Mon 5:00 pm (returning). New close calls: Mon 9:00 am (leaving)."
   })
 }
 
@@ -157,6 +163,134 @@ test "a partner hears each step of changing places and parting" with scenarios {
       "asha would rather not change places.",
       "asha asks to change places with you.",
     ]
+  })
+}
+
+// ## Naming the times
+
+fn with_trips(who: Commuter, more: [Trip]) -> Timetable {
+  Timetable { ..week_of(who), trips: week_of(who).trips + more }
+}
+
+fn with_monday(who: Commuter, leaves: Str, returns: Str) -> Timetable {
+  var week = week_of(who)
+  week.trips[0] = trip(:monday, leaves, returns)
+  week
+}
+
+// They have a bay, with Chetan inside. Apart from these trips, they have no clash or close call.
+fn chetan_and_esha(chetans: [Trip] = [], eshas: [Trip] = []) -> (TestClient, TestClient) {
+  pair = partners("Chetan", "Esha", with_trips(:chetan, chetans), with_trips(:esha, eshas))
+  give_new_bay(signed_in("admin"), "A7")
+  pair
+}
+
+const esha_changed = "Esha has changed their timetable, which changes your"
+const chetan_changed = "Chetan has changed their timetable, which changes your"
+
+test "the first screen and the mail name a new clash, and then say that it has gone"
+    with scenarios, test_tabs {
+  play(() => {
+    (chetan, esha) = chetan_and_esha()
+    wait(5m)
+    since = checkpoint()
+    set_timetable(esha, with_monday(:esha, "08:00", "17:00"))
+    set_timetable(esha, week_of(:esha))
+    wait(5m)
+    added = "{esha_changed} clashes. New clashes: Mon 6:00 pm (returning)."
+    gone = "{esha_changed} clashes. Gone: Mon 6:00 pm (returning)."
+    expect chetan.open_tab("/").texts(css(".news li span"))[..2] == [gone, added]
+    expect mailed_news("Chetan", since) == [added, gone]
+
+    // Only the same whole text is a repeat, whose mail waits.
+    set_timetable(esha, with_monday(:esha, "08:00", "17:00"))
+    wait(5m)
+    expect headlines(chetan)[..3] == [added, gone, "The secretary has given you bay A7."]
+    expect mailed_news("Chetan", since) == [added, gone]
+    wait(1h)
+    expect mailed_news("Chetan", since) == [added, gone, added]
+  })
+}
+
+test "a clash that becomes a close call is named as one, and hasn't gone" with scenarios {
+  play(() => {
+    (chetan, esha) = chetan_and_esha()
+    set_timetable(esha, with_monday(:esha, "08:50", "17:00"))
+    set_timetable(esha, with_monday(:esha, "08:00", "18:10"))
+    opening = "{esha_changed} clashes or close calls."
+    expect headlines(chetan)[..2] == [
+      "{opening} New close calls: Mon 6:00 pm (returning). Gone: Mon 9:00 am (leaving).",
+      "{opening} New clashes: Mon 6:00 pm (returning). New close calls: Mon 9:00 am (leaving).",
+    ]
+  })
+}
+
+test "a new leeway's ten close calls are named as six and 4 more" with scenarios {
+  play(() => {
+    (chetan, esha) = chetan_and_esha()
+    set_timetable(esha, with_leeway(week_of(:esha), 120, 120))
+    expect headlines(chetan)[0]
+      == "{esha_changed} close calls. New close calls: Mon 9:00 am (leaving), Mon 6:00 pm (returning), Tue 9:00 am (leaving), Tue 6:00 pm (returning), Wed 9:00 am (leaving), Wed 6:00 pm (returning) and 4 more."
+  })
+}
+
+test "the outer partner is told which agreed times have gone, or come back" with scenarios {
+  play(() => {
+    saturday = [trip(:saturday, "11:00", "12:00")]
+    (chetan, esha) = chetan_and_esha(chetans: saturday)
+    set_timetable(chetan, week_of(:chetan))
+    times = "Sat 11:00 am (leaving), Sat 12:00 pm (returning)"
+    expect headlines(esha)[0] == "{chetan_changed} clashes. Gone: {times}."
+    set_timetable(chetan, with_trips(:chetan, saturday))
+    expect headlines(esha)[0] == "{chetan_changed} clashes. New clashes: {times}."
+  })
+}
+
+test "a return after Sunday's midnight is named before its departure" with scenarios {
+  play(() => {
+    (chetan, esha) =
+      chetan_and_esha([trip(:sunday, "23:00", "00:30")], [trip(:sunday, "22:00", "02:00")])
+    set_timetable(esha, week_of(:esha))
+    expect headlines(chetan)[0]
+      == "{esha_changed} clashes. New clashes: Mon 12:30 am (returning), Sun 11:00 pm (leaving)."
+  })
+}
+
+test "a trip that changes no clash or close call brings no notice" with scenarios {
+  play(() => {
+    (chetan, esha) = chetan_and_esha()
+    earlier = (headlines(chetan), headlines(esha))
+    set_timetable(esha, with_trips(:esha, [trip(:saturday, "10:00", "12:00")]))
+    expect (headlines(chetan), headlines(esha)) == earlier
+  })
+}
+
+test "a time that waits for Show isn't named or counted, as it comes or as it goes" with scenarios {
+  play(() => {
+    (chetan, esha) = chetan_and_esha(chetans: [trip(:saturday, "11:00", "12:00")])
+    wait(5m)
+    since = checkpoint()
+    set_timetable(chetan, with_trips(:chetan, [trip(:saturday, "11:00", "13:00")]))
+    set_timetable(chetan, with_trips(:chetan, [trip(:saturday, "11:00", "14:00")]))
+    set_timetable(chetan, with_leeway(week_of(:chetan), 120, 120))
+    wait(5m)
+    told = [
+      "{chetan_changed} clashes. Gone: Sat 12:00 pm (returning).",
+      "{chetan_changed} clashes.",
+      "{chetan_changed} clashes or close calls. Gone: Sat 11:00 am (leaving).",
+    ]
+    expect headlines(esha)[..3] == told.reversed() and mailed_news("Esha", since) == told
+  })
+}
+
+test "no time is named to either partner while they have no bay" with scenarios {
+  play(() => {
+    (chetan, esha) = chetan_and_esha(chetans: [trip(:saturday, "11:00", "12:00")])
+    take_back_newest_bay(signed_in("admin"))
+    set_timetable(chetan, week_of(:chetan))
+    set_timetable(esha, with_monday(:esha, "08:00", "17:00"))
+    expect headlines(esha)[0] == "{chetan_changed} clashes."
+    expect headlines(chetan)[0] == "{esha_changed} clashes."
   })
 }
 

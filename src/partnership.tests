@@ -438,7 +438,7 @@ test "close calls wait for Show, and an agreed time stays shown when it becomes 
     }
 
     expect headlines(chetan)[0]
-      == "esha has changed their timetable, which changes your close calls."
+      == "esha has changed their timetable, which changes your close calls. New close calls: Mon 9:00 am (leaving), Mon 6:00 pm (returning), Tue 9:00 am (leaving), Tue 6:00 pm (returning), Wed 9:00 am (leaving), Wed 6:00 pm (returning) and 4 more."
     expect chetans.count(css(".close-call")) == 10 and chetans.count(css(".close-mark")) == 10
     expect eshas.count(times) == 0 and not eshas.received_text().contains(`"direction":`)
 

@@ -4,6 +4,7 @@ import server/backend { Tx, User }
 import server/private_rows { Private }
 import ../share/timetable { Timetable }
 import ./access
+import ./changed_times
 import ./news
 import ./state { Pair, SavedTimetable, ShownTimes, State }
 
@@ -39,12 +40,13 @@ export mutation save(
   timetable
 }
 
-// The outer partner's view may leave out some times, so `all_times` has them all, sealed.
+// `shared` is what the partner sees, and so all that their notice may name. It may leave out some
+// times, so `all_times` has them all, sealed.
 data PairsWeek { shared: access.SharedWeek, all_times: Private<ShownTimes> }
 
 fn week_with_partner(db: State, user: User) -> PairsWeek? {
-  (pair_id, pair) = try access.own_pair(db, user)
-  shared = try access.shared_week(db, user, pair_id)
+  (_, pair) = try access.own_pair(db, user)
+  shared = try access.partners_week(db, user)
   PairsWeek { shared, all_times: access.sealed_times(db, pair.inner, pair.outer) }
 }
 
@@ -56,15 +58,16 @@ fn update_pair(edit db: State, edit tx: Tx, user: User, earlier: PairsWeek) {
   db.pairs.put(pair_id, pair)
 
   later = week_with_partner(db, user) else return
-  position = pair.position_of(user.id)
+  partner_id = pair.partner_of(user.id)
+  position = pair.position_of(partner_id)
   (was, now) = (earlier.shared.fit.tally(position), later.shared.fit.tally(position))
 
   // The clashes come first in `all_times`, so a time that changes its kind changes that or a count.
   if (pair.bay_id is not none and later.all_times != earlier.all_times)
       or later.shared.withheld != earlier.shared.withheld
       or now != was {
-    deed = "has changed their timetable, which changes your {news.kinds_in([was, now])}"
-    news.report(edit db, edit tx, pair.partner_of(user.id), deed)
+    changed = changed_times.between(earlier.shared, later.shared)
+    news.report_save(edit db, edit tx, partner_id, news.kinds_in([was, now]), changed)
   }
 }
 
