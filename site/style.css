@@ -36,6 +36,10 @@ main.flow > section { border-block-start: 0; padding-block-start: 0 }
 .counts-cell > :first-child { display: block }
 .list > .sent small { white-space: normal }  /* It has the close calls, so it mustn't be cut short. */
 
+/* A partner's long name wraps on the first screen, so that a phone doesn't scroll sideways. */
+h1, .contact p, .next-clash, .withheld, .swap p, .clash-week li { overflow-wrap: anywhere }
+.withheld button { flex-shrink: 1; height: auto; white-space: normal }
+
 /* Signing in */
 .sign-in { width: 100%; max-width: 24rem; margin-inline: auto }
 .signed-out { visibility: hidden }

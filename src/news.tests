@@ -4,9 +4,10 @@ import server/scenarios {
   Checkpoint, TestClient, becomes_true, checkpoint, last_as_reply, set_peer, wait,
 }
 import ../share/timetable { Timetable, Trip, trip, with_leeway }
-import ./account { signed_in }
+import ./account { joined, signed_in }
 import ./bays { give_new_bay, partners }
-import ./invitations { send_invitation }
+import ./cars { add_car }
+import ./invitations { acceptance, send_invitation }
 import ./main { play }
 import ./matches { Commuter, match_of, resident, week_of }
 import ./partnership { arrangement_of, asha_and_bina }
@@ -291,6 +292,30 @@ test "no time is named to either partner while they have no bay" with scenarios 
     set_timetable(esha, with_monday(:esha, "08:00", "17:00"))
     expect headlines(esha)[0] == "{chetan_changed} clashes."
     expect headlines(chetan)[0] == "{esha_changed} clashes."
+  })
+}
+
+test "a long notice fits a phone's screen, and isn't cut short" with scenarios, test_tabs {
+  play(() => {
+    name = each("Esha", "W".repeat(100))
+    (chetan, esha) = (resident("Chetan", week_of(:chetan)), joined("esha", full_name: name))
+    add_car(esha, "esha")
+    approve_car(signed_in("admin"), name)
+    set_timetable(esha, with_monday(:esha, "10:00", "19:00"))
+    send_invitation(chetan, name, :inner)
+    esha.send(acceptance(esha, "Chetan"))
+    give_new_bay(signed_in("admin"), "A7")
+    var week = with_leeway(week_of(:anil), 120, 120)
+    week.trips[0] = trip(:monday, "05:00", "17:00")
+    set_timetable(esha, week)
+
+    tab = chetan.open_tab("/")
+    tab.resize(360, 800)
+    for heading in ["New clashes:", "New close calls:", "Gone:"] {
+      expect tab.has_text(css(".news li:first-child"), heading)
+    }
+
+    expect not tab.overflows_horizontally(css("html, .news, .news *"))
   })
 }
 
