@@ -1,4 +1,5 @@
 import calls { Seen }
+import tasks
 import test_tabs { css }
 import server/scenarios {
   Checkpoint, TestClient, becomes_true, checkpoint, last_as_reply, set_peer, wait,
@@ -292,6 +293,20 @@ test "no time is named to either partner while they have no bay" with scenarios 
     set_timetable(esha, with_monday(:esha, "08:00", "17:00"))
     expect headlines(esha)[0] == "{chetan_changed} clashes."
     expect headlines(chetan)[0] == "{esha_changed} clashes."
+  })
+}
+
+test "if both save at once, a new clash is named for the save that brought it" with scenarios {
+  play(() => {
+    // Esha's save brings one clash, and Chetan's takes away two others, whichever comes first.
+    (chetan, esha) = chetan_and_esha(chetans: [trip(:saturday, "11:00", "12:00")])
+    _ = tasks.all(
+      () => set_timetable(chetan, week_of(:chetan)),
+      () => set_timetable(esha, with_monday(:esha, "08:00", "17:00")),
+    )
+    expect headlines(chetan)[0] == "{esha_changed} clashes. New clashes: Mon 6:00 pm (returning)."
+    expect headlines(esha)[0]
+      == "{chetan_changed} clashes. Gone: Sat 11:00 am (leaving), Sat 12:00 pm (returning)."
   })
 }
 

@@ -178,6 +178,25 @@ test "a partner who sees a close call can't see the leeway, or the times that ar
   }, except: saving_any_week)
 }
 
+test "a notice doesn't tell which hidden times came or went, or how many" with scenarios {
+  set_time_limit(5m)
+  has_bay = each(true, false)
+  two_worlds.run(play, worlds => {
+    use_mailed_links()
+    (asha, bina) = partners("asha", "bina")
+    if has_bay { give_new_bay(signed_in("admin"), "A7") }
+    _ = worlds.secretly_either(
+      owner: asha,
+      outsiders: [copy bina],
+      () => enter(asha, weekdays("09:00", "20:00")),
+      () => enter(asha, weekdays("11:45", "21:00")),
+    )
+
+    // This moves five of her times in one world, and ten in the other.
+    set_timetable(asha, office_hours())
+  })
+}
+
 fn give_own_bay_again(secretary: TestClient) {
   bay = copy secretary.send(Server.bays.overview()).bays[0]
   secretary.send(Server.bays.take_back(Seen.of(bay)))

@@ -9,6 +9,7 @@ import ./bays { give_new_bay, partners }
 import ./invitations { Offer, Offers }
 import ./main { play }
 import ./matches { Match, Neighbor, match_of, resident }
+import ./news { headlines }
 import ./partnership { Arrangement, Swap, bay_of, show_clashes, times_of }
 import ./register { entry_of }
 import ./timetables { set_timetable }
@@ -186,6 +187,49 @@ fn Model.set_week(edit self, who: Who, week: Week) -> Bool {
   true
 }
 
+// What `reader` is told of the save by `saver` that led from `was` to this model.
+fn Model.notice_of_save(self, was: Model, saver: Who, reader: Who) -> Text? {
+  pair = try @pair_of(saver)
+  if reader == saver or @pair_of(reader) is none { return none }
+  (inner, outer) = (pair.inner, pair.outer)
+  (old_tally, tally) = (was.tally(inner, outer), @tally(inner, outer))
+  parts = [
+    ("New clashes", without(@clashes(inner, outer), was.clashes(inner, outer))),
+    ("New close calls", without(@close_calls(inner, outer), was.close_calls(inner, outer))),
+    ("Gone", without(was.times(inner, outer), @times(inner, outer))),
+  ]
+  is_told = if pair.has_bay {
+    parts.any(((_, times)) => not times.is_empty())
+  } else {
+    tally != old_tally or @withheld(pair) != was.withheld(pair)
+  }
+
+  if not is_told { return none }
+  kinds = match (old_tally.moves + tally.moves, old_tally.close_calls + tally.close_calls) {
+    (_, 0) => "clashes"
+    (0, _) => "close calls"
+    else => "clashes or close calls"
+  }
+
+  var text = "{saver.name} has changed their timetable, which changes your {kinds}."
+  for (heading, times) in parts {
+    named = times.filter(time => pair.has_bay and (reader == inner or pair.shown.has(time)))
+    if not named.is_empty() { text.add(" {heading}: {named.map(written).join(", ")}.") }
+  }
+
+  text
+}
+
+fn without(times: [Movement], others: [Movement]) -> List<Movement> {
+  times.filter(time => not others.has(time)).sorted_by(time => time.at)
+}
+
+// Every Week's times are whole hours on Monday, and none is noon or midnight.
+fn written(time: Movement) -> Text {
+  hour = time.at / 60
+  "Mon {hour % 12}:00 {if hour < 12 { "am" } else { "pm" }} ({time.direction.name})"
+}
+
 // ## The server
 
 // `pair_id` is the latest pair's, even if that has ended.
@@ -311,14 +355,31 @@ fn Colony.check_screens(edit self, model: Model, me: Who) {
   expect bay.withheld == model.withheld(pair)
 }
 
+// `earlier` is what they had before. A notice goes on top, and replaces one with the same text.
+fn Colony.check_news(self, me: Who, earlier: List<Text>, notice: Text?) {
+  all = if notice is some(text) {
+    [copy text] + earlier.filter(it => it != text)
+  } else {
+    copy earlier
+  }
+
+  expect headlines(@residents[Int(me)]) == all[..min(all.size, 8)]
+}
+
 fn compare(actions: [Action]) {
   play(() => {
     var model = Model {}
     var colony = Colony(model)
     for action in actions {
+      was = copy model
+      news = if action is :set_week(_, _) { colony.residents.map(headlines) } else { [] }
       status = colony.send(model, action)
       expect status < 500 and (status < 400) == model.apply(action)
       for who in Who.all { colony.check_screens(model, who) }
+      :set_week(saver, _) = action else continue
+      for who in Who.all {
+        colony.check_news(who, news[Int(who)], model.notice_of_save(was, saver, who))
+      }
     }
   })
 }
@@ -335,6 +396,23 @@ test "partners do as the model says" (actions: Actions) with scenarios {
   set_time_limit(2m)
   opening: List<Action> = [:invite(:asha, :bina, :inner), :accept(:bina, :asha), :give_bay]
   compare(opening + actions.sorted_by(action => action is :end(_) | :remove(_)))
+}
+
+// Saves are rare among all the actions, so this has little else.
+test "partners hear of each other's saves as the model says" (moves: Moves, has_bay: Bool)
+    with scenarios {
+  set_time_limit(2m)
+  var actions: List<Action> = [:invite(:asha, :bina, :inner), :accept(:bina, :asha)]
+  if has_bay { actions.push(:give_bay) }
+  for move in moves {
+    actions.push(match move {
+      :inner_saves(week) => :set_week(:asha, week)
+      :outer_saves(week) => :set_week(:bina, week)
+      :inner_shows => :show_times(:asha)
+    })
+  }
+
+  compare(actions)
 }
 
 // ## What must never happen
