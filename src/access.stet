@@ -70,8 +70,17 @@ pub fn shared_week(db: State, user: User, pair_id: Str) -> SharedWeek? {
 
 // What the user's partner sees, for writing a notice to them. It mustn't be sent to the user, so
 // main.stet limits who can call this.
-pub fn partners_week(db: State, user: User) -> SharedWeek? {
-  (pair_id, pair) = try own_pair(db, user)
+pub fn partners_week(db: State, user: User, pair_id: Str) -> SharedWeek? {
+  claim if result is some(shared) and db.pairs.row(pair_id) is some(ours) {
+    every time: Movement {
+      may_see = ours.may_show(ours.partner_of(user.id), time)
+      shared.clashes.has(time) == (may_see and db.is_clash(ours, time))
+        and shared.close_calls.has(time) == (may_see and db.is_close_call(ours, time))
+    }
+  }
+
+  pair = try db.pairs.get(pair_id)
+  if not pair.has(user.id) { return none }
   week_seen_by(db, pair.partner_of(user.id), pair_id)
 }
 

@@ -13,6 +13,14 @@ pub data ChangedTimes {
 }
 
 pub fn between(earlier: SharedWeek, later: SharedWeek) -> ChangedTimes {
+  claim every time: Movement {
+    (was_clash, is_clash) = (earlier.clashes.has(time), later.clashes.has(time))
+    (was_close, is_close) = (earlier.close_calls.has(time), later.close_calls.has(time))
+    result.new_clashes.has(time) == (is_clash and not was_clash)
+      and result.new_close_calls.has(time) == (is_close and not was_close)
+      and result.gone.has(time) == ((was_clash or was_close) and not (is_clash or is_close))
+  }
+
   ChangedTimes {
     new_clashes: later.clashes.filter(time => not earlier.clashes.has(time)),
     new_close_calls: later.close_calls.filter(time => not earlier.close_calls.has(time)),

@@ -62,6 +62,23 @@ spec fn Pair.tells(
     }
 }
 
+pub spec fn State.is_clash(self, pair: Pair, time: Movement) -> Bool {
+  @timetable_of(pair.inner) is some(inner)
+    and @timetable_of(pair.outer) is some(outer)
+    and clashes.between(inner, outer).has(time)
+}
+
+pub spec fn State.is_close_call(self, pair: Pair, time: Movement) -> Bool {
+  @timetable_of(pair.inner) is some(inner)
+    and @timetable_of(pair.outer) is some(outer)
+    and clashes.close_calls_between(inner, outer).has(time)
+}
+
+// Whether this partner may be shown the time, if it's a clash or a close call.
+pub spec fn Pair.may_show(self, id: Str, time: Movement) -> Bool {
+  @bay_id is not none and (id == @inner or (@agreed_times() is some(agreed) and agreed.has(time)))
+}
+
 pub spec fn State.is_single(self, id: Str) -> Bool {
   every pair_id: Text {
     if @pairs.row(pair_id) is some(pair) { pair.inner != id and pair.outer != id }

@@ -18,6 +18,7 @@ import ./privacy
 import ./routes
 import ./state { database }
 import ./timetables
+import ./news
 
 // Only these functions can look inside a saved timetable. The rules only pass or refuse a change.
 claim never uses private_rows.read_as except [
@@ -30,6 +31,7 @@ claim never uses private_rows.read_as except [
 
 // A partner's view of the week is only for telling them of a save.
 claim never uses access.partners_week except [timetables.save]
+claim never uses news.report_save except [timetables.save]
 
 fn main() {
   system.private_file_modes()  // so that this machine's other users can't read what it saves
