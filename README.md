@@ -1,6 +1,6 @@
 # Nose to Tail Parking
 
-A Delhi residents' association's matcher for double-length parking bays, where the outer car blocks the inner one. Residents enter their usual week and how early or late they may run, which is their leeway. The app suggests the neighbors with whom they'd have to move a car least often, and then those with the fewest close calls, when they might have to. Two of them agree, the secretary gives them a bay, and both see the times of the clashes and close calls that remain. [NOTES.md](NOTES.md) has the rules.
+A Delhi residents' association's matcher for double-length parking bays, where the outer car blocks the inner one. Residents enter their usual week and how early or late they may run, which is their leeway. The app suggests the neighbors with whom they'd have to move a car least often, and then those with the fewest close calls, when they might have to. Two of them agree, the secretary gives them a bay, and both see the times of the clashes and close calls that remain. When a saved timetable changes those, the partner's notice names the changed times that they may see. [NOTES.md](NOTES.md) has the rules.
 
 ## Starting it
 
@@ -50,6 +50,11 @@ For what a resident is sent (src/access.stet, matches.stet, invitations.stet and
 - A partner gets their own pair, with its real places and counts, and their own partner's plate and phone number. They get no times until there's a bay. Then the inner partner gets every clash and close call, and the outer one gets just those that were agreed, and the number of the rest.
 - Inviting, accepting, and asking or agreeing to change places only succeed if the moves and close calls that the caller was shown are still true. Showing times shows just those that the caller saw.
 
+For the notice of a saved timetable (src/timetables.stet):
+- It goes to nobody but the saver's partner.
+- The times that are picked for "New clashes", "New close calls" and "Gone" are just those that the save changed in that way, and that the partner may see. So there are none without a bay, and the outer partner gets only agreed ones.
+- When there's a notice at all is only tested. So is putting the times into words, with their order and "and 4 more".
+
 For the office (src/register.stet):
 - The register has every approved car. It gives the plate and flat on record beside the present ones just if they differ.
 - Approving or confirming a car puts on record just the plate and flat that the caller saw.
@@ -69,7 +74,7 @@ For who can learn a timetable, which includes its leeway (src/main.stet and priv
 - That no write or notice gives away a timetable, and no reply a phone number or a plate (src/privacy.tests). The outsiders there are a visitor, an unapproved resident, a neighbor, a partner, an ex-partner, the office and a secretary with a car. They try each route with only a few inputs. In two scenes, the outsider's own timetable is chosen by hand, since just any would rightly change the counts.
 - That a resident is refused by the office's routes, and can't use another's ids (src/access.tests). That test prints two "not tested" notes. It can't tell whose an invitation is, which is proved instead, and its disabled secretary owns no record, so src/people.tests checks that they're signed out.
 - That every notice is mailed in the end, and in order, even if the mail relay is down for a while.
-- Accounts, notices, the queue's order, and everything on the page.
+- Accounts, the rest of the notices, the queue's order, and everything on the page.
 
 ## Finding your way
 - share/ has the week, the timetable, the clashes and the close calls, as plain functions.
