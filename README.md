@@ -16,7 +16,9 @@ The app takes "DL 3C AB 0123" and "dl03c-ab-123" for one plate, and won't approv
     stet test --thorough --scripts    # runs the tests, and opens the built app in Chromium
 
 ## What's proved
-The proofs take the store's word for how its tables work, and the sign-in code's for who is calling. They're about calls that finish, and stop at the reply, before the page draws it.
+The proofs take the store's word for how its tables work, and the sign-in code's for who is calling. They're about calls that finish, and stop at the reply, before the page draws it. Two jobs that several of the rules rest on are only tested:
+- Deciding which ways of writing a plate count as the same plate.
+- Getting each notice to the right person and to nobody else, on the first screen and by mail. Notices can name a partner's times.
 
 Of the saved rows, after every change and at every start (`is_valid` in src/facts.stet):
 - No car has two partners, and no bay has two pairs.
@@ -26,19 +28,19 @@ Of the saved rows, after every change and at every start (`is_valid` in src/fact
 Rows that another release saved are checked when this one starts, and it's proved that they can't pass unless all that is true.
 
 For every change that the server can make (src/rules.stet):
-- A partnership begins only when one resident takes up the other's invitation, in the places that it offered, and with no more moves, and no more moves and close calls together, than there were when it was sent.
+- A partnership begins only when one resident accepts the other's invitation, in the places that it offered. It has no more moves than when the invitation was sent, and no more moves and close calls together.
 - Partners change places only when one has asked and the other agrees. A request works once, and not after either timetable has changed.
 - Nobody invites or asks in another's name. Nobody else can delete an invitation while both its neighbors are still looking.
-- Whenever the times that the outer partner may see are set, they're just the pair's clashes and close calls at that moment. That includes a new pair and a change of places. At any other time, only the inner partner can set them.
-- Saving either partner's timetable leaves the times that the outer one may see as they were.
+- Each pair has a list of *agreed times*, which the outer partner may see. It's made when they pair or change places, and otherwise only the inner partner can renew it. It always gets just the clashes and close calls of that moment, so a new pair's list can have times that were saved after the invitation was sent.
+- Saving a timetable never changes a pair's agreed times.
 - A change of timetable that has been counted stays counted for 24 hours, even if the car is withdrawn. Counting each one, and refusing the seventh, is only tested.
 - Only its owner changes a timetable or a car's details. Only its owner or the office takes a car off the register.
-- No car is approved with a plate that another approved car has, or changes to one while it's approved. Which ways of writing a plate count as one is only tested.
+- The office can't approve a plate that another approved car has, and an approved car can't change to one.
 - The plate and flat that a car was approved with stay on record through any edit. Only the secretary or an admin replaces them, and only with those that the car already had.
 - Only the secretary or an admin approves a car, gives out a bay, or changes a pair that they aren't in.
 
 For any two timetables (share/):
-- The clashes that are worked out are just the inner car's departures and returns while the outer one is parked, and the count is the number of them. There are none if the outer car always leaves first and returns last.
+- The clashes are just the inner car's departures and returns while the outer one is parked, and each counts as one move. A car counts as away in the very minute that it leaves or returns. There are no clashes if the outer car always leaves first and returns last.
 - The close calls are just its other departures and returns that aren't safe with both leeways, as NOTES.md defines it, and their count is the number of them. There are none if both leeways are 0 and 0.
 - While both drivers keep within their leeway, the outer car is away for every departure and return that's neither a clash nor a close call.
 - The position that's picked has no more clashes than the other, and with as many, no more close calls. Both neighbors get the same counts for the same arrangement.
@@ -47,21 +49,23 @@ For any two timetables (share/):
 For what a resident is sent (src/access.stet, matches.stet, invitations.stet and partnership.stet):
 - The suggestions are just the neighbors who are looking, calmest first, each with the moves and close calls in both positions for their timetable and the resident's. That equally calm ones are in order of name is only tested.
 - Each invitation that's listed is to or from the resident, with its real places and today's counts. That none is left out is only tested.
-- A partner gets their own pair, with its real places and counts, and their own partner's plate and phone number. They get no times until there's a bay. Then the inner partner gets every clash and close call, and the outer one gets just those that were agreed, and the number of the rest.
-- Inviting, accepting, and asking or agreeing to change places only succeed if the moves and close calls that the caller was shown are still true. Showing times shows just those that the caller saw.
+- A partner gets their own pair, with its real places and counts, and their own partner's plate and phone number. They get no times until there's a bay. Then the inner partner gets every clash and close call, and the outer one gets just those that are agreed times, and the number of the rest.
+- Inviting, accepting, and asking or agreeing to change places only succeed if the moves and close calls that the caller was shown are still true. Pressing Show agrees to just the times that the inner partner saw.
 
 For the notice of a saved timetable (src/timetables.stet):
-- It goes to nobody but the saver's partner.
-- The times that are picked for "New clashes", "New close calls" and "Gone" are just those that the save changed in that way, and that the partner may see. So there are none without a bay, and the outer partner gets only agreed ones.
-- When there's a notice at all is only tested. So is putting the times into words, with their order and "and 4 more".
+- It's addressed to the saver's partner. Delivering it is only tested, as above.
+- The times that are picked as new clashes, new close calls and gone are just those that the save changed in that way, and that the partner may see. So there are none without a bay, and the outer partner gets only agreed times.
+- Whether a save brings a notice at all is only tested. So is writing the times out, with their headings, their order and "and 4 more".
 
 For the office (src/register.stet):
-- The register has every approved car. It gives the plate and flat on record beside the present ones just if they differ.
+- The register has every approved car. If a car's plate or flat isn't what the office last approved or confirmed, the register gives both the old and the new. It marks no other approved car as changed.
 - Approving or confirming a car puts on record just the plate and flat that the caller saw.
 
 For who can learn a timetable, which includes its leeway (src/main.stet and privacy.stet):
 - Only four functions in src/access.stet, and the rules, can look inside a saved one.
-- Replacing someone's saved timetable makes no difference to the register, the bays, or anyone else's car, timetable, suggestions, invitations or partnership. The exceptions are the moves and close calls in both positions, between neighbors who are both looking, and what their partner is sent. **Those exceptions are enough to work out a timetable and its leeway in a few tries,** as NOTES.md explains and the timetable screen warns. This doesn't cover the replies to writes, the notices that a change brings, or how long a reply takes.
+- What's in your timetable makes no difference to the register, the bays, or anyone else's car, timetable, suggestions, invitations or partnership. There are two exceptions. While you and a neighbor are both looking, they get your moves and close calls with them, in both positions. And your partner gets the counts and times that are listed above.
+- **Those exceptions are enough to work out a timetable and its leeway in a few tries,** as NOTES.md explains and the timetable screen warns.
+- The proof doesn't cover notices, the replies to writes, or how long a reply takes.
 
 ## What's only checked at run time
 - That no two bays have the same number. The store refuses such a change.
