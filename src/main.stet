@@ -10,6 +10,7 @@ import server/compression
 import server/config
 import server/earlier_pages
 import server/http
+import server/members
 import server/private_rows
 import server/saved_state
 import ./access
@@ -32,6 +33,15 @@ claim never uses private_rows.read_as except [
 // A partner's view of the week is only for telling them of a save.
 claim never uses access.partners_week except [timetables.save]
 claim never uses news.report_save except [timetables.save]
+
+// Dismissing an admin has to demote the unused invitations too, so there's no other way to do it.
+claim never uses members.disable except [people.set_disabled]
+
+claim never uses members.set_role except [
+  people.set_role,
+  people.set_disabled,
+  people.Invitation.save,
+]
 
 fn main() {
   system.private_file_modes()  // so that this machine's other users can't read what it saves

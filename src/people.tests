@@ -1,3 +1,4 @@
+import tasks
 import test_tabs { css, open_tab }
 import server/scenarios { TestClient, anonymous, checkpoint }
 import ./account { mailed_code, signed_in }
@@ -30,8 +31,11 @@ pub fn make_secretary(name: Str) {
 }
 
 pub fn id_of(staff: TestClient, name: Str) -> Text {
-  everyone = staff.send(Server.people.list())
-  copy (everyone.first_where(it => it.email == "{name}@example.com") else panic("not listed")).id
+  account_in(staff.send(Server.people.list()), name).id
+}
+
+fn account_in(everyone: [Person], name: Str) -> Person {
+  copy (everyone.first_where(it => it.email == "{name}@example.com") else panic("not listed"))
 }
 
 test "an admin invites a secretary, demotes them, and disables them" with scenarios, test_tabs {
@@ -102,11 +106,10 @@ test "disabling an admin makes every unused invitation a resident's, even once h
 
     uma = use_link("uma", umas)
     expect uma.send(Server.people.list()) fails e and e.kind is :forbidden
-    expect not uma.open_tab("/office").is_visible("Secretary's office")
+    expect uma.open_tab("/office").is_visible("You don't have permission to do that.")
     make_secretary("vikram")
     vikram = use_link("vikram", vikrams)
-    expect role_of(vikram) is :secretary
-      and vikram.open_tab("/office").is_visible("Secretary's office")
+    expect role_of(vikram) is :secretary and vikram.open_tab("/office").is_visible("The bays")
   })
 }
 
@@ -121,5 +124,82 @@ test "demoting an admin does the same, unless they're only invited" with scenari
     for name in ["vikram", "zoya"] { _ = invite_as(first, name, :admin) }
     make_secretary("vikram")
     expect still_invited(first) == ["vikram secretary", "zoya admin"]
+  })
+}
+
+type Who = admin | bala | sec | uma | vikram
+type Deed = invite(Role) | set_role(Role) | disable | enable | use_link
+
+// The first admin or Bala does the deed, or tries to, except that people use their own links.
+data Step { is_by_bala: Bool, to: Who, deed: Deed }
+type Steps = List<Step> where 8 <= it.size <= 14
+
+// This goes by what became of the accounts, and not by which call was made.
+fn has_lost_an_admin(earlier: [Person], later: [Person]) -> Bool {
+  earlier.filter(was => was.role is :admin and not was.is_invited).any(was => {
+    now = later.first_where(it => it.id == was.id) else return true
+    now.role is not :admin or (now.is_disabled and not was.is_disabled)
+  })
+}
+
+test "an unused invitation loses its role just when an admin is dismissed, and gives no other" (
+  steps: Steps,
+) with scenarios {
+  set_time_limit(2m)
+  play(() => {
+    (first, (bala, _), (watcher, _)) =
+      (signed_in("admin"), invited("bala", :admin), invited("watcher", :secretary))
+    _ = invited("sec", :secretary)
+    var codes = Map<Text, Text>()
+    for (name, role) in [("uma", Role.admin), ("vikram", Role.secretary)] {
+      codes[name] = invite_as(bala, name, role)
+    }
+
+    for step in steps {
+      (staff, name) = (copy if step.is_by_bala { bala } else { first }, step.to.name)
+      earlier = watcher.send(Server.people.list())
+      target = account_in(earlier, name)
+      match step.deed {
+        :invite(role) => codes[name] = invite_as(staff, name, role) catch _ { continue }
+        :set_role(role) => _ = staff.post_call(Server.people.set_role(target.id, role))
+        :disable => if staff.post_call(Server.people.set_disabled(target.id, true)).status() < 400 {
+          _ = codes.swap_remove(name)  // Disabling someone ends their own link.
+        }
+        :enable => _ = staff.post_call(Server.people.set_disabled(target.id, false))
+        :use_link => {
+          code = codes.swap_remove(name) else continue
+          expect role_of(use_link(name, code)) == target.role
+        }
+      }
+
+      later = watcher.send(Server.people.list())
+      is_dismissal = has_lost_an_admin(earlier, later)
+      for was in earlier.filter(it => it.id != target.id) {
+        role = if is_dismissal and was.is_invited { Role.resident } else { was.role }
+        expect later.first_where(it => it.id == was.id)?.role == role
+      }
+    }
+  })
+}
+
+test "an admin who is giving out roles as he's dismissed leaves none behind" with scenarios {
+  play(() => {
+    ((bala, bala_id), first) = (invited("bala", :admin), signed_in("admin"))
+    _ = invite_as(bala, "uma", :resident)
+    (uma_id, is_disabled) = (id_of(first, "uma"), each(true, false))
+    _ = simulate(
+      only: [],
+      () => tasks.all(
+        () => bala.post_call(Server.people.invite("zoya", "zoya@example.com", :admin)),
+        () => bala.post_call(Server.people.set_role(uma_id, :admin)),
+        () => if is_disabled {
+          first.send(Server.people.set_disabled(bala_id, true))
+        } else {
+          first.send(Server.people.set_role(bala_id, :secretary))
+        },
+      ),
+    )
+
+    expect still_invited(first).all(listed => listed.ends_with(" resident"))
   })
 }
