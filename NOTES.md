@@ -12,6 +12,7 @@
 - **Partners** also see each other's number plate and phone number, and, once they have a bay, the times of their clashes and close calls. Either can end the partnership.
 - **The secretary** sees every car's details, approves and removes cars, confirms changed ones, keeps the list of bays and gives them out. The office shows no timetable, count, clash or close call. A secretary can have a car too, like any resident.
 - **An admin** can do all that the secretary can, and appoints secretaries.
+- Once an admin is disabled or demoted, no invitation that was unused then gives anyone the office's rights, unless an admin gives them again.
 
 ### Timetables, clashes and close calls
 - My full timetable is shown only to me, and only I can change it.
@@ -62,6 +63,7 @@
 - A changed car holds only its new plate. If another car is approved with the old one meanwhile, it can't go back.
 - Plates are compared without their spaces, hyphens and case, and then without the zeros at the start of each run of digits. They're shown as typed. An approved resident who enters another approved car's plate is refused, and so learns that it's registered, though not whose it is.
 - Two cars that an earlier release approved, and whose plates now count as one, keep their partners and can be edited until the office removes one.
+- When an admin is disabled or demoted, every unused invitation as a secretary or an admin becomes one as a resident, whoever sent it. Its link still works, and enabling the old admin doesn't restore its role. Changing someone who is only invited affects no other invitation, and nor does disabling an admin who is disabled already.
 - Disabling an account takes its car off the register, and enabling it doesn't put the car back.
 - A secretary may approve or confirm their own car and give their own pair a bay, since there may be only one secretary.
 - Neighbors are ordered by their calmer position, and then by name. If both positions are as calm, inside is picked. A resident who has a partner sees no suggestions.

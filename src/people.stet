@@ -82,7 +82,9 @@ export mutation withdraw(staff: Staff, edit db: State, edit tx: Tx, id: Text) {
 
 export mutation set_role(staff: Staff, edit _db: State, edit tx: Tx, id: Text, role: Role) {
   roles.check_at_least(staff.role, :admin)
+  is_dismissal = role is not :admin and is_appointed_admin(tx, id)
   members.set_role(edit tx, id, role.rank(), members.as_staff(staff), database)
+  if is_dismissal { demote_invitations(edit tx, staff) }
 }
 
 // For someone who has left. They're signed out and can't sign in, and their car is taken off the
@@ -95,9 +97,25 @@ export mutation set_disabled(
   is_disabled: Bool,
 ) {
   if is_disabled {
+    is_dismissal = is_appointed_admin(tx, id) and tx.members.get(id)?.disabled == false
     members.disable(edit tx, id, members.as_staff(staff), database)
+    if is_dismissal { demote_invitations(edit tx, staff) }
     register.take_off(edit db, edit tx, id)
   } else {
     members.enable(edit tx, id, members.as_staff(staff), database)
+  }
+}
+
+// Someone who is only invited can't have given anyone a role.
+fn is_appointed_admin(tx: Tx, id: Str) -> Bool {
+  tx.members.get(id) is some(member) and member.role >= Role.admin.rank() and not member.invited
+}
+
+// A dismissed admin could come back by any invitation whose mail they can read. They may have given
+// a role to one that someone else sent, so this goes for them all.
+fn demote_invitations(edit tx: Tx, staff: Staff) {
+  everyone = tx.members.list().items
+  for member in everyone.filter(member => member.invited and member.role > Role.resident.rank()) {
+    members.set_role(edit tx, member.id, Role.resident.rank(), members.as_staff(staff), database)
   }
 }

@@ -127,6 +127,14 @@ test "demoting an admin does the same, unless they're only invited" with scenari
   })
 }
 
+test "the Accounts screen tells admins what a dismissal does to invitations"
+    with scenarios, test_tabs {
+  play(() => {
+    rule = "When an admin is disabled or demoted, every unused invitation as a secretary or an admin becomes one as a resident"
+    expect signed_in("admin").open_tab("/office/people").has_text(css("main"), rule)
+  })
+}
+
 type Who = admin | bala | sec | uma | vikram
 type Deed = invite(Role) | set_role(Role) | disable | enable | use_link
 

@@ -36,6 +36,9 @@ view PeopleScreen() at "/office/people" in Office {
     </label>
     if @is_admin {
       <p class="muted">"An admin can demote or disable any other admin, including you."</p>
+      <p class="muted">
+        "When an admin is disabled or demoted, every unused invitation as a secretary or an admin becomes one as a resident, whoever sent it. Its link still works, and an admin can give the role again."
+      </p>
     }
     <button class="primary">"Invite"</button>
   </form>
