@@ -45,6 +45,9 @@
 - A notice names or counts only times that its reader's own screen showed, just before the save or just after it.
 - Naming the times never decides who is told, or when.
 
+### Clicks
+- A double click changes one row at most. Two clicks on one spot, less than a second apart, never change a second car, pair, bay or invitation.
+
 ## Other rules
 - Times are Delhi's, to the minute, and the week repeats. A day with no trip means that the car stays parked.
 - A return that's earlier on the clock than its departure is on the next day, and Sunday night runs into Monday. So a trip is shorter than 24 hours, and a car that's away for days has to be entered as several trips.
@@ -85,3 +88,4 @@
 - A notice keeps its words, so the times in it outlast the bay, the partnership and a withdrawn car.
 - Secretaries and admins are told when a car or a pair starts waiting, and when a car joins the list of changed cars. A partner is told when the other's plate changes, even back again. Nobody is told of a new phone, model or color, a rewritten plate or a confirmation.
 - The latest 8 notices are kept. A notice is a repeat only if its whole text is the same, and then replaces the earlier one. If it comes within an hour of it, its mail waits for an hour, or goes with any other news before then. A resident's mail is sent in order, and one mail may have several notices.
+- A click on a button in any list or table is ignored, with no message, if that button is where another was clicked less than a second before. An ignored click starts the second again. Keys, and clicks on another spot, count as usual.

@@ -79,6 +79,7 @@ For who can learn a timetable, which includes its leeway (src/main.stet and priv
 - That a resident is refused by the office's routes, and can't use another's ids (src/access.tests). That test prints two "not tested" notes. It can't tell whose an invitation is, which is proved instead, and its disabled secretary owns no record, so src/people.tests checks that they're signed out.
 - That every notice is mailed in the end, and in order, even if the mail relay is down for a while.
 - That dismissing an admin leaves no unused invitation with the office's rights, even one that they're sending just then (src/people.tests).
+- That a double click changes one row at most (src/double_clicks.tests, in Chromium).
 - Accounts, the rest of the notices, the queue's order, and everything on the page.
 
 ## Finding your way

@@ -6,6 +6,7 @@ import widgets/dialog
 import widgets/toasts
 import ../../src/account
 import ../../src/invitations
+import ./double_clicks { drop_double_clicks }
 import ./sign_in { SignInAgain }
 
 // Goes around every screen.
@@ -14,7 +15,7 @@ pub view Layout(children: view()) {
   if Server.session_ended { <SignInAgain/> }
 
   // An invisible screen keeps its typing and its scroll position.
-  <div class.signed-out={Server.session_ended}>children()</div>
+  <div class.signed-out={Server.session_ended} on.mount={drop_double_clicks()}>children()</div>
   <dialog.ConfirmDialog/>
   <toasts.ToastList/>
 
