@@ -12,6 +12,7 @@ import ./invitations { acceptance, send_invitation }
 import ./main { play }
 import ./matches { Commuter, match_of, resident, week_of }
 import ./partnership { arrangement_of, asha_and_bina }
+import ./people { id_of }
 import ./register { approve_car, entry_of }
 import ./timetables { set_timetable }
 
@@ -410,5 +411,44 @@ test "in the end, the mail tells the same story as the first screen" (events: Ev
     }
 
     expect story == headlines(bina)
+  })
+}
+
+// ## Disabled accounts
+
+const disabled = "The office has disabled your account. Your car is off the register, and has lost any partner and bay that it had."
+
+fn set_disabled(office: TestClient, name: Str, is_disabled: Bool) {
+  office.send(Server.people.set_disabled(id_of(office, name), is_disabled))
+}
+
+test "a disabled resident is mailed once that he has lost his bay, and sees it when he's enabled"
+    with scenarios, test_tabs {
+  play(() => {
+    ((_, esha), office) = (chetan_and_esha(), signed_in("admin"))
+    wait(5m)
+    since = checkpoint()
+    set_disabled(office, "Chetan", true)
+    wait(1m)
+    expect mailed_news("Chetan", since) == [disabled]
+    expect headlines(esha)[0]
+      == "Your partnership has ended, since Chetan's car is no longer on the register."
+
+    set_disabled(office, "Chetan", false)
+    wait(2h)
+    expect signed_in("Chetan").open_tab("/").texts(css(".news li span"))[0] == disabled
+    expect mailed_news("Chetan", since) == [disabled]
+  })
+}
+
+test "disabling tells someone whose car is waiting, but not someone who has none" with scenarios {
+  play(() => {
+    add_car(joined("dev"), "dev")
+    (_, office, since) = (joined("farah"), signed_in("admin"), checkpoint())
+    for name in ["dev", "farah"] { set_disabled(office, name, true) }
+    wait(2h)
+    expect mailed_news("dev", since) == [disabled] and mailed_news("farah", since).is_empty()
+    set_disabled(office, "farah", false)
+    expect headlines(signed_in("farah")).is_empty()
   })
 }
