@@ -452,3 +452,60 @@ test "disabling tells someone whose car is waiting, but not someone who has none
     expect headlines(signed_in("farah")).is_empty()
   })
 }
+
+test "a disabled account isn't mailed the notices that were waiting" with scenarios {
+  play(() => {
+    (asha, _) = (resident("asha", Timetable {}), resident("bina", Timetable {}))
+    send_invitation(asha, "bina")
+    wait(5m)
+    since = checkpoint()
+    send_invitation(asha, "bina")  // This is a repeat, so its mail waits.
+    set_disabled(signed_in("admin"), "bina", true)
+    wait(2h)
+    expect mailed_news("bina", since) == [disabled]
+  })
+}
+
+type OfficeEvent = approve | remove | disable | enable | short_wait | relay_down | relay_up
+type OfficeEvents = List<OfficeEvent> where 6 <= it.size <= 14
+
+test "a disabled account is mailed just that, and only if it lost a car's place" (
+  events: OfficeEvents,
+) with scenarios {
+  set_time_limit(2m)
+  play(() => {
+    add_car(joined("dev"), "dev")
+    (office, start) = (signed_in("admin"), checkpoint())
+    var is_disabled = false, is_owed = false
+    for event in events {
+      wait(1s)  // so that a mail that's on its way arrives first
+      (since, entry) = (checkpoint(), entry_of(office, "dev"))
+      match event {
+        :approve if is_disabled => continue
+        :approve => approve_car(office, "dev")
+        :remove => office.send(Server.register.remove(Seen.of(entry)))
+        :disable | :enable => {
+          is_disabled = event is :disable
+          set_disabled(office, "dev", is_disabled)
+          if is_disabled and entry.standing is not :removed { is_owed = true }
+        }
+        :short_wait => wait(10m)
+        :relay_down => set_peer("smtp", :down, optional: true)
+        :relay_up => set_peer("smtp", :ok)
+      }
+
+      if is_disabled {
+        expect mailed_news("dev", since).all(text => text == disabled)
+      }
+    }
+
+    since = checkpoint()
+    set_peer("smtp", :ok)
+    wait(3h)
+    if is_disabled {
+      expect mailed_news("dev", since).all(text => text == disabled)
+    }
+
+    expect mailed_news("dev", start).has(disabled) == is_owed
+  })
+}

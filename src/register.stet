@@ -7,7 +7,7 @@ import ../share/car { CarDetails, PlateAndFlat, plate_key }
 import ./access
 import ./account
 import ./news
-import ./state { Car, Standing, State }
+import ./state { Car, Standing, State, removed_notice }
 
 pub data Entry {
   key id: Text,
@@ -86,7 +86,7 @@ spec fn is_approved_as_seen(db: State, seen: Entry) -> Bool {
 export mutation remove(secretary: Staff, edit db: State, edit tx: Tx, seen: Seen<Entry>) {
   _ = unchanged_car(db, secretary, seen)
   take_off(edit db, edit tx, seen.value.id)
-  news.tell(edit db, edit tx, seen.value.id, "The secretary has taken your car off the register.")
+  news.tell(edit db, edit tx, seen.value.id, removed_notice)
 }
 
 pub fn take_off(edit db: State, edit tx: Tx, id: Str) {

@@ -56,6 +56,12 @@ pub State is saved_state.Stored {
     )
     proved require kept_standings
 
+    kept_removals = tx.keeps_rule(
+      "a resident is told when someone else takes their car off the register",
+      tells_of_each_removal(before, after, me, tx.now),
+    )
+    proved require kept_removals
+
     kept_timetables =
       tx.keeps_rule("only I can change my timetable", changes_only_own_timetable(before, after, me))
     proved require kept_timetables
@@ -196,6 +202,20 @@ fn takes_no_held_plate(before: State, after: State) -> Bool {
   after.cars.all_changes(before.cars, (_, old_car, new_car) => {
     plate = new_car?.held_plate() else return true
     old_car?.held_plate() == plate or after.holder_count(plate) <= 1
+  })
+}
+
+// It's their newest notice, and is waiting to be mailed.
+fn tells_of_each_removal(before: State, after: State, me: Str, now: Moment) -> Bool {
+  after.cars.all_changes(before.cars, (id, old_car, new_car) => {
+    was_on = old_car?.standing is some(:waiting | :approved)
+    is_on = new_car?.standing is some(:waiting | :approved)
+    if id == me or is_on or not was_on { return true }
+    (some(notices), some(unmailed)) = (after.news.get(id), after.outbox.get(id)) else return false
+    notices.first() is some(notice)
+      and notice.at == now
+      and (notice.text == removed_notice or notice.text == disabled_notice)
+      and unmailed.texts.has(notice.text)
   })
 }
 

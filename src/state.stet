@@ -143,6 +143,10 @@ pub BayIndexes is store.Indexes<Text, Bay> {
 
 pub data Notice { text: Text, at: Moment }
 
+// A rule has a resident told one of these whenever someone else takes their car off the register.
+pub const removed_notice = "The secretary has taken your car off the register."
+pub const disabled_notice = "The office has disabled your account. Your car is off the register, and has lost any partner and bay that it had."
+
 // The notices that a resident hasn't been mailed yet, oldest first.
 pub data Unmailed { texts: List<Text> = [], due: Moment }
 

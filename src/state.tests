@@ -145,12 +145,36 @@ test "a stranger can't end an invitation" {
 fn take_off_hari(edit db: State) {
   db.cars.put("hari", Car { details: car_of("hari"), standing: :removed })
   db.drop_invitations("hari")
+  db.news.put("hari", [Notice { text: removed_notice, at: Moment.epoch() }])
+  db.outbox.put("hari", Unmailed { texts: [removed_notice], due: Moment.epoch() })
 }
 
 test "only its owner or the secretary takes a car off the register" {
   expect broken_rule(each("hari", "secretary"), db => take_off_hari(edit db)) is none
   expect broken_rule(each("bina", "chetan"), db => take_off_hari(edit db))
     == "only its owner or the secretary takes a car off the register"
+}
+
+test "a resident is told when someone else takes their car off the register" {
+  var before = sample_state()
+  before.drop_invitations("hari")
+  before.cars.put("hari", Car { details: car_of("hari"), standing: each(:waiting, :approved) })
+  slip = each("no notice", "no mail", "an old notice", "another notice")
+  take_off_badly = broken_rule_from(before, "secretary", db => {
+    take_off_hari(edit db)
+    match slip {
+      "no notice" => db.news.remove("hari")
+      "no mail" => db.outbox.remove("hari")
+      "an old notice" =>
+        db.news.put("hari", [Notice { text: removed_notice, at: Moment.epoch() - 1h }])
+      else => {
+        db.news.put("hari", [Notice { text: "Hello.", at: Moment.epoch() }])
+        db.outbox.put("hari", Unmailed { texts: ["Hello."], due: Moment.epoch() })
+      }
+    }
+  })
+
+  expect take_off_badly == "a resident is told when someone else takes their car off the register"
 }
 
 test "only those who are looking have invitations" {
