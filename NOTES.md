@@ -41,6 +41,7 @@
 - Only the secretary gives out bays, a pair's bay exists, and no bay is given to two pairs.
 
 ### Notices
+- A resident is told whenever someone else takes their car off the register.
 - Every time that a notice names was changed by that save, and is under the right heading.
 - A notice names or counts only times that its reader's own screen showed, just before the save or just after it.
 - Naming the times never decides who is told, or when.
@@ -67,7 +68,7 @@
 - Plates are compared without their spaces, hyphens and case, and then without the zeros at the start of each run of digits. They're shown as typed. An approved resident who enters another approved car's plate is refused, and so learns that it's registered, though not whose it is.
 - Two cars that an earlier release approved, and whose plates now count as one, keep their partners and can be edited until the office removes one.
 - When an admin is disabled or demoted, every unused invitation as a secretary or an admin becomes one as a resident, whoever sent it. Its link still works, and enabling the old admin doesn't restore its role. Changing someone who is only invited affects no other invitation, and nor does disabling an admin who is disabled already.
-- Disabling an account takes its car off the register, and enabling it doesn't put the car back.
+- Disabling an account takes its car off the register, and enabling it doesn't put the car back. If the car was approved or waiting, its owner is told, by mail even while they're disabled, and on their first screen if they're enabled again. Otherwise they get no notice. No other notice is mailed to a disabled account, even one that was already waiting.
 - A secretary may approve or confirm their own car and give their own pair a bay, since there may be only one secretary.
 - Neighbors are ordered by their calmer position, and then by name. If both positions are as calm, inside is picked. A resident who has a partner sees no suggestions.
 - The sender of an invitation chooses who parks inside, and may choose the less calm way.

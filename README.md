@@ -35,6 +35,7 @@ For every change that the server can make (src/rules.stet):
 - Saving a timetable never changes a pair's agreed times.
 - A change of timetable that has been counted stays counted for 24 hours, even if the car is withdrawn. Counting each one, and refusing the seventh, is only tested.
 - Only its owner changes a timetable or a car's details. Only its owner or the office takes a car off the register.
+- If someone else takes an approved or waiting car off the register, a notice that says so becomes its owner's newest, and is queued for mail. Sending it, even to a disabled account, is only tested.
 - The office can't approve a plate that another approved car has, and an approved car can't change to one.
 - The plate and flat that a car was approved with stay on record through any edit. Only the secretary or an admin replaces them, and only with those that the car already had.
 - Only the secretary or an admin approves a car, gives out a bay, or changes a pair that they aren't in.

@@ -12,7 +12,7 @@ import ./account
 import ./changed_times { ChangedTimes }
 import ./mail_settings { Mailer }
 import ./roles { Role }
-import ./state { Notice, State, Unmailed, database }
+import ./state { Notice, State, Unmailed, database, disabled_notice }
 
 const notices_kept = 8
 
@@ -111,14 +111,19 @@ pub fn send_letters() {
 
 fn send_letter(mailer: Mailer, site_url: Href, job: jobs.Job<Letter>) {
   member = database.members().get(job.value.resident_id) else return
-  if member.disabled or member.invited { return }
+  if member.invited { return }
+
+  // A disabled account is only mailed that it's disabled, though the letter may have other notices.
+  if member.disabled and not job.value.text.lines().has(disabled_notice) { return }
+  notices = if member.disabled { disabled_notice } else { job.value.text }
+
   address = smtp.Address.parse_international(member.name)
     else fail jobs.give_up(error.other("the address isn't valid"))
   message = smtp.Mail {
     sender: smtp.Mailbox { name: "Nose to Tail Parking", address: mailer.sender },
     to: [smtp.Mailbox { name: "", address }],
     subject: "News about your parking",
-    text: "{job.value.text}\n\n{site_url}\n",
+    text: "{notices}\n\n{site_url}\n",
   }
 
   jobs.require_sent(mail.try_send_smtp(mailer.relay, job.idempotency_key, message))
