@@ -215,6 +215,26 @@ test "the first screen and the mail name a new clash, and then say that it has g
   })
 }
 
+test "a clash that comes back within an hour is mailed at once, and is on the first screen once"
+    with scenarios, test_tabs {
+  play(() => {
+    (chetan, esha) = chetan_and_esha()
+    wait(5m)
+    since = checkpoint()
+    for (returns, pause) in [("17:00", 5m), ("19:00", 5m), ("17:00", 1m)] {
+      set_timetable(esha, with_monday(:esha, "08:00", returns))
+      wait(pause)
+    }
+
+    added = "{esha_changed} clashes. New clashes: Mon 6:00 pm (returning)."
+    gone = "{esha_changed} clashes. Gone: Mon 6:00 pm (returning)."
+    expect mailed_news("Chetan", since) == [added, gone, added]
+    expect since.outgoing_calls("MAIL Chetan@example.com").size == 3
+    expect chetan.open_tab("/").texts(css(".news li span"))[..3]
+      == [added, gone, "The secretary has given you bay A7."]
+  })
+}
+
 test "a clash that becomes a close call is named as one, and hasn't gone" with scenarios {
   play(() => {
     (chetan, esha) = chetan_and_esha()
