@@ -50,6 +50,13 @@ pub fn report_save(
   kinds: Str,
   changed: ChangedTimes,
 ) {
+  // Whatever they were told before, their newest notice ends a letter that's due now.
+  claim db.news.row(resident_id)?.first() is some(notice)
+    and db.outbox.row(resident_id) is some(unmailed)
+    and unmailed.texts.last() == notice.text
+    and notice.at == tx.now
+    and unmailed.due <= tx.now
+
   name = account.name_of(db, tx.user_id)
   opening = "{name} has changed their timetable, which changes your {kinds}."
   tell(edit db, edit tx, resident_id, ([opening] + changed.parts()).join(" "))

@@ -434,6 +434,55 @@ test "in the end, the mail tells the same story as the first screen" (events: Ev
   })
 }
 
+// With each of Esha's Mondays, Chetan has other clashes or close calls.
+table Monday | leaves: Str | returns: Str {
+  usual      | "08:00"     | "19:00"
+  early      | "08:00"     | "17:00"
+  close      | "08:00"     | "18:10"
+  late       | "10:00"     | "19:00"
+}
+
+data Save { monday: Monday, is_in_a_hurry: Bool }
+type Saves = List<Save> where 3 <= it.size <= 5
+
+test "every notice of a save is in the mail within moments, in order" (saves: Saves)
+    with scenarios {
+  set_time_limit(2m)
+  play(() => {
+    (chetan, esha) = chetan_and_esha()
+    wait(5m)
+    since = checkpoint()
+    var told = List<Text>(), monday = Monday.usual
+    for i, save in saves {
+      set_timetable(esha, with_monday(:esha, save.monday.leaves, save.monday.returns))
+      if save.monday != monday { told.push(headlines(chetan)[0]) }
+      monday = save.monday
+      if save.is_in_a_hurry and i < saves.size - 1 { continue }
+
+      wait(70s)  // A letter waits for a minute if the one before it is still on its way.
+      expect mailed_news("Chetan", since) == told
+    }
+  })
+}
+
+test "saves that wait for the relay are all mailed, even the repeats" with scenarios {
+  play(() => {
+    (chetan, esha) = chetan_and_esha()
+    wait(5m)
+    since = checkpoint()
+    set_peer("smtp", :down)
+    for returns in ["17:00", "19:00", "17:00", "19:00"] {
+      set_timetable(esha, with_monday(:esha, "08:00", returns))
+      wait(5m)
+    }
+
+    set_peer("smtp", :ok)
+    wait(1h)
+    [gone, added, ..] = headlines(chetan) else panic("no news")
+    expect mailed_news("Chetan", since) == [added, gone, added, gone]
+  })
+}
+
 // ## Disabled accounts
 
 const disabled = "The office has disabled your account. Your car is off the register, and has lost any partner and bay that it had."
