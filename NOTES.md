@@ -88,5 +88,5 @@
 - A time is written as "Mon 6:00 pm (returning)", by what the inner car does, so a departure and a return in the same minute are different times. A part names its first six, from Monday on, and counts any others, as in "and 4 more".
 - A notice keeps its words, so the times in it outlast the bay, the partnership and a withdrawn car.
 - Secretaries and admins are told when a car or a pair starts waiting, and when a car joins the list of changed cars. A partner is told when the other's plate changes, even back again. Nobody is told of a new phone, model or color, a rewritten plate or a confirmation.
-- The latest 8 notices are kept. A notice is a repeat only if its whole text is the same, and then replaces the earlier one. If it comes within an hour of it, its mail waits for an hour, or goes with any other news before then. A resident's mail is sent in order, and one mail may have several notices.
+- The latest 8 notices are kept. A notice is a repeat only if its whole text is the same, and then replaces the earlier one. The notice of a partner's save is always mailed at once, even if it's a repeat. If any other repeat comes within an hour of the earlier one, its mail waits for an hour, or goes with any other news before then. A resident's mail is sent in order, so it waits for a minute if the one before is still on its way, and one mail may have several notices.
 - A click on a button in any list or table is ignored, with no message, if that button is where another was clicked less than a second before. An ignored click starts the second again. Keys, and clicks on another spot, count as usual.

@@ -56,6 +56,7 @@ For what a resident is sent (src/access.stet, matches.stet, invitations.stet and
 For the notice of a saved timetable (src/timetables.stet):
 - It's addressed to the saver's partner. Delivering it is only tested, as above.
 - The times that are picked as new clashes, new close calls and gone are just those that the save changed in that way, and that the partner may see. So there are none without a bay, and the outer partner gets only agreed times.
+- It's queued for mail at once, even if it's a repeat (src/news.stet).
 - Whether a save brings a notice at all is only tested. So is writing the times out, with their headings, their order and "and 4 more".
 
 For the office (src/register.stet):

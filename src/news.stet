@@ -23,15 +23,21 @@ export query mine(user: User, db: State) -> List<Headline> {
   access.own_news(db, user).map(notice => Headline { text: notice.text, at: notice.at })
 }
 
-// A repeat takes the earlier notice's place, and if it comes within an hour, its mail waits for up
-// to an hour. So a neighbor who keeps inviting someone can't fill their screen or their inbox.
+// If a repeat comes within an hour, its mail waits for up to an hour, and replaces any that's still
+// waiting. So a neighbor who keeps inviting someone can't fill their inbox.
 pub fn tell(edit db: State, edit tx: Tx, resident_id: Str, text: Str) {
-  var notices = db.news.get(resident_id) else []
+  notices = db.news.get(resident_id) else []
   is_repeat = notices.any(notice => notice.text == text and tx.now - notice.at < 1h)
+  _ = db.outbox.update(resident_id, unmailed => { unmailed.texts.retain(other => other != text) })
   add_to_outbox(edit db, resident_id, text, due: if is_repeat { tx.now + 1h } else { tx.now })
+  add_to_screen(edit db, resident_id, text, tx.now)
+}
 
+// A repeat takes the earlier notice's place, so that it can't fill the screen.
+fn add_to_screen(edit db: State, resident_id: Str, text: Str, at: Moment) {
+  var notices = db.news.get(resident_id) else []
   notices.retain(notice => notice.text != text)
-  notices.insert(0, Notice { text, at: tx.now })
+  notices.insert(0, Notice { text, at })
   notices.truncate(notices_kept)
   db.news.put(resident_id, notices)
 }
@@ -42,7 +48,8 @@ pub fn report(edit db: State, edit tx: Tx, resident_id: Str, deed: Str) {
   tell(edit db, edit tx, resident_id, text)
 }
 
-// Tells a resident that the caller's new timetable changes their `kinds`, and names the times.
+// Tells a resident that the caller's new timetable changes their `kinds`, and names the times. Even
+// a repeat is mailed at once, or their latest mail could say "Gone" of a clash that's back.
 pub fn report_save(
   edit db: State,
   edit tx: Tx,
@@ -59,7 +66,9 @@ pub fn report_save(
 
   name = account.name_of(db, tx.user_id)
   opening = "{name} has changed their timetable, which changes your {kinds}."
-  tell(edit db, edit tx, resident_id, ([opening] + changed.parts()).join(" "))
+  text = ([opening] + changed.parts()).join(" ")
+  add_to_outbox(edit db, resident_id, text, due: tx.now)
+  add_to_screen(edit db, resident_id, text, tx.now)
 }
 
 // What a notice calls the times that these count.
@@ -90,7 +99,6 @@ Letters is jobs.Queue {
 // Whatever is already waiting goes in the same letter, so that nothing overtakes it.
 fn add_to_outbox(edit db: State, resident_id: Str, text: Str, due: Moment) {
   var unmailed = db.outbox.get(resident_id) else Unmailed { due }
-  unmailed.texts.retain(other => other != text)
   unmailed.texts.push(text)
   unmailed.due = min(unmailed.due, due)
   db.outbox.put(resident_id, unmailed)

@@ -204,14 +204,6 @@ test "the first screen and the mail name a new clash, and then say that it has g
     gone = "{esha_changed} clashes. Gone: Mon 6:00 pm (returning)."
     expect chetan.open_tab("/").texts(css(".news li span"))[..2] == [gone, added]
     expect mailed_news("Chetan", since) == [added, gone]
-
-    // Only the same whole text is a repeat, whose mail waits.
-    set_timetable(esha, with_monday(:esha, "08:00", "17:00"))
-    wait(5m)
-    expect headlines(chetan)[..3] == [added, gone, "The secretary has given you bay A7."]
-    expect mailed_news("Chetan", since) == [added, gone]
-    wait(1h)
-    expect mailed_news("Chetan", since) == [added, gone, added]
   })
 }
 
@@ -232,6 +224,8 @@ test "a clash that comes back within an hour is mailed at once, and is on the fi
     expect since.outgoing_calls("MAIL Chetan@example.com").size == 3
     expect chetan.open_tab("/").texts(css(".news li span"))[..3]
       == [added, gone, "The secretary has given you bay A7."]
+    wait(1h)
+    expect mailed_news("Chetan", since) == [added, gone, added]
   })
 }
 
