@@ -110,6 +110,49 @@ test "zeros at the start of a number don't make another plate" with scenarios {
   })
 }
 
+const taken = "Another approved car has that number plate."
+
+test "a plate with no letters before its number is approved once" with scenarios {
+  play(() => {
+    (office, _) = (signed_in("admin"), applicant("asha", "HR 26 0123"))
+    bina = applicant("bina", "HR 26 1230")
+    for name in ["asha", "bina"] { approve_car(office, name) }
+    plate: Plate = each("HR 26 123", "HR260123", "hr26123")
+    _ = applicant("dev", plate)
+    expect approve_car(office, "dev") fails e and e.message == taken
+    expect set_car(bina, CarDetails { ..car_of("bina"), plate }) fails e and e.message == taken
+  })
+}
+
+test "such a plate's district is one digit only if a space or a hyphen follows that"
+    with scenarios {
+  play(() => {
+    office = signed_in("admin")
+    plates: List<(Plate, Bool)> = [
+      ("HR 01 1234", true),
+      ("HR 1 1234", false),
+      ("hr-1-1234", false),
+      ("HR011234", false),
+      ("HR 11 234", true),
+      ("HR11234", false),
+      ("DL 3C AB 0123", true),
+      ("dl03c-ab-123", false),
+    ]
+    for i, (plate, is_free) in plates {
+      _ = applicant("car{i}", plate)
+      if is_free {
+        approve_car(office, "car{i}")
+      } else {
+        expect approve_car(office, "car{i}") fails e and e.message == taken
+      }
+    }
+
+    // "HR11234" was refused as the same plate as "HR 11 234", and not as the first one.
+    office.send(Server.register.remove(Seen.of(entry_of(office, "car4"))))
+    approve_car(office, "car5")
+  })
+}
+
 test "disabling an account takes its car off the register" with scenarios {
   play(() => {
     (office, (asha, id)) = (signed_in("admin"), invited("asha"))
