@@ -37,7 +37,7 @@
 - Only the secretary approves a car, and only its owner or the secretary takes it off the register.
 - No resident can give their approved car another plate or flat without the office's seeing it listed. Only the office can confirm it, and only with the details that it saw.
 - Only approved cars that have timetables have partners or invitations.
-- The office can't approve a plate that another approved car has, however it's spaced or padded with zeros, and no approved car can change to one.
+- The office can't approve a plate that another approved car has, and no approved car can change to one. That's however it's spaced or padded with zeros, unless it's two letters and then only digits. Two such plates are one if their letters, districts and numbers are the same, ignoring case and leading zeros. The district is the first two digits, or just the first if a space or hyphen follows that one, and the rest is the number.
 - Only the secretary gives out bays, a pair's bay exists, and no bay is given to two pairs.
 
 ### Notices
@@ -65,8 +65,8 @@
 - Editing an approved car keeps its approval, partner and bay, and the new details stand at once. Saving a removed car's details applies again.
 - An approved car is listed as changed while its plate or flat differs from what the office last approved or confirmed. Flats are compared just as they're typed. For a car that an earlier release saved, the details that it had then count as approved.
 - A changed car holds only its new plate. If another car is approved with the old one meanwhile, it can't go back.
-- Plates are compared without their spaces, hyphens and case, and then without the zeros at the start of each run of digits. They're shown as typed. An approved resident who enters another approved car's plate is refused, and so learns that it's registered, though not whose it is.
-- Two cars that an earlier release approved, and whose plates now count as one, keep their partners and can be edited until the office removes one.
+- Apart from those of two letters and then only digits, plates are compared without their spaces, hyphens and case, and then without the zeros at the start of each run of digits. Plates are shown as typed. An approved resident who enters another approved car's plate is refused, and so learns that it's registered, though not whose it is.
+- Two cars that an earlier release approved, and whose plates now count as one, stay approved, keep their partners and can be edited until the office removes one.
 - When an admin is disabled or demoted, every unused invitation as a secretary or an admin becomes one as a resident, whoever sent it. Its link still works, and enabling the old admin doesn't restore its role. Changing someone who is only invited affects no other invitation, and nor does disabling an admin who is disabled already.
 - Disabling an account takes its car off the register, and enabling it doesn't put the car back. If the car was approved or waiting, its owner is told, by mail even while they're disabled, and on their first screen if they're enabled again. Otherwise they get no notice. No other notice is mailed to a disabled account, even one that was already waiting.
 - A secretary may approve or confirm their own car and give their own pair a bay, since there may be only one secretary.

@@ -10,6 +10,8 @@ Open http://127.0.0.1:8081. This needs Node 22.15 or later. Residents join with 
 
 The app takes "DL 3C AB 0123" and "dl03c-ab-123" for one plate, and won't approve it twice. Other lookalikes, such as O for 0, are left to the secretary's eye.
 
+A plate of two letters and then only digits can't always be read for certain. The app takes its first two digits as the district, or just the first if a space or hyphen follows that one, and the rest as its number. So "HR 26 0123" and "hr26123" are one plate. **But a district that's written in another way is misread,** and only the secretary can notice that. "HR11234" counts as "HR 11 234", even if its owner meant "HR 1 1234", and "HR 026 123" counts as "HR 02 6123".
+
 **The built server doesn't print mail by itself.** It starts with no settings at all, but until its mail is set up (see Putting it online), nobody can join, be invited or reset a password. To try it on your own machine, set SMTP=log, which prints each mail.
 
     stet prove --thorough             # proves the claims
@@ -76,7 +78,7 @@ For who can learn a timetable, which includes its leeway (src/main.stet and priv
 ## What's only tested
 - That what should be allowed works. src/routes.tests compares the server with a plain model of the rules, and other tests have people act at once, lose a reply or crash the server.
 - That the page says so before someone agrees to show their times, and warns that times can be worked out.
-- That the last two releases' data opens as NOTES.md says (test/old_data.py).
+- That the last three releases' data opens as NOTES.md says (test/old_data.py).
 - That no write or notice gives away a timetable, and no reply a phone number or a plate (src/privacy.tests). The outsiders there are a visitor, an unapproved resident, a neighbor, a partner, an ex-partner, the office and a secretary with a car. They try each route with only a few inputs. In two scenes, the outsider's own timetable is chosen by hand, since just any would rightly change the counts.
 - That a resident is refused by the office's routes, and can't use another's ids (src/access.tests). That test prints two "not tested" notes. It can't tell whose an invitation is, which is proved instead, and its disabled secretary owns no record, so src/people.tests checks that they're signed out.
 - That every notice is mailed in the end, and in order, even if the mail relay is down for a while.

@@ -37,13 +37,27 @@ fn symbols_of(plate: Str) -> Text { plate.upper_ascii().replace(" ", "").replace
 // Two ways of writing one plate, such as "dl3c-ab-123" and "DL 03 C AB 0123", have the same key.
 pub fn plate_key(plate: Str) -> Text {
   var key = "", is_in_number = false
-  for character in symbols_of(plate).chars {
+  for character in with_district_marked(plate).chars {
     if character == '0' and not is_in_number { continue }
     key.push_char(character)
     is_in_number = character.is_digit()
   }
 
   key
+}
+
+// Gives a plate's symbols. If it's two letters and then only digits, as "HR 26 0123" is, a hyphen
+// is put after its district. That's two digits, unless a space or a hyphen follows the first.
+fn with_district_marked(plate: Str) -> Text {
+  symbols = symbols_of(plate)
+  is_letters_then_digits = symbols.size >= 4
+    and symbols.bytes[..2].all(byte => byte is 'A'..='Z')
+    and symbols.bytes[2..].all(byte => byte.is_digit())
+  if not is_letters_then_digits { return symbols }
+
+  first_digit = plate.bytes.find_where(byte => byte.is_digit()) else panic("it has digits")
+  end = if plate[first_digit + 1] is ' ' | '-' { 3 } else { 4 }
+  "{symbols[..end]}-{symbols[end..]}"
 }
 
 pub fn is_plate(text: Str) -> Bool {
@@ -61,6 +75,7 @@ pub fn is_phone(text: Str) -> Bool {
 }
 
 expect plate_key("dl3c-ab-1234") == plate_key("DL 3C AB 1234")
+expect plate_key("HR 026 123") == plate_key("HR 02 6123")  // README.md gives this limit.
 expect is_plate(each("DL 3C AB 1234", "22 BH 1234 AA", "hr26dk8337"))
 expect not is_plate(each("", "DL 1", "MY NEW CAR", "DL 3C AB 1234!", "DL 3C AB 1234 5678"))
 

@@ -97,3 +97,15 @@ with server(DATA=unpacked("release_3"), DATA_THERE="1"):
     assert (offer["tally"], offer["has_lapsed"]) == (tally(0, 10), True)
     status, message = dev.call("invitations/accept", seen=offer)
     assert status == 400 and "more moves or close calls than they agreed to" in message
+
+# The last has the layout in saved/0004-*, from before a plate's district was read by itself. It
+# approved Asha's HR 26 0123, Bina's HR 26 123 and Chetan's HR 01 1234. Dev's HR 11 234 and Esha's
+# hr26123 are waiting.
+with server(DATA=unpacked("release_4"), DATA_THERE="1"):
+    office = signed_in("admin")
+    edit_car(signed_in("bina"), color="red")
+    office.send("register/approve", seen=entry_of(office, "dev"))
+    assert office.call("register/approve", seen=entry_of(office, "esha")) == refusal
+    for name in ["asha", "bina", "chetan", "dev"]:
+        entry = entry_of(office, name)
+        assert entry["standing"] == "approved" and "changed_from" not in entry
