@@ -1,7 +1,7 @@
 # Notes
 
 ## Open questions
-- **Should a notice name or count times that its reader may not see?** The ticket asks for every changed time. But no times are shown until there's a bay, and the outer partner sees only those that the inner one agreed to. Those rules win, so such times are left out, and a notice may be just its first sentence. They aren't counted in "and 4 more" either, since that would tell how many hidden times had moved.
+- **What of an admin who was dismissed under an earlier release?** Nothing recorded which invitations were unused then, so they keep their roles until the next dismissal. Accounts lists them, and an admin should look them over once.
 
 ## Rules that must always hold
 
@@ -86,6 +86,7 @@
 - A resident is told, on their first screen and by mail, when someone else changes their car's approval, an invitation to or from them, their partnership, their bay, their clashes or their close calls. Until a pair has a bay, that means their counts, or how many times would wait for Show. An invitation that ends because one of the two has found another partner or left just disappears.
 - The notice of a partner's save goes on to name the times, in the same words on the first screen and in the mail. "New clashes:" and "New close calls:" have those that are of that kind now and weren't just before, and "Gone:" has those that were either and are now neither. The parts come in that order, and an empty one is left out.
 - A time is written as "Mon 6:00 pm (returning)", by what the inner car does, so a departure and a return in the same minute are different times. A part names its first six, from Monday on, and counts any others, as in "and 4 more".
+- A notice neither names nor counts a time that its reader may not see. So it may be just its first sentence, as it is until there's a bay.
 - A notice keeps its words, so the times in it outlast the bay, the partnership and a withdrawn car.
 - Secretaries and admins are told when a car or a pair starts waiting, and when a car joins the list of changed cars. A partner is told when the other's plate changes, even back again. Nobody is told of a new phone, model or color, a rewritten plate or a confirmation.
 - The latest 8 notices are kept. A notice is a repeat only if its whole text is the same, and then replaces the earlier one. The notice of a partner's save is always mailed at once, even if it's a repeat. If any other repeat comes within an hour of the earlier one, its mail waits for an hour, or goes with any other news before then. A resident's mail is sent in order, so it waits for a minute if the one before is still on its way, and one mail may have several notices.
