@@ -1,4 +1,4 @@
-import ./timetable { Leeway, trip, weekdays, with_leeway }
+import ./timetable { Leeway, one_trip, trip, weekdays, with_leeway }
 import ./week { Day, clock_text, day_of }
 
 fn times(inner: [Trip], outer: [Trip]) -> List<Text> {
@@ -38,10 +38,6 @@ test "a night shift runs into the next day, and Sunday's into Monday" {
 }
 
 // ## Close calls
-
-pub fn one_trip(day: Day, leaves: Str, returns: Str) -> Timetable {
-  Timetable { trips: [trip(day, leaves, returns)] }
-}
 
 // The moves and close calls of an inner car that's out on Monday from 9:00 to 18:00.
 fn behind_nine_to_six(leaves: Str, returns: Str) -> (Int, List<Text>) {

@@ -4,6 +4,10 @@ pub fn trip(day: Day, leaves: Str, returns: Str) -> Trip {
 
 fn clock(text: Str) -> ClockTime { time.TimeOfDay.parse(text) else panic("write it as 08:30") }
 
+pub fn one_trip(day: Day, leaves: Str, returns: Str) -> Timetable {
+  Timetable { trips: [trip(day, leaves, returns)] }
+}
+
 // The same trip from Monday to Friday.
 pub fn weekdays(leaves: Str, returns: Str) -> Timetable {
   Timetable { trips: Day.all[..5].map(day => trip(day, leaves, returns)) }

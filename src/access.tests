@@ -5,16 +5,17 @@ import server/two_worlds
 import ../share/car { CarDetails }
 import ../share/timetable { Timetable, trip, weekdays, with_leeway }
 import ../share/week { Day }
-import ./account { joined, signed_in }
-import ./bays { ListedBay, partners }
-import ./cars { add_car, car_of, set_car }
-import ./invitations { acceptance, send_invitation }
+import ./account
+import ./bays { ListedBay }
+import ./cars
+import ./helpers {
+  add_car, approve_car, arrangement_of, car_of, confirm_a_change, confirm_car, entry_of, invited,
+  joined, pair_up_others, partners, resident, send_invitation, set_car, signed_in,
+}
 import ./main { play }
-import ./matches { resident }
-import ./partnership { arrangement_of }
-import ./people { invited }
-import ./privacy { confirm_a_change, pair_up_others }
-import ./register { approve_car, confirm_car, entry_of }
+import ./partnership
+import ./people
+import ./register
 
 // This fails if a user can see or change what's another's, or use what's only for staff. It finds
 // each export by itself. What the app is meant to share is listed here.

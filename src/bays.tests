@@ -1,33 +1,8 @@
 import tasks
 import test_tabs { css }
 import server/scenarios { TestClient }
-import ../share/timetable { Timetable }
-import ./account { joined, signed_in }
-import ./cars { add_car }
-import ./invitations { acceptance, send_invitation }
+import ./helpers { add_car, give_new_bay, invited, joined, partners, signed_in }
 import ./main { play }
-import ./matches { resident }
-import ./people { invited }
-
-// Returns two new partners, with the inner one first.
-pub fn partners(
-  inner: Str,
-  outer: Str,
-  inner_week: Timetable = Timetable {},
-  outer_week: Timetable = Timetable {},
-) -> (TestClient, TestClient) {
-  (first, second) = (resident(inner, inner_week), resident(outer, outer_week))
-  send_invitation(first, outer, :inner)
-  second.send(acceptance(second, inner))
-  (first, second)
-}
-
-// Adds a bay, and gives it to the pair at the front of the queue.
-pub fn give_new_bay(office: TestClient, name: BayName) {
-  office.send(Server.bays.add(name, "By Gate 2"))
-  now = office.send(Server.bays.overview())
-  office.send(Server.bays.give(now.queue[0].id, now.bays[now.bays.size - 1].id))
-}
 
 test "the secretary adds bays, gives one out, takes it back and deletes it"
     with scenarios, test_tabs {

@@ -1,31 +1,10 @@
 import test_tabs { BrowserTab, css, open_tab }
 import server/scenarios { TestClient, anonymous, becomes_true }
-import ./account { join_by_form, joined, signed_in }
-import ./bays { give_new_bay, partners }
+import ./bays
+import ./helpers { add_car, approve_car, give_new_bay, join_by_form, joined, partners, signed_in }
 import ./main { play }
 import ./partnership
-import ./register { approve_car }
 import ./timetables
-
-// Every detail depends on the name, so that a test notices if it's shown the wrong person's.
-pub fn car_of(name: Str) -> CarDetails {
-  number = name.bytes.sum(byte => Int(byte)).zero_pad(4)
-  CarDetails {
-    flat: "B-{name}",
-    phone: "98100 0{number}",
-    model: "Swift {name}",
-    plate: "DL 3C {name.first_bytes(2).upper_ascii()} {number}",
-  }
-}
-
-pub fn add_car(resident: TestClient, name: Str) {
-  resident.send(Server.cars.register(car_of(name)))
-}
-
-pub fn set_car(resident: TestClient, details: CarDetails) {
-  saved = resident.send(Server.cars.mine()) else panic("no car")
-  _ = resident.send(Server.cars.update(Edit.of(saved.details, details)))
-}
 
 fn fill_in_car(tab: BrowserTab, plate: Str) {
   tab.type("Flat", "B-204")

@@ -4,14 +4,13 @@ import test_tabs { BrowserTab, css }
 import server/scenarios { wait }
 import ../share/car { CarDetails }
 import ../share/timetable { Timetable, trip }
-import ./account { joined, signed_in }
-import ./bays { partners }
-import ./cars { add_car, car_of, set_car }
-import ./invitations { send_invitation }
+import ./bays
+import ./helpers {
+  add_car, car_of, entry_of, joined, partners, resident, send_invitation, set_car, set_timetable,
+  signed_in,
+}
 import ./main { play }
-import ./matches { resident }
-import ./register { entry_of }
-import ./timetables { set_timetable }
+import ./register
 
 const names: List<Text> = ["asha", "bina", "dev"]
 

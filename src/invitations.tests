@@ -3,22 +3,13 @@ import tasks
 import test_tabs { css }
 import server/scenarios { TestClient, becomes_true, stored_rows }
 import ../share/timetable { Timetable, weekdays, with_leeway }
-import ./account { joined, signed_in }
+import ./helpers {
+  acceptance, commuter, entry_of, joined, match_of, resident, send_invitation, set_timetable,
+  signed_in, week_of,
+}
 import ./main { play }
-import ./matches { Suggestions, commuter, match_of, resident, week_of }
-import ./register { entry_of }
-import ./timetables { set_timetable }
-
-pub fn send_invitation(sender: TestClient, name: Str, position: Position = :inner) {
-  sender.send(Server.invitations.invite(Seen.of(match_of(sender, name)), position))
-}
-
-// The call that accepts this sender's invitation, as it is now.
-pub fn acceptance(invitee: TestClient, sender: Str) -> ExportCall<()> {
-  offers = invitee.send(Server.invitations.mine()).received
-  seen = offers.first_where(it => it.neighbor.name == sender) else panic("not invited")
-  Server.invitations.accept(Seen.of(seen))
-}
+import ./matches { Suggestions }
+import ./register
 
 fn office_worker(name: Str) -> TestClient { resident(name, weekdays("09:00", "17:00")) }
 

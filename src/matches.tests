@@ -1,26 +1,11 @@
 import test_tabs { css }
 import server/scenarios { TestClient, becomes_true }
-import ../share/clashes { one_trip }
 import ../share/timetable { Timetable, trip, weekdays, with_leeway }
-import ./account { joined, signed_in }
-import ./cars { add_car }
+import ./helpers {
+  Commuter, add_car, approve_car, commuter, gitas_and_haris_weeks, joined, resident, set_timetable,
+  signed_in,
+}
 import ./main { play }
-import ./register { approve_car }
-import ./timetables { set_timetable }
-
-// Returns someone who has an approved car and a timetable.
-pub fn resident(name: Str, timetable: Timetable) -> TestClient {
-  person = joined(name)
-  add_car(person, name)
-  approve_car(signed_in("admin"), name)
-  set_timetable(person, timetable)
-  person
-}
-
-pub fn match_of(person: TestClient, name: Str) -> Match {
-  matches = person.send(Server.matches.suggestions()).matches
-  copy (matches.first_where(found => found.neighbor.name == name) else panic("not suggested"))
-}
 
 test "neighbors are suggested calmest first, each in the better position"
     with scenarios, test_tabs {
@@ -49,19 +34,6 @@ test "neighbors are suggested calmest first, each in the better position"
   })
 }
 
-// Each of these drives from Monday to Friday, with a leeway of 10 and 20.
-pub table Commuter | leaves: Str | returns: Str {
-  anil             | "08:00"     | "17:00"
-  bina             | "08:50"     | "19:00"
-  chetan           | "09:00"     | "18:00"
-  dev              | "09:00"     | "18:00"
-  esha             | "08:00"     | "19:00"
-}
-
-pub fn week_of(who: Commuter) -> Timetable { with_leeway(weekdays(who.leaves, who.returns)) }
-
-pub fn commuter(who: Commuter) -> TestClient { resident(who.name, week_of(who)) }
-
 test "with equal moves, the neighbor with fewer close calls comes first" with scenarios, test_tabs {
   play(() => {
     tab = Commuter.all.map(commuter)[Int(Commuter.chetan)].open_tab("/partners")
@@ -87,14 +59,6 @@ test "with equal moves, the neighbor with fewer close calls comes first" with sc
     expect tab.texts(css(".choice strong")) == ["No moves", "10 moves a week"]
     expect tab.texts(css(".choice .close-calls")) == [five, none_at_all]
   })
-}
-
-// There's one move either way round, and a close call too with Gita inside.
-pub fn gitas_and_haris_weeks() -> (Timetable, Timetable) {
-  (
-    with_leeway(one_trip(:monday, "09:00", "18:00")),
-    with_leeway(one_trip(:monday, "08:50", "17:00")),
-  )
 }
 
 test "with equal moves, the position with fewer close calls is suggested"

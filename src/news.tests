@@ -5,20 +5,17 @@ import server/scenarios {
   Checkpoint, TestClient, becomes_true, checkpoint, last_as_reply, set_peer, wait,
 }
 import ../share/timetable { Timetable, Trip, trip, with_leeway }
-import ./account { joined, signed_in }
-import ./bays { give_new_bay, partners }
-import ./cars { add_car }
-import ./invitations { acceptance, send_invitation }
-import ./main { play }
-import ./matches { Commuter, match_of, resident, week_of }
-import ./partnership { arrangement_of, asha_and_bina }
-import ./people { id_of }
-import ./register { approve_car, entry_of }
-import ./timetables { set_timetable }
-
-pub fn headlines(person: TestClient) -> List<Text> {
-  person.send(Server.news.mine()).map(headline => headline.text)
+import ./bays
+import ./helpers {
+  Commuter, acceptance, add_car, approve_car, arrangement_of, asha_and_bina, entry_of, give_new_bay,
+  headlines, id_of, joined, match_of, partners, resident, send_invitation, set_timetable, signed_in,
+  week_of,
 }
+import ./invitations
+import ./main { play }
+import ./partnership
+import ./people
+import ./register
 
 test "each person hears what the others did, newest first" with scenarios, test_tabs {
   play(() => {

@@ -2,27 +2,16 @@ import calls { Edit }
 import test_tabs { BrowserTab, css, open_blank_tab }
 import server/scenarios { TestClient, becomes_true, kill, start, wait }
 import ../share/car { CarDetails, Color, Phone }
-import ../share/clashes { moves, one_trip }
-import ../share/timetable { Timetable, trip, weekdays, with_leeway }
-import ./account { sign_in_by_form, signed_in }
-import ./bays { give_new_bay, partners }
-import ./cars { car_of, set_car }
-import ./invitations { acceptance, send_invitation }
-import ./main { play }
-import ./matches { gitas_and_haris_weeks, resident, week_of }
-import ./news { headlines }
-import ./timetables { set_timetable }
-
-// Asha parks inside. Bina is in her way on Monday evening, and for both ends of Saturday's night
-// out. The other way round, Asha would be in the way only as Bina leaves on Monday.
-pub fn asha_and_bina() -> (TestClient, TestClient) {
-  partners(
-    "asha",
-    "bina",
-    Timetable { trips: [trip(:monday, "09:00", "18:00"), trip(:saturday, "20:15", "00:30")] },
-    Timetable { trips: [trip(:monday, "08:00", "17:00")] },
-  )
+import ../share/clashes { moves }
+import ../share/timetable { Timetable, one_trip, trip, weekdays, with_leeway }
+import ./bays
+import ./cars
+import ./helpers {
+  acceptance, arrangement_of, asha_and_bina, bay_of, car_of, gitas_and_haris_weeks, give_new_bay,
+  headlines, partners, resident, send_invitation, set_car, set_timetable, show_clashes,
+  sign_in_by_form, signed_in, times_of, week_of,
 }
+import ./main { play }
 
 fn clashes_on(tab: BrowserTab, day: Str) -> List<Text> {
   tab.texts(css("[aria-label='Clashes and close calls on {day}'] li"))
@@ -233,26 +222,6 @@ test "a week that's filled in later waits for Show, and so does each change to i
       expect clashes_on(faizs, day) == ["9:00 am esha leaves", "6:00 pm esha returns"]
     }
   })
-}
-
-pub fn show_clashes(inner: TestClient) {
-  seen = Seen.of(times_of(inner))
-  inner.send(Server.partnership.show_times(arrangement_of(inner).pair_id, seen))
-}
-
-// The clashes and then the close calls that this partner can see.
-pub fn times_of(person: TestClient) -> List<Movement> {
-  bay = bay_of(person)
-  bay.clashes + bay.close_calls
-}
-
-pub fn bay_of(person: TestClient) -> OurBay {
-  some(:given(bay)) = person.send(Server.partnership.mine())?.parking else panic("no bay")
-  copy bay
-}
-
-pub fn arrangement_of(person: TestClient) -> Arrangement {
-  copy (person.send(Server.partnership.mine()) else panic("no partner")).arrangement
 }
 
 test "partners change places once both agree, and keep their bay" with scenarios, test_tabs {

@@ -1,42 +1,13 @@
 import tasks
 import test_tabs { css, open_tab }
 import server/scenarios { TestClient, anonymous, checkpoint }
-import ./account { mailed_code, signed_in }
+import ./helpers {
+  account_in, id_of, invite_as, invited, mailed_code, make_secretary, signed_in, use_link,
+}
 import ./main { play }
 import ./people
 import ./reset
 import ./roles { Role }
-
-// Returns someone whom the admin has invited, and their account's id.
-pub fn invited(name: Str, role: Role = :resident) -> (TestClient, Text) {
-  admin = signed_in("admin")
-  (use_link(name, invite_as(admin, name, role)), id_of(admin, name))
-}
-
-// Returns the code in the link that they're mailed.
-fn invite_as(staff: TestClient, name: Str, role: Role) -> Text {
-  since = checkpoint()
-  staff.send(Server.people.invite(name, "{name}@example.com", role))
-  mailed_code(name, since)
-}
-
-fn use_link(name: Str, code: Str) -> TestClient {
-  anonymous().send(Server.reset.set_password(code, "a-password"))
-  signed_in(name)
-}
-
-pub fn make_secretary(name: Str) {
-  admin = signed_in("admin")
-  admin.send(Server.people.set_role(id_of(admin, name), :secretary))
-}
-
-pub fn id_of(staff: TestClient, name: Str) -> Text {
-  account_in(staff.send(Server.people.list()), name).id
-}
-
-fn account_in(everyone: [Person], name: Str) -> Person {
-  copy (everyone.first_where(it => it.email == "{name}@example.com") else panic("not listed"))
-}
 
 test "an admin invites a secretary, demotes them, and disables them" with scenarios, test_tabs {
   play(() => {

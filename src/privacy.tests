@@ -6,33 +6,20 @@ import server/two_worlds
 import ../share/car { CarDetails }
 import ../share/clashes { Fit, moves }
 import ../share/timetable { Timetable, trip, weekdays, with_leeway }
-import ./account { joined, signed_in }
-import ./bays { give_new_bay, partners }
-import ./cars { add_car, car_of, set_car }
-import ./invitations { Offer, acceptance, send_invitation }
+import ./helpers {
+  acceptance, add_car, arrangement_of, bay_of, car_of, confirm_a_change, give_new_bay, id_of,
+  invited, joined, make_secretary, match_of, pair_up_others, partners, resident, send_invitation,
+  set_timetable, show_clashes, signed_in,
+}
+import ./invitations { Offer }
 import ./main { play }
-import ./matches { Match, match_of, resident }
-import ./partnership { Arrangement, arrangement_of, bay_of, show_clashes }
-import ./people { id_of, invited, make_secretary }
-import ./register { approve_car, confirm_car }
-import ./timetables { set_timetable }
+import ./matches { Match }
+import ./partnership { Arrangement }
+import ./people
 
 // Replaces a timetable that has no trips.
 fn enter(person: TestClient, timetable: Timetable) -> Reply {
   person.post_call(Server.timetables.save(Edit.of(Timetable {}, timetable)))
-}
-
-// The test can't make up an invitation or an acceptance, which has to match what its sender was
-// shown. So in a scene that has none, two others send them for it to copy.
-pub fn pair_up_others() { _ = partners("yash", "zoya") }
-
-// The same goes for the office's confirmation of a changed car.
-pub fn confirm_a_change() {
-  (vijay, office) = (joined("vijay"), signed_in("admin"))
-  add_car(vijay, "vijay")
-  approve_car(office, "vijay")
-  set_car(vijay, CarDetails { ..car_of("vijay"), flat: "C-7" })
-  confirm_car(office, "vijay")
 }
 
 // The same goes for a mailed link, and for withdrawing the account that it's for.

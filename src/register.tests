@@ -4,29 +4,14 @@ import test_tabs { BrowserTab, css }
 import server/scenarios { TestClient, becomes_true, checkpoint, kill, start, wait }
 import ../share/car { Color, Flat, Plate }
 import ../share/timetable { Timetable }
-import ./account { joined, signed_in }
-import ./bays { give_new_bay }
-import ./cars { add_car, car_of, set_car }
-import ./invitations { acceptance, send_invitation }
+import ./cars
+import ./helpers {
+  acceptance, add_car, approve_car, bay_of, car_of, confirm_car, entry_of, give_new_bay, headlines,
+  invited, joined, make_secretary, resident, send_invitation, set_car, set_timetable, signed_in,
+}
 import ./main { play }
-import ./matches { resident }
-import ./news { headlines }
-import ./partnership { bay_of }
-import ./people { invited, make_secretary }
-import ./timetables { set_timetable }
-
-pub fn entry_of(office: TestClient, name: Str) -> Entry {
-  entries = office.send(Server.register.list())
-  copy (entries.first_where(entry => entry.name == name) else panic("not in the register"))
-}
-
-pub fn approve_car(office: TestClient, name: Str) {
-  office.send(Server.register.approve(Seen.of(entry_of(office, name))))
-}
-
-pub fn confirm_car(office: TestClient, name: Str) {
-  office.send(Server.register.confirm(Seen.of(entry_of(office, name))))
-}
+import ./partnership
+import ./people
 
 test "the secretary approves one car, and turns down another, whose owner applies again"
     with scenarios, test_tabs {

@@ -4,15 +4,14 @@ import calls { Edit, ExportCall, Seen }
 import server/scenarios { TestClient, wait }
 import ../share/clashes { Fit, Movement, Position, Tally, moves }
 import ../share/timetable { LeewayMinutes, Timetable, trip, with_leeway }
-import ./account { signed_in }
-import ./bays { give_new_bay, partners }
+import ./helpers {
+  bay_of, entry_of, give_new_bay, headlines, match_of, partners, resident, set_timetable,
+  show_clashes, signed_in, times_of,
+}
 import ./invitations { Offer, Offers }
 import ./main { play }
-import ./matches { Match, Neighbor, match_of, resident }
-import ./news { headlines }
-import ./partnership { Arrangement, Swap, bay_of, show_clashes, times_of }
-import ./register { entry_of }
-import ./timetables { set_timetable }
+import ./matches { Match, Neighbor }
+import ./partnership { Arrangement, Swap }
 
 // With three residents there's one pair at most, and someone who is left out of it.
 type Who = asha | bina | chetan

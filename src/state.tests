@@ -1,7 +1,7 @@
 // These tests break each rule on purpose. The mutations never do, so nothing else would notice if a
 // rule were weakened or removed.
 import ../share/timetable { trip, with_leeway }
-import ./cars { car_of }
+import ./helpers { car_of }
 
 // Asha's car is waiting for approval. Bina has invited Chetan and Hari, with herself inside. Dev is
 // Esha's partner, in bay 1. Farah and Gita are waiting, and Farah has asked to change places. Bay 2

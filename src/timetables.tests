@@ -3,17 +3,14 @@ import test_tabs { BrowserTab, css }
 import server/scenarios { TestClient, becomes_true, kill, start, wait }
 import ../share/timetable { Leeway, trip, weekdays, with_leeway }
 import ../share/week { Day }
-import ./account { joined, signed_in }
-import ./bays { partners }
-import ./cars { add_car, car_of }
-import ./main { play }
-import ./partnership { arrangement_of }
-import ./register { approve_car }
-
-pub fn set_timetable(resident: TestClient, timetable: Timetable) {
-  saved = resident.send(Server.timetables.mine()).timetable
-  _ = resident.send(Server.timetables.save(Edit.of(saved, timetable)))
+import ./cars
+import ./helpers {
+  add_car, approve_car, arrangement_of, car_of, joined, partners, resident, set_timetable,
+  signed_in,
 }
+import ./main { play }
+import ./partnership
+import ./register
 
 test "a resident enters Monday, copies it, and adds a night out" with scenarios, test_tabs {
   play(() => {
