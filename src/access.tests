@@ -6,16 +6,14 @@ import ../share/car { CarDetails }
 import ../share/timetable { Timetable, trip, weekdays, with_leeway }
 import ../share/week { Day }
 import ./account
-import ./bays { ListedBay }
-import ./cars
 import ./helpers {
-  add_car, approve_car, arrangement_of, car_of, confirm_a_change, confirm_car, entry_of, invited,
-  joined, pair_up_others, partners, resident, send_invitation, set_car, signed_in,
+  add_car, agree_to_change_places, approve_car, arrangement_of, ask_to_change_places, car_of,
+  confirm_a_change, confirm_car, give_bay, give_new_bay, invited, joined, pair_up_others, partners,
+  remove_car, resident, send_invitation, set_car, signed_in, take_back_bay,
 }
 import ./main { play }
 import ./partnership
 import ./people
-import ./register
 
 // This fails if a user can see or change what's another's, or use what's only for staff. It finds
 // each export by itself. What the app is meant to share is listed here.
@@ -66,9 +64,9 @@ fn set_up_users(name: Str) -> Customer {
   approve_and_undo("new-{name}", admin)
   (queued, _) = partners("q-{name}", "r-{name}")
   confirm_and_undo("q-{name}", queued, admin)
-  first_given = give_own_bay(admin, "q-{name}", queued)
+  give_new_bay(admin, "q-{name}", to: queued)
   people = sharing_a_bay(name, admin) + looking_for_one(name) + [queued]
-  admin.send(Server.bays.take_back(Seen.of(first_given)))
+  take_back_bay(admin, "q-{name}")
   Customer {
     people,
     staff: [copy admin, copy clerk],  // They may see every user's data.
@@ -82,8 +80,8 @@ fn approve_and_undo(name: Str, admin: TestClient) {
   applicant = joined(name)
   add_car(applicant, name)
   approve_car(admin, name)
-  admin.send(Server.register.remove(Seen.of(entry_of(admin, name))))
-  _ = applicant.send(Server.cars.update(Edit.of(car_of(name), car_of(name))))
+  remove_car(admin, name)
+  set_car(applicant, car_of(name))
 }
 
 fn confirm_and_undo(name: Str, owner: TestClient, admin: TestClient) {
@@ -95,27 +93,16 @@ fn confirm_and_undo(name: Str, owner: TestClient, admin: TestClient) {
   set_car(owner, CarDetails { ..car_of(name), flat: "C-{name}" })
 }
 
-// Adds a bay, and gives it to this resident's pair, wherever they are in the queue.
-fn give_own_bay(admin: TestClient, name: Str, partner: TestClient) -> ListedBay {
-  admin.send(Server.bays.add(name, "By Gate 2"))
-  admin.send(Server.bays.give(arrangement_of(partner).pair_id, newest_bay(admin).id))
-  newest_bay(admin)
-}
-
-fn newest_bay(admin: TestClient) -> ListedBay {
-  copy (admin.send(Server.bays.overview()).bays.last() else panic("no bays"))
-}
-
 // Returns two partners who have changed places once, and one of whom asks to change back.
 fn sharing_a_bay(name: Str, admin: TestClient) -> List<TestClient> {
   week = weekdays("09:00", "17:00")
   (first, second) = partners(name, "mate-{name}", week, week)
-  first.send(Server.partnership.ask_to_swap(Seen.of(arrangement_of(first))))
-  second.send(Server.partnership.agree_to_swap(Seen.of(arrangement_of(second))))
-  bay = give_own_bay(admin, name, first)
-  admin.send(Server.bays.take_back(Seen.of(bay)))
-  admin.send(Server.bays.give(arrangement_of(first).pair_id, bay.id))
-  second.send(Server.partnership.ask_to_swap(Seen.of(arrangement_of(second))))
+  ask_to_change_places(first)
+  agree_to_change_places(second)
+  give_new_bay(admin, name, to: first)
+  take_back_bay(admin, name)
+  give_bay(admin, name, to: first)
+  ask_to_change_places(second)
   second.send(Server.partnership.show_times(arrangement_of(second).pair_id, Seen.of([])))
   [first, second]
 }

@@ -6,11 +6,10 @@ import ../share/car { CarDetails }
 import ../share/timetable { Timetable, trip }
 import ./bays
 import ./helpers {
-  add_car, car_of, entry_of, joined, partners, resident, send_invitation, set_car, set_timetable,
+  add_car, car_of, joined, partners, remove_car, resident, send_invitation, set_car, set_timetable,
   signed_in,
 }
 import ./main { play }
-import ./register
 
 const names: List<Text> = ["asha", "bina", "dev"]
 
@@ -135,7 +134,7 @@ test "a double click in a filtered table changes one row" with scenarios, test_t
     office = signed_in("admin")
     for name in names {
       add_car(joined(name), name)
-      office.send(Server.register.remove(Seen.of(entry_of(office, name))))
+      remove_car(office, name)
     }
 
     tab = office.open_tab("/office/cars")

@@ -10,7 +10,7 @@ import ../share/clashes { Movement, Position }
 import ../share/joining { anyone_may_join }
 import ../share/timetable { Timetable, one_trip, trip, weekdays, with_leeway }
 import ./account
-import ./bays
+import ./bays { ListedBay }
 import ./cars
 import ./invitations
 import ./matches { Match }
@@ -138,6 +138,10 @@ pub fn approve_car(office: TestClient, name: Str) {
   office.send(Server.register.approve(Seen.of(entry_of(office, name))))
 }
 
+pub fn remove_car(office: TestClient, name: Str) {
+  office.send(Server.register.remove(Seen.of(entry_of(office, name))))
+}
+
 pub fn confirm_car(office: TestClient, name: Str) {
   office.send(Server.register.confirm(Seen.of(entry_of(office, name))))
 }
@@ -229,13 +233,38 @@ pub fn arrangement_of(person: TestClient) -> Arrangement {
   copy (person.send(Server.partnership.mine()) else panic("no partner")).arrangement
 }
 
+pub fn ask_to_change_places(person: TestClient) {
+  person.send(Server.partnership.ask_to_swap(Seen.of(arrangement_of(person))))
+}
+
+pub fn agree_to_change_places(person: TestClient) {
+  person.send(Server.partnership.agree_to_swap(Seen.of(arrangement_of(person))))
+}
+
 // ## Bays
 
-// Adds a bay, and gives it to the pair at the front of the queue.
-pub fn give_new_bay(office: TestClient, name: BayName) {
+pub fn bay_named(office: TestClient, name: Str) -> ListedBay {
+  bays = office.send(Server.bays.overview()).bays
+  copy (bays.first_where(bay => bay.name == name) else panic("no such bay"))
+}
+
+// Gives a bay to the pair that `to` is in, or else to the one at the front of the queue.
+pub fn give_bay(office: TestClient, name: Str, to: TestClient? = none) {
+  pair_id = match to {
+    some(partner) => copy arrangement_of(partner).pair_id
+    none => copy office.send(Server.bays.overview()).queue[0].id
+  }
+
+  office.send(Server.bays.give(pair_id, bay_named(office, name).id))
+}
+
+pub fn give_new_bay(office: TestClient, name: BayName, to: TestClient? = none) {
   office.send(Server.bays.add(name, "By Gate 2"))
-  now = office.send(Server.bays.overview())
-  office.send(Server.bays.give(now.queue[0].id, now.bays[now.bays.size - 1].id))
+  give_bay(office, name, to: to)
+}
+
+pub fn take_back_bay(office: TestClient, name: Str) {
+  office.send(Server.bays.take_back(Seen.of(bay_named(office, name))))
 }
 
 pub fn bay_of(person: TestClient) -> OurBay {
@@ -249,7 +278,8 @@ pub fn times_of(person: TestClient) -> List<Movement> {
   bay.clashes + bay.close_calls
 }
 
-pub fn show_clashes(inner: TestClient) {
+// The inner partner agrees to the clashes and close calls that they see.
+pub fn press_show(inner: TestClient) {
   seen = Seen.of(times_of(inner))
   inner.send(Server.partnership.show_times(arrangement_of(inner).pair_id, seen))
 }

@@ -4,12 +4,11 @@ import test_tabs { css }
 import server/scenarios { TestClient, becomes_true, stored_rows }
 import ../share/timetable { Timetable, weekdays, with_leeway }
 import ./helpers {
-  acceptance, commuter, entry_of, joined, match_of, resident, send_invitation, set_timetable,
+  acceptance, commuter, joined, match_of, remove_car, resident, send_invitation, set_timetable,
   signed_in, week_of,
 }
 import ./main { play }
 import ./matches { Suggestions }
-import ./register
 
 fn office_worker(name: Str) -> TestClient { resident(name, weekdays("09:00", "17:00")) }
 
@@ -152,12 +151,12 @@ test "a car that's taken off the register loses its invitations and its partner"
     (asha, bina, chetan) = (office_worker("asha"), office_worker("bina"), office_worker("chetan"))
     office = signed_in("admin")
     send_invitation(chetan, "bina")
-    office.send(Server.register.remove(Seen.of(entry_of(office, "chetan"))))
+    remove_car(office, "chetan")
     expect stored_rows().count(row => row.table == "invitations") == 0
 
     send_invitation(asha, "bina")
     bina.send(acceptance(bina, "asha"))
-    office.send(Server.register.remove(Seen.of(entry_of(office, "asha"))))
+    remove_car(office, "asha")
     expect bina.send(Server.matches.suggestions()) == Suggestions {}
   })
 }

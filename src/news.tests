@@ -4,25 +4,23 @@ import test_tabs { css }
 import server/scenarios {
   Checkpoint, TestClient, becomes_true, checkpoint, last_as_reply, set_peer, wait,
 }
-import ../share/timetable { Timetable, Trip, trip, with_leeway }
-import ./bays
+import ../share/timetable { Timetable, Trip, one_trip, trip, with_leeway }
 import ./helpers {
-  Commuter, acceptance, add_car, approve_car, arrangement_of, asha_and_bina, entry_of, give_new_bay,
-  headlines, id_of, joined, match_of, partners, resident, send_invitation, set_timetable, signed_in,
-  week_of,
+  Commuter, acceptance, add_car, agree_to_change_places, approve_car, arrangement_of, asha_and_bina,
+  ask_to_change_places, entry_of, give_new_bay, headlines, id_of, joined, match_of, partners,
+  remove_car, resident, send_invitation, set_timetable, signed_in, take_back_bay, week_of,
 }
 import ./invitations
 import ./main { play }
 import ./partnership
 import ./people
-import ./register
 
 test "each person hears what the others did, newest first" with scenarios, test_tabs {
   play(() => {
     ((asha, bina), office) = (asha_and_bina(), signed_in("admin"))
     give_new_bay(office, "A7")
-    office.send(Server.bays.take_back(Seen.of(office.send(Server.bays.overview()).bays[0])))
-    office.send(Server.register.remove(Seen.of(entry_of(office, "bina"))))
+    take_back_bay(office, "A7")
+    remove_car(office, "bina")
     expect asha.open_tab("/").texts(css(".news li span")) == [
       "Your partnership has ended, since bina's car is no longer on the register.",
       "The secretary has taken back your bay, and you're in the queue again.",
@@ -40,9 +38,9 @@ test "a partner hears of a new timetable only if it changes the clashes" with sc
   play(() => {
     (asha, bina) = asha_and_bina()
     give_new_bay(signed_in("admin"), "A7")
-    set_timetable(bina, Timetable { trips: [trip(:monday, "07:00", "17:30")] })
+    set_timetable(bina, one_trip(:monday, "07:00", "17:30"))
     expect headlines(asha)[0] == "The secretary has given you bay A7."
-    set_timetable(bina, Timetable { trips: [trip(:monday, "07:00", "19:00")] })
+    set_timetable(bina, one_trip(:monday, "07:00", "19:00"))
     expect headlines(asha)[0]
       == "bina has changed their timetable, which changes your clashes. Gone: Mon 6:00 pm (returning)."
   })
@@ -50,12 +48,17 @@ test "a partner hears of a new timetable only if it changes the clashes" with sc
 
 test "the inner partner hears when one withheld clash gives way to another" with scenarios {
   play(() => {
-    (asha, bina) = partners("asha", "bina", monday("09:00", "17:00"), monday("08:00", "18:00"))
-    set_timetable(bina, monday("10:00", "18:00"))
+    (asha, bina) = partners(
+      "asha",
+      "bina",
+      one_trip(:monday, "09:00", "17:00"),
+      one_trip(:monday, "08:00", "18:00"),
+    )
+    set_timetable(bina, one_trip(:monday, "10:00", "18:00"))
     give_new_bay(signed_in("admin"), "A7")
 
     // Asha is now blocked as she returns, and not as she leaves. Bina sees no difference.
-    set_timetable(bina, monday("08:00", "16:00"))
+    set_timetable(bina, one_trip(:monday, "08:00", "16:00"))
     expect headlines(asha)[0]
       == "bina has changed their timetable, which changes your clashes. New clashes: Mon 5:00 pm (returning). Gone: Mon 9:00 am (leaving)."
   })
@@ -63,8 +66,8 @@ test "the inner partner hears when one withheld clash gives way to another" with
 
 test "a partner hears of a new leeway only if it changes the close calls" with scenarios {
   play(() => {
-    outer = monday("08:00", "18:00")
-    (asha, bina) = partners("asha", "bina", monday("09:00", "17:00"), outer)
+    outer = one_trip(:monday, "08:00", "18:00")
+    (asha, bina) = partners("asha", "bina", one_trip(:monday, "09:00", "17:00"), outer)
     has_bay = each(true, false)
     if has_bay { give_new_bay(signed_in("admin"), "A7") }
     earlier = headlines(asha)
@@ -79,8 +82,8 @@ test "a partner hears of a new leeway only if it changes the close calls" with s
 
 test "the inner partner hears when one withheld close call gives way to another" with scenarios {
   play(() => {
-    outer = monday("08:00", "18:00")
-    (asha, bina) = partners("asha", "bina", monday("09:00", "17:00"), outer)
+    outer = one_trip(:monday, "08:00", "18:00")
+    (asha, bina) = partners("asha", "bina", one_trip(:monday, "09:00", "17:00"), outer)
     set_timetable(bina, with_leeway(outer, 61, 0))
     give_new_bay(signed_in("admin"), "A7")
     set_timetable(bina, with_leeway(outer, 0, 61))
@@ -91,19 +94,15 @@ test "the inner partner hears when one withheld close call gives way to another"
 
 test "a partner hears when a clash and a close call trade places" with scenarios {
   play(() => {
-    inner = with_leeway(monday("09:00", "17:00"))
-    (asha, bina) = partners("asha", "bina", inner, monday("09:01", "17:00"))
+    inner = with_leeway(one_trip(:monday, "09:00", "17:00"))
+    (asha, bina) = partners("asha", "bina", inner, one_trip(:monday, "09:01", "17:00"))
     give_new_bay(signed_in("admin"), "A7")
 
     // The counts are the same as before, and so are the times.
-    set_timetable(bina, monday("09:00", "16:59"))
+    set_timetable(bina, one_trip(:monday, "09:00", "16:59"))
     expect headlines(asha)[0]
       == "bina has changed their timetable, which changes your clashes or close calls. New clashes: Mon 5:00 pm (returning). New close calls: Mon 9:00 am (leaving)."
   })
-}
-
-fn monday(leaves: Str, returns: Str) -> Timetable {
-  Timetable { trips: [trip(:monday, leaves, returns)] }
 }
 
 test "an invitation is mailed once, however often it's sent" with scenarios, test_tabs {
@@ -152,10 +151,10 @@ test "a partner hears each step of changing places and parting" with scenarios {
   play(() => {
     (asha, bina) = asha_and_bina()
     ours = arrangement_of(asha)
-    asha.send(Server.partnership.ask_to_swap(Seen.of(ours)))
+    ask_to_change_places(asha)
     asha.send(Server.partnership.drop_swap(ours.pair_id))
-    bina.send(Server.partnership.ask_to_swap(Seen.of(arrangement_of(bina))))
-    asha.send(Server.partnership.agree_to_swap(Seen.of(ours)))
+    ask_to_change_places(bina)
+    agree_to_change_places(asha)
     asha.send(Server.partnership.end(ours.pair_id))
     expect headlines(bina)[..4] == [
       "asha has ended your partnership.",
@@ -300,7 +299,7 @@ test "a time that waits for Show isn't named or counted, as it comes or as it go
 test "no time is named to either partner while they have no bay" with scenarios {
   play(() => {
     (chetan, esha) = chetan_and_esha(chetans: [trip(:saturday, "11:00", "12:00")])
-    take_back_newest_bay(signed_in("admin"))
+    take_back_bay(signed_in("admin"), "A7")
     set_timetable(chetan, week_of(:chetan))
     set_timetable(esha, with_monday(:esha, "08:00", "17:00"))
     expect headlines(esha)[0] == "{chetan_changed} clashes."
@@ -354,11 +353,6 @@ fn mailed_news(name: Str, since: Checkpoint) -> List<Text> {
     .flat_map(letter => letter.body.cut_text("\n\n").0.lines().map(line => Text(line)))
 }
 
-fn take_back_newest_bay(office: TestClient) {
-  bay = copy (office.send(Server.bays.overview()).bays.last() else panic("no bays"))
-  office.send(Server.bays.take_back(Seen.of(bay)))
-}
-
 const taken_back = "The secretary has taken back your bay, and you're in the queue again."
 
 test "the last mail doesn't give a bay that has been taken back" with scenarios {
@@ -367,7 +361,7 @@ test "the last mail doesn't give a bay that has been taken back" with scenarios 
     for name in ["A1", "A2"] {
       give_new_bay(office, name)
       wait(5m)
-      take_back_newest_bay(office)
+      take_back_bay(office, name)
       wait(5m)
     }
 
@@ -383,7 +377,7 @@ test "mail that waited for the relay arrives in order" with scenarios {
     set_peer("smtp", :down)
     give_new_bay(office, "A1")
     wait(20m)
-    take_back_newest_bay(office)
+    take_back_bay(office, "A1")
     set_peer("smtp", :ok)
     wait(1h)
     expect mailed_news("asha", since).last() == taken_back
@@ -404,7 +398,7 @@ test "in the end, the mail tells the same story as the first screen" (events: Ev
         :invite => send_invitation(asha, "bina")
         :withdraw => asha.send(Server.invitations.withdraw(match_of(asha, "bina").neighbor.id))
         :remove_and_approve => {
-          office.send(Server.register.remove(Seen.of(entry_of(office, "bina"))))
+          remove_car(office, "bina")
           approve_car(office, "bina")
         }
         :short_wait => wait(1m)
@@ -543,7 +537,7 @@ test "a disabled account is mailed just that, and only if it lost a car's place"
       match event {
         :approve if is_disabled => continue
         :approve => approve_car(office, "dev")
-        :remove => office.send(Server.register.remove(Seen.of(entry)))
+        :remove => remove_car(office, "dev")
         :disable | :enable => {
           is_disabled = event is :disable
           set_disabled(office, "dev", is_disabled)

@@ -7,9 +7,9 @@ import ../share/timetable { Timetable, one_trip, trip, weekdays, with_leeway }
 import ./bays
 import ./cars
 import ./helpers {
-  acceptance, arrangement_of, asha_and_bina, bay_of, car_of, gitas_and_haris_weeks, give_new_bay,
-  headlines, partners, resident, send_invitation, set_car, set_timetable, show_clashes,
-  sign_in_by_form, signed_in, times_of, week_of,
+  acceptance, agree_to_change_places, arrangement_of, asha_and_bina, ask_to_change_places, bay_of,
+  car_of, gitas_and_haris_weeks, give_new_bay, headlines, partners, press_show, resident,
+  send_invitation, set_car, set_timetable, sign_in_by_form, signed_in, times_of, week_of,
 }
 import ./main { play }
 
@@ -102,11 +102,11 @@ test "the next clash follows Delhi's clock and the partner's timetable" with sce
     wait(10m)
     expect tab.texts(next) == ["Saturday at 8:15 pm"]
 
-    set_timetable(asha, Timetable { trips: [trip(:tuesday, "06:00", "07:00")] })
-    show_clashes(asha)
+    set_timetable(asha, one_trip(:tuesday, "06:00", "07:00"))
+    press_show(asha)
     expect becomes_true(15s, () => tab.texts(next) == ["Tomorrow at 6:00 am"])
-    set_timetable(asha, Timetable { trips: [trip(:monday, "07:00", "09:00")] })
-    show_clashes(asha)
+    set_timetable(asha, one_trip(:monday, "07:00", "09:00"))
+    press_show(asha)
     expect becomes_true(15s, () => tab.texts(next) == ["Next Monday at 7:00 am"])
     set_timetable(asha, Timetable {})
     expect becomes_true(15s, () => tab.texts(next) == ["Nose to tail, all week"])
@@ -144,7 +144,7 @@ test "only the inner partner shows withheld times, and only those that they saw"
       and e.code == "changed_elsewhere"
 
     // Saving a timetable isn't agreeing to show what's been held back.
-    set_timetable(asha, Timetable { trips: [trip(:monday, "09:00", "18:00")] })
+    set_timetable(asha, one_trip(:monday, "09:00", "18:00"))
     expect bay_of(bina).withheld == moves(1) and bay_of(bina).clashes.size == 1
   })
 }
@@ -257,8 +257,8 @@ test "both partners are told if the other way round has fewer close calls"
       expect tab.has_text(css(".swap"), "there would be 1 move a week and no close calls.")
     }
 
-    gita.send(Server.partnership.ask_to_swap(Seen.of(arrangement_of(gita))))
-    hari.send(Server.partnership.agree_to_swap(Seen.of(arrangement_of(hari))))
+    ask_to_change_places(gita)
+    agree_to_change_places(hari)
     expect gita.open_tab("/")
       .has_text(css(".swap"), "there would be 1 move and 1 close call a week.")
     expect not hari.open_tab("/").has_text(css(".swap"), "calmer")
@@ -301,9 +301,7 @@ test "each way of agreeing to show my times says so first" with scenarios, test_
     }
 
     if consent is :accepting { send_invitation(other, "asha", :outer) }
-    if consent is :agreeing_to_swap {
-      other.send(Server.partnership.ask_to_swap(Seen.of(arrangement_of(other))))
-    }
+    if consent is :agreeing_to_swap { ask_to_change_places(other) }
 
     if consent is :showing {
       give_new_bay(signed_in("admin"), "A7")
@@ -327,15 +325,15 @@ test "each way of agreeing to show my times says so first" with scenarios, test_
 test "nobody changes places alone, or on numbers that have changed" with scenarios {
   play(() => {
     (asha, bina) = asha_and_bina()
-    asha.send(Server.partnership.ask_to_swap(Seen.of(arrangement_of(asha))))
-    expect asha.send(Server.partnership.agree_to_swap(Seen.of(arrangement_of(asha)))) fails e
+    ask_to_change_places(asha)
+    expect agree_to_change_places(asha) fails e
       and e.message == "Your partner hasn't asked to change places."
 
     // The request was made for the old timetables, so a new one ends it.
     agreeing = Server.partnership.agree_to_swap(Seen.of(arrangement_of(bina)))
     set_timetable(if each(true, false) { asha } else { bina }, Timetable {})
     expect bina.send(agreeing) fails e and e.code == "changed_elsewhere"
-    expect bina.send(Server.partnership.agree_to_swap(Seen.of(arrangement_of(bina)))) fails e
+    expect agree_to_change_places(bina) fails e
       and e.message == "Your partner hasn't asked to change places."
   })
 }
@@ -349,10 +347,10 @@ test "nobody asks or agrees to change places on close calls that have changed" w
     expect bina.send(Server.partnership.ask_to_swap(binas)) fails e
       and e.code == "changed_elsewhere"
 
-    bina.send(Server.partnership.ask_to_swap(Seen.of(arrangement_of(bina))))
+    ask_to_change_places(bina)
     expect asha.send(Server.partnership.agree_to_swap(ashas)) fails e
       and e.code == "changed_elsewhere"
-    asha.send(Server.partnership.agree_to_swap(Seen.of(arrangement_of(asha))))
+    agree_to_change_places(asha)
   })
 }
 

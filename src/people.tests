@@ -5,7 +5,6 @@ import ./helpers {
   account_in, id_of, invite_as, invited, mailed_code, make_secretary, signed_in, use_link,
 }
 import ./main { play }
-import ./people
 import ./reset
 import ./roles { Role }
 

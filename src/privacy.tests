@@ -7,9 +7,9 @@ import ../share/car { CarDetails }
 import ../share/clashes { Fit, moves }
 import ../share/timetable { Timetable, trip, weekdays, with_leeway }
 import ./helpers {
-  acceptance, add_car, arrangement_of, bay_of, car_of, confirm_a_change, give_new_bay, id_of,
-  invited, joined, make_secretary, match_of, pair_up_others, partners, resident, send_invitation,
-  set_timetable, show_clashes, signed_in,
+  acceptance, add_car, arrangement_of, bay_of, car_of, confirm_a_change, give_bay, give_new_bay,
+  id_of, invited, joined, make_secretary, match_of, pair_up_others, partners, press_show, resident,
+  send_invitation, set_timetable, signed_in, take_back_bay,
 }
 import ./invitations { Offer }
 import ./main { play }
@@ -134,11 +134,14 @@ test "a partner can't see the times that don't clash" with scenarios {
       () => enter(asha, weekdays("11:45", "20:00")),
     )
 
-    show_clashes(asha)
+    press_show(asha)
 
     // Bina tries to see the rest, by making every one of them a clash.
     set_timetable(bina, Timetable {})
-    if is_secretary { give_own_bay_again(bina) }
+    if is_secretary {
+      take_back_bay(bina, "A7")
+      give_bay(bina, "A7", to: bina)
+    }
   })
 }
 
@@ -157,7 +160,7 @@ test "a partner who sees a close call can't see the leeway, or the times that ar
       () => enter(asha, with_leeway(weekdays("09:45", "18:50"), 30, 90)),
     )
 
-    show_clashes(asha)
+    press_show(asha)
 
     // Bina tries to see the rest, by making every one of them a close call.
     set_timetable(bina, with_leeway(binas, 120, 120))
@@ -182,12 +185,6 @@ test "a notice doesn't tell which hidden times came or went, or how many" with s
     // This moves five of her times in one world, and ten in the other.
     set_timetable(asha, office_hours())
   })
-}
-
-fn give_own_bay_again(secretary: TestClient) {
-  bay = copy secretary.send(Server.bays.overview()).bays[0]
-  secretary.send(Server.bays.take_back(Seen.of(bay)))
-  secretary.send(Server.bays.give(arrangement_of(secretary).pair_id, bay.id))
 }
 
 // ## Ex-partners
@@ -226,8 +223,7 @@ test "an ex-partner and a secretary with a car learn nothing of another pair" wi
     (found, chetan) = (match_of(bina, "asha"), resident("chetan", office_hours()))
     send_invitation(asha, "chetan")
     chetan.send(acceptance(chetan, "asha"))
-    free = secretary.send(Server.bays.overview()).bays[0].id
-    secretary.send(Server.bays.give(arrangement_of(asha).pair_id, free))
+    give_bay(secretary, "A7", to: asha)
     use_mailed_links()
     confirm_a_change()
 

@@ -7,7 +7,8 @@ import ../share/timetable { Timetable }
 import ./cars
 import ./helpers {
   acceptance, add_car, approve_car, bay_of, car_of, confirm_car, entry_of, give_new_bay, headlines,
-  invited, joined, make_secretary, resident, send_invitation, set_car, set_timetable, signed_in,
+  invited, joined, make_secretary, remove_car, resident, send_invitation, set_car, set_timetable,
+  signed_in,
 }
 import ./main { play }
 import ./partnership
@@ -56,6 +57,8 @@ test "a car isn't approved if its details have changed since the secretary saw t
   })
 }
 
+const plate_is_taken = "Another approved car has that number plate."
+
 test "a plate is approved once however it's written, and a stranger can't reserve it"
     with scenarios {
   play(() => {
@@ -66,12 +69,11 @@ test "a plate is approved once however it's written, and a stranger can't reserv
     add_car(asha, "asha")
     approve_car(office, "asha")
 
-    refusal = "Another approved car has that number plate."
-    expect approve_car(office, "mallory") fails e and e.message == refusal
+    expect approve_car(office, "mallory") fails e and e.message == plate_is_taken
     add_car(bina, "bina")
     approve_car(office, "bina")
     expect bina.send(Server.cars.update(Edit.of(car_of("bina"), stolen))) fails e
-      and e.message == refusal
+      and e.message == plate_is_taken
   })
 }
 
@@ -83,19 +85,17 @@ fn applicant(name: Str, plate: Plate) -> TestClient {
 
 test "zeros at the start of a number don't make another plate" with scenarios {
   play(() => {
-    (office, refusal) = (signed_in("admin"), "Another approved car has that number plate.")
+    office = signed_in("admin")
     _ = (applicant("asha", "DL 3C AB 0123"), applicant("bina", "DL 03 C AB 123"))
     approve_car(office, "asha")
-    expect approve_car(office, "bina") fails e and e.message == refusal
+    expect approve_car(office, "bina") fails e and e.message == plate_is_taken
 
     (chetan, _) = (applicant("chetan", "DL 3C AB 1230"), applicant("dev", "DL 30 C AB 123"))
     for name in ["chetan", "dev"] { approve_car(office, name) }
     expect set_car(chetan, CarDetails { ..car_of("chetan"), plate: "dl3c-ab-123" }) fails e
-      and e.message == refusal
+      and e.message == plate_is_taken
   })
 }
-
-const taken = "Another approved car has that number plate."
 
 test "a plate with no letters before its number is approved once" with scenarios {
   play(() => {
@@ -104,8 +104,9 @@ test "a plate with no letters before its number is approved once" with scenarios
     for name in ["asha", "bina"] { approve_car(office, name) }
     plate: Plate = each("HR 26 123", "HR260123", "hr26123")
     _ = applicant("dev", plate)
-    expect approve_car(office, "dev") fails e and e.message == taken
-    expect set_car(bina, CarDetails { ..car_of("bina"), plate }) fails e and e.message == taken
+    expect approve_car(office, "dev") fails e and e.message == plate_is_taken
+    expect set_car(bina, CarDetails { ..car_of("bina"), plate }) fails e
+      and e.message == plate_is_taken
   })
 }
 
@@ -128,12 +129,12 @@ test "such a plate's district is one digit only if a space or a hyphen follows t
       if is_free {
         approve_car(office, "car{i}")
       } else {
-        expect approve_car(office, "car{i}") fails e and e.message == taken
+        expect approve_car(office, "car{i}") fails e and e.message == plate_is_taken
       }
     }
 
     // "HR11234" was refused as the same plate as "HR 11 234", and not as the first one.
-    office.send(Server.register.remove(Seen.of(entry_of(office, "car4"))))
+    remove_car(office, "car4")
     approve_car(office, "car5")
   })
 }
@@ -312,7 +313,7 @@ test "a car is listed just while it differs from what the office last saw, and e
     for minute, event in events {
       (was_listed, old_car) = (is_listed, spelling.car)
       if event is :remove_and_approve {
-        admin.send(Server.register.remove(Seen.of(entry_of(admin, "asha"))))
+        remove_car(admin, "asha")
         has_partner = false
       }
 

@@ -5,8 +5,8 @@ import server/scenarios { TestClient, wait }
 import ../share/clashes { Fit, Movement, Position, Tally, moves }
 import ../share/timetable { LeewayMinutes, Timetable, trip, with_leeway }
 import ./helpers {
-  bay_of, entry_of, give_new_bay, headlines, match_of, partners, resident, set_timetable,
-  show_clashes, signed_in, times_of,
+  bay_of, entry_of, give_new_bay, headlines, match_of, partners, press_show, resident,
+  set_timetable, signed_in, times_of,
 }
 import ./invitations { Offer, Offers }
 import ./main { play }
@@ -70,16 +70,16 @@ fn movements(week: Week) -> List<Movement> {
 
 fn Model.clashes(self, inner: Who, outer: Who) -> List<Movement> {
   (inside, outside) = (@weeks[Int(inner)], @weeks[Int(outer)])
-  movements(inside).filter(move => not (outside.leaves * 60 <= move.at <= outside.returns * 60))
+  movements(inside).filter(time => not (outside.leaves * 60 <= time.at <= outside.returns * 60))
 }
 
 fn Model.close_calls(self, inner: Who, outer: Who) -> List<Movement> {
   (inside, outside) = (@weeks[Int(inner)], @weeks[Int(outer)])
-  movements(inside).filter(move => {
-    leeway = if move.direction is :leaving { inside.leaving } else { inside.returning }
-    is_safe = move.at - leeway >= outside.leaves * 60 + outside.leaving
-      and move.at + leeway <= outside.returns * 60 - outside.returning
-    not is_safe and not @clashes(inner, outer).has(move)
+  movements(inside).filter(time => {
+    leeway = if time.direction is :leaving { inside.leaving } else { inside.returning }
+    is_safe = time.at - leeway >= outside.leaves * 60 + outside.leaving
+      and time.at + leeway <= outside.returns * 60 - outside.returning
+    not is_safe and not @clashes(inner, outer).has(time)
   })
 }
 
@@ -397,14 +397,17 @@ test "partners do as the model says" (actions: Actions) with scenarios {
   compare(opening + actions.sorted_by(action => action is :end(_) | :remove(_)))
 }
 
+type PairStep = inner_saves(Week) | outer_saves(Week) | inner_shows
+type PairSteps = List<PairStep> where 10 <= it.size <= 20
+
 // Saves are rare among all the actions, so this has little else.
-test "partners hear of each other's saves as the model says" (moves: Moves, has_bay: Bool)
+test "partners hear of each other's saves as the model says" (steps: PairSteps, has_bay: Bool)
     with scenarios {
   set_time_limit(2m)
   var actions: List<Action> = [:invite(:asha, :bina, :inner), :accept(:bina, :asha)]
   if has_bay { actions.push(:give_bay) }
-  for move in moves {
-    actions.push(match move {
+  for step in steps {
+    actions.push(match step {
       :inner_saves(week) => :set_week(:asha, week)
       :outer_saves(week) => :set_week(:bina, week)
       :inner_shows => :show_times(:asha)
@@ -417,24 +420,21 @@ test "partners hear of each other's saves as the model says" (moves: Moves, has_
 // ## What must never happen
 // The model could share a mistake with the server, so this doesn't use it.
 
-type Move = inner_saves(Week) | outer_saves(Week) | inner_shows
-type Moves = List<Move> where 10 <= it.size <= 20
-
 test "the outer partner sees just the times that the inner one saw when they last agreed" (
-  moves: Moves,
+  steps: PairSteps,
 ) with scenarios {
   set_time_limit(2m)
   play(() => {
     (inner, outer) = partners("asha", "bina", timetable_for(:usual), timetable_for(:early))
     give_new_bay(signed_in("admin"), "A7")
     var agreed = times_of(inner)
-    for move in moves {
-      match move {
+    for step in steps {
+      match step {
         :inner_saves(week) => set_timetable(inner, timetable_for(week))
         :outer_saves(week) => set_timetable(outer, timetable_for(week))
         :inner_shows => {
           agreed = times_of(inner)
-          show_clashes(inner)
+          press_show(inner)
         }
       }
 

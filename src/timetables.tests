@@ -5,8 +5,8 @@ import ../share/timetable { Leeway, trip, weekdays, with_leeway }
 import ../share/week { Day }
 import ./cars
 import ./helpers {
-  add_car, approve_car, arrangement_of, car_of, joined, partners, resident, set_timetable,
-  signed_in,
+  add_car, approve_car, ask_to_change_places, car_of, joined, partners, remove_car, resident,
+  set_timetable, signed_in,
 }
 import ./main { play }
 import ./partnership
@@ -228,10 +228,10 @@ test "a change is allowed just if there haven't been six in 24 hours" (errands: 
         }
         :register_car => _ = office.post_call(Server.cars.register(car_of("Admin")))
         :approve_car => for entry in office.send(Server.register.list()) {
-          office.send(Server.register.approve(Seen.of(entry)))
+          approve_car(office, entry.name)
         }
         :remove_car => for entry in office.send(Server.register.list()) {
-          office.send(Server.register.remove(Seen.of(entry)))
+          remove_car(office, entry.name)
         }
         :withdraw_car => office.send(Server.cars.withdraw())
         :wait_five_hours => {
@@ -325,7 +325,7 @@ test "changing only the leeway ends a request to change places, and is one of th
   play(() => {
     week = weekdays("09:00", "18:00")
     (asha, bina) = partners("asha", "bina", week, week)
-    bina.send(Server.partnership.ask_to_swap(Seen.of(arrangement_of(bina))))
+    ask_to_change_places(bina)
     set_timetable(asha, with_leeway(week, 0, 1))
     expect bina.send(Server.partnership.mine())?.swap == :unasked
 
