@@ -178,6 +178,12 @@ pub table Commuter | leaves: Str | returns: Str {
 
 pub fn week_of(who: Commuter) -> Timetable { with_leeway(weekdays(who.leaves, who.returns)) }
 
+pub fn with_monday(who: Commuter, leaves: Str, returns: Str) -> Timetable {
+  var week = week_of(who)
+  week.trips[0] = trip(:monday, leaves, returns)
+  week
+}
+
 pub fn commuter(who: Commuter) -> TestClient { resident(who.name, week_of(who)) }
 
 // There's one move either way round, and a close call too with Gita inside.

@@ -1,14 +1,15 @@
 import calls { ExportCall }
 import tasks
 import test_tabs { css }
-import server/scenarios { TestClient, becomes_true, stored_rows }
+import server/scenarios { TestClient, becomes_true, kill, start, stored_rows, wait }
 import ../share/timetable { Timetable, weekdays, with_leeway }
 import ./helpers {
   acceptance, commuter, joined, match_of, remove_car, resident, send_invitation, set_timetable,
-  signed_in, week_of,
+  signed_in, week_of, with_monday,
 }
 import ./main { play }
 import ./matches { Suggestions }
+import ./news
 
 fn office_worker(name: Str) -> TestClient { resident(name, weekdays("09:00", "17:00")) }
 
@@ -143,6 +144,43 @@ test "a close call that turns into a move makes an invitation lapse" with scenar
     set_timetable(bina, with_leeway(weekdays("09:01", "19:00")))
     expect match_of(bina, "chetan").fit.as_outer == Tally { moves: 5, close_calls: 0 }
     expect bina.send(acceptance(bina, "chetan")) fails e and e.message.contains("more moves")
+  })
+}
+
+test "the sender is told of a refusal once, even if it's sent again" with scenarios {
+  play(() => {
+    (chetan, esha) = (resident("Chetan", week_of(:chetan)), resident("Esha", week_of(:esha)))
+    send_invitation(chetan, "Esha")
+    declining = Server.invitations.decline(match_of(esha, "Chetan").neighbor.id)
+    esha.send(declining)
+    told = chetan.send(Server.news.mine())
+    expect told[0].text == "Esha has declined your invitation."
+
+    wait(5m)
+    esha.send(declining)
+    expect chetan.send(Server.news.mine()) == told
+  })
+}
+
+test "after a restart, each invitation is still held to the counts that its sender saw"
+    with scenarios {
+  play(() => {
+    (chetan, dev) = (resident("Chetan", week_of(:chetan)), resident("Dev", week_of(:dev)))
+    esha = resident("Esha", week_of(:esha))
+    for name in ["Esha", "Dev"] { send_invitation(chetan, name, :inner) }
+    told = chetan.send(Server.news.mine())
+    set_timetable(esha, with_monday(:esha, "08:00", "17:00"))
+    kill()
+    start([])
+
+    [eshas] = esha.send(Server.invitations.mine()).received else panic("not invited")
+    expect eshas.has_lapsed and eshas.tally == Tally { moves: 1, close_calls: 0 }
+    expect chetan.send(Server.news.mine()) == told
+
+    [devs] = dev.send(Server.invitations.mine()).received else panic("not invited")
+    expect not devs.has_lapsed and devs.tally == Tally { moves: 0, close_calls: 10 }
+    dev.send(acceptance(dev, "Chetan"))
+    expect has_partner(dev) and has_partner(chetan)
   })
 }
 

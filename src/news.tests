@@ -5,10 +5,12 @@ import server/scenarios {
   Checkpoint, TestClient, becomes_true, checkpoint, last_as_reply, set_peer, wait,
 }
 import ../share/timetable { Timetable, Trip, one_trip, trip, with_leeway }
+import ./cars
 import ./helpers {
   Commuter, acceptance, add_car, agree_to_change_places, approve_car, arrangement_of, asha_and_bina,
   ask_to_change_places, entry_of, give_new_bay, headlines, id_of, joined, match_of, partners,
   remove_car, resident, send_invitation, set_timetable, signed_in, take_back_bay, week_of,
+  with_monday,
 }
 import ./invitations
 import ./main { play }
@@ -171,12 +173,6 @@ fn with_trips(who: Commuter, more: [Trip]) -> Timetable {
   Timetable { ..week_of(who), trips: week_of(who).trips + more }
 }
 
-fn with_monday(who: Commuter, leaves: Str, returns: Str) -> Timetable {
-  var week = week_of(who)
-  week.trips[0] = trip(:monday, leaves, returns)
-  week
-}
-
 // They have a bay, with Chetan inside. Apart from these trips, they have no clash or close call.
 fn chetan_and_esha(chetans: [Trip] = [], eshas: [Trip] = []) -> (TestClient, TestClient) {
   pair = partners("Chetan", "Esha", with_trips(:chetan, chetans), with_trips(:esha, eshas))
@@ -318,6 +314,23 @@ test "if both save at once, a new clash is named for the save that brought it" w
     expect headlines(chetan)[0] == "{esha_changed} clashes. New clashes: Mon 6:00 pm (returning)."
     expect headlines(esha)[0]
       == "{chetan_changed} clashes. Gone: Sat 11:00 am (leaving), Sat 12:00 pm (returning)."
+  })
+}
+
+test "a withdrawal tells only the partner, whose earlier notice keeps its times" with scenarios {
+  play(() => {
+    (chetan, esha) = partners("Chetan", "Esha", week_of(:chetan), week_of(:esha))
+    give_new_bay(signed_in("admin"), "A1")
+    set_timetable(esha, with_monday(:esha, "08:00", "17:00"))
+    wait(5m)
+    (since, eshas_news) = (checkpoint(), esha.send(Server.news.mine()))
+    esha.send(Server.cars.withdraw())
+    wait(2h)
+    expect headlines(chetan)[..2] == [
+      "Your partnership has ended, since Esha's car is no longer on the register.",
+      "Esha has changed their timetable, which changes your clashes. New clashes: Mon 6:00 pm (returning).",
+    ]
+    expect esha.send(Server.news.mine()) == eshas_news and mailed_news("Esha", since).is_empty()
   })
 }
 

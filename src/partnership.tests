@@ -7,9 +7,9 @@ import ../share/timetable { Timetable, one_trip, trip, weekdays, with_leeway }
 import ./bays
 import ./cars
 import ./helpers {
-  acceptance, agree_to_change_places, arrangement_of, asha_and_bina, ask_to_change_places, bay_of,
-  car_of, gitas_and_haris_weeks, give_new_bay, headlines, partners, press_show, resident,
-  send_invitation, set_car, set_timetable, sign_in_by_form, signed_in, times_of, week_of,
+  acceptance, agree_to_change_places, arrangement_of, asha_and_bina, ask_to_change_places,
+  bay_named, bay_of, car_of, gitas_and_haris_weeks, give_new_bay, headlines, partners, press_show,
+  resident, send_invitation, set_car, set_timetable, sign_in_by_form, signed_in, times_of, week_of,
 }
 import ./main { play }
 
@@ -369,6 +369,27 @@ test "either partner can end it, which frees the bay and both cars" with scenari
     send_invitation(asha, "bina")
     bina.send(acceptance(bina, "asha"))
     expect asha.send(Server.partnership.end(old_id)) fails e and e.message.contains("has ended")
+  })
+}
+
+test "two who part and agree again join the back of the queue" with scenarios {
+  play(() => {
+    office = signed_in("admin")
+    (chetan, esha) = partners("Chetan", "Esha", week_of(:chetan), week_of(:esha))
+    give_new_bay(office, "A1")
+    (dev, farah) = partners("Dev", "Farah", week_of(:dev))
+    chetan.send(Server.partnership.end(arrangement_of(chetan).pair_id))
+    send_invitation(chetan, "Esha")
+    esha.send(acceptance(esha, "Chetan"))
+
+    expect bay_named(office, "A1").pair is none
+    for (person, place) in [(dev, 1), (farah, 1), (chetan, 2), (esha, 2)] {
+      expect person.send(Server.partnership.mine())?.parking == Parking.queued(place)
+    }
+
+    queue = office.send(Server.bays.overview()).queue
+    expect queue.map(pair => "{pair.inner.name} and {pair.outer.name}")
+      == ["Dev and Farah", "Chetan and Esha"]
   })
 }
 

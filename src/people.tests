@@ -2,7 +2,7 @@ import tasks
 import test_tabs { css, open_tab }
 import server/scenarios { TestClient, anonymous, checkpoint }
 import ./helpers {
-  account_in, id_of, invite_as, invited, mailed_code, make_secretary, signed_in, use_link,
+  account_in, id_of, invite_as, invited, joined, mailed_code, make_secretary, signed_in, use_link,
 }
 import ./main { play }
 import ./reset
@@ -46,6 +46,20 @@ test "an admin can disable another, even the first, but not themselves" with sce
     ann.send(Server.people.set_disabled(id_of(ann, "admin"), true))
     expect first.send(Server.people.list()) fails e and e.kind is :signed_out
     expect ann.send(Server.people.set_disabled(ann_id, true)) fails e and e.kind is :forbidden
+  })
+}
+
+test "a withdrawn invitation leaves no account, link or role behind" with scenarios, test_tabs {
+  play(() => {
+    admin = signed_in("admin")
+    code = invite_as(admin, "uma", :secretary)
+    office = admin.open_tab("/office/people")
+    office.click("Change uma@example.com")
+    office.click("Withdraw the invitation")
+    expect not office.has_text(css("table"), "uma")
+    expect admin.send(Server.people.list()).map(person => person.email) == ["admin@example.com"]
+    expect use_link("uma", code) fails e and e.message == "This link has been used or has expired."
+    expect role_of(joined("uma")) is :resident
   })
 }
 

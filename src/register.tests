@@ -253,6 +253,22 @@ test "the secretary removes a changed car, which confirming doesn't bring back"
   })
 }
 
+test "a changed car can't go back to a plate that has since been approved for another"
+    with scenarios {
+  play(() => {
+    (chetan, office) = (applicant("Chetan", "DL 3C AB 0123"), signed_in("admin"))
+    approve_car(office, "Chetan")
+    set_car(chetan, CarDetails { ..car_of("Chetan"), plate: "UP 16 XY 9999" })
+    _ = applicant("Dev", "DL 3C AB 123")
+    approve_car(office, "Dev")
+
+    expect set_car(chetan, CarDetails { ..car_of("Chetan"), plate: "DL 3C AB 0123" }) fails e
+      and e.message == plate_is_taken
+    listed = entry_of(office, "Chetan")
+    expect listed.car.plate == "UP 16 XY 9999" and listed.changed_from?.plate == "DL 3C AB 0123"
+  })
+}
+
 test "a rewritten plate, and a new phone, model and color, tell nobody" with scenarios {
   play(() => {
     ((asha, bina), office) = (asha_in_a_bay(), signed_in("admin"))
