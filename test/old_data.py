@@ -1,14 +1,9 @@
 #!/usr/bin/env python3
-# Starts the built server on data that earlier releases saved. The first has the layout in
-# saved/0002-*, and three pairs, in which the inner car is out on Monday from 9:00 to 18:00 and the
-# outer one stays at home:
-#
-#   inner  plate           outer   bay   its times were shown by
-#   asha   DL 3C AB 0123   chetan  A1    entering the partnership
-#   bina   DL 03 C AB 123  dev     A2    entering the partnership
-#   esha   DL 1C AA 3      faiz    none  saving her week afterward
+# Starts the built server on the data that each earlier release saved, which is in data/.
 import os, zipfile
 from built_server import Client, server
+
+plate_is_taken = (400, "Another approved car has that number plate.")
 
 
 def signed_in(name):
@@ -43,9 +38,15 @@ def tally(moves, close_calls=0):
     return {"moves": moves, "close_calls": close_calls}
 
 
-monday = [9 * 60, 18 * 60]
-
-with server(DATA=unpacked("release_2"), DATA_THERE="1"):
+# This has the layout in saved/0002-*, and three pairs, in which the inner car is out on Monday from
+# 9:00 to 18:00 and the outer one stays at home:
+#
+#   inner  plate           outer   bay   its times were shown by
+#   asha   DL 3C AB 0123   chetan  A1    entering the partnership
+#   bina   DL 03 C AB 123  dev     A2    entering the partnership
+#   esha   DL 1C AA 3      faiz    none  saving her week afterward
+def check_agreed_times_and_padded_plates():
+    monday = [9 * 60, 18 * 60]
     office, chetan, dev, faiz = map(signed_in, ["admin", "chetan", "dev", "faiz"])
     assert bay_of(chetan) == ("A1", monday, 0) and bay_of(dev) == ("A2", monday, 0)
     assert not any("changed_from" in entry for entry in office.send("register/list"))
@@ -56,20 +57,21 @@ with server(DATA=unpacked("release_2"), DATA_THERE="1"):
     assert bay_of(faiz) == ("A3", [], 2)
 
     # Asha's and Bina's plates now count as one. Both go on as before, until the office removes one.
-    bina, refusal = signed_in("bina"), (400, "Another approved car has that number plate.")
+    bina = signed_in("bina")
     edit_car(bina, flat="C-7", plate="DL3CAB123")
     assert entry_of(office, "bina")["changed_from"] == {"plate": "DL 03 C AB 123", "flat": "B-2"}
     office.send("register/confirm", seen=entry_of(office, "bina"))
     assert bay_of(bina) == ("A2", monday, 0)
-    assert office.call("register/approve", seen=entry_of(office, "bina")) == refusal
+    assert office.call("register/approve", seen=entry_of(office, "bina")) == plate_is_taken
     office.send("register/remove", seen=entry_of(office, "bina"))
-    assert office.call("register/approve", seen=entry_of(office, "bina")) == refusal
+    assert office.call("register/approve", seen=entry_of(office, "bina")) == plate_is_taken
     assert dev.send("partnership/mine") is None and bay_of(chetan) == ("A1", monday, 0)
 
-# The next has the layout in saved/0003-*, from before there was any leeway. Gita (Monday 9:00 to
+
+# This has the layout in saved/0003-*, from before there was any leeway. Gita (Monday 9:00 to
 # 18:00) is inside Hari (8:50 to 17:00) in bay A1. Chetan has invited Dev, with himself inside. They
-# and three others have the weeks of `Commuter` in src/matches.tests.
-with server(DATA=unpacked("release_3"), DATA_THERE="1"):
+# and three others have the weeks of `Commuter` in src/helpers.tests.
+def check_weeks_without_leeway():
     everyone = [signed_in(name) for name in ["chetan", "dev", "gita", "hari", "anil", "bina", "esha"]]
     chetan, dev, gita, hari = everyone[:4]
     for person in everyone:
@@ -98,14 +100,24 @@ with server(DATA=unpacked("release_3"), DATA_THERE="1"):
     status, message = dev.call("invitations/accept", seen=offer)
     assert status == 400 and "more moves or close calls than they agreed to" in message
 
-# The last has the layout in saved/0004-*, from before a plate's district was read by itself. It
+
+# This has the layout in saved/0004-*, from before a plate's district was read by itself. It
 # approved Asha's HR 26 0123, Bina's HR 26 123 and Chetan's HR 01 1234. Dev's HR 11 234 and Esha's
 # hr26123 are waiting.
-with server(DATA=unpacked("release_4"), DATA_THERE="1"):
+def check_plates_without_districts():
     office = signed_in("admin")
     edit_car(signed_in("bina"), color="red")
     office.send("register/approve", seen=entry_of(office, "dev"))
-    assert office.call("register/approve", seen=entry_of(office, "esha")) == refusal
+    assert office.call("register/approve", seen=entry_of(office, "esha")) == plate_is_taken
     for name in ["asha", "bina", "chetan", "dev"]:
         entry = entry_of(office, name)
         assert entry["standing"] == "approved" and "changed_from" not in entry
+
+
+for release, check in [
+    ("release_2", check_agreed_times_and_padded_plates),
+    ("release_3", check_weeks_without_leeway),
+    ("release_4", check_plates_without_districts),
+]:
+    with server(DATA=unpacked(release), DATA_THERE="1"):
+        check()
