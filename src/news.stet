@@ -23,13 +23,28 @@ export query mine(user: User, db: State) -> List<Headline> {
   access.own_news(db, user).map(notice => Headline { text: notice.text, at: notice.at })
 }
 
-// If a repeat comes within an hour, its mail waits for up to an hour, and replaces any that's still
-// waiting. So a neighbor who keeps inviting someone can't fill their inbox.
-pub fn tell(edit db: State, edit tx: Tx, resident_id: Str, text: Str) {
-  notices = db.news.get(resident_id) else []
-  is_repeat = notices.any(notice => notice.text == text and tx.now - notice.at < 1h)
-  _ = db.outbox.update(resident_id, unmailed => { unmailed.texts.retain(other => other != text) })
-  add_to_outbox(edit db, resident_id, text, due: if is_repeat { tx.now + 1h } else { tx.now })
+// How a notice is mailed if the resident has already had one with the same text.
+// - `held_back`: it replaces any such mail that's still waiting, and waits for up to an hour if the
+//   earlier notice came within one. So a neighbor who keeps inviting someone can't fill their
+//   inbox.
+// - `mailed_at_once`: it's mailed as if it were new.
+pub type Repeats = held_back | mailed_at_once
+
+pub fn tell(
+  edit db: State,
+  edit tx: Tx,
+  resident_id: Str,
+  text: Str,
+  repeats: Repeats = :held_back,
+) {
+  var due = tx.now
+  if repeats is :held_back {
+    notices = db.news.get(resident_id) else []
+    if notices.any(notice => notice.text == text and tx.now - notice.at < 1h) { due = tx.now + 1h }
+    _ = db.outbox.update(resident_id, unmailed => { unmailed.texts.retain(other => other != text) })
+  }
+
+  add_to_outbox(edit db, resident_id, text, due)
   add_to_screen(edit db, resident_id, text, tx.now)
 }
 
@@ -67,8 +82,7 @@ pub fn report_save(
   name = account.name_of(db, tx.user_id)
   opening = "{name} has changed their timetable, which changes your {kinds}."
   text = ([opening] + changed.parts()).join(" ")
-  add_to_outbox(edit db, resident_id, text, due: tx.now)
-  add_to_screen(edit db, resident_id, text, tx.now)
+  tell(edit db, edit tx, resident_id, text, repeats: :mailed_at_once)
 }
 
 // What a notice calls the times that these count.
