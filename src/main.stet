@@ -17,9 +17,9 @@ import ./access
 import ./people
 import ./privacy
 import ./routes
+import ./save_notice
 import ./state { database }
 import ./timetables
-import ./news
 
 // Only these functions can look inside a saved timetable. The rules only pass or refuse a change.
 claim never uses private_rows.read_as except [
@@ -32,7 +32,7 @@ claim never uses private_rows.read_as except [
 
 // A partner's view of the week is only for telling them of a save.
 claim never uses access.partners_week except [timetables.save]
-claim never uses news.report_save except [timetables.save]
+claim never uses save_notice.send except [timetables.save]
 
 // Dismissing an admin has to demote the unused invitations too, so there's no other way to do it.
 claim never uses members.disable except [people.set_disabled]

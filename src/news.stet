@@ -6,10 +6,8 @@ import tasks
 import server/backend { Tx, User }
 import server/jobs
 import server/mail
-import ../share/clashes { Tally }
 import ./access
 import ./account
-import ./changed_times { ChangedTimes }
 import ./mail_settings { Mailer }
 import ./roles { Role }
 import ./state { Notice, State, Unmailed, database, disabled_notice }
@@ -61,34 +59,6 @@ fn add_to_screen(edit db: State, resident_id: Str, text: Str, at: Moment) {
 pub fn report(edit db: State, edit tx: Tx, resident_id: Str, deed: Str) {
   text = "{account.name_of(db, tx.user_id)} {deed}."
   tell(edit db, edit tx, resident_id, text)
-}
-
-// Tells a resident that the caller's new timetable changes their `kinds`, and names the times. Even
-// a repeat is mailed at once, or their latest mail could say "Gone" of a clash that's back.
-pub fn report_save(
-  edit db: State,
-  edit tx: Tx,
-  resident_id: Str,
-  kinds: Str,
-  changed: ChangedTimes,
-) {
-  // Whatever they were told before, their newest notice ends a letter that's due now.
-  claim db.news.row(resident_id)?.first() is some(notice)
-    and db.outbox.row(resident_id) is some(unmailed)
-    and unmailed.texts.last() == notice.text
-    and notice.at == tx.now
-    and unmailed.due <= tx.now
-
-  name = account.name_of(db, tx.user_id)
-  opening = "{name} has changed their timetable, which changes your {kinds}."
-  text = ([opening] + changed.parts()).join(" ")
-  tell(edit db, edit tx, resident_id, text, repeats: :mailed_at_once)
-}
-
-// What a notice calls the times that these count.
-pub fn kinds_in(tallies: [Tally]) -> Str {
-  if tallies.all(tally => tally.close_calls == 0) { return "clashes" }
-  if tallies.all(tally => tally.moves == 0) { "close calls" } else { "clashes or close calls" }
 }
 
 pub fn tell_the_office(edit db: State, edit tx: Tx, text: Str) {

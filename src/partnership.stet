@@ -5,6 +5,7 @@ import ../share/clashes { Fit, Movement, Position, Tally }
 import ./access
 import ./matches { Neighbor }
 import ./news
+import ./save_notice { kinds_in }
 import ./state { Pair, State }
 
 // `withheld` counts those whose times only the inner partner can see so far.
@@ -122,7 +123,7 @@ export mutation show_times(
   seen.check_unchanged(shared.clashes + shared.close_calls)
   pair.shown = access.sealed_times(db, pair.inner, pair.outer)
   db.pairs.put(pair_id, pair)
-  deed = "has shown you the times of your new {news.kinds_in([shared.withheld])}"
+  deed = "has shown you the times of your new {kinds_in([shared.withheld])}"
   news.report(edit db, edit tx, pair.outer, deed)
 }
 
