@@ -37,7 +37,12 @@ export mutation save(
   saved = access.own_timetable(db, user)
   var timetable = change.over(saved?.timetable else Timetable {})
   timetable.trips.sort_by(trip => trip.start())
-  if timetable.problem() is some(problem) { fail calls.invalid(problem) }
+
+  // This is SavedTimetable's own condition, so the compiler needn't test it again below.
+  if not timetable.is_possible() {
+    fail calls.invalid(timetable.problem() else panic("an impossible timetable has a problem"))
+  }
+
   if saved?.timetable == timetable { return timetable }
 
   changes = one_more_change(db.timetable_changes.get(user.id) else [], tx.now)
