@@ -58,7 +58,7 @@ fn edit_approved_car(edit db: State, edit tx: Tx, user: User, saved: Car, detail
 
 // This is for someone who has sold their car or is moving out. Their timetable is deleted too.
 export mutation withdraw(user: User, edit db: State, edit tx: Tx) {
-  take_off(edit db, edit tx, user.id)
+  take_off(edit db, edit tx, user.id, :withdrawn_by_owner)
   db.cars.remove(user.id)
   db.timetables.remove(user.id)
 }

@@ -11,11 +11,10 @@ import server/password_reset
 import ./account
 import ./account { UserName }
 import ./account_mail
-import ./news
 import ./register
 import ./roles
 import ./roles { Role }
-import ./state { database, disabled_notice, State }
+import ./state { database, State }
 
 // If the role went to whoever joined first, a stranger could take over a new server. If no admin
 // can sign in, a new ADMIN_EMAIL adds another, who can then disable the old ones.
@@ -101,10 +100,7 @@ export mutation set_disabled(
     is_dismissal = is_appointed_admin(tx, id) and tx.members.get(id)?.disabled == false
     members.disable(edit tx, id, members.as_staff(staff), database)
     if is_dismissal { demote_invitations(edit tx, staff) }
-
-    was_on_register = db.cars.get(id)?.standing is some(:waiting | :approved)
-    register.take_off(edit db, edit tx, id)
-    if was_on_register { news.tell(edit db, edit tx, id, disabled_notice) }
+    register.take_off(edit db, edit tx, id, :account_disabled)
   } else {
     members.enable(edit tx, id, members.as_staff(staff), database)
   }

@@ -7,7 +7,7 @@ import ../share/car { CarDetails, PlateAndFlat, plate_key }
 import ./access
 import ./account
 import ./news
-import ./state { Car, Standing, State, removed_notice }
+import ./state { Car, Standing, State, disabled_notice, removed_notice }
 
 pub data Entry {
   key id: Text,
@@ -85,20 +85,33 @@ spec fn is_approved_as_seen(db: State, seen: Entry) -> Bool {
 // This is for an application that's turned down, and for a resident who has moved out.
 export mutation remove(secretary: Staff, edit db: State, edit tx: Tx, seen: Seen<Entry>) {
   _ = unchanged_car(db, secretary, seen)
-  take_off(edit db, edit tx, seen.value.id)
-  news.tell(edit db, edit tx, seen.value.id, removed_notice)
+  take_off(edit db, edit tx, seen.value.id, :removed_by_secretary)
 }
 
-pub fn take_off(edit db: State, edit tx: Tx, id: Str) {
-  var car = db.cars.get(id) else return
-  car.standing = :removed
-  db.cars.put(id, car)
-  db.drop_invitations(id)
+// Why a car is taken off the register.
+pub type Reason = withdrawn_by_owner | removed_by_secretary | account_disabled
 
+// Ends the car's invitations and any partnership, and tells its partner and its owner.
+pub fn take_off(edit db: State, edit tx: Tx, id: Str, reason: Reason) {
+  car = db.cars.get(id) else return
+  db.cars.put(id, Car { ..car, standing: :removed })
+  db.drop_invitations(id)
+  end_partnership(edit db, edit tx, id)
+  if owners_notice(reason, car.standing) is some(text) { news.tell(edit db, edit tx, id, text) }
+}
+
+table owners_notice(reason: Reason, was: Standing) -> Str? {
+  :withdrawn_by_owner   | _        => none
+  :removed_by_secretary | _        => removed_notice
+  :account_disabled     | :removed => none
+  :account_disabled     | _        => disabled_notice
+}
+
+fn end_partnership(edit db: State, edit tx: Tx, id: Str) {
   (pair_id, pair) = db.pair_of(id) else return
   db.pairs.remove(pair_id)
-  reason = "{account.name_of(db, id)}'s car is no longer on the register"
-  news.tell(edit db, edit tx, pair.partner_of(id), "Your partnership has ended, since {reason}.")
+  cause = "{account.name_of(db, id)}'s car is no longer on the register"
+  news.tell(edit db, edit tx, pair.partner_of(id), "Your partnership has ended, since {cause}.")
 }
 
 fn unchanged_car(db: State, secretary: Staff, seen: Seen<Entry>) -> Car {
