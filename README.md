@@ -78,7 +78,7 @@ For who can learn a timetable, which includes its leeway (src/main.stet and priv
 ## What's only tested
 - That what should be allowed works. src/routes.tests compares the server with a plain model of the rules, and other tests have people act at once, lose a reply or crash the server.
 - That the page says so before someone agrees to show their times, and warns that times can be worked out.
-- That the last three releases' data opens as NOTES.md says (test/old_data.py).
+- That the last four releases' data opens as NOTES.md says (test/old_data.py).
 - That no write or notice gives away a timetable, and no reply a phone number or a plate (src/privacy.tests). The outsiders there are a visitor, an unapproved resident, a neighbor, a partner, an ex-partner, the office and a secretary with a car. They try each route with only a few inputs. In two scenes, the outsider's own timetable is chosen by hand, since just any would rightly change the counts.
 - That a resident is refused by the office's routes, and can't use another's ids (src/access.tests). That test prints two "not tested" notes. It can't tell whose an invitation is, which is proved instead, and its disabled secretary owns no record, so src/people.tests checks that they're signed out.
 - That notices are mailed in the end, and in order, even if the mail relay is down for a while, and that a disabled account is mailed only the notice of that. A mail is given up if the relay refuses it for good, or is down for over three days.

@@ -27,6 +27,17 @@ def edit_car(client, **changes):
     client.send("cars/update", change={"was": saved, "now": saved | changes})
 
 
+def set_timetable(client, timetable):
+    saved = client.send("timetables/mine")["timetable"]
+    client.send("timetables/save", change={"was": saved, "now": timetable})
+
+
+# The counts of their one invitation, and whether it has lapsed.
+def offer_to(client):
+    [offer] = client.send("invitations/mine")["received"]
+    return offer["tally"], offer["has_lapsed"]
+
+
 def unpacked(release):
     data = os.path.abspath(release)
     os.mkdir(data, 0o700)
@@ -91,13 +102,11 @@ def check_weeks_without_leeway():
     ]
 
     # Chetan saw no close calls, so Dev can't accept with any.
-    [offer] = dev.send("invitations/mine")["received"]
-    assert (offer["tally"], offer["has_lapsed"]) == (tally(0), False)
+    assert offer_to(dev) == (tally(0), False)
     week = dev.send("timetables/mine")["timetable"]
-    dev.send("timetables/save", change={"was": week, "now": week | {"leeway": {"leaving": 10, "returning": 20}}})
-    [offer] = dev.send("invitations/mine")["received"]
-    assert (offer["tally"], offer["has_lapsed"]) == (tally(0, 10), True)
-    status, message = dev.call("invitations/accept", seen=offer)
+    set_timetable(dev, week | {"leeway": {"leaving": 10, "returning": 20}})
+    assert offer_to(dev) == (tally(0, 10), True)
+    status, message = dev.call("invitations/accept", seen=dev.send("invitations/mine")["received"][0])
     assert status == 400 and "more moves or close calls than they agreed to" in message
 
 
@@ -114,10 +123,30 @@ def check_plates_without_districts():
         assert entry["standing"] == "approved" and "changed_from" not in entry
 
 
+# This has the layout in saved/0005-*, in which an invitation's counts were two fields. Chetan has
+# invited Bina, and Anil has invited Chetan, each with Chetan inside and the weeks of `Commuter`. Gita
+# (Monday 9:00 to 18:00) is inside Hari in bay A1. She has agreed to show her return, but not her
+# departure, which became a clash later.
+def check_offered_counts_and_agreed_times():
+    chetan, bina, gita, hari = map(signed_in, ["chetan", "bina", "gita", "hari"])
+    assert bay_of(gita) == ("A1", [9 * 60, 18 * 60], 1) and bay_of(hari) == ("A1", [18 * 60], 1)
+    assert offer_to(chetan) == (tally(5), False) and offer_to(bina) == (tally(0, 5), False)
+
+    # Bina's five close calls were offered, but not as moves, and nor were any more.
+    week = bina.send("timetables/mine")["timetable"]
+    set_timetable(bina, week | {"trips": [trip | {"leaves": "09:01"} for trip in week["trips"]]})
+    assert offer_to(bina) == (tally(5), True)
+    set_timetable(bina, week | {"leeway": {"leaving": 10, "returning": 41}})
+    assert offer_to(bina) == (tally(0, 10), True)
+    set_timetable(bina, week)
+    bina.send("invitations/accept", seen=bina.send("invitations/mine")["received"][0])
+
+
 for release, check in [
     ("release_2", check_agreed_times_and_padded_plates),
     ("release_3", check_weeks_without_leeway),
     ("release_4", check_plates_without_districts),
+    ("release_5", check_offered_counts_and_agreed_times),
 ]:
     with server(DATA=unpacked(release), DATA_THERE="1"):
         check()
