@@ -70,8 +70,24 @@ pub fn tell_the_office(edit db: State, edit tx: Tx, text: Str) {
 
 // ## Mail
 
-data Letter { resident_id: Text, text: Text }
-Letter is Json { is_saved = true }
+// `texts` are its notices, oldest first.
+data Letter { resident_id: Text, texts: List<Text> }
+
+Letter is Json {
+  is_saved = true
+  version = 2
+
+  fn upgrade(take old: LetterV1) -> Letter {
+    Letter {
+      resident_id: old.resident_id,
+      texts: old.text.split('\n').list().map(line => Text(line)),
+    }
+  }
+}
+
+// An earlier release may have left one of these waiting. It has a line for each notice.
+data LetterV1 { resident_id: Text, text: Text }
+LetterV1 is Json
 
 data Letters {}
 
@@ -94,7 +110,7 @@ fn queue_letter(edit db: State, edit tx: Tx, resident_id: Str) {
   if Letters {}.count_for(tx, resident_id) > 0 {
     db.outbox.put(resident_id, Unmailed { ..unmailed, due: tx.now + 1m })
   } else {
-    Letters {}.add(edit tx, resident_id, Letter { resident_id, text: unmailed.texts.join("\n") })
+    Letters {}.add(edit tx, resident_id, Letter { resident_id, texts: unmailed.texts })
     db.outbox.remove(resident_id)
   }
 }
@@ -112,9 +128,8 @@ fn send_letter(mailer: Mailer, site_url: Href, job: jobs.Job<Letter>) {
   member = database.members().get(job.value.resident_id) else return
   if member.invited { return }
 
-  // A disabled account is only mailed that it's disabled, though the letter may have other notices.
-  if member.disabled and not job.value.text.lines().has(disabled_notice) { return }
-  notices = if member.disabled { disabled_notice } else { job.value.text }
+  texts = texts_to_mail(job.value, is_disabled: member.disabled)
+  if texts.is_empty() { return }
 
   address = smtp.Address.parse_international(member.name)
     else fail jobs.give_up(error.other("the address isn't valid"))
@@ -122,8 +137,13 @@ fn send_letter(mailer: Mailer, site_url: Href, job: jobs.Job<Letter>) {
     sender: smtp.Mailbox { name: "Nose to Tail Parking", address: mailer.sender },
     to: [smtp.Mailbox { name: "", address }],
     subject: "News about your parking",
-    text: "{notices}\n\n{site_url}\n",
+    text: "{texts.join("\n")}\n\n{site_url}\n",
   }
 
   jobs.require_sent(mail.try_send_smtp(mailer.relay, job.idempotency_key, message))
+}
+
+// A disabled account is only mailed that it's disabled, though the letter may have other notices.
+fn texts_to_mail(letter: Letter, is_disabled: Bool) -> List<Text> {
+  letter.texts.filter(text => not is_disabled or text == disabled_notice)
 }

@@ -397,6 +397,11 @@ test "mail that waited for the relay arrives in order" with scenarios {
   })
 }
 
+test "a letter that an earlier release left waiting keeps its notices" {
+  letter = json.decode_saved<Letter>(`{"resident_id": "asha", "text": "Approved.\nInvited."}`)
+  expect letter == Letter { resident_id: "asha", texts: ["Approved.", "Invited."] }
+}
+
 type Event = invite | withdraw | remove_and_approve | short_wait | long_wait | relay_down | relay_up
 type Events = List<Event> where 10 <= it.size <= 20
 
