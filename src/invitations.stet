@@ -48,11 +48,10 @@ fn sent_to(db: State, user: User, invitee_id: Str) -> Offer? {
 }
 
 fn offer(found: Match, my_position: Position, invitation: Invitation) -> Offer {
-  tally = found.fit.tally(my_position)
+  (tally, offered) = (found.fit.tally(my_position), invitation.offered)
 
   // A move may turn into a close call, but not the other way round.
-  has_lapsed =
-    tally.moves > invitation.moves or tally.total() > invitation.moves + invitation.close_calls
+  has_lapsed = tally.moves > offered.moves or tally.total() > offered.total()
   Offer { neighbor: found.neighbor, my_position, tally, has_lapsed }
 }
 
@@ -66,11 +65,8 @@ export mutation invite(
 ) {
   // The invitation is for the place that the sender chose, and the counts that they saw.
   claim if succeeds {
-    db.invitations.row((user.id, seen.value.neighbor.id)) == Invitation {
-      senders_position: my_position,
-      moves: seen.value.fit.tally(my_position).moves,
-      close_calls: seen.value.fit.tally(my_position).close_calls,
-    }
+    db.invitations.row((user.id, seen.value.neighbor.id))
+      == Invitation { senders_position: my_position, offered: seen.value.fit.tally(my_position) }
   }
 
   check_is_looking(db, user)
@@ -79,9 +75,7 @@ export mutation invite(
     else fail calls.invalid("They're no longer looking for a partner.")
   seen.check_unchanged(found)
 
-  Tally { moves, close_calls } = found.fit.tally(my_position)
-  invitation = Invitation { senders_position: my_position, moves, close_calls }
-
+  invitation = Invitation { senders_position: my_position, offered: found.fit.tally(my_position) }
   db.invitations.remove((invitee_id, user.id))
   db.invitations.put((user.id, invitee_id), invitation)
   news.report(edit db, edit tx, invitee_id, "has invited you to share a bay")

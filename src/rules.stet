@@ -310,7 +310,7 @@ fn is_agreed_swap(me: Str, earlier: Pair, later: Pair) -> Bool {
 fn keeps_to_offered_counts(before: State, after: State, me: Str) -> Bool {
   after.invitations.all_changes(before.invitations, (key, _, sent) => {
     invitation = sent else return true
-    Tally { moves: invitation.moves, close_calls: invitation.close_calls }
+    invitation.offered
       == if invitation.senders_position is :inner {
         tally_of(after, key.0, key.1)
       } else {
@@ -320,10 +320,10 @@ fn keeps_to_offered_counts(before: State, after: State, me: Str) -> Bool {
     and after.pairs.all_changes(before.pairs, (_, old_pair, new_pair) => {
       (none, some(pair)) = (old_pair, new_pair) else return true
       sender = if me == pair.inner { pair.outer } else { pair.inner }
-      before.invitations.get((sender, me)) is some(invitation)
+      before.invitations.get((sender, me))?.offered is some(offered)
         and tally_of(after, pair.inner, pair.outer) is some(tally)
-        and tally.moves <= invitation.moves
-        and tally.moves + tally.close_calls <= invitation.moves + invitation.close_calls
+        and tally.moves <= offered.moves
+        and tally.moves + tally.close_calls <= offered.moves + offered.close_calls
     })
 }
 

@@ -54,8 +54,20 @@ pub CarIndexes is store.Indexes<Text, Car> {
 pub data SavedTimetable { timetable: Timetable } where timetable.is_possible()
 pub SavedTimetable is store.Row { removed = ["changes"] }
 
-// `moves` and `close_calls` are the weekly counts that the sender saw, and so agreed to.
-pub data Invitation { senders_position: Position, moves: Int, close_calls: Int = 0 }
+// `offered` has the weekly counts that the sender saw, and so agreed to.
+pub data Invitation { senders_position: Position, offered: Tally }
+
+pub Invitation is store.Row {
+  version = 2
+
+  fn upgrade(take old: InvitationV1) -> Invitation {
+    offered = Tally { moves: old.moves, close_calls: old.close_calls }
+    Invitation { senders_position: old.senders_position, offered }
+  }
+}
+
+data InvitationV1 { senders_position: Position, moves: Int, close_calls: Int = 0 }
+pub InvitationV1 is store.Row
 
 pub data InvitationIndexes { invitee: store.Index<Text> }
 

@@ -1,5 +1,6 @@
 // These tests break each rule on purpose. The mutations never do, so nothing else would notice if a
 // rule were weakened or removed.
+import ../share/clashes { moves }
 import ../share/timetable { trip, with_leeway }
 import ./helpers { car_of }
 
@@ -23,7 +24,10 @@ fn sample_state() -> State {
   sample
 }
 
-const invitation = Invitation { senders_position: :inner, moves: 0 }
+const invitation = Invitation {
+  senders_position: :inner,
+  offered: Tally { moves: 0, close_calls: 0 },
+}
 
 fn pair(inner: Str, outer: Str, bay_id: Text? = none) -> Pair {
   Pair { inner, outer, agreed_at: Moment.epoch(), shown: Private(inner, ShownTimes {}), bay_id }
@@ -284,9 +288,9 @@ test rule_against_saving {
 const over_the_offer = "nobody gets a partner with more moves or close calls than they offered"
 
 // Bina has offered Chetan this many moves, and he saves their pair with these times.
-fn rule_against_accepting(moves: Int, times: [Movement]) -> Text? {
+fn rule_against_accepting(count: Int, times: [Movement]) -> Text? {
   var before = with_trips("bina", "chetan")
-  before.invitations.put(("bina", "chetan"), Invitation { senders_position: :inner, moves })
+  before.invitations.put(("bina", "chetan"), Invitation { ..invitation, offered: moves(count) })
   broken_rule_from(
     before,
     "chetan",
@@ -304,8 +308,8 @@ test rule_against_accepting {
 }
 
 // Chetan, who goes out once, invites Hari, who stays at home.
-fn rule_against_offering(senders_position: Position, moves: Int) -> Text? {
-  sent = Invitation { senders_position, moves }
+fn rule_against_offering(senders_position: Position, count: Int) -> Text? {
+  sent = Invitation { senders_position, offered: moves(count) }
   broken_rule_from(
     with_trips("bina", "chetan"),
     "chetan",
@@ -328,10 +332,11 @@ fn make_erratic(edit db: State, id: Str) {
 }
 
 // Bina has offered Chetan these counts, and he accepts with one move and one close call.
-fn rule_against_accepting_close_call(moves: Int, close_calls: Int) -> Text? {
+fn rule_against_accepting_close_call(count: Int, close_calls: Int) -> Text? {
   var before = with_trips("bina", "chetan")
   make_erratic(edit before, "chetan")
-  before.invitations.put(("bina", "chetan"), Invitation { ..invitation, moves, close_calls })
+  offered = moves(count, close_calls: close_calls)
+  before.invitations.put(("bina", "chetan"), Invitation { ..invitation, offered })
   added = showing(pair("bina", "chetan"), [first_returns, first_leaves])
   broken_rule_from(before, "chetan", db => add_pair(edit db, added))
 }
@@ -358,7 +363,7 @@ test "agreeing covers close calls too, and only I can show them" {
 fn rule_against_offering_close_calls(close_calls: Int) -> Text? {
   var before = with_trips("bina", "chetan")
   make_erratic(edit before, "chetan")
-  sent = Invitation { ..invitation, moves: 1, close_calls }
+  sent = Invitation { ..invitation, offered: moves(1, close_calls: close_calls) }
   broken_rule_from(before, "bina", db => db.invitations.put(("bina", "chetan"), sent))
 }
 
