@@ -4,7 +4,7 @@ import calls
 import server/backend { Staff, User }
 import server/private_rows { Private }
 import ../share/clashes { Fit, Movement, Position, Tally }
-import ./state { Bay, Car, Invitation, Notice, Pair, SavedTimetable, ShownTimes, State }
+import ./state { AgreedTimes, Bay, Car, Invitation, Notice, Pair, SavedTimetable, State }
 
 pub fn own_car(db: State, user: User) -> Car? { db.cars.get(user.id) }
 
@@ -105,7 +105,7 @@ fn week_seen_by(db: State, id: Str, pair_id: Str) -> SharedWeek? {
 
   // The outer partner never sees a time that the inner one hasn't agreed to show.
   claim if result is some(shared) and db.pairs.row(pair_id) is some(ours) and ours.inner != id {
-    ours.agreed_times() is some(agreed)
+    ours.read_agreed_times() is some(agreed)
       and (every clash in shared.clashes { agreed.has(clash) })
       and every call in shared.close_calls { agreed.has(call) }
   }
@@ -128,36 +128,37 @@ fn week_seen_by(db: State, id: Str, pair_id: Str) -> SharedWeek? {
   (inner_row, outer_row) = (try db.timetables.get(pair.inner), try db.timetables.get(pair.outer))
   inner = (try inner_row.read(private_rows.read_as(pair.inner))).timetable
   outer = (try outer_row.read(private_rows.read_as(pair.outer))).timetable
-  shown = (try pair.shown.read(private_rows.read_as(pair.inner))).times
+  agreed = (try pair.agreed_times.read(private_rows.read_as(pair.inner))).times
 
   position = pair.position_of(id)
   (all_clashes, all_calls) =
     (clashes.between(inner, outer), clashes.close_calls_between(inner, outer))
   SharedWeek {
     fit: if position is :inner { clashes.fit(inner, outer) } else { clashes.fit(outer, inner) },
-    clashes: if pair.bay_id is none { [] } else { visible_from(position, all_clashes, shown) },
-    close_calls: if pair.bay_id is none { [] } else { visible_from(position, all_calls, shown) },
+    clashes: if pair.bay_id is none { [] } else { visible_from(position, all_clashes, agreed) },
+    close_calls: if pair.bay_id is none { [] } else { visible_from(position, all_calls, agreed) },
     withheld: Tally {
-      moves: all_clashes.count(clash => not shown.has(clash)),
-      close_calls: all_calls.count(call => not shown.has(call)),
+      moves: all_clashes.count(clash => not agreed.has(clash)),
+      close_calls: all_calls.count(call => not agreed.has(call)),
     },
   }
 }
 
-fn visible_from(position: Position, all: [Movement], shown: [Movement]) -> List<Movement> {
+fn visible_from(position: Position, all: [Movement], agreed: [Movement]) -> List<Movement> {
   claim if position is :outer {
-    every clash in result { shown.has(clash) }
+    every time in result { agreed.has(time) }
   }
 
-  claim every clash in all {
-    if shown.has(clash) { result.has(clash) }
+  claim every time in all {
+    if agreed.has(time) { result.has(time) }
   }
 
-  if position is :inner { all } else { all.filter(clash => shown.has(clash)) }
+  if position is :inner { all } else { all.filter(time => agreed.has(time)) }
 }
 
-// Returns two cars' clashes and close calls, to save in their Pair. The caller can't look inside.
-pub fn sealed_times(db: State, inner_id: Str, outer_id: Str) -> Private<ShownTimes> {
+// Returns the clashes and close calls that two cars have now, to save in their Pair when the inner
+// one agrees. The caller can't look inside.
+pub fn new_agreed_times(db: State, inner_id: Str, outer_id: Str) -> Private<AgreedTimes> {
   claim result.owner == inner_id
   claim db.timetable_of(inner_id) is some(inner)
     and db.timetable_of(outer_id) is some(outer)
@@ -168,7 +169,7 @@ pub fn sealed_times(db: State, inner_id: Str, outer_id: Str) -> Private<ShownTim
     copy (stored.read(private_rows.read_as(id)) else panic("a timetable is its owner's")).timetable
   })
 
-  Private(inner_id, ShownTimes { times: clashes.both_kinds(timetables[0], timetables[1]) })
+  Private(inner_id, AgreedTimes { times: clashes.both_kinds(timetables[0], timetables[1]) })
 }
 
 // ## Invitations

@@ -6,9 +6,8 @@ pub spec fn State.timetable_of(self, id: Str) -> Timetable? {
   (try @timetables.row(id)).read(private_rows.read_as(id))?.timetable
 }
 
-// The times that the inner partner has agreed to show.
-pub spec fn Pair.agreed_times(self) -> List<Movement>? {
-  @shown.read(private_rows.read_as(@inner))?.times
+pub spec fn Pair.read_agreed_times(self) -> List<Movement>? {
+  @agreed_times.read(private_rows.read_as(@inner))?.times
 }
 
 // The counts for two residents' saved timetables, from the first one's side.
@@ -32,7 +31,7 @@ pub spec fn State.are_times_for(
 ) -> Bool {
   inner = @timetable_of(pair.inner) else return false
   outer = @timetable_of(pair.outer) else return false
-  agreed = pair.agreed_times() else return false
+  agreed = pair.read_agreed_times() else return false
   pair.tells(id, clashes.between(inner, outer), agreed, clash_times, withheld.moves)
     and pair.tells(
       id,
@@ -76,7 +75,8 @@ pub spec fn State.is_close_call(self, pair: Pair, time: Movement) -> Bool {
 
 // Whether this partner may be shown the time, if it's a clash or a close call.
 pub spec fn Pair.may_show(self, id: Str, time: Movement) -> Bool {
-  @bay_id is not none and (id == @inner or (@agreed_times() is some(agreed) and agreed.has(time)))
+  @bay_id is not none
+    and (id == @inner or (@read_agreed_times() is some(agreed) and agreed.has(time)))
 }
 
 pub spec fn State.is_single(self, id: Str) -> Bool {
@@ -120,7 +120,7 @@ spec fn State.pairs_are_complete(self) -> Bool {
     if @pairs.row(id) is some(pair) {
       @is_ready(pair.inner)
         and @is_ready(pair.outer)
-        and pair.shown.owner == pair.inner
+        and pair.agreed_times.owner == pair.inner
         and if pair.bay_id is some(bay_id) { @bays.row(bay_id) is not none }
     }
   }

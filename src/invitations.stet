@@ -124,8 +124,8 @@ export mutation accept(user: User, now: Now, edit db: State, edit tx: Tx, seen: 
     (sender_id, user.id)
   }
 
-  shown = access.sealed_times(db, inner, outer)
-  db.pairs.insert(tx.new_id(), Pair { inner, outer, agreed_at: now, shown })
+  agreed_times = access.new_agreed_times(db, inner, outer)
+  db.pairs.insert(tx.new_id(), Pair { inner, outer, agreed_at: now, agreed_times })
   db.drop_invitations(inner)
   db.drop_invitations(outer)
   news.report(edit db, edit tx, sender_id, "has accepted your invitation")

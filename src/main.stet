@@ -26,7 +26,7 @@ claim never uses private_rows.read_as except [
   access.own_timetable,
   access.fit_with,
   access.week_seen_by,
-  access.sealed_times,
+  access.new_agreed_times,
   state.State.rules,
 ]
 

@@ -112,7 +112,7 @@ export mutation show_times(
   pair_id: Text,
   seen: Seen<List<Movement>>,
 ) {
-  claim if succeeds { db.pairs.row(pair_id)?.agreed_times() == seen.value }
+  claim if succeeds { db.pairs.row(pair_id)?.read_agreed_times() == seen.value }
 
   var pair = access.own_pair_by_id(db, user, pair_id)
   if pair.position_of(user.id) is :outer or pair.bay_id is none {
@@ -121,7 +121,7 @@ export mutation show_times(
 
   shared = shared_week(db, user, pair_id)
   seen.check_unchanged(shared.clashes + shared.close_calls)
-  pair.shown = access.sealed_times(db, pair.inner, pair.outer)
+  pair.agreed_times = access.new_agreed_times(db, pair.inner, pair.outer)
   db.pairs.put(pair_id, pair)
   deed = "has shown you the times of your new {kinds_in([shared.withheld])}"
   news.report(edit db, edit tx, pair.outer, deed)
@@ -147,8 +147,8 @@ export mutation agree_to_swap(user: User, edit db: State, edit tx: Tx, seen: See
     fail calls.invalid("Your partner hasn't asked to change places.")
   }
 
-  shown = access.sealed_times(db, pair.outer, pair.inner)
-  swapped = Pair { ..pair, inner: pair.outer, outer: pair.inner, shown, swap_asked_by: none }
+  agreed_times = access.new_agreed_times(db, pair.outer, pair.inner)
+  swapped = Pair { ..pair, inner: pair.outer, outer: pair.inner, agreed_times, swap_asked_by: none }
   db.pairs.put(seen.value.pair_id, swapped)
   news.report(edit db, edit tx, pair.partner_of(user.id), "has agreed to change places")
 }

@@ -47,7 +47,7 @@ data Sent { from: Who, to: Who, position: Position, tally: Tally }
 data Partners {
   inner: Who,
   outer: Who,
-  shown: List<Movement>,
+  agreed_times: List<Movement>,
   has_bay: Bool = false,
   asker: Who? = none,
 }
@@ -109,8 +109,9 @@ fn Model.has_lapsed(self, sent: Sent) -> Bool {
 
 fn Model.withheld(self, pair: Partners) -> Tally {
   Tally {
-    moves: @clashes(pair.inner, pair.outer).count(clash => not pair.shown.has(clash)),
-    close_calls: @close_calls(pair.inner, pair.outer).count(call => not pair.shown.has(call)),
+    moves: @clashes(pair.inner, pair.outer).count(clash => not pair.agreed_times.has(clash)),
+    close_calls: @close_calls(pair.inner, pair.outer)
+      .count(call => not pair.agreed_times.has(call)),
   }
 }
 
@@ -139,7 +140,7 @@ fn Model.apply(edit self, action: Action) -> Bool {
       sent = @invitation(from, to) else return false
       if @has_lapsed(sent) { return false }
       (inner, outer) = if sent.position is :inner { (from, to) } else { (to, from) }
-      @pair = Partners { inner, outer, shown: @times(inner, outer) }
+      @pair = Partners { inner, outer, agreed_times: @times(inner, outer) }
       @sent.clear()
     }
     :decline(to, from) => @sent.retain(it => (it.from, it.to) != (from, to))
@@ -147,13 +148,13 @@ fn Model.apply(edit self, action: Action) -> Bool {
     :agree_to_swap(who) => {
       pair = @pair_of(who) else return false
       if pair.asker is none or pair.asker == who { return false }
-      shown = @times(pair.outer, pair.inner)
-      @pair = Partners { inner: pair.outer, outer: pair.inner, shown, has_bay: pair.has_bay }
+      agreed_times = @times(pair.outer, pair.inner)
+      @pair = Partners { inner: pair.outer, outer: pair.inner, agreed_times, has_bay: pair.has_bay }
     }
     :show_times(who) => {
       pair = @pair_of(who) else return false
       if pair.inner != who or not pair.has_bay { return false }
-      @pair = Partners { ..pair, shown: @times(pair.inner, pair.outer) }
+      @pair = Partners { ..pair, agreed_times: @times(pair.inner, pair.outer) }
     }
     :end(who) => {
       if @pair_of(who) is none { return false }
@@ -212,7 +213,7 @@ fn Model.notice_of_save(self, was: Model, saver: Who, reader: Who) -> Text? {
 
   var text = "{saver.name} has changed their timetable, which changes your {kinds}."
   for (heading, times) in parts {
-    named = times.filter(time => pair.has_bay and (reader == inner or pair.shown.has(time)))
+    named = times.filter(time => pair.has_bay and (reader == inner or pair.agreed_times.has(time)))
     if not named.is_empty() { text.add(" {heading}: {named.map(written).join(", ")}.") }
   }
 
@@ -348,9 +349,9 @@ fn Colony.check_screens(edit self, model: Model, me: Who) {
 
   :given(bay) = ours.parking else return
   all = model.clashes(pair.inner, pair.outer)
-  expect bay.clashes == all.filter(clash => me == pair.inner or pair.shown.has(clash))
+  expect bay.clashes == all.filter(clash => me == pair.inner or pair.agreed_times.has(clash))
   calls = model.close_calls(pair.inner, pair.outer)
-  expect bay.close_calls == calls.filter(call => me == pair.inner or pair.shown.has(call))
+  expect bay.close_calls == calls.filter(call => me == pair.inner or pair.agreed_times.has(call))
   expect bay.withheld == model.withheld(pair)
 }
 

@@ -112,11 +112,11 @@ pub State is saved_state.Stored {
       tx.keeps_rule("saving a timetable shows no new time", saves_show_nothing_new(before, after))
     proved require kept_saves
 
-    kept_clashes = tx.keeps_rule(
+    kept_present_times = tx.keeps_rule(
       "only clashes and close calls are shown to a partner",
-      shows_only_clashes(before, after),
+      agrees_just_to_present_times(before, after),
     )
-    proved require kept_clashes
+    proved require kept_present_times
 
     kept_pairs = tx.keeps_rule(
       "only a partner or the secretary changes a pair",
@@ -348,32 +348,34 @@ fn asks_only_in_own_name(before: State, after: State, me: Str) -> Bool {
 fn shows_only_own_times(before: State, after: State, me: Str) -> Bool {
   after.pairs.all_changes(before.pairs, (_, old_pair, new_pair) => {
     (some(earlier), some(later)) = (old_pair, new_pair) else return true
-    earlier.inner == me or later.inner != earlier.inner or later.shown == earlier.shown
+    earlier.inner == me
+      or later.inner != earlier.inner
+      or later.agreed_times == earlier.agreed_times
   })
 }
 
-// A change that sets the times to show leaves both timetables as they were.
+// A change that sets the agreed times leaves both timetables as they were.
 fn saves_show_nothing_new(before: State, after: State) -> Bool {
   after.pairs.all_changes(before.pairs, (_, old_pair, new_pair) => {
     pair = new_pair else return true
-    old_pair?.shown == pair.shown
+    old_pair?.agreed_times == pair.agreed_times
       or after.timetables.all_changes(before.timetables, (id, _, _) => not pair.has(id))
   })
 }
 
-// Whenever the times to show are set, they're just the clashes and close calls that there are then.
-fn shows_only_clashes(before: State, after: State) -> Bool {
+// Whenever the agreed times are set, they're just the clashes and close calls that there are then.
+fn agrees_just_to_present_times(before: State, after: State) -> Bool {
   after.pairs.all_changes(before.pairs, (_, old_pair, new_pair) => {
     pair = new_pair else return true
     if old_pair is some(earlier)
         and has_same_places(earlier, pair)
-        and earlier.shown == pair.shown {
+        and earlier.agreed_times == pair.agreed_times {
       return true
     }
 
     read_timetable(after, pair.inner) is some(inner)
       and read_timetable(after, pair.outer) is some(outer)
-      and pair.shown.read(private_rows.read_as(pair.inner))?.times
+      and pair.agreed_times.read(private_rows.read_as(pair.inner))?.times
         == clashes.both_kinds(inner, outer)
   })
 }
@@ -467,7 +469,7 @@ fn is_valid_pair(db: State, pair: Pair) -> Bool {
   if pair.bay_id is some(id) and not (db.bays.has(id) and db.tenant_count(id) <= 1) { return false }
   is_valid_partner(db, pair.inner)
     and is_valid_partner(db, pair.outer)
-    and pair.shown.owner == pair.inner
+    and pair.agreed_times.owner == pair.inner
 }
 
 fn is_valid_partner(db: State, id: Str) -> Bool {

@@ -78,18 +78,19 @@ pub InvitationIndexes is store.Indexes<(Text, Text), Invitation> {
 // The clashes and close calls that there were when the inner partner last agreed, whichever kind
 // they are now. Without this, the outer partner could see all of the inner car's times, by
 // saying that their own car stays at home.
-pub data ShownTimes { times: List<Movement> = [] }
+pub data AgreedTimes { times: List<Movement> = [] }
 
 pub data Pair {
   inner: Text,
   outer: Text,
-  agreed_at: Moment,
-  shown: Private<ShownTimes>,
+  agreed_at: Moment,  // when they became partners
+  agreed_times: Private<AgreedTimes>,
   bay_id: Text? = none,
   swap_asked_by: Text? = none,
 } where inner != outer
 
 pub Pair is store.Row {
+  agreed_times as "shown"
   version = 2
 
   // Version 1 doesn't say whether its times were agreed to, or just saved. A pair that's waiting
@@ -99,7 +100,7 @@ pub Pair is store.Row {
       inner: old.inner,
       outer: old.outer,
       agreed_at: old.agreed_at,
-      shown: if old.bay_id is none { Private(old.inner, ShownTimes {}) } else { old.shown },
+      agreed_times: if old.bay_id is none { Private(old.inner, AgreedTimes {}) } else { old.shown },
       bay_id: old.bay_id,
       swap_asked_by: old.swap_asked_by,
     }
@@ -110,7 +111,7 @@ data PairV1 {
   inner: Text,
   outer: Text,
   agreed_at: Moment,
-  shown: Private<ShownTimes>,
+  shown: Private<AgreedTimes>,
   bay_id: Text? = none,
   swap_asked_by: Text? = none,
   is_outer_week_agreed: Bool = false,

@@ -30,7 +30,13 @@ const invitation = Invitation {
 }
 
 fn pair(inner: Str, outer: Str, bay_id: Text? = none) -> Pair {
-  Pair { inner, outer, agreed_at: Moment.epoch(), shown: Private(inner, ShownTimes {}), bay_id }
+  Pair {
+    inner,
+    outer,
+    agreed_at: Moment.epoch(),
+    agreed_times: Private(inner, AgreedTimes {}),
+    bay_id,
+  }
 }
 
 // Saves a new pair, as accepting an invitation does.
@@ -248,13 +254,13 @@ const second_returns = Movement { at: 16 * 60, direction: :returning }
 
 const not_the_times = "only clashes and close calls are shown to a partner"
 
-fn showing(plain: Pair, times: [Movement]) -> Pair {
-  Pair { ..plain, shown: Private(plain.inner, ShownTimes { times }) }
+fn agreed_to(plain: Pair, times: [Movement]) -> Pair {
+  Pair { ..plain, agreed_times: Private(plain.inner, AgreedTimes { times }) }
 }
 
 test "only I can show my partner more of my times" {
   before = with_trips("dev", "esha")
-  more = showing(pair("dev", "esha", bay_id: "1"), [first_returns])
+  more = agreed_to(pair("dev", "esha", bay_id: "1"), [first_returns])
   expect broken_rule_from(before, "dev", db => db.pairs.put("dev and esha", more)) is none
   expect broken_rule_from(
     before,
@@ -262,10 +268,10 @@ test "only I can show my partner more of my times" {
     db => db.pairs.put("dev and esha", more),
   ) == "only I can show my partner more of my times"
 
-  all = showing(more, [first_leaves, first_returns])
+  all = agreed_to(more, [first_leaves, first_returns])
   expect broken_rule_from(before, "dev", db => db.pairs.put("dev and esha", all)) == not_the_times
 
-  misfiled = Pair { ..more, shown: Private("esha", ShownTimes { times: [first_returns] }) }
+  misfiled = Pair { ..more, agreed_times: Private("esha", AgreedTimes { times: [first_returns] }) }
   expect broken_rule_from(before, "dev", db => db.pairs.put("dev and esha", misfiled))
     == not_the_times
 }
@@ -274,7 +280,7 @@ test "only I can show my partner more of my times" {
 fn rule_against_saving(saver: Str, times: [Movement]) -> Text? {
   broken_rule_from(with_trips("dev", "esha"), saver, db => {
     set_trip(edit db, saver, "08:30", if saver == "dev" { "17:00" } else { "16:00" })
-    db.pairs.put("dev and esha", showing(pair("dev", "esha", bay_id: "1"), times))
+    db.pairs.put("dev and esha", agreed_to(pair("dev", "esha", bay_id: "1"), times))
   })
 }
 
@@ -294,7 +300,7 @@ fn rule_against_accepting(count: Int, times: [Movement]) -> Text? {
   broken_rule_from(
     before,
     "chetan",
-    db => add_pair(edit db, showing(pair("bina", "chetan"), times)),
+    db => add_pair(edit db, agreed_to(pair("bina", "chetan"), times)),
   )
 }
 
@@ -337,7 +343,7 @@ fn rule_against_accepting_close_call(count: Int, close_calls: Int) -> Text? {
   make_erratic(edit before, "chetan")
   offered = moves(count, close_calls: close_calls)
   before.invitations.put(("bina", "chetan"), Invitation { ..invitation, offered })
-  added = showing(pair("bina", "chetan"), [first_returns, first_leaves])
+  added = agreed_to(pair("bina", "chetan"), [first_returns, first_leaves])
   broken_rule_from(before, "chetan", db => add_pair(edit db, added))
 }
 
@@ -351,8 +357,8 @@ test rule_against_accepting_close_call {
 test "agreeing covers close calls too, and only I can show them" {
   var before = with_trips("dev", "esha")
   make_erratic(edit before, "esha")
-  clash = showing(pair("dev", "esha", bay_id: "1"), [first_returns])
-  both = showing(clash, [first_returns, first_leaves])
+  clash = agreed_to(pair("dev", "esha", bay_id: "1"), [first_returns])
+  both = agreed_to(clash, [first_returns, first_leaves])
   expect broken_rule_from(before, "dev", db => db.pairs.put("dev and esha", both)) is none
   expect broken_rule_from(before, "dev", db => db.pairs.put("dev and esha", clash)) == not_the_times
   expect broken_rule_from(before, "esha", db => db.pairs.put("dev and esha", both))
@@ -375,7 +381,7 @@ test rule_against_offering_close_calls {
 
 // Gita agrees to go inside, and saves these times.
 fn rule_against_swapping(times: [Movement]) -> Text? {
-  swapped = showing(pair("gita", "farah"), times)
+  swapped = agreed_to(pair("gita", "farah"), times)
   broken_rule_from(
     with_trips("farah", "gita"),
     "gita",
@@ -401,7 +407,10 @@ test "a new timetable ends a request to change places" {
   // rule comes first.
   var after = sample_state()
   set_trip(edit after, "gita", "08:00", "16:00")
-  after.pairs.put("farah and gita", showing(pair("gita", "farah"), [second_leaves, second_returns]))
+  after.pairs.put("farah and gita", agreed_to(pair("gita", "farah"), [
+    second_leaves,
+    second_returns,
+  ]))
   expect not swaps_are_for_same_timetables(sample_state(), after)
 }
 
