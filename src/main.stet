@@ -34,13 +34,13 @@ claim never uses private_rows.read_as except [
 claim never uses access.partners_week except [timetables.save]
 claim never uses save_notice.send except [timetables.save]
 
-// Dismissing an admin has to demote the unused invitations too, so there's no other way to do it.
+// Dismissing an admin has to demote the invited accounts too, so there's no other way to do it.
 claim never uses members.disable except [people.set_disabled]
 
 claim never uses members.set_role except [
   people.set_role,
   people.set_disabled,
-  people.Invitation.save,
+  people.InvitedAccount.save,
 ]
 
 fn main() {

@@ -55,15 +55,20 @@ export query list(staff: Staff) -> List<Person> {
 
 // Adds a member, and mails them a link. Until they've used it, inviting them again sends a new one.
 // Checking the mail settings needs a port, which a transaction can't use. So this returns `After`,
-// and Invitation's `save` is the transaction.
-export mutation invite(_: Staff, name: UserName, email: Text, role: Role) -> After<Invitation, ()> {
+// and InvitedAccount's `save` is the transaction.
+export mutation invite(
+  _: Staff,
+  name: UserName,
+  email: Text,
+  role: Role,
+) -> After<InvitedAccount, ()> {
   account_mail.check_can_send()
-  After(Invitation { name, email, role })
+  After(InvitedAccount { name, email, role })
 }
 
-data Invitation { name: UserName, email: Text, role: Role }
+data InvitedAccount { name: UserName, email: Text, role: Role }
 
-Invitation is backend.Change {
+InvitedAccount is backend.Change {
   fn save(self, staff: Staff, edit db: State, edit tx: Tx) {
     if @role is not :resident { roles.check_at_least(staff.role, :admin) }
     member = password_reset.invite(edit tx, @email, members.as_staff(staff), database)
@@ -84,7 +89,7 @@ export mutation set_role(staff: Staff, edit _db: State, edit tx: Tx, id: Text, r
   roles.check_at_least(staff.role, :admin)
   is_dismissal = role is not :admin and is_appointed_admin(tx, id)
   members.set_role(edit tx, id, role.rank(), members.as_staff(staff), database)
-  if is_dismissal { demote_invitations(edit tx, staff) }
+  if is_dismissal { demote_invited_accounts(edit tx, staff) }
 }
 
 // For someone who has left. They're signed out and can't sign in, and their car is taken off the
@@ -99,7 +104,7 @@ export mutation set_disabled(
   if is_disabled {
     is_dismissal = is_appointed_admin(tx, id) and tx.members.get(id)?.disabled == false
     members.disable(edit tx, id, members.as_staff(staff), database)
-    if is_dismissal { demote_invitations(edit tx, staff) }
+    if is_dismissal { demote_invited_accounts(edit tx, staff) }
     register.take_off(edit db, edit tx, id, :account_disabled)
   } else {
     members.enable(edit tx, id, members.as_staff(staff), database)
@@ -111,9 +116,9 @@ fn is_appointed_admin(tx: Tx, id: Str) -> Bool {
   tx.members.get(id) is some(member) and member.role >= Role.admin.rank() and not member.invited
 }
 
-// A dismissed admin could come back by any invitation whose mail they can read. They may have given
-// a role to one that someone else sent, so this goes for them all.
-fn demote_invitations(edit tx: Tx, staff: Staff) {
+// A dismissed admin could come back as any invited account whose mail they can read. They may have
+// given a role to one that someone else invited, so this goes for them all.
+fn demote_invited_accounts(edit tx: Tx, staff: Staff) {
   everyone = tx.members.list().items
   for member in everyone.filter(member => member.invited and member.role > Role.resident.rank()) {
     members.set_role(edit tx, member.id, Role.resident.rank(), members.as_staff(staff), database)

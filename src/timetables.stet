@@ -7,8 +7,8 @@ import ./access
 import ./save_notice { are_changes_for }
 import ./state { Pair, SavedTimetable, State }
 
-// Someone who kept changing their timetable could work out their neighbors' from the counts. This
-// makes that slow.
+// Someone who changes their timetable can work out a neighbor's from the counts. This limits their
+// tries, but doesn't stop them, since four can be enough to find a regular commuter's times.
 const changes_a_day = 6
 
 // `is_entered` tells a car that stays at home from one whose owner hasn't said yet.
