@@ -7,7 +7,6 @@ import server/scenarios {
 }
 import ../share/car { CarDetails }
 import ../share/clashes { Movement, Position }
-import ../share/joining { anyone_may_join }
 import ../share/timetable { Timetable, one_trip, trip, weekdays, with_leeway }
 import ./account
 import ./bays { ListedBay }
@@ -28,7 +27,6 @@ import ./timetables
 // `Server.FILE.NAME(…)` makes the call that the page would. A client's `send` sends it and returns
 // the result, or fails as it would on the page. `post_call` returns the whole reply.
 pub fn joined(name: Str, full_name: Str? = none) -> TestClient {
-  if not anyone_may_join { return invited(name).0 }
   since = checkpoint()
   _ = post_join(name, none, full_name: full_name)
   as_user(name).with_login(post_join(name, mailed_code(name, since), full_name: full_name))
@@ -55,11 +53,6 @@ pub fn signed_in(name: Str) -> TestClient {
 }
 
 pub fn join_by_form(tab: BrowserTab, name: Str) {
-  if not anyone_may_join {
-    _ = invited(name)
-    return sign_in_by_form(tab, name, "a-password")
-  }
-
   tab.click("Create an account")
   tab.type("Email", "{name}@example.com")
   tab.type("Name", name)
