@@ -94,9 +94,9 @@ pub type Reason = withdrawn_by_owner | removed_by_secretary | account_disabled
 // Ends the car's invitations and any partnership, and tells its partner and its owner.
 pub fn take_off(edit db: State, edit tx: Tx, id: Str, reason: Reason) {
   car = db.cars.get(id) else return
-  db.cars.put(id, Car { ..car, standing: :removed })
-  db.drop_invitations(id)
   end_partnership(edit db, edit tx, id)
+  db.drop_invitations(id)
+  db.cars.put(id, Car { ..car, standing: :removed })
   if owners_notice(reason, car.standing) is some(text) { news.tell(edit db, edit tx, id, text) }
 }
 
@@ -108,6 +108,9 @@ table owners_notice(reason: Reason, was: Standing) -> Str? {
 }
 
 fn end_partnership(edit db: State, edit tx: Tx, id: Str) {
+  // This is a step for the proof in rules.stet that only approved cars have partners.
+  claim if (old db).is_valid() { db.is_single(id) }
+
   (pair_id, pair) = db.pair_of(id) else return
   db.pairs.remove(pair_id)
   cause = "{account.name_of(db, id)}'s car is no longer on the register"
