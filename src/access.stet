@@ -42,10 +42,6 @@ pub fn own_timetable(db: State, user: User) -> SavedTimetable? {
 
 // A neighbor's timetable leaves this function only as the counts for both positions.
 pub fn fit_with(db: State, user: User, neighbor_id: Str) -> Fit? {
-  claim if result is not none {
-    db.cars.row(user.id)?.standing == :approved and db.cars.row(neighbor_id)?.standing == :approved
-  }
-
   claim result
     == if db.may_meet(user.id, neighbor_id) { db.true_fit(user.id, neighbor_id) } else { none }
 
@@ -71,6 +67,7 @@ pub fn shared_week(db: State, user: User, pair_id: Str) -> SharedWeek? {
 // What the user's partner sees, for writing a notice to them. It mustn't be sent to the user, so
 // main.stet limits who can call this.
 pub fn partners_week(db: State, user: User, pair_id: Str) -> SharedWeek? {
+  // This is a step for the claim in `timetables.save`, and is in that one's words.
   claim if result is some(shared) and db.pairs.row(pair_id) is some(ours) {
     every time: Movement {
       may_see = ours.may_show(ours.partner_of(user.id), time)
@@ -86,10 +83,11 @@ pub fn partners_week(db: State, user: User, pair_id: Str) -> SharedWeek? {
 
 // Partners see their counts, and once they have a bay, the times of their clashes and close calls.
 fn week_seen_by(db: State, id: Str, pair_id: Str) -> SharedWeek? {
+  // Only a partner is answered, and with just the times that they may see.
   claim if result is some(shared) {
     db.pairs.row(pair_id) is some(ours)
       and (ours.inner == id or ours.outer == id)
-      and (ours.bay_id is not none or (shared.clashes.is_empty() and shared.close_calls.is_empty()))
+      and db.are_times_for(id, ours, shared.clashes, shared.close_calls, shared.withheld)
   }
 
   // A partner is always answered, with the counts for their own timetable and the other's.
@@ -98,19 +96,8 @@ fn week_seen_by(db: State, id: Str, pair_id: Str) -> SharedWeek? {
       and (if ours.outer == id { result?.fit == db.true_fit(ours.outer, ours.inner) })
   }
 
-  claim if result is some(shared) {
-    db.pairs.row(pair_id) is some(ours)
-      and db.are_times_for(id, ours, shared.clashes, shared.close_calls, shared.withheld)
-  }
-
-  // The outer partner never sees a time that the inner one hasn't agreed to show.
-  claim if result is some(shared) and db.pairs.row(pair_id) is some(ours) and ours.inner != id {
-    ours.read_agreed_times() is some(agreed)
-      and (every clash in shared.clashes { agreed.has(clash) })
-      and every call in shared.close_calls { agreed.has(call) }
-  }
-
-  // None goes missing. Once there's a bay, each one is listed, or counted as withheld.
+  // The times add up to the counts, which `are_times_for` doesn't mention. Once there's a bay, each
+  // one is listed, or counted as withheld.
   claim if result is some(shared)
       and db.pairs.row(pair_id) is some(ours)
       and ours.bay_id is not none {
@@ -145,6 +132,7 @@ fn week_seen_by(db: State, id: Str, pair_id: Str) -> SharedWeek? {
 }
 
 fn visible_from(position: Position, all: [Movement], agreed: [Movement]) -> List<Movement> {
+  // The outer partner never sees a time that the inner one hasn't agreed to show.
   claim if position is :outer {
     every time in result { agreed.has(time) }
   }
@@ -159,6 +147,7 @@ fn visible_from(position: Position, all: [Movement], agreed: [Movement]) -> List
 // Returns the clashes and close calls that two cars have now, to save in their Pair when the inner
 // one agrees. The caller can't look inside.
 pub fn new_agreed_times(db: State, inner_id: Str, outer_id: Str) -> Private<AgreedTimes> {
+  // These are steps for the proofs in rules.stet of what a pair's agreed times are.
   claim result.owner == inner_id
   claim db.timetable_of(inner_id) is some(inner)
     and db.timetable_of(outer_id) is some(outer)

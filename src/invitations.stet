@@ -97,7 +97,8 @@ export mutation accept(user: User, now: Now, edit db: State, edit tx: Tx, seen: 
     }
   }
 
-  // Neither car in the new pair is in another.
+  // Neither car in the new pair is in another. This is just a step for the rule in rules.stet that
+  // each car has one partner at most.
   claim if succeeds {
     every id: Text {
       if db.pairs.row(id) is some(pair)

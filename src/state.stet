@@ -207,6 +207,7 @@ pub fn State.is_looking(self, id: Str) -> Bool {
 fn State.is_approved(self, id: Str) -> Bool { @cars.get(id)?.standing == :approved }
 
 pub fn State.pair_count(self, id: Str) -> Int {
+  // This is a step for the proof that a start refuses a car with two partners.
   claim every pair_id: Text {
     if result <= 1 and @pairs.row(pair_id) is some(pair) and pair.has(id) {
       @is_only_in(pair_id, id)
@@ -231,6 +232,7 @@ pub fn State.partners_car(self, id: Str) -> Car {
 }
 
 pub fn State.tenant_count(self, bay_id: Str) -> Int {
+  // This is a step for the proof that a start refuses a bay with two pairs.
   claim every pair_id: Text {
     if result <= 1 and @pairs.row(pair_id) is some(pair) and pair.bay_id == bay_id {
       @is_only_given_to(pair_id, bay_id)
@@ -253,6 +255,7 @@ pub fn State.queue(self) -> List<(Text, Pair)> {
 
 // Removes every invitation that this resident has sent or been sent.
 pub fn State.drop_invitations(edit self, id: Str) {
+  // This is a step for the proofs of the rules about invitations.
   claim every sender: Text, invitee: Text {
     if sender == id or invitee == id {
       @invitations.row((sender, invitee)) is none
