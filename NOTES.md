@@ -1,11 +1,13 @@
 # Notes
 
+[README.md](README.md) explains the terms that are used here, and lists the known limits.
+
 ## Rules that must always hold
 
 ### Who may see and do what
 - **A visitor** can join and sign in, and sees nothing else.
 - **A resident** registers one car and keeps its timetable. Until the secretary approves the car, they see no neighbor, and no neighbor sees them.
-- **A resident who is looking** sees the name, the flat, and the car's model and color of each neighbor who is looking too, and how many moves and close calls a week they'd have together. They can invite, accept, decline and withdraw.
+- **A resident who is looking** sees the name, the flat, and the car's model and color of each neighbor who is looking too, and how many moves and close calls a week they'd have together. They can invite, accept, decline and withdraw. Nobody else sees suggestions.
 - **Partners** also see each other's number plate and phone number. Both see the same counts, and either can end the partnership.
 - **The secretary** sees every car's details and keeps the list of bays. The office shows no timetable, count, clash or close call. A secretary can have a car too, like any resident.
 - **An admin** can do all that the secretary can, and appoints secretaries.
@@ -52,12 +54,8 @@
 ### Timetables
 - Times are Delhi's, to the minute, and the week repeats. A day with no trip means that the car stays parked.
 - A timetable has up to 21 trips, which can't overlap or touch.
-- A return that's earlier on the clock than its departure is on the next day, and Sunday night runs into Monday. So a trip is shorter than 24 hours, and a car that's away for days has to be entered as several trips.
-- A leeway is how early or late I may be in leaving, and in returning. Each is whole minutes from 0 to 120, and applies to all my trips. It runs over midnight, and from Sunday into Monday. The form for a first timetable starts at 10 and 20.
-- Counts are exact, with 6 changes a day and no second approver. So usual times and leeway can be worked out, and the page warns of that before the first save:
-  - Any neighbor who is looking can find a regular commuter's times in 4 changes or fewer, unnoticed.
-  - An inner partner can find the outer one's week in 5 or fewer.
-  - A secretary gets 6 more tries with each further account whose car they approve.
+- A return that's earlier on the clock than its departure is on the next day, and Sunday night runs into Monday.
+- I have one leeway for leaving and one for returning. Each is whole minutes from 0 to 120, and applies to all my trips. It runs over midnight, and from Sunday into Monday. The form for a first timetable starts at 10 and 20.
 
 ### Cars and accounts
 - A second car in the household needs its driver's own account.
@@ -84,7 +82,7 @@
 - Secretaries and admins are told when a car or a pair starts waiting, and when a car joins the list of changed cars. A partner is told when the other's plate changes, even back again. Nobody is told of a new phone, model or color, a rewritten plate or a confirmation.
 - The notice of a partner's save goes on to name the times, in the same words on the first screen and in the mail. "New clashes:" and "New close calls:" have those that are of that kind now and weren't just before, and "Gone:" has those that were either and are now neither. The parts come in that order, and an empty one is left out.
 - A time is written as "Mon 6:00 pm (returning)", by what the inner car does, so a departure and a return in the same minute are different times. A part names its first six, from Monday on, and counts any others, as in "and 4 more".
-- The latest 8 notices are kept. A notice keeps its words, so the times in it outlast the bay, the partnership and a withdrawn car.
+- The latest 8 notices are kept. A notice's words never change.
 - A notice is a repeat only if its whole text is the same, and then replaces the earlier one. The notice of a partner's save is always mailed at once, even if it's a repeat. If any other repeat comes within an hour of the earlier one, its mail waits for an hour, or goes with any other news before then.
 - A resident's mail is sent in order, so it waits for a minute if the one before is still on its way, and one mail may have several notices.
 
@@ -92,4 +90,3 @@
 - A timetable that was saved before there was any leeway has one of 0 and 0, and the sender of an invitation from then saw no close calls.
 - Times that an earlier release was showing count as agreed. A pair that had no bay, under a release that didn't record whether times were agreed to, waits for Show.
 - The details that an approved car had under an earlier release count as approved. Two approved cars whose plates now count as one stay approved, keep their partners and can be edited until the office removes one.
-- If an admin was dismissed under a release that didn't demote unused invitations, those keep their roles until the next dismissal.

@@ -81,7 +81,7 @@ fn choose_any_week(edit worlds: two_worlds.Worlds, asha: TestClient, outsiders: 
 fn office_hours() -> Timetable { weekdays("09:00", "17:00") }
 
 // An outsider who saves just any week can rightly get different counts in the two worlds, as
-// NOTES.md says. So where the counts are shown, the scene saves one that keeps them the same.
+// README.md says. So where the counts are shown, the scene saves one that keeps them the same.
 const saving_any_week: [Str] = ["POST /_calls/timetables/save"]
 
 fn shorter_hours() -> Timetable { weekdays("09:30", "16:30") }
