@@ -10,8 +10,8 @@ import ./state { Pair, State }
 
 // ## Whether the partner is told
 
-// What the inner partner sees decides whether there's a notice, since no change is hidden from
-// them. What the saver's partner sees is all that it may name. Those may be the same person.
+// The inner partner sees all that the outer one does, so their view decides whether there's a
+// notice. What the saver's partner sees is all that it may name. Those may be the same person.
 pub type PairsWeek { partner_id: Text, seen_by_partner: SharedWeek, seen_by_inner: SharedWeek }
 
 // Gives none if the user has no partner.
