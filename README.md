@@ -6,7 +6,7 @@ This is a web app for a Delhi residents' association that has double-length park
 Each resident registers a car and enters a timetable, which says when they leave and return in a usual week. They also give their *leeway*, which is how many minutes early or late they may run.
 
 - A *clash* is a time when the inner car leaves or returns while the outer one is parked. Each clash counts as one *move*.
-- A *close call* is a time that would become a clash if either driver ran early or late within their leeway.
+- A *close call* is a time that could become a clash if the drivers ran early or late within their leeway.
 - A resident is *looking* when the secretary has approved their car, they've saved a timetable, and they have no partner.
 
 The app suggests other neighbors who are looking, with the calmest first. That means the fewest moves, and then the fewest close calls. One neighbor invites another, who accepts, and the secretary gives the pair a bay. Both then see the times of the clashes and close calls that remain, but never each other's full timetable.
@@ -123,7 +123,7 @@ These limit who can learn a timetable, which includes its leeway (src/main.stet 
 - share/ has the week, the timetable, the clashes and the close calls, as plain functions.
 - src/ is the server. Start at state.stet, rules.stet and access.stet. facts.stet and privacy.stet are for the proofs, and most of the other files export what one screen calls. news.stet delivers the notices, and save_notice.stet writes the one about a partner's save.
 - site/ is the page, which starts in site/src/app.stet. It uses Stet's look, data table, dialogs, menus, tabs, toasts and icons. It leaves out the range slider, which can't show a trip that runs past midnight, and the combobox, since a plain select is enough for the free bays.
-- Each .tests file tests the file of the same name, and src/helpers.tests has what they share. The scripts in test/ run the built server.
+- The tests are in the .tests files beside the code, and src/helpers.tests has the helpers that they share. The scripts in test/ run the built server.
 - Run `stet accept` after changing a saved type. It says whether an earlier release refuses the new data.
 
 ## Putting it online
